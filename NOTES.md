@@ -1,0 +1,27 @@
+# Notes
+
+## Open questions
+SPEC.md is a brief, so the instruction set and the timing are this project's own. These choices are
+the ones that the owner may want to change.
+
+- **What is a "use" of a marked value?** Storing it, branching on it, or taking it as the address of
+  a store or an ordinary load. Arithmetic, an early load through it, and halting with it in a
+  register aren't uses.
+- **Is delay "hidden" if the load later needs recovery?** Yes. Recovery pays for the load again, and
+  that is charged to recovery, so the two figures can be set against each other.
+- **What does a check do on a value that was computed from an early load?** It recovers, since the
+  table only vouches for the loaded register. Check that register, or use `bmark` if only faults
+  matter.
+
+## Rules that must always hold
+1. My check always takes the recovery path if a store overlapped the early load, or if its table
+   entry was evicted. If it passes, the register holds what a load would read now.
+2. A marked value is never stored as ordinary data, and no arithmetic washes a mark off.
+3. My early load from a bad address causes no trap if its value goes unused.
+4. I don't pay for recovery without a cause: a store to other bytes leaves my entry alone, and
+   nothing is evicted while the table has room.
+5. The costs add up: every cycle is an instruction, a stall or a recovery penalty, and delay that
+   was waited for is never reported as hidden.
+6. No program bytes can crash my program, or touch anything but the memory that I passed in.
+
+## Other rules
