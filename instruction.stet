@@ -1,0 +1,143 @@
+// The instruction set and its encoding. A program is a series of eight-byte instructions:
+//
+//   byte 0     the opcode
+//   byte 1     dest, the register that's written
+//   byte 2, 3  left and right, the registers that are read
+//   byte 4..8  constant, which is signed and little-endian
+//
+// A field that an instruction doesn't use has to be 0. As r0 always holds 0, the core can then read
+// both registers of every instruction without asking what it is.
+
+pub module
+
+must not panic
+
+pub const register_count = 32
+pub const instruction_size = 8
+
+pub type Register = u8 where it < register_count
+
+// The operands that an instruction takes.
+pub table Form | has_dest: Bool | has_left: Bool | has_right: Bool | has_target: Bool {
+  bare         | false          | false          | false           | false
+  arithmetic   | true           | true           | true            | false
+  load         | true           | false          | true            | false
+  store        | false          | true           | true            | false
+  jump         | false          | false          | false           | true
+  branch       | false          | true           | true            | true
+}
+
+pub table Op         | code: u8 | mnemonic: Str | form: Form {
+  halt               | 0x01     | "halt"        | :bare
+  nop                | 0x02     | "nop"         | :bare
+  add                | 0x10     | "add"         | :arithmetic
+  subtract           | 0x11     | "sub"         | :arithmetic
+  multiply           | 0x12     | "mul"         | :arithmetic
+  bit_and            | 0x13     | "and"         | :arithmetic
+  bit_or             | 0x14     | "or"          | :arithmetic
+  bit_xor            | 0x15     | "xor"         | :arithmetic
+  shift_left         | 0x16     | "shl"         | :arithmetic
+  shift_right        | 0x17     | "shr"         | :arithmetic
+  shift_right_signed | 0x18     | "sar"         | :arithmetic
+  load1              | 0x20     | "ld1"         | :load
+  load2              | 0x21     | "ld2"         | :load
+  load4              | 0x22     | "ld4"         | :load
+  load8              | 0x23     | "ld8"         | :load
+  store1             | 0x30     | "st1"         | :store
+  store2             | 0x31     | "st2"         | :store
+  store4             | 0x32     | "st4"         | :store
+  store8             | 0x33     | "st8"         | :store
+  jump               | 0x40     | "jmp"         | :jump
+  if_equal           | 0x41     | "beq"         | :branch
+  if_not_equal       | 0x42     | "bne"         | :branch
+  if_less            | 0x43     | "blt"         | :branch
+  if_less_unsigned   | 0x44     | "bltu"        | :branch
+}
+
+// Arithmetic works on left and right + constant, and a load or a store has right + constant as its
+// address. In a form that has a target, the constant is the index of an instruction.
+pub data Instruction {
+  op: Op,
+  dest: Register = 0,
+  left: Register = 0,
+  right: Register = 0,
+  constant: i32 = 0,
+}
+
+pub table Flaw     | description: Str {
+  truncated        | "is cut short"
+  unknown_opcode   | "has an unknown opcode"
+  unknown_register | "names a register above r31"
+  writes_r0        | "writes to r0"
+  unused_field     | "has an unused field that isn't 0"
+  bad_target       | "jumps outside the program"
+}
+
+// `at` is the index of the instruction.
+pub data BadProgram { at: Int, flaw: Flaw }
+
+BadProgram is Shown {
+  fn text(self) -> Text { "instruction {@at} {@flaw.description}" }
+}
+
+const op_by_code: List<Op?> = List.filled_by(256, code => op_with_code(code))
+
+fn op_with_code(code: Int) -> Op? {
+  for op in Op.all {
+    if op.code == code { return op }
+  }
+
+  none
+}
+
+// Returns what's wrong with this instruction, in a program that has `count` of them.
+pub fn Instruction.flaw(self, count: Int) -> Flaw? {
+  form = @op.form
+  if form.has_dest and @dest == 0 { return :writes_r0 }
+  if form.has_target and not (0 <= @constant < count) { return :bad_target }
+
+  has_stray_field = (not form.has_dest and @dest != 0)
+    or (not form.has_left and @left != 0)
+    or (not form.has_right and @right != 0)
+    or (form == :bare and @constant != 0)
+
+  if has_stray_field { :unused_field } else { none }
+}
+
+// Writes instructions as program bytes. Any flaw in them is reported when the bytes are decoded.
+pub fn encode(program: [Instruction]) -> List<u8> {
+  var code = List<u8>()
+  for instruction in program {
+    code.extend([instruction.op.code, instruction.dest, instruction.left, instruction.right])
+    code.put_le32(u32.wrap(instruction.constant))
+  }
+
+  code
+}
+
+pub fn decode(code: [u8]) -> List<Instruction> fails BadProgram {
+  count = code.size / instruction_size
+  if code.size % instruction_size != 0 { fail BadProgram { at: count, flaw: :truncated } }
+
+  var program = List<Instruction>()
+  for at in 0..count {
+    bytes = code[at * instruction_size..(at + 1) * instruction_size]
+    op = op_by_code[bytes[0]] else fail BadProgram { at, flaw: :unknown_opcode }
+    instruction = Instruction {
+      op,
+      dest: decode_register(bytes[1], at),
+      left: decode_register(bytes[2], at),
+      right: decode_register(bytes[3], at),
+      constant: i32.wrap(bytes.load_le32(4)),
+    }
+
+    if instruction.flaw(count) is some(flaw) { fail BadProgram { at, flaw } }
+    program.push(instruction)
+  }
+
+  program
+}
+
+fn decode_register(byte: u8, at: Int) -> Register fails BadProgram {
+  Register.of(byte) else fail BadProgram { at, flaw: :unknown_register }
+}
