@@ -1,0 +1,40 @@
+// The bytes of memory that one load or store touches.
+
+pub const max_width = 8
+
+pub type Width = Int where it == 1 or it == 2 or it == 4 or it == max_width
+
+// The start is an offset into memory, and not an address. It needn't be aligned.
+pub data Span { start: Size, width: Width }
+
+// Finds an access in a memory that's mapped at `base`, unless any of its bytes is outside.
+pub inline fn Span.locate(address: u64, width: Width, base: u64, memory_size: Size) -> Span? {
+  start = address -% base
+  if start > memory_size - width { none } else { Span { start: Int(start), width } }
+}
+
+pub fn Span.end(self) -> Int { @start + @width }
+
+// Reads a little-endian number, and extends it with zeros.
+pub inline fn Span.load(self, memory: [u8]) -> u64 {
+  require @end() <= memory.size
+
+  match @width {
+    1 => u64(memory[@start])
+    2 => u64(memory.load_le16(@start))
+    4 => u64(memory.load_le32(@start))
+    else => memory.load_le64(@start)
+  }
+}
+
+// Writes as many of the number's low bytes as fit.
+pub inline fn Span.store(self, edit memory: [u8], number: u64) {
+  require @end() <= memory.size
+
+  match @width {
+    1 => memory[@start] = u8.wrap(number)
+    2 => memory.store_le16(@start, u16.wrap(number))
+    4 => memory.store_le32(@start, u32.wrap(number))
+    else => memory.store_le64(@start, number)
+  }
+}

@@ -1,0 +1,81 @@
+// The instructions that any processor has.
+
+import ../earlyload { BadProgram, Options, run }
+import ./helpers { assemble_lines, counting_memory, run_lines }
+
+const all_ones = u64.max_value()
+
+fn computes(mnemonic: Str, left: u64, right: u64, expected: u64) -> Bool {
+  run_lines(["{mnemonic} r3, r1, r2", "halt"], [left, right]).registers[3] == expected
+}
+
+test "arithmetic wraps, and a shift uses the low six bits of its count" {
+  expect computes("add", all_ones, 3, 2)
+  expect computes("sub", 2, 3, all_ones)
+  expect computes("mul", all_ones, 2, all_ones - 1)
+  expect computes("and", 12, 10, 8)
+  expect computes("or", 12, 10, 14)
+  expect computes("xor", 12, 10, 6)
+  expect computes("shl", all_ones, 65, all_ones - 1)
+  expect computes("shr", all_ones, 126, 3)
+  expect computes("sar", all_ones - 7, 66, all_ones - 1)
+}
+
+fn is_taken(mnemonic: Str, left: u64, right: u64) -> Bool {
+  run_lines(["{mnemonic} r1, r2, taken", "halt", "taken: halt"], [left, right]).at == 2
+}
+
+test is_taken {
+  "beq", 4, 4         => true
+  "beq", 4, 5         => false
+  "bne", 4, 4         => false
+  "bne", 4, 5         => true
+  "blt", all_ones, 0  => true
+  "blt", 4, 4         => false
+  "bltu", all_ones, 0 => false
+  "bltu", 4, 4        => false
+  "bltu", 4, 5        => true
+}
+
+test "loads and stores are little-endian, and needn't be aligned" {
+  width = each(1, 2, 4, 8)
+  var memory = counting_memory(), expected = counting_memory()
+  for index in 0..width { expected[3 + index] = u8(33 + index) }
+
+  code = assemble_lines(["ld{width} r2, [r1+1]", "st{width} [r1-29], r2", "halt"])
+  outcome = run(code, edit memory, [0x1020])
+  expect outcome.registers[2] == 0x2827_2625_2423_2221 & (all_ones >> (64 - 8 * width))
+  expect outcome.ending == :halted and memory == expected
+}
+
+test "an access traps if any of its bytes is outside memory, and changes nothing" {
+  address: u64 = each(0, 0xfff, 0x1039, 0x1040, all_ones)
+  expect run_lines(["ld8 r2, [r1]"], [address]).ending == :trapped(:bad_load(address))
+
+  var memory = counting_memory()
+  outcome = run(assemble_lines(["nop", "st8 [r1], r1"]), edit memory, [address])
+  expect outcome.ending == :trapped(:bad_store(address))
+  expect outcome.at == 1 and memory == counting_memory()
+}
+
+test "memory can be mapped anywhere, up to its last byte" {
+  base: u64 = each(0, 0x7fff_0000_0001, all_ones - 63)
+  outcome = run_lines(["ld1 r2, [r1+63]", "halt"], [base], Options { memory_base: base })
+  expect outcome.registers[2] == 63
+}
+
+test "a program that doesn't halt runs off its end, or out of steps" {
+  expect run_lines([]).ending == :trapped(:ran_off_end)
+  expect run_lines(["nop"]).ending == :trapped(:ran_off_end)
+
+  outcome = run_lines(["again: add r1, r1, 1", "jmp again"])
+  expect outcome.ending == :out_of_steps
+  expect outcome.registers[1] == 500
+}
+
+test "a flawed program is refused before any of it runs" {
+  var memory = counting_memory()
+  code = assemble_lines(["st8 [0x1000], r0", "halt"]) + [0x01]
+  expect run(code, edit memory) fails BadProgram { at: 2, flaw: :truncated }
+  expect memory == counting_memory()
+}
