@@ -8,21 +8,27 @@ pub data Options {
   memory_base: u64 = 0x1000,
 }
 
-pub type Trap = bad_load(u64) | bad_store(u64) | ran_off_end
+// An early load that failed: the index of its instruction, and the address that it tried.
+pub data Fault { at: Int, address: u64 }
+
+// What a register holds. A mark has no number, so there's nothing in it that could be stored.
+pub type Value = number(u64) | marked(Fault)
+
+pub type Trap = bad_load(u64) | bad_store(u64) | used_mark(Fault) | ran_off_end
 
 pub type Ending = halted | trapped(Trap) | out_of_steps
 
 pub type Core {
   memory_base: u64,
   pub readonly at: Int = 0,  // The index of the next instruction.
-  pub readonly registers: [u64; register_count],
+  pub readonly registers: [Value; register_count],
 }
 
 pub fn Core.new(arguments: [u64], options: Options) -> Core {
   require arguments.size < register_count
 
-  var registers = [u64(0); register_count]
-  for index, argument in arguments { registers[index + 1] = argument }
+  var registers = [Value.number(0); register_count]
+  for index, argument in arguments { registers[index + 1] = :number(argument) }
   Core { memory_base: options.memory_base, registers }
 }
 
@@ -30,7 +36,19 @@ pub fn Core.new(arguments: [u64], options: Options) -> Core {
 // program changes neither the registers nor memory, and `at` stays on it.
 pub inline fn Core.step(edit self, program: [Instruction], edit memory: [u8]) -> Ending? {
   instruction = program.get(@at) else return :trapped(:ran_off_end)
-  @execute(instruction, @registers[instruction.left], @registers[instruction.right], edit memory)
+  match (@registers[instruction.left], @registers[instruction.right]) {
+    (:number(left), :number(right)) => @execute(instruction, left, right, edit memory)
+    (:marked(fault), _) | (_, :marked(fault)) => @execute_marked(instruction, fault)
+  }
+}
+
+// Runs an instruction that has a marked operand. It isn't given the memory.
+inline fn Core.execute_marked(edit self, instruction: Instruction, fault: Fault) -> Ending? {
+  if instruction.op.form == :arithmetic or instruction.op.is_early_load() {
+    @write(instruction.dest, :marked(fault))
+  } else {
+    :trapped(:used_mark(fault))
+  }
 }
 
 inline fn Core.execute(
@@ -59,6 +77,10 @@ inline fn Core.execute(
     :load2 => @load(dest, operand, 2, memory)
     :load4 => @load(dest, operand, 4, memory)
     :load8 => @load(dest, operand, 8, memory)
+    :early1 => @load_early(dest, operand, 1, memory)
+    :early2 => @load_early(dest, operand, 2, memory)
+    :early4 => @load_early(dest, operand, 4, memory)
+    :early8 => @load_early(dest, operand, 8, memory)
     :store1 => @store(left, operand, 1, edit memory)
     :store2 => @store(left, operand, 2, edit memory)
     :store4 => @store(left, operand, 4, edit memory)
@@ -82,6 +104,19 @@ inline fn Core.load(
   @set(dest, span.load(memory))
 }
 
+inline fn Core.load_early(
+  edit self,
+  dest: Register,
+  address: u64,
+  width: Width,
+  memory: [u8],
+) -> Ending? {
+  span =
+    @locate(address, width, memory) else return @write(dest, :marked(Fault { at: @at, address }))
+
+  @set(dest, span.load(memory))
+}
+
 inline fn Core.store(
   edit self,
   number: u64,
@@ -99,7 +134,11 @@ inline fn Core.locate(self, address: u64, width: Width, memory: [u8]) -> Span? {
 }
 
 inline fn Core.set(edit self, dest: Register, number: u64) -> Ending? {
-  @registers[dest] = number
+  @write(dest, :number(number))
+}
+
+inline fn Core.write(edit self, dest: Register, value: Value) -> Ending? {
+  @registers[dest] = value
   @advance()
 }
 

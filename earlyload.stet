@@ -8,13 +8,15 @@ import ./instruction { Instruction, decode, register_count }
 
 pub type BadProgram = instruction.BadProgram
 pub type Ending = core.Ending
+pub type Fault = core.Fault
 pub type Options = core.Options
 pub type Trap = core.Trap
+pub type Value = core.Value
 
 pub data Outcome {
   ending: Ending,
   at: Int,  // The index of the instruction that halted or trapped, or else of the next one.
-  registers: [u64; register_count],
+  registers: [Value; register_count],
 }
 
 // Runs program bytes from their first instruction, with the arguments in r1, r2 and so on. Stores

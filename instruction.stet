@@ -43,6 +43,10 @@ pub table Op         | code: u8 | mnemonic: Str | form: Form {
   load2              | 0x21     | "ld2"         | :load
   load4              | 0x22     | "ld4"         | :load
   load8              | 0x23     | "ld8"         | :load
+  early1             | 0x28     | "lde1"        | :load
+  early2             | 0x29     | "lde2"        | :load
+  early4             | 0x2a     | "lde4"        | :load
+  early8             | 0x2b     | "lde8"        | :load
   store1             | 0x30     | "st1"         | :store
   store2             | 0x31     | "st2"         | :store
   store4             | 0x32     | "st4"         | :store
@@ -53,6 +57,8 @@ pub table Op         | code: u8 | mnemonic: Str | form: Form {
   if_less            | 0x43     | "blt"         | :branch
   if_less_unsigned   | 0x44     | "bltu"        | :branch
 }
+
+pub fn Op.is_early_load(self) -> Bool { self is :early1 | :early2 | :early4 | :early8 }
 
 // Arithmetic works on left and right + constant, and a load or a store has right + constant as its
 // address. In a form that has a target, the constant is the index of an instruction.

@@ -6,7 +6,7 @@ import ./helpers { assemble_lines, counting_memory, run_lines }
 const all_ones = u64.max_value()
 
 fn computes(mnemonic: Str, left: u64, right: u64, expected: u64) -> Bool {
-  run_lines(["{mnemonic} r3, r1, r2", "halt"], [left, right]).registers[3] == expected
+  run_lines(["{mnemonic} r3, r1, r2", "halt"], [left, right]).registers[3] == :number(expected)
 }
 
 test "arithmetic wraps, and a shift uses the low six bits of its count" {
@@ -44,7 +44,7 @@ test "loads and stores are little-endian, and needn't be aligned" {
 
   code = assemble_lines(["ld{width} r2, [r1+1]", "st{width} [r1-29], r2", "halt"])
   outcome = run(code, edit memory, [0x1020])
-  expect outcome.registers[2] == 0x2827_2625_2423_2221 & (all_ones >> (64 - 8 * width))
+  expect outcome.registers[2] == :number(0x2827_2625_2423_2221 & (all_ones >> (64 - 8 * width)))
   expect outcome.ending == :halted and memory == expected
 }
 
@@ -61,7 +61,7 @@ test "an access traps if any of its bytes is outside memory, and changes nothing
 test "memory can be mapped anywhere, up to its last byte" {
   base: u64 = each(0, 0x7fff_0000_0001, all_ones - 63)
   outcome = run_lines(["ld1 r2, [r1+63]", "halt"], [base], Options { memory_base: base })
-  expect outcome.registers[2] == 63
+  expect outcome.registers[2] == :number(63)
 }
 
 test "a program that doesn't halt runs off its end, or out of steps" {
@@ -70,7 +70,7 @@ test "a program that doesn't halt runs off its end, or out of steps" {
 
   outcome = run_lines(["again: add r1, r1, 1", "jmp again"])
   expect outcome.ending == :out_of_steps
-  expect outcome.registers[1] == 500
+  expect outcome.registers[1] == :number(500)
 }
 
 test "a flawed program is refused before any of it runs" {
