@@ -15,6 +15,8 @@ pub inline fn Span.locate(address: u64, width: Width, base: u64, memory_size: Si
 
 pub fn Span.end(self) -> Int { @start + @width }
 
+pub fn Span.overlaps(self, other: Span) -> Bool { @start < other.end() and other.start < @end() }
+
 // Reads a little-endian number, and extends it with zeros.
 pub inline fn Span.load(self, memory: [u8]) -> u64 {
   require @end() <= memory.size

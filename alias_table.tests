@@ -1,0 +1,66 @@
+fn word(start: Size) -> Span { Span { start, width: 8 } }
+
+fn shares_a_byte(a: Span, b: Span) -> Bool {
+  for offset in a.start..a.start + a.width {
+    if b.start <= offset < b.start + b.width { return true }
+  }
+
+  false
+}
+
+test "a store removes an entry exactly when they share a byte" {
+  loaded_width: span.Width = each(1, 2, 4, 8)
+  stored_width: span.Width = each(1, 2, 4, 8)
+
+  // These offsets straddle the point where the buckets start over.
+  for loaded_start in 2036..2060 {
+    for stored_start in 2036..2060 {
+      loaded = Span { start: loaded_start, width: loaded_width }
+      stored = Span { start: stored_start, width: stored_width }
+      var aliases = AliasTable(1)
+      aliases.watch(31, loaded)
+      aliases.note_store(stored)
+      expect aliases.status(31)
+        == if shares_a_byte(loaded, stored) { :overwritten } else { :watched }
+    }
+  }
+}
+
+test "a store to another word in the same bucket removes nothing" {
+  var aliases = AliasTable(2)
+  aliases.watch(1, word(0))
+  aliases.note_store(word(bucket_count * 8))
+  expect aliases.status(1) == :watched
+}
+
+test "a full table evicts its oldest entry, and loading again makes an entry new" {
+  var aliases = AliasTable(2)
+  aliases.watch(1, word(0))
+  aliases.watch(2, word(8))
+  aliases.watch(1, word(16))
+  expect aliases.status(2) == :watched
+
+  aliases.watch(3, word(24))
+  expect aliases.status(2) == :evicted
+  expect aliases.status(1) == :watched and aliases.status(3) == :watched
+}
+
+test "an entry that's forgotten or overwritten leaves room" {
+  var aliases = AliasTable(2)
+  aliases.watch(1, word(0))
+  aliases.watch(2, word(8))
+  aliases.forget(2)
+  aliases.watch(3, word(16))
+  aliases.note_store(word(16))
+  aliases.watch(4, word(24))
+  expect aliases.status(1) == :watched and aliases.status(2) == :unwatched
+}
+
+test "the largest table holds every register, and one store can empty it" {
+  var aliases = AliasTable(31)
+  for register in 1..32 { aliases.watch(u8(register), word(register % 8)) }
+  for register in 1..32 { expect aliases.status(u8(register)) == :watched }
+
+  aliases.note_store(Span { start: 7, width: 1 })
+  for register in 1..32 { expect aliases.status(u8(register)) == :overwritten }
+}
