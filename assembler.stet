@@ -112,6 +112,10 @@ fn parse_instruction(text: Str, listing: Listing) -> Instruction fails Mistake {
       instruction.right = parse_register(right)
       instruction.constant = listing.target(label)
     }
+    (:check, [left, label]) => {
+      instruction.left = parse_register(left)
+      instruction.constant = listing.target(label)
+    }
     else => fail :wrong_operand_count
   }
 

@@ -1,11 +1,15 @@
 // The processor's state, and what each instruction does to it.
 
+import ./alias_table { AliasTable, Capacity }
 import ./instruction { Instruction, Register, register_count }
 import ./span { Span, Width }
 
 pub data Options {
   // The address of memory's first byte. By default, a null pointer is a bad address.
   memory_base: u64 = 0x1000,
+
+  // How many early loads the alias table can watch at once.
+  table_entries: Capacity = 8,
 }
 
 // An early load that failed: the index of its instruction, and the address that it tried.
@@ -22,6 +26,7 @@ pub type Core {
   memory_base: u64,
   pub readonly at: Int = 0,  // The index of the next instruction.
   pub readonly registers: [Value; register_count],
+  aliases: AliasTable,
 }
 
 pub fn Core.new(arguments: [u64], options: Options) -> Core {
@@ -29,7 +34,7 @@ pub fn Core.new(arguments: [u64], options: Options) -> Core {
 
   var registers = [Value.number(0); register_count]
   for index, argument in arguments { registers[index + 1] = :number(argument) }
-  Core { memory_base: options.memory_base, registers }
+  Core { memory_base: options.memory_base, registers, aliases: AliasTable(options.table_entries) }
 }
 
 // Runs the next instruction, and returns none if the program goes on. An instruction that ends the
@@ -46,6 +51,8 @@ pub inline fn Core.step(edit self, program: [Instruction], edit memory: [u8]) ->
 inline fn Core.execute_marked(edit self, instruction: Instruction, fault: Fault) -> Ending? {
   if instruction.op.form == :arithmetic or instruction.op.is_early_load() {
     @write(instruction.dest, :marked(fault))
+  } else if instruction.op.form == :check {
+    @branch(true, instruction.constant)
   } else {
     :trapped(:used_mark(fault))
   }
@@ -90,6 +97,8 @@ inline fn Core.execute(
     :if_not_equal => @branch(left != right, target)
     :if_less => @branch(Int.wrap(left) < Int.wrap(right), target)
     :if_less_unsigned => @branch(left < right, target)
+    :check | :check_and_clear => @check(instruction)
+    :if_marked => @advance()
   }
 }
 
@@ -114,7 +123,9 @@ inline fn Core.load_early(
   span =
     @locate(address, width, memory) else return @write(dest, :marked(Fault { at: @at, address }))
 
-  @set(dest, span.load(memory))
+  @registers[dest] = :number(span.load(memory))
+  @aliases.watch(dest, span)
+  @advance()
 }
 
 inline fn Core.store(
@@ -126,6 +137,14 @@ inline fn Core.store(
 ) -> Ending? {
   span = @locate(address, width, memory) else return :trapped(:bad_store(address))
   span.store(edit memory, number)
+  @aliases.note_store(span)
+  @advance()
+}
+
+// A check passes only if the table vouches for the register, so any doubt leads to recovery.
+inline fn Core.check(edit self, instruction: Instruction) -> Ending? {
+  if @aliases.status(instruction.left) != :watched { return @branch(true, instruction.constant) }
+  if instruction.op == :check_and_clear { @aliases.forget(instruction.left) }
   @advance()
 }
 
@@ -139,6 +158,7 @@ inline fn Core.set(edit self, dest: Register, number: u64) -> Ending? {
 
 inline fn Core.write(edit self, dest: Register, value: Value) -> Ending? {
   @registers[dest] = value
+  @aliases.forget(dest)
   @advance()
 }
 

@@ -5,6 +5,9 @@ pub module
 
 import ./core { Core }
 import ./instruction { Instruction, decode, register_count }
+import ./alias_table
+
+pub type Capacity = alias_table.Capacity
 
 pub type BadProgram = instruction.BadProgram
 pub type Ending = core.Ending

@@ -25,6 +25,7 @@ pub table Form | has_dest: Bool | has_left: Bool | has_right: Bool | has_target:
   store        | false          | true           | true            | false
   jump         | false          | false          | false           | true
   branch       | false          | true           | true            | true
+  check        | false          | true           | false           | true
 }
 
 pub table Op         | code: u8 | mnemonic: Str | form: Form {
@@ -56,6 +57,9 @@ pub table Op         | code: u8 | mnemonic: Str | form: Form {
   if_not_equal       | 0x42     | "bne"         | :branch
   if_less            | 0x43     | "blt"         | :branch
   if_less_unsigned   | 0x44     | "bltu"        | :branch
+  check              | 0x50     | "chk"         | :check
+  check_and_clear    | 0x51     | "chk.clr"     | :check
+  if_marked          | 0x52     | "bmark"       | :check
 }
 
 pub fn Op.is_early_load(self) -> Bool { self is :early1 | :early2 | :early4 | :early8 }
