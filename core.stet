@@ -2,6 +2,7 @@
 
 import ./alias_table { AliasTable, Capacity }
 import ./instruction { Instruction, Register, register_count }
+import ./pipeline { Cause, Costs, Pipeline }
 import ./span { Span, Width }
 
 pub data Options {
@@ -10,6 +11,12 @@ pub data Options {
 
   // How many early loads the alias table can watch at once.
   table_entries: Capacity = 8,
+
+  // How many cycles an instruction stalls if it reads the value that the one before it loaded.
+  load_delay: u16 = 4,
+
+  // How many cycles a check loses by jumping to recovery code.
+  recovery_penalty: u16 = 10,
 }
 
 // An early load that failed: the index of its instruction, and the address that it tried.
@@ -27,6 +34,7 @@ pub type Core {
   pub readonly at: Int = 0,  // The index of the next instruction.
   pub readonly registers: [Value; register_count],
   aliases: AliasTable,
+  pipeline: Pipeline,
 }
 
 pub fn Core.new(arguments: [u64], options: Options) -> Core {
@@ -34,13 +42,21 @@ pub fn Core.new(arguments: [u64], options: Options) -> Core {
 
   var registers = [Value.number(0); register_count]
   for index, argument in arguments { registers[index + 1] = :number(argument) }
-  Core { memory_base: options.memory_base, registers, aliases: AliasTable(options.table_entries) }
+  Core {
+    memory_base: options.memory_base,
+    registers,
+    aliases: AliasTable(options.table_entries),
+    pipeline: Pipeline(options.load_delay, options.recovery_penalty),
+  }
 }
+
+pub fn Core.costs(self) -> Costs { @pipeline.costs() }
 
 // Runs the next instruction, and returns none if the program goes on. An instruction that ends the
 // program changes neither the registers nor memory, and `at` stays on it.
 pub inline fn Core.step(edit self, program: [Instruction], edit memory: [u8]) -> Ending? {
   instruction = program.get(@at) else return :trapped(:ran_off_end)
+  @pipeline.issue(instruction.left, instruction.right)
   match (@registers[instruction.left], @registers[instruction.right]) {
     (:number(left), :number(right)) => @execute(instruction, left, right, edit memory)
     (:marked(fault), _) | (_, :marked(fault)) => @execute_marked(instruction, fault)
@@ -52,7 +68,7 @@ inline fn Core.execute_marked(edit self, instruction: Instruction, fault: Fault)
   if instruction.op.form == :arithmetic or instruction.op.is_early_load() {
     @write(instruction.dest, :marked(fault))
   } else if instruction.op.form == :check {
-    @branch(true, instruction.constant)
+    @recover(:marked, instruction.constant)
   } else {
     :trapped(:used_mark(fault))
   }
@@ -98,7 +114,8 @@ inline fn Core.execute(
     :if_less => @branch(Int.wrap(left) < Int.wrap(right), target)
     :if_less_unsigned => @branch(left < right, target)
     :check | :check_and_clear => @check(instruction)
-    :if_marked => @advance()
+    :if_marked => @pass_check()
+    :resume => @resume(target)
   }
 }
 
@@ -110,7 +127,10 @@ inline fn Core.load(
   memory: [u8],
 ) -> Ending? {
   span = @locate(address, width, memory) else return :trapped(:bad_load(address))
-  @set(dest, span.load(memory))
+  @registers[dest] = :number(span.load(memory))
+  @aliases.forget(dest)
+  @pipeline.start_load(dest, :ordinary)
+  @advance()
 }
 
 inline fn Core.load_early(
@@ -125,6 +145,7 @@ inline fn Core.load_early(
 
   @registers[dest] = :number(span.load(memory))
   @aliases.watch(dest, span)
+  @pipeline.start_load(dest, :early)
   @advance()
 }
 
@@ -143,9 +164,31 @@ inline fn Core.store(
 
 // A check passes only if the table vouches for the register, so any doubt leads to recovery.
 inline fn Core.check(edit self, instruction: Instruction) -> Ending? {
-  if @aliases.status(instruction.left) != :watched { return @branch(true, instruction.constant) }
-  if instruction.op == :check_and_clear { @aliases.forget(instruction.left) }
+  target = instruction.constant
+  match @aliases.status(instruction.left) {
+    :overwritten => @recover(:overwritten, target)
+    :evicted => @recover(:evicted, target)
+    :unwatched => @recover(:unwatched, target)
+    :watched => {
+      if instruction.op == :check_and_clear { @aliases.forget(instruction.left) }
+      @pass_check()
+    }
+  }
+}
+
+inline fn Core.pass_check(edit self) -> Ending? {
+  @pipeline.pass_check()
   @advance()
+}
+
+inline fn Core.recover(edit self, cause: Cause, target: i32) -> Ending? {
+  @pipeline.start_recovery(cause)
+  @branch(true, target)
+}
+
+inline fn Core.resume(edit self, target: i32) -> Ending? {
+  @pipeline.end_recovery()
+  @branch(true, target)
 }
 
 inline fn Core.locate(self, address: u64, width: Width, memory: [u8]) -> Span? {
@@ -159,6 +202,7 @@ inline fn Core.set(edit self, dest: Register, number: u64) -> Ending? {
 inline fn Core.write(edit self, dest: Register, value: Value) -> Ending? {
   @registers[dest] = value
   @aliases.forget(dest)
+  @pipeline.cancel_load(dest)
   @advance()
 }
 

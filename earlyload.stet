@@ -3,16 +3,18 @@
 
 pub module
 
+import ./alias_table
 import ./core { Core }
 import ./instruction { Instruction, decode, register_count }
-import ./alias_table
-
-pub type Capacity = alias_table.Capacity
+import ./pipeline
 
 pub type BadProgram = instruction.BadProgram
+pub type Capacity = alias_table.Capacity
+pub type Costs = pipeline.Costs
 pub type Ending = core.Ending
 pub type Fault = core.Fault
 pub type Options = core.Options
+pub type Recoveries = pipeline.Recoveries
 pub type Trap = core.Trap
 pub type Value = core.Value
 
@@ -20,6 +22,7 @@ pub data Outcome {
   ending: Ending,
   at: Int,  // The index of the instruction that halted or trapped, or else of the next one.
   registers: [Value; register_count],
+  costs: Costs,
 }
 
 // Runs program bytes from their first instruction, with the arguments in r1, r2 and so on. Stores
@@ -36,7 +39,7 @@ pub fn run(
   program = decode(code)
   var processor = Core(arguments, options)
   ending = run_to_end(edit processor, program, edit memory, max_steps)
-  Outcome { ending, at: processor.at, registers: processor.registers }
+  Outcome { ending, at: processor.at, registers: processor.registers, costs: processor.costs() }
 }
 
 fn run_to_end(

@@ -60,6 +60,7 @@ pub table Op         | code: u8 | mnemonic: Str | form: Form {
   check              | 0x50     | "chk"         | :check
   check_and_clear    | 0x51     | "chk.clr"     | :check
   if_marked          | 0x52     | "bmark"       | :check
+  resume             | 0x53     | "resume"      | :jump
 }
 
 pub fn Op.is_early_load(self) -> Bool { self is :early1 | :early2 | :early4 | :early8 }
