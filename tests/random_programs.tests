@@ -1,0 +1,75 @@
+// Compares the processor with the plain model, on random programs.
+
+import random { Rng }
+import ../earlyload { Capacity, Options, run }
+import ../instruction { Instruction, Op, Register, encode }
+import ./model { run_model }
+
+// r1 starts as a pointer to memory. There are few others, so that instructions often share them.
+const pointer: Register = 1
+const scratch: [Register; 5] = [2, 3, 4, 16, 31]
+
+// Accesses go to two small areas, which share the alias table's buckets. The second ends memory.
+const far_area = 2048
+const area_size = 24
+
+fn pick<T: Copy>(edit rng: Rng, choices: [T]) -> T { choices[rng.below(choices.size)] }
+
+fn random_op(edit rng: Rng) -> Op {
+  match rng.below(8) {
+    0 | 1 => pick(edit rng, [Op.early1, :early2, :early4, :early8])
+    2 | 3 => pick(edit rng, [Op.check, :check_and_clear])
+    4 => pick(edit rng, [Op.store1, :store2, :store4, :store8])
+    else => pick(edit rng, Op.all)
+  }
+}
+
+fn random_instruction(edit rng: Rng, at: Int, count: Int) -> Instruction {
+  var made = Instruction { op: random_op(edit rng) }
+  form = made.op.form
+  if form.has_dest { made.dest = pick(edit rng, scratch) }
+  if form.has_left { made.left = pick(edit rng, scratch) }
+  if form.has_right { made.right = pick(edit rng, scratch) }
+  if form == :arithmetic { made.constant = i32.wrap(rng.next()) }
+
+  // Most targets are just ahead, so that a run isn't caught in its first loop.
+  if form.has_target {
+    made.constant = i32((at + 1 + rng.below(if rng.chance(0.05) { count } else { 3 })) % count)
+  }
+
+  // Most addresses are good, and the bad ones are mostly given to early loads.
+  if form is :load | :store and rng.chance(if made.op.is_early_load() { 0.95 } else { 0.99 }) {
+    made.right = pointer
+    made.constant = i32(pick(edit rng, [0, far_area]) + rng.below(area_size - 6))
+  }
+
+  made
+}
+
+fn expect_agreement(edit rng: Rng, options: Options) {
+  count = 1 + rng.below(60)
+  var program = List<Instruction>()
+  for at in 0..count { program.push(random_instruction(edit rng, at, count)) }
+
+  code = encode(program)
+  arguments = [options.memory_base, rng.next(), rng.next()]
+  var memory = rng.bytes(far_area + area_size)
+  var model_memory = copy memory
+  expected = run_model(code, edit model_memory, arguments, options, 150)
+  expect run(code, edit memory, arguments, options, max_steps: 150) == expected
+  expect memory == model_memory
+}
+
+test "the processor agrees with the plain model" (seed: u64, memory_base: u64) {
+  var rng = random.new(seed)
+  for table_entries in [1, 2, 3, 4, 31] {
+    options = Options {
+      memory_base,
+      table_entries,
+      load_delay: u16(rng.below(9)),
+      recovery_penalty: u16(rng.below(5)),
+    }
+
+    for _ in 0..3 { expect_agreement(edit rng, options) }
+  }
+}
