@@ -4,6 +4,7 @@
 // hashed into buckets, and each bucket has a bit for each register whose entry touches one of its
 // words. A store reads two buckets, and compares bytes only with the entries that it finds there.
 
+import ./age_order { AgeOrder }
 import ./instruction { Register, register_count }
 import ./span { Span, max_width }
 
@@ -18,6 +19,7 @@ pub type Status = watched | overwritten | evicted | unwatched
 pub type AliasTable {
   capacity: Capacity,
   watched: RegisterSet = 0,
+  ages: AgeOrder = AgeOrder(),  // Has the same registers as `watched`.
   buckets: [RegisterSet; bucket_count] = [0; bucket_count],
 
   // A register's last span stays here and in the buckets until its next early load.
@@ -25,10 +27,6 @@ pub type AliasTable {
 
   // Why each register that isn't in `watched` has no entry.
   absences: [Absence; register_count] = [:unwatched; register_count],
-
-  // Entries are numbered as they're made, so that the oldest can be found.
-  serials: [Int; register_count] = [0; register_count],
-  next_serial: Int = 0,
 }
 
 type Absence = Status where it != :watched
@@ -44,8 +42,8 @@ pub fn AliasTable.status(self, register: Register) -> Status {
 
 // Gives a register a new entry in place of any that it had. A full table evicts its oldest.
 pub fn AliasTable.watch(edit self, register: Register, span: Span) {
-  @watched &= ~only(register)
-  if @watched.count_ones() >= @capacity { @remove(@oldest(), :evicted) }
+  @forget(register)
+  if @watched.count_ones() >= @capacity { @remove(@ages.oldest(), :evicted) }
 
   previous = @spans[register]
   @buckets[first_bucket(previous)] &= ~only(register)
@@ -55,8 +53,7 @@ pub fn AliasTable.watch(edit self, register: Register, span: Span) {
 
   @spans[register] = span
   @watched |= only(register)
-  @serials[register] = @next_serial
-  @next_serial += 1
+  @ages.add(register)
 }
 
 // Frees a register's entry, if it has one.
@@ -73,21 +70,12 @@ pub inline fn AliasTable.note_store(edit self, stored: Span) {
 }
 
 fn AliasTable.remove(edit self, register: Register, absence: Absence) {
-  @watched &= ~only(register)
-  @absences[register] = absence
-}
-
-fn AliasTable.oldest(self) -> Register {
-  require @watched != 0
-
-  var oldest = lowest(@watched), rest = @watched
-  while rest != 0 {
-    register = lowest(rest)
-    if @serials[register] < @serials[oldest] { oldest = register }
-    rest &= rest - 1
+  if has(@watched, register) {
+    @watched &= ~only(register)
+    @ages.remove(register)
   }
 
-  oldest
+  @absences[register] = absence
 }
 
 // No span is wider than a word, so it touches only the words of its first and last bytes.

@@ -2,7 +2,7 @@
 
 pub const max_width = 8
 
-pub type Width = Int where it == 1 or it == 2 or it == 4 or it == max_width
+pub type Width = Int where 1 <= it <= max_width and it is 1 | 2 | 4 | 8
 
 // The start is an offset into memory, and not an address. It needn't be aligned.
 pub data Span { start: Size, width: Width }

@@ -6,7 +6,7 @@ import ../earlyload { Capacity, Options, run }
 const steps = 100_000_000
 
 // Has each of the first `count` registers watch a word, `stride` bytes after the one before.
-fn early_loads(count: Int, stride: Int) -> Text {
+fn early_loads(count: Size, stride: Int) -> Text {
   List.filled_by(count, index => "lde8 r{index + 1}, [{(index + 1) * stride}]\n").join("")
 }
 
