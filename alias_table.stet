@@ -28,20 +28,41 @@ pub type AliasTable {
   // Why each register that isn't in `watched` has no entry.
   absences: [Absence; register_count] = [:unwatched; register_count],
 }
+  // A store can't miss an entry by looking only in the buckets.
+  claim every register: Register {
+    if has(@watched, register) {
+      has(@buckets[first_bucket(@spans[register])], register)
+        and has(@buckets[last_bucket(@spans[register])], register)
+    }
+  }
 
 type Absence = Status where it != :watched
 
 // Has a bit for each register.
 type RegisterSet = u32
 
-pub fn AliasTable.new(capacity: Capacity) -> AliasTable { AliasTable { capacity } }
+pub fn AliasTable.new(capacity: Capacity) -> AliasTable {
+  claim every register: Register { result.status(register) == :unwatched }
+
+  AliasTable { capacity }
+}
 
 pub fn AliasTable.status(self, register: Register) -> Status {
   if has(@watched, register) { :watched } else { @absences[register] }
 }
 
+// The bytes that a register's entry watches, if it has one.
+pub spec fn AliasTable.entry(self, register: Register) -> Span? {
+  if @status(register) == :watched { @spans[register] } else { none }
+}
+
 // Gives a register a new entry in place of any that it had. A full table evicts its oldest.
 pub fn AliasTable.watch(edit self, register: Register, span: Span) {
+  claim @entry(register) == span
+  claim every other: Register {
+    other == register or @entry(other) == (old self).entry(other) or @status(other) == :evicted
+  }
+
   @forget(register)
   if @watched.count_ones() >= @capacity { @remove(@ages.oldest(), :evicted) }
 
@@ -57,12 +78,38 @@ pub fn AliasTable.watch(edit self, register: Register, span: Span) {
 }
 
 // Frees a register's entry, if it has one.
-pub fn AliasTable.forget(edit self, register: Register) { @remove(register, :unwatched) }
+pub fn AliasTable.forget(edit self, register: Register) {
+  claim @status(register) == :unwatched
+  claim every other: Register {
+    other == register or @entry(other) == (old self).entry(other)
+  }
+
+  @remove(register, :unwatched)
+}
 
 // Removes the entries that share a byte with a store.
 pub inline fn AliasTable.note_store(edit self, stored: Span) {
+  claim every register: Register {
+    if (old self).entry(register) is some(span) and span.overlaps(stored) {
+      @status(register) == :overwritten
+    } else {
+      @entry(register) == (old self).entry(register)
+    }
+  }
+
   var suspects = (@buckets[first_bucket(stored)] | @buckets[last_bucket(stored)]) & @watched
   while suspects != 0 {
+    invariant @spans == old @spans
+    invariant every each: Register {
+      if has(suspects, each) {
+        has(@watched, each) and has(old @watched, each)
+      } else if has(old @watched, each) and @spans[each].overlaps(stored) {
+        @status(each) == :overwritten
+      } else {
+        has(@watched, each) == has(old @watched, each)
+      }
+    }
+
     register = lowest(suspects)
     if @spans[register].overlaps(stored) { @remove(register, :overwritten) }
     suspects &= suspects - 1

@@ -15,7 +15,16 @@ pub inline fn Span.locate(address: u64, width: Width, base: u64, memory_size: Si
 
 pub fn Span.end(self) -> Int { @start + @width }
 
-pub fn Span.overlaps(self, other: Span) -> Bool { @start < other.end() and other.start < @end() }
+pub fn Span.overlaps(self, other: Span) -> Bool {
+  claim result == any offset: Int { @covers(offset) and other.covers(offset) }
+
+  spec later_start = max(@start, other.start)
+  prove (@covers(later_start) and other.covers(later_start))
+    == (later_start < min(@end(), other.end()))
+  @start < other.end() and other.start < @end()
+}
+
+spec fn Span.covers(self, offset: Int) -> Bool { @start <= offset < @start + @width }
 
 // Reads a little-endian number, and extends it with zeros.
 pub inline fn Span.load(self, memory: [u8]) -> u64 {
