@@ -30,7 +30,7 @@ pub type Trap = bad_load(u64) | bad_store(u64) | used_mark(Fault) | ran_off_end
 pub type Ending = halted | trapped(Trap) | out_of_steps
 
 pub type Core {
-  memory_base: u64,
+  pub readonly memory_base: u64,
   pub readonly at: Int = 0,  // The index of the next instruction.
   pub readonly registers: [Value; register_count],
   aliases: AliasTable,
@@ -39,6 +39,7 @@ pub type Core {
 
 pub fn Core.new(arguments: [u64], options: Options) -> Core {
   require arguments.size < register_count
+  claim every register: Register { result.entry(register) is none }
 
   var registers = [Value.number(0); register_count]
   for index, argument in arguments { registers[index + 1] = :number(argument) }
@@ -52,9 +53,23 @@ pub fn Core.new(arguments: [u64], options: Options) -> Core {
 
 pub fn Core.costs(self) -> Costs { @pipeline.costs() }
 
+// The bytes that the alias table is watching for a register.
+pub spec fn Core.entry(self, register: Register) -> Span? { @aliases.entry(register) }
+
+// Whether each register that has an entry holds what a load of those bytes would read now.
+pub spec fn Core.is_current(self, memory: [u8]) -> Bool {
+  every register: Register {
+    if @entry(register) is some(span) {
+      span.end() <= memory.size and @registers[register] == :number(span.load(memory))
+    }
+  }
+}
+
 // Runs the next instruction, and returns none if the program goes on. An instruction that ends the
 // program changes neither the registers nor memory, and `at` stays on it.
 pub inline fn Core.step(edit self, program: [Instruction], edit memory: [u8]) -> Ending? {
+  claim if (old self).is_current(old memory) { @is_current(memory) }
+
   instruction = program.get(@at) else return :trapped(:ran_off_end)
   @pipeline.issue(instruction.left, instruction.right)
   match (@registers[instruction.left], @registers[instruction.right]) {

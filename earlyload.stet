@@ -48,8 +48,14 @@ fn run_to_end(
   edit memory: [u8],
   max_steps: Size?,
 ) -> Ending {
+  proved require processor.is_current(memory)
+  claim never allocates
+
   var steps = 0
   while steps != max_steps {
+    // This is why a check can trust the table, at any point of any program.
+    invariant processor.is_current(memory)
+
     if processor.step(program, edit memory) is some(ending) { return ending }
     steps += 1
   }

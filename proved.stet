@@ -1,0 +1,127 @@
+// The rules in NOTES.md, as claims about one step of the processor from any state. This file is
+// only here for its proofs, and the package's users can't import it.
+
+import ./core { Core, Ending, Fault }
+import ./instruction { Instruction, Op, Register }
+import ./span { Span }
+
+// Only an early load makes an entry, and a store to any of its bytes removes it. So an entry that's
+// been overwritten or evicted stays gone until its register is loaded early again.
+pub fn entries(
+  edit core: Core,
+  program: [Instruction],
+  edit memory: [u8],
+  register: Register,
+) -> Ending? {
+  require 0 <= core.at < program.size
+  spec before = old core
+  spec next = program[old core.at]
+
+  claim if core.entry(register) is some(span) {
+    if next.op.is_early_load() and next.dest == register {
+      offset(before, next) == span.start and width(next.op) == span.width
+    } else {
+      before.entry(register) == span
+    }
+  }
+
+  claim if next.op.form == :store and result is none and core.entry(register) is some(span) {
+    offset(before, next) is some(start)
+      and (start + width(next.op) <= span.start or span.start + span.width <= start)
+  }
+
+  core.step(program, edit memory)
+}
+
+// A check recovers from a mark or a missing entry. Otherwise it passes, and the value is current.
+pub fn checks(edit core: Core, program: [Instruction], edit memory: [u8]) -> Ending? {
+  require 0 <= core.at < program.size
+  spec before = old core
+  spec next = program[old core.at]
+
+  claim if next.op is :check | :check_and_clear and before.is_current(old memory) {
+    result is none
+      and if not reads_mark(before, next) and before.entry(next.left) is some(span) {
+        core.at == before.at + 1 and core.registers[next.left] == :number(span.load(memory))
+      } else {
+        core.at == next.constant
+      }
+  }
+
+  claim if next.op == :if_marked {
+    result is none
+      and core.at == if reads_mark(before, next) { Int(next.constant) } else { before.at + 1 }
+  }
+
+  core.step(program, edit memory)
+}
+
+// A mark follows the value, and never reaches memory.
+pub fn marks(edit core: Core, program: [Instruction], edit memory: [u8]) -> Ending? {
+  require 0 <= core.at < program.size
+  spec before = old core
+  spec next = program[old core.at]
+
+  claim if reads_mark(before, next) or next.op.form != :store { memory == old memory }
+  claim if reads_mark(before, next) and next.op.form == :store {
+    result is some(:trapped(:used_mark(_)))
+  }
+
+  claim if next.op.form == :arithmetic {
+    result is none and (core.registers[next.dest] is :marked(_)) == reads_mark(before, next)
+  }
+
+  claim every other: Register {
+    other == next.dest or core.registers[other] == before.registers[other]
+  }
+
+  core.step(program, edit memory)
+}
+
+// An early load never traps, and its fault can only stop an instruction that reads the mark.
+pub fn deferral(edit core: Core, program: [Instruction], edit memory: [u8]) -> Ending? {
+  require 0 <= core.at < program.size
+  spec before = old core
+  spec next = program[old core.at]
+  spec can_load = not reads_mark(before, next)
+    and offset(before, next) is some(start)
+    and start + width(next.op) <= memory.size
+
+  claim if next.op.is_early_load() {
+    result is none
+      and if can_load {
+        core.entry(next.dest) is not none
+      } else {
+        core.registers[next.dest] is :marked(_)
+      }
+  }
+
+  claim if result is some(:trapped(trap)) {
+    if trap is :used_mark(_) {
+      reads_mark(before, next)
+    } else {
+      next.op.form is :load | :store and not can_load
+    }
+  }
+
+  core.step(program, edit memory)
+}
+
+spec fn reads_mark(core: Core, next: Instruction) -> Bool {
+  core.registers[next.left] is :marked(_) or core.registers[next.right] is :marked(_)
+}
+
+// How far into memory an instruction's address is, unless the address is marked.
+spec fn offset(core: Core, next: Instruction) -> Int? {
+  :number(pointer) = core.registers[next.right] else return none
+  Int(pointer +% u64.wrap(next.constant) -% core.memory_base)
+}
+
+spec fn width(op: Op) -> Int {
+  match op {
+    :load1 | :early1 | :store1 => 1
+    :load2 | :early2 | :store2 => 2
+    :load4 | :early4 | :store4 => 4
+    else => 8
+  }
+}
