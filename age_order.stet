@@ -1,6 +1,8 @@
 // Keeps registers in the order that they were added, in a doubly linked ring. r0 is never loaded,
 // so it serves as the ring's anchor, between the newest register and the oldest.
 
+must not panic
+
 import ./instruction { Register, register_count }
 
 const anchor: Register = 0

@@ -4,6 +4,8 @@
 // hashed into buckets, and each bucket has a bit for each register whose entry touches one of its
 // words. A store reads two buckets, and compares bytes only with the entries that it finds there.
 
+must not panic
+
 import ./age_order { AgeOrder }
 import ./instruction { Register, register_count }
 import ./span { Span, max_width }

@@ -1,5 +1,7 @@
 // The processor's state, and what each instruction does to it.
 
+must only panic explicitly
+
 import ./alias_table { AliasTable, Capacity }
 import ./instruction { Instruction, Register, register_count }
 import ./pipeline { Cause, Costs, Pipeline }

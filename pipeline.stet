@@ -43,12 +43,15 @@ pub type Pipeline {
   recovering_since: Int? = none,
   counted: Costs = Costs {},  // Leaves out the recovery that's under way.
 }
+  claim @counted.cycles == @counted.instructions + @counted.stall_cycles + @counted.penalty_cycles
 
 pub fn Pipeline.new(load_delay: u16, recovery_penalty: u16) -> Pipeline {
   Pipeline { load_delay, recovery_penalty }
 }
 
 pub fn Pipeline.costs(self) -> Costs {
+  claim result.cycles == result.instructions + result.stall_cycles + result.penalty_cycles
+
   since = @recovering_since else return @counted
   Costs { ..@counted, recovery_cycles: @counted.recovery_cycles + (@counted.cycles - since) }
 }

@@ -1,5 +1,7 @@
 // The bytes of memory that one load or store touches.
 
+must not panic
+
 pub const max_width = 8
 
 pub type Width = Int where 1 <= it <= max_width and it is 1 | 2 | 4 | 8

@@ -84,3 +84,9 @@ test "each recovery is counted under its cause" {
   expect counted.recoveries == Recoveries { marked: 2, overwritten: 1, evicted: 1, unwatched: 1 }
   expect counted.recoveries.total() == 5 and counted.passed_checks == 1
 }
+
+test "the longest delay and penalty are counted in full" {
+  options = Options { load_delay: 65535, recovery_penalty: 65535 }
+  counted = run_lines(["ld8 r1, [0x1000]", "chk r1, end", "end: halt"], options: options).costs
+  expect counted.cycles == 3 + 2 * 65535
+}

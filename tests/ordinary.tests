@@ -79,3 +79,14 @@ test "a flawed program is refused before any of it runs" {
   expect run(code, edit memory) fails BadProgram { at: 2, flaw: :truncated }
   expect memory == counting_memory()
 }
+
+test "with no memory, every address is bad" {
+  var memory = List<u8>()
+  outcome = run(assemble_lines(["lde1 r1, [0x1000]", "ld1 r2, [0x1000]"]), edit memory)
+  expect outcome.ending == :trapped(:bad_load(0x1000)) and outcome.at == 1
+}
+
+test "the arguments can fill every register but r0" {
+  outcome = run_lines(["halt"], List.filled(31, all_ones))
+  expect outcome.registers[0] == :number(0) and outcome.registers[31] == :number(all_ones)
+}
