@@ -1,3 +1,5 @@
+import random
+
 fn word(start: Size) -> Span { Span { start, width: 8 } }
 
 fn shares_a_byte(a: Span, b: Span) -> Bool {
@@ -63,4 +65,33 @@ test "the largest table holds every register, and one store can empty it" {
 
   aliases.note_store(Span { start: 7, width: 1 })
   for register in 1..32 { expect aliases.status(u8(register)) == :overwritten }
+}
+
+data Entry { register: Register, span: Span }
+
+test "a table of any size agrees with a plain list" (capacity: Capacity, seed: u64) {
+  var rng = random.new(seed), aliases = AliasTable(capacity), entries = List<Entry>()
+  for _ in 0..300 {
+    register = u8(1 + rng.below(31))
+    bytes = word(rng.below(4) * 2048 + rng.below(128))
+    match rng.below(8) {
+      0 => {
+        aliases.forget(register)
+        entries.retain(entry => entry.register != register)
+      }
+      1 => {
+        aliases.note_store(bytes)
+        entries.retain(entry => not shares_a_byte(entry.span, bytes))
+      }
+      else => {
+        aliases.watch(register, bytes)
+        entries.retain(entry => entry.register != register)
+        entries.push(Entry { register, span: bytes })
+        if entries.size > capacity { _ = entries.remove(0) }
+      }
+    }
+
+    expect aliases.watched.count_ones() == entries.size
+    expect entries.all(entry => aliases.status(entry.register) == :watched)
+  }
 }
