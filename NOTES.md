@@ -25,3 +25,12 @@ the ones that the owner may want to change.
 6. No program bytes can crash my program, or touch anything but the memory that I passed in.
 
 ## Other rules
+- A store removes an entry that it overlaps even if it writes the same value.
+- If both operands are marked, the result keeps the fault of the first.
+- An early load that fails takes no table entry, has no delay and hides none.
+- An instruction that traps is counted, and changes neither the registers nor memory. Earlier stores
+  stay done. An access is bad if any one of its bytes is outside memory.
+- Addresses wrap at 2^64.
+- Recovery doesn't nest: the first `resume` ends it, and so does the end of the run. Outside
+  recovery, `resume` is a plain jump. A stall after the `resume`, even for a value that recovery
+  code loaded, is an ordinary stall.
