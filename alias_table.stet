@@ -101,7 +101,6 @@ pub inline fn AliasTable.note_store(edit self, stored: Span) {
 
   var suspects = (@buckets[first_bucket(stored)] | @buckets[last_bucket(stored)]) & @watched
   while suspects != 0 {
-    invariant @spans == old @spans
     invariant every each: Register {
       if has(suspects, each) {
         has(@watched, each) and has(old @watched, each)
