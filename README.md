@@ -103,7 +103,7 @@ until the value arrives.
 
 ## Speed
 A store reads two hash buckets, and compares bytes only with the entries in them. bench/ measured 4
-to 10 ns an instruction, and a store took about 5 ns with either no entries or 31. The worst case, a
+to 11 ns an instruction, and a store took about 5 ns with either no entries or 31. The worst case, a
 store with all 31 entries in its bucket, took 29 ns.
 
 ## What's proved
