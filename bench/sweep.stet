@@ -1,0 +1,46 @@
+// Times a compiler writer's sweep: each kernel in both forms, with three rates of overlap and three
+// sizes of table. The answers go to standard output, and the times to standard error.
+
+import random
+import ../assembler { assemble }
+import ../earlyload { Options, run }
+import ./digest { digest }
+import ./kernels { Kernel, Recipe, Style }
+
+const steps = 15_000_000
+
+fn time_run(recipe: Recipe, options: Options) -> Duration {
+  var rng = random.new(2027)
+  var job = recipe.job(edit rng)
+  code = assemble(job.source)
+
+  start = Clock.monotonic()
+  outcome = run(code, edit job.memory, [], options, max_steps: steps)
+  elapsed = Clock.monotonic() - start
+  Console.print("{outcome} {digest(job.memory)}")
+  elapsed
+}
+
+fn main() {
+  Log.line("ns an instruction, at 0%, 1% and 20% overlap, each with 2, 8 and 31 entries")
+  var total = 0s
+  for kernel in Kernel.all {
+    for style in Style.all {
+      var row = "{kernel} {style}".pad_end(22)
+      for down, overlap in [0.0, 0.01, 0.2] {
+        for across, table_entries in [2, 8, 31] {
+          scale = (down + across + 1) % 3
+          memory_size = [1, 4, 16][(2 * down + across) % 3] << 20
+          recipe = Recipe { kernel, style, scale, memory_size, overlap }
+          elapsed = time_run(recipe, Options { table_entries })
+          row.add((elapsed.float_seconds() * 1e9 / F64(steps)).to_fixed(1).pad_start(5))
+          total += elapsed
+        }
+      }
+
+      Log.line("{row}")
+    }
+  }
+
+  Log.line("the sweep took {total}")
+}
