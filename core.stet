@@ -5,6 +5,7 @@ must only panic explicitly
 import ./alias_table { AliasTable, Capacity }
 import ./instruction { Instruction, Register, register_count }
 import ./pipeline { Cause, Costs, Pipeline }
+import ./program { Program }
 import ./span { Span, Width }
 
 pub data Options {
@@ -41,7 +42,7 @@ pub type Core {
 
 pub fn Core.new(arguments: [u64], options: Options) -> Core {
   require arguments.size < register_count
-  claim every register: Register { result.entry(register) is none }
+  tested claim every register: Register { result.entry(register) is none }
 
   var registers = [Value.number(0); register_count]
   for index, argument in arguments { registers[index + 1] = :number(argument) }
@@ -69,10 +70,11 @@ pub spec fn Core.is_current(self, memory: [u8]) -> Bool {
 
 // Runs the next instruction, and returns none if the program goes on. An instruction that ends the
 // program changes neither the registers nor memory, and `at` stays on it.
-pub inline fn Core.step(edit self, program: [Instruction], edit memory: [u8]) -> Ending? {
-  claim if (old self).is_current(old memory) { @is_current(memory) }
+pub inline fn Core.step(edit self, program: Program, edit memory: [u8]) -> Ending? {
+  tested claim if (old self).is_current(old memory) { @is_current(memory) }
 
-  instruction = program.get(@at) else return :trapped(:ran_off_end)
+  if not (0 <= @at < program.size) { return :trapped(:ran_off_end) }
+  instruction = program.instruction(@at)
   @pipeline.issue(instruction.left, instruction.right)
   match (@registers[instruction.left], @registers[instruction.right]) {
     (:number(left), :number(right)) => @execute(instruction, left, right, edit memory)

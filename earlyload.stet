@@ -5,8 +5,9 @@ pub module
 
 import ./alias_table
 import ./core { Core }
-import ./instruction { Instruction, decode, register_count }
+import ./instruction { register_count }
 import ./pipeline
+import ./program { Program }
 
 pub type BadProgram = instruction.BadProgram
 pub type Capacity = alias_table.Capacity
@@ -36,7 +37,7 @@ pub fn run(
 ) -> Outcome fails BadProgram {
   require arguments.size < register_count
 
-  program = decode(code)
+  program = Program(code)
   var processor = Core(arguments, options)
   ending = run_to_end(edit processor, program, edit memory, max_steps)
   Outcome { ending, at: processor.at, registers: processor.registers, costs: processor.costs() }
@@ -44,7 +45,7 @@ pub fn run(
 
 fn run_to_end(
   edit processor: Core,
-  program: [Instruction],
+  program: Program,
   edit memory: [u8],
   max_steps: Size?,
 ) -> Ending {

@@ -3,21 +3,22 @@
 
 import ./core { Core, Ending, Fault }
 import ./instruction { Instruction, Op, Register }
+import ./program { Program }
 import ./span { Span }
 
 // Only an early load makes an entry, and a store to any of its bytes removes it. So an entry that's
 // been overwritten or evicted stays gone until its register is loaded early again.
 pub fn entries(
   edit core: Core,
-  program: [Instruction],
+  program: Program,
   edit memory: [u8],
   register: Register,
 ) -> Ending? {
   require 0 <= core.at < program.size
   spec before = old core
-  spec next = program[old core.at]
+  spec next = program.instruction(old core.at)
 
-  claim if core.entry(register) is some(span) {
+  tested claim if core.entry(register) is some(span) {
     if next.op.is_early_load() and next.dest == register {
       offset(before, next) == span.start and width(next.op) == span.width
     } else {
@@ -25,7 +26,7 @@ pub fn entries(
     }
   }
 
-  claim if next.op.form == :store and result is none and core.entry(register) is some(span) {
+  tested claim if next.op.form == :store and result is none and core.entry(register) is some(span) {
     offset(before, next) is some(start)
       and (start + width(next.op) <= span.start or span.start + span.width <= start)
   }
@@ -34,12 +35,12 @@ pub fn entries(
 }
 
 // A check recovers from a mark or a missing entry. Otherwise it passes, and the value is current.
-pub fn checks(edit core: Core, program: [Instruction], edit memory: [u8]) -> Ending? {
+pub fn checks(edit core: Core, program: Program, edit memory: [u8]) -> Ending? {
   require 0 <= core.at < program.size
   spec before = old core
-  spec next = program[old core.at]
+  spec next = program.instruction(old core.at)
 
-  claim if next.op is :check | :check_and_clear and before.is_current(old memory) {
+  tested claim if next.op is :check | :check_and_clear and before.is_current(old memory) {
     result is none
       and if not reads_mark(before, next) and before.entry(next.left) is some(span) {
         core.at == before.at + 1 and core.registers[next.left] == :number(span.load(memory))
@@ -48,7 +49,7 @@ pub fn checks(edit core: Core, program: [Instruction], edit memory: [u8]) -> End
       }
   }
 
-  claim if next.op == :if_marked {
+  tested claim if next.op == :if_marked {
     result is none
       and core.at == if reads_mark(before, next) { Int(next.constant) } else { before.at + 1 }
   }
@@ -57,21 +58,21 @@ pub fn checks(edit core: Core, program: [Instruction], edit memory: [u8]) -> End
 }
 
 // A mark follows the value, and never reaches memory.
-pub fn marks(edit core: Core, program: [Instruction], edit memory: [u8]) -> Ending? {
+pub fn marks(edit core: Core, program: Program, edit memory: [u8]) -> Ending? {
   require 0 <= core.at < program.size
   spec before = old core
-  spec next = program[old core.at]
+  spec next = program.instruction(old core.at)
 
-  claim if reads_mark(before, next) or next.op.form != :store { memory == old memory }
-  claim if reads_mark(before, next) and next.op.form == :store {
+  tested claim if reads_mark(before, next) or next.op.form != :store { memory == old memory }
+  tested claim if reads_mark(before, next) and next.op.form == :store {
     result is some(:trapped(:used_mark(_)))
   }
 
-  claim if next.op.form == :arithmetic {
+  tested claim if next.op.form == :arithmetic {
     result is none and (core.registers[next.dest] is :marked(_)) == reads_mark(before, next)
   }
 
-  claim every other: Register {
+  tested claim every other: Register {
     other == next.dest or core.registers[other] == before.registers[other]
   }
 
@@ -79,15 +80,15 @@ pub fn marks(edit core: Core, program: [Instruction], edit memory: [u8]) -> Endi
 }
 
 // An early load never traps, and its fault can only stop an instruction that reads the mark.
-pub fn deferral(edit core: Core, program: [Instruction], edit memory: [u8]) -> Ending? {
+pub fn deferral(edit core: Core, program: Program, edit memory: [u8]) -> Ending? {
   require 0 <= core.at < program.size
   spec before = old core
-  spec next = program[old core.at]
+  spec next = program.instruction(old core.at)
   spec can_load = not reads_mark(before, next)
     and offset(before, next) is some(start)
     and start + width(next.op) <= memory.size
 
-  claim if next.op.is_early_load() {
+  tested claim if next.op.is_early_load() {
     result is none
       and if can_load {
         core.entry(next.dest) is not none
@@ -96,7 +97,7 @@ pub fn deferral(edit core: Core, program: [Instruction], edit memory: [u8]) -> E
       }
   }
 
-  claim if result is some(:trapped(trap)) {
+  tested claim if result is some(:trapped(trap)) {
     if trap is :used_mark(_) {
       reads_mark(before, next)
     } else {

@@ -1,0 +1,104 @@
+// Program bytes that have been found free of flaws. They're run where they lie, since a short run
+// would spend as long on decoding them as on running them.
+
+must not panic
+
+import cpu/simd
+import ./instruction { BadProgram, Instruction, Op, decode, instruction_size, register_count }
+
+pub type Program { code: [u8], pub readonly size: Size } where size * instruction_size <= code.size
+
+pub fn Program.new(code: [u8]) -> Program fails BadProgram {
+  // The quick scan only says that there's a flaw, and `decode` fails with the first one.
+  if not is_flawless(code) { _ = decode(code) }
+  Program { code, size: code.size / instruction_size }
+}
+
+pub inline fn Program.instruction(self, at: Size) -> Instruction {
+  require at < @size
+
+  // No register's byte is above 31, so the remainders change nothing.
+  start = at * instruction_size
+  Instruction {
+    op: op_by_code[@code[start]],
+    dest: @code[start + 1] % register_count,
+    left: @code[start + 2] % register_count,
+    right: @code[start + 3] % register_count,
+    constant: i32.wrap(@code.load_le32(start + 4)),
+  }
+}
+
+// The scan takes a block of instructions at a time, one in each lane of a vector.
+const lanes = 8
+const block_size = lanes * instruction_size
+
+// Says whether `decode` would accept the bytes, without a branch for each instruction.
+simd fn is_flawless(code: [u8]) -> Bool {
+  simd.enable_gathers()
+  if code.size % instruction_size != 0 { return false }
+
+  // A negative target reads as 2^31 or more.
+  target_limit = u32(min(code.size / instruction_size, 1 << 31))
+  var flaws = [u32(0); lanes], at: Size = 0
+  while at + block_size <= code.size {
+    var heads = [u32(0); lanes], constants = [u32(0); lanes], rules = [u32(0); lanes]
+    for k in 0..lanes { heads[k] = code.load_le32(at + k * instruction_size) }
+    for k in 0..lanes { constants[k] = code.load_le32(at + k * instruction_size + 4) }
+    for k in 0..lanes { rules[k] = rule_by_code[Int(heads[k] & opcode_bits)] }
+    for k in 0..lanes {
+      flaws[k] |= flawed_bits(heads[k], constants[k], rules[k], target_limit)
+    }
+
+    at += block_size
+  }
+
+  var found = u32(0)
+  for k in 0..lanes { found |= flaws[k] }
+  while at + instruction_size <= code.size {
+    rule = rule_by_code[code[at]]
+    found |= flawed_bits(code.load_le32(at), code.load_le32(at + 4), rule, target_limit)
+    at += instruction_size
+  }
+
+  found == 0
+}
+
+// An instruction's head is its first four bytes, as a little-endian number.
+const opcode_bits: u32 = 0xff
+const dest_one: u32 = 1 << 8
+const dest_bits: u32 = 31 << 8
+const left_bits: u32 = 31 << 16
+const right_bits: u32 = 31 << 24
+
+// An opcode's rule has the bits of the registers that have to be 0, and these flags below them.
+const has_target: u32 = 1
+const has_no_constant: u32 = 2
+const is_unknown: u32 = 4
+
+const rule_by_code = by_code(is_unknown, op => rule_for(op))
+const op_by_code = by_code(Op.halt, op => op)
+
+// Returns 0 if an instruction keeps its opcode's rule.
+inline fn flawed_bits(head: u32, constant: u32, rule: u32, target_limit: u32) -> u32 {
+  // Taking 1 from a dest of r0 borrows from the bits above it, which have to be 0.
+  registers = (head | (head -% (~rule & dest_one))) & ~opcode_bits
+  too_far = if constant >= target_limit { has_target } else { 0 }
+  not_zero = if constant != 0 { has_no_constant } else { 0 }
+  (registers | too_far | not_zero | is_unknown) & rule
+}
+
+fn rule_for(op: Op) -> u32 {
+  var rule = ~opcode_bits
+  if op.form.has_dest { rule &= ~dest_bits }
+  if op.form.has_left { rule &= ~left_bits }
+  if op.form.has_right { rule &= ~right_bits }
+  if op.form.has_target { rule |= has_target }
+  if op.form == :bare { rule |= has_no_constant }
+  rule
+}
+
+fn by_code<T: Plain>(unknown: T, describe: fn(Op) -> T) -> [T; 256] {
+  var descriptions = [unknown; 256]
+  for op in Op.all { descriptions[op.code] = describe(op) }
+  descriptions
+}
