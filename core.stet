@@ -6,6 +6,7 @@ import ./alias_table { AliasTable, Capacity }
 import ./instruction { Instruction, Register, register_count }
 import ./pipeline { Cause, Costs, Pipeline }
 import ./program { Program }
+import ./registers { Cycle, Fault, Registers }
 import ./span { Span, Width }
 
 pub data Options {
@@ -22,12 +23,6 @@ pub data Options {
   recovery_penalty: u16 = 10,
 }
 
-// An early load that failed: the index of its instruction, and the address that it tried.
-pub data Fault { at: Int, address: u64 }
-
-// What a register holds. A mark has no number, so there's nothing in it that could be stored.
-pub type Value = number(u64) | marked(Fault)
-
 pub type Trap = bad_load(u64) | bad_store(u64) | used_mark(Fault) | ran_off_end
 
 pub type Ending = halted | trapped(Trap) | out_of_steps
@@ -35,7 +30,7 @@ pub type Ending = halted | trapped(Trap) | out_of_steps
 pub type Core {
   pub readonly memory_base: u64,
   pub readonly at: Int = 0,  // The index of the next instruction.
-  pub readonly registers: [Value; register_count],
+  pub readonly registers: Registers,
   aliases: AliasTable,
   pipeline: Pipeline,
 }
@@ -44,8 +39,8 @@ pub fn Core.new(arguments: [u64], options: Options) -> Core {
   require arguments.size < register_count
   tested claim every register: Register { result.entry(register) is none }
 
-  var registers = [Value.number(0); register_count]
-  for index, argument in arguments { registers[index + 1] = :number(argument) }
+  var registers = Registers()
+  for index, argument in arguments { registers.set(u8(index + 1), argument) }
   Core {
     memory_base: options.memory_base,
     registers,
@@ -63,9 +58,26 @@ pub spec fn Core.entry(self, register: Register) -> Span? { @aliases.entry(regis
 pub spec fn Core.is_current(self, memory: [u8]) -> Bool {
   every register: Register {
     if @entry(register) is some(span) {
-      span.end() <= memory.size and @registers[register] == :number(span.load(memory))
+      span.end() <= memory.size and @registers.value(register) == :number(span.load(memory))
     }
   }
+}
+
+// Runs until the program ends, or `step_limit` instructions have run since it began.
+pub simd fn Core.run_until(
+  edit self,
+  program: Program,
+  edit memory: [u8],
+  step_limit: Int,
+) -> Ending {
+  tested claim if (old self).is_current(old memory) { @is_current(memory) }
+  claim never allocates
+
+  while @pipeline.instructions < step_limit {
+    if @step(program, edit memory) is some(ending) { return ending }
+  }
+
+  :out_of_steps
 }
 
 // Runs the next instruction, and returns none if the program goes on. An instruction that ends the
@@ -75,17 +87,33 @@ pub inline fn Core.step(edit self, program: Program, edit memory: [u8]) -> Endin
 
   if not (0 <= @at < program.size) { return :trapped(:ran_off_end) }
   instruction = program.instruction(@at)
-  @pipeline.issue(instruction.left, instruction.right)
-  match (@registers[instruction.left], @registers[instruction.right]) {
-    (:number(left), :number(right)) => @execute(instruction, left, right, edit memory)
-    (:marked(fault), _) | (_, :marked(fault)) => @execute_marked(instruction, fault)
+  (left, right) = (instruction.left, instruction.right)
+  if @registers.plain_arrival(left, right) is some(arrival) {
+    @pipeline.issue(arrival)
+  } else {
+    @pipeline.issue(max(@read(left), @read(right)))
+    if @registers.is_marked(left) { return @execute_marked(instruction, @registers.fault(left)) }
+    if @registers.is_marked(right) { return @execute_marked(instruction, @registers.fault(right)) }
   }
+
+  @execute(instruction, @registers.number(left), @registers.number(right), edit memory)
+}
+
+// Returns when an operand arrives. The first read of an early load counts the delay that it hid.
+inline fn Core.read(edit self, register: Register) -> Cycle {
+  arrival = @registers.arrival(register)
+  if @registers.is_unread(register) {
+    @pipeline.hide_delay(arrival)
+    @registers.set_arrival(register, arrival)
+  }
+
+  arrival
 }
 
 // Runs an instruction that has a marked operand. It isn't given the memory.
 inline fn Core.execute_marked(edit self, instruction: Instruction, fault: Fault) -> Ending? {
   if instruction.op.form == :arithmetic or instruction.op.is_early_load() {
-    @write(instruction.dest, :marked(fault))
+    @mark(instruction.dest, fault)
   } else if instruction.op.form == :check {
     @recover(:marked, instruction.constant)
   } else {
@@ -146,10 +174,7 @@ inline fn Core.load(
   memory: [u8],
 ) -> Ending? {
   span = @locate(address, width, memory) else return :trapped(:bad_load(address))
-  @registers[dest] = :number(span.load(memory))
-  @aliases.forget(dest)
-  @pipeline.start_load(dest, :ordinary)
-  @advance()
+  @set(dest, span.load(memory), @pipeline.load_arrival())
 }
 
 inline fn Core.load_early(
@@ -159,12 +184,11 @@ inline fn Core.load_early(
   width: Width,
   memory: [u8],
 ) -> Ending? {
-  span =
-    @locate(address, width, memory) else return @write(dest, :marked(Fault { at: @at, address }))
+  span = @locate(address, width, memory) else return @mark(dest, Fault { at: @at, address })
 
-  @registers[dest] = :number(span.load(memory))
+  @registers.set(dest, span.load(memory))
+  @registers.set_unread(dest, @pipeline.load_arrival())
   @aliases.watch(dest, span)
-  @pipeline.start_load(dest, :early)
   @advance()
 }
 
@@ -214,14 +238,15 @@ inline fn Core.locate(self, address: u64, width: Width, memory: [u8]) -> Span? {
   Span.locate(address, width, @memory_base, memory.size)
 }
 
-inline fn Core.set(edit self, dest: Register, number: u64) -> Ending? {
-  @write(dest, :number(number))
+inline fn Core.set(edit self, dest: Register, number: u64, arrival: Cycle = 0) -> Ending? {
+  @registers.set(dest, number, arrival)
+  @aliases.forget(dest)
+  @advance()
 }
 
-inline fn Core.write(edit self, dest: Register, value: Value) -> Ending? {
-  @registers[dest] = value
+inline fn Core.mark(edit self, dest: Register, fault: Fault) -> Ending? {
+  @registers.mark(dest, fault)
   @aliases.forget(dest)
-  @pipeline.cancel_load(dest)
   @advance()
 }
 

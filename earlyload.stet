@@ -8,16 +8,17 @@ import ./core { Core }
 import ./instruction { register_count }
 import ./pipeline
 import ./program { Program }
+import ./registers
 
 pub type BadProgram = instruction.BadProgram
 pub type Capacity = alias_table.Capacity
 pub type Costs = pipeline.Costs
 pub type Ending = core.Ending
-pub type Fault = core.Fault
+pub type Fault = registers.Fault
 pub type Options = core.Options
 pub type Recoveries = pipeline.Recoveries
 pub type Trap = core.Trap
-pub type Value = core.Value
+pub type Value = registers.Value
 
 pub data Outcome {
   ending: Ending,
@@ -39,27 +40,9 @@ pub fn run(
 
   program = Program(code)
   var processor = Core(arguments, options)
-  ending = run_to_end(edit processor, program, edit memory, max_steps)
-  Outcome { ending, at: processor.at, registers: processor.registers, costs: processor.costs() }
-}
+  ending = processor.run_until(program, edit memory, max_steps else Int.max_value())
 
-fn run_to_end(
-  edit processor: Core,
-  program: Program,
-  edit memory: [u8],
-  max_steps: Size?,
-) -> Ending {
-  proved require processor.is_current(memory)
-  claim never allocates
-
-  var steps = 0
-  while steps != max_steps {
-    // This is why a check can trust the table, at any point of any program.
-    invariant processor.is_current(memory)
-
-    if processor.step(program, edit memory) is some(ending) { return ending }
-    steps += 1
-  }
-
-  :out_of_steps
+  var values = [Value.number(0); register_count]
+  for index in 0..register_count { values[index] = processor.registers.value(u8(index)) }
+  Outcome { ending, at: processor.at, registers: values, costs: processor.costs() }
 }

@@ -1,7 +1,7 @@
 // Counts cycles. Instructions issue in order, one in each cycle, and an instruction that reads a
 // loaded register stalls until the value arrives. Timing never changes a program's results.
 
-import ./instruction { Register, register_count }
+import ./registers { Cycle }
 
 // How many checks jumped to recovery code, for each cause.
 pub data Recoveries {
@@ -31,75 +31,67 @@ pub data Costs {
 }
 
 pub type Cause = marked | overwritten | evicted | unwatched
-pub type LoadKind = ordinary | early
-
-// A load whose register hasn't been read yet.
-data Load { kind: LoadKind, arrival: Int }
 
 pub type Pipeline {
   load_delay: u16,
   recovery_penalty: u16,
-  unread: [Load?; register_count] = [none; register_count],
-  recovering_since: Int? = none,
-  counted: Costs = Costs {},  // Leaves out the recovery that's under way.
+  pub readonly cycles: Cycle = 0,
+  pub readonly instructions: Int = 0,
+  hidden_cycles: Int = 0,
+  recovery_cycles: Int = 0,  // Leaves out the recovery that's under way.
+  recovering_since: Cycle? = none,
+  passed_checks: Int = 0,
+  recoveries: Recoveries = Recoveries {},
 }
-  claim @counted.cycles == @counted.instructions + @counted.stall_cycles + @counted.penalty_cycles
 
 pub fn Pipeline.new(load_delay: u16, recovery_penalty: u16) -> Pipeline {
   Pipeline { load_delay, recovery_penalty }
 }
 
 pub fn Pipeline.costs(self) -> Costs {
-  claim result.cycles == result.instructions + result.stall_cycles + result.penalty_cycles
+  tested claim result.cycles == result.instructions + result.stall_cycles + result.penalty_cycles
 
-  since = @recovering_since else return @counted
-  Costs { ..@counted, recovery_cycles: @counted.recovery_cycles + (@counted.cycles - since) }
-}
-
-// Waits for an instruction's operands, and spends its cycle.
-pub inline fn Pipeline.issue(edit self, left: Register, right: Register) {
-  wanted_at = @counted.cycles
-  @wait_for(left, wanted_at)
-  @wait_for(right, wanted_at)
-  @counted.instructions += 1
-  @counted.cycles += 1
-}
-
-inline fn Pipeline.wait_for(edit self, register: Register, wanted_at: Int) {
-  load = @unread[register] else return
-  @unread[register] = none
-  if load.kind == :early {
-    @counted.hidden_cycles += @load_delay - max(load.arrival - wanted_at, 0)
+  penalty_cycles = @recoveries.total() * @recovery_penalty
+  Costs {
+    cycles: @cycles,
+    instructions: @instructions,
+    stall_cycles: @cycles - @instructions - penalty_cycles,
+    penalty_cycles,
+    hidden_cycles: @hidden_cycles,
+    recovery_cycles: @recovery_cycles + (@cycles - (@recovering_since else @cycles)),
+    passed_checks: @passed_checks,
+    recoveries: @recoveries,
   }
-
-  stall = max(load.arrival - @counted.cycles, 0)
-  @counted.stall_cycles += stall
-  @counted.cycles += stall
 }
 
-// Notes that the instruction which has just issued is a load.
-pub fn Pipeline.start_load(edit self, dest: Register, kind: LoadKind) {
-  @unread[dest] = Load { kind, arrival: @counted.cycles + @load_delay }
+// Waits for an instruction's operands to arrive, and spends its cycle.
+pub inline fn Pipeline.issue(edit self, arrival: Cycle) {
+  @cycles = max(@cycles, arrival) + 1
+  @instructions += 1
 }
 
-// Notes that a register has a new value, so nothing will wait for an earlier load into it.
-pub fn Pipeline.cancel_load(edit self, dest: Register) { @unread[dest] = none }
+// When the number will arrive, if the instruction that has just issued is a load.
+pub inline fn Pipeline.load_arrival(self) -> Cycle { @cycles + @load_delay }
 
-pub fn Pipeline.pass_check(edit self) { @counted.passed_checks += 1 }
+// Notes that the instruction which is about to issue is the first to read an early load's number.
+pub inline fn Pipeline.hide_delay(edit self, arrival: Cycle) {
+  @hidden_cycles += @load_delay - max(arrival - @cycles, 0)
+}
 
-pub fn Pipeline.start_recovery(edit self, cause: Cause) {
+pub inline fn Pipeline.pass_check(edit self) { @passed_checks += 1 }
+
+pub inline fn Pipeline.start_recovery(edit self, cause: Cause) {
   match cause {
-    :marked => @counted.recoveries.marked += 1
-    :overwritten => @counted.recoveries.overwritten += 1
-    :evicted => @counted.recoveries.evicted += 1
-    :unwatched => @counted.recoveries.unwatched += 1
+    :marked => @recoveries.marked += 1
+    :overwritten => @recoveries.overwritten += 1
+    :evicted => @recoveries.evicted += 1
+    :unwatched => @recoveries.unwatched += 1
   }
 
-  if @recovering_since is none { @recovering_since = @counted.cycles }
-  @counted.penalty_cycles += @recovery_penalty
-  @counted.cycles += @recovery_penalty
+  if @recovering_since is none { @recovering_since = @cycles }
+  @cycles += @recovery_penalty
 }
 
-pub fn Pipeline.end_recovery(edit self) {
-  if @recovering_since.take() is some(since) { @counted.recovery_cycles += @counted.cycles - since }
+pub inline fn Pipeline.end_recovery(edit self) {
+  if @recovering_since.take() is some(since) { @recovery_cycles += @cycles - since }
 }

@@ -1,7 +1,7 @@
 // The rules in NOTES.md, as claims about one step of the processor from any state. This file is
 // only here for its proofs, and the package's users can't import it.
 
-import ./core { Core, Ending, Fault }
+import ./core { Core, Ending }
 import ./instruction { Instruction, Op, Register }
 import ./program { Program }
 import ./span { Span }
@@ -43,7 +43,7 @@ pub fn checks(edit core: Core, program: Program, edit memory: [u8]) -> Ending? {
   tested claim if next.op is :check | :check_and_clear and before.is_current(old memory) {
     result is none
       and if not reads_mark(before, next) and before.entry(next.left) is some(span) {
-        core.at == before.at + 1 and core.registers[next.left] == :number(span.load(memory))
+        core.at == before.at + 1 and core.registers.value(next.left) == :number(span.load(memory))
       } else {
         core.at == next.constant
       }
@@ -69,11 +69,11 @@ pub fn marks(edit core: Core, program: Program, edit memory: [u8]) -> Ending? {
   }
 
   tested claim if next.op.form == :arithmetic {
-    result is none and (core.registers[next.dest] is :marked(_)) == reads_mark(before, next)
+    result is none and (core.registers.value(next.dest) is :marked(_)) == reads_mark(before, next)
   }
 
   tested claim every other: Register {
-    other == next.dest or core.registers[other] == before.registers[other]
+    other == next.dest or core.registers.value(other) == before.registers.value(other)
   }
 
   core.step(program, edit memory)
@@ -93,7 +93,7 @@ pub fn deferral(edit core: Core, program: Program, edit memory: [u8]) -> Ending?
       and if can_load {
         core.entry(next.dest) is not none
       } else {
-        core.registers[next.dest] is :marked(_)
+        core.registers.value(next.dest) is :marked(_)
       }
   }
 
@@ -109,12 +109,12 @@ pub fn deferral(edit core: Core, program: Program, edit memory: [u8]) -> Ending?
 }
 
 spec fn reads_mark(core: Core, next: Instruction) -> Bool {
-  core.registers[next.left] is :marked(_) or core.registers[next.right] is :marked(_)
+  core.registers.value(next.left) is :marked(_) or core.registers.value(next.right) is :marked(_)
 }
 
 // How far into memory an instruction's address is, unless the address is marked.
 spec fn offset(core: Core, next: Instruction) -> Int? {
-  :number(pointer) = core.registers[next.right] else return none
+  :number(pointer) = core.registers.value(next.right) else return none
   Int(pointer +% u64.wrap(next.constant) -% core.memory_base)
 }
 

@@ -1,0 +1,70 @@
+// What each register holds, and when it can be read.
+
+must not panic
+
+import ./instruction { Register, register_count }
+
+// An early load that failed: the index of its instruction, and the address that it tried.
+pub data Fault { at: Int, address: u64 }
+
+// What a register holds. A mark has no number, so there's nothing in it that could be stored.
+pub type Value = number(u64) | marked(Fault)
+
+pub type Cycle = Int where it >= 0
+
+// A register's state is the cycle in which its number arrives, or one of these two, which are above
+// every cycle. So the greater of two operands' states is all that most instructions need to know.
+const unread_state = u64.max_value() - 1
+const marked_state = u64.max_value()
+
+pub type Registers {
+  numbers: [u64; register_count] = [0; register_count],
+  states: [u64; register_count] = [0; register_count],
+  unread_arrivals: [Cycle; register_count] = [0; register_count],
+  faults: [Fault; register_count] = [Fault { at: 0, address: 0 }; register_count],
+}
+
+pub fn Registers.new() -> Registers { Registers {} }
+
+pub fn Registers.value(self, register: Register) -> Value {
+  if @is_marked(register) { :marked(@faults[register]) } else { :number(@numbers[register]) }
+}
+
+pub fn Registers.is_marked(self, register: Register) -> Bool { @states[register] == marked_state }
+
+// Whether it has an early load's number, which no instruction has read yet.
+pub fn Registers.is_unread(self, register: Register) -> Bool { @states[register] == unread_state }
+
+// This means nothing if the register is marked.
+pub fn Registers.number(self, register: Register) -> u64 { @numbers[register] }
+
+// This means nothing unless the register is marked.
+pub fn Registers.fault(self, register: Register) -> Fault { @faults[register] }
+
+pub inline fn Registers.arrival(self, register: Register) -> Cycle {
+  if @is_unread(register) { @unread_arrivals[register] } else { Cycle.of(@states[register]) else 0 }
+}
+
+// When both numbers will have arrived, unless either register is marked or unread.
+pub inline fn Registers.plain_arrival(self, left: Register, right: Register) -> Cycle? {
+  Cycle.of(max(@states[left], @states[right]))
+}
+
+pub inline fn Registers.set(edit self, register: Register, number: u64, arrival: Cycle = 0) {
+  @numbers[register] = number
+  @set_arrival(register, arrival)
+}
+
+pub inline fn Registers.set_arrival(edit self, register: Register, arrival: Cycle) {
+  @states[register] = u64(arrival)
+}
+
+pub inline fn Registers.set_unread(edit self, register: Register, arrival: Cycle) {
+  @states[register] = unread_state
+  @unread_arrivals[register] = arrival
+}
+
+pub inline fn Registers.mark(edit self, register: Register, fault: Fault) {
+  @states[register] = marked_state
+  @faults[register] = fault
+}
