@@ -1,32 +1,48 @@
-// Keeps registers in the order that they were added, in a doubly linked ring. r0 is never loaded,
+// Keeps registers in the order that they were loaded, in a doubly linked ring. r0 is never loaded,
 // so it serves as the ring's anchor, between the newest register and the oldest.
+//
+// Freeing an entry doesn't touch the ring. Its register stays until an eviction passes over it.
 
 must not panic
 
 import ./instruction { Register, register_count }
+import ./register_set { RegisterSet, has }
 
 const anchor: Register = 0
 
+// A register that isn't in the ring is linked to itself, so removing it again does nothing.
+const unlinked = each_register()
+
+fn each_register() -> [Register; register_count] {
+  var registers: [Register; register_count] = [anchor; register_count]
+  for index in 0..register_count { registers[index] = u8(index) }
+  registers
+}
+
 pub type AgeOrder {
-  newer: [Register; register_count] = [anchor; register_count],
-  older: [Register; register_count] = [anchor; register_count],
+  newer: [Register; register_count] = unlinked,
+  older: [Register; register_count] = unlinked,
 }
 
 pub fn AgeOrder.new() -> AgeOrder { AgeOrder {} }
 
-// Returns r0 if the ring is empty.
-pub fn AgeOrder.oldest(self) -> Register { @newer[anchor] }
-
-// The register mustn't be in the ring already.
-pub fn AgeOrder.add(edit self, register: Register) {
+pub inline fn AgeOrder.make_newest(edit self, register: Register) {
+  @link(@older[register], @newer[register])
   @link(@older[anchor], register)
   @link(register, anchor)
 }
 
-// The register has to be in the ring.
-pub fn AgeOrder.remove(edit self, register: Register) { @link(@older[register], @newer[register]) }
+// Removes the oldest of some registers, and all that are older. Returns r0 if it has none of them.
+pub inline fn AgeOrder.take_oldest(edit self, among: RegisterSet) -> Register {
+  loop {
+    oldest = @newer[anchor]
+    @link(anchor, @newer[oldest])
+    @link(oldest, oldest)
+    if has(among, oldest) or oldest == anchor { return oldest }
+  }
+}
 
-fn AgeOrder.link(edit self, older: Register, newer: Register) {
+inline fn AgeOrder.link(edit self, older: Register, newer: Register) {
   @newer[older] = newer
   @older[newer] = older
 }

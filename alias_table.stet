@@ -1,16 +1,16 @@
 // Watches the bytes that early loads have read, so that a check can tell whether they're current.
 //
-// Every store has to ask the table, and most overlap nothing. So memory's eight-byte words are
-// hashed into buckets, and each bucket has a bit for each register whose entry touches one of its
-// words. A store reads two buckets, and compares bytes only with the entries that it finds there.
+// Every store has to ask the table, and most overlap nothing. So each entry has a 16-bit key, and
+// spans that overlap have keys that are close. A store compares its key with all of them at once,
+// in vectors, and compares bytes only with the entries whose keys are close to it.
 
 must not panic
 
+import masks { bitmask_x32 }
 import ./age_order { AgeOrder }
 import ./instruction { Register, register_count }
+import ./register_set { RegisterSet, has, lowest, only }
 import ./span { Span, max_width }
-
-const bucket_count = 256
 
 // A register has at most one entry, and r0 has none.
 pub type Capacity = Int where 1 <= it < register_count
@@ -20,37 +20,28 @@ pub type Status = watched | overwritten | evicted | unwatched
 
 pub type AliasTable {
   capacity: Capacity,
-  watched: RegisterSet = 0,
-  ages: AgeOrder = AgeOrder(),  // Has the same registers as `watched`.
-  buckets: [RegisterSet; bucket_count] = [0; bucket_count],
-
-  // A register's last span stays here and in the buckets until its next early load.
+  loaded: RegisterSet = 0,       // These were given an entry, and haven't been forgotten since.
+  lost: RegisterSet = 0,         // Of those, these no longer have it.
+  overwritten: RegisterSet = 0,  // Of those, these lost it to a store.
+  ages: AgeOrder = AgeOrder(),   // Has every watched register, and some that no longer are.
   spans: [Span; register_count] = [Span { start: 0, width: 1 }; register_count],
-
-  // Why each register that isn't in `watched` has no entry.
-  absences: [Absence; register_count] = [:unwatched; register_count],
+  keys: [u16; register_count] = [0; register_count],
 }
-  // A store can't miss an entry by looking only in the buckets.
-  claim every register: Register {
-    if has(@watched, register) {
-      has(@buckets[first_bucket(@spans[register])], register)
-        and has(@buckets[last_bucket(@spans[register])], register)
-    }
-  }
-
-type Absence = Status where it != :watched
-
-// Has a bit for each register.
-type RegisterSet = u32
+  // A store can't miss an entry by looking only at the keys.
+  tested claim every register: Register { @keys[register] == key_of(@spans[register]) }
 
 pub fn AliasTable.new(capacity: Capacity) -> AliasTable {
-  claim every register: Register { result.status(register) == :unwatched }
+  tested claim every register: Register { result.status(register) == :unwatched }
 
   AliasTable { capacity }
 }
 
-pub fn AliasTable.status(self, register: Register) -> Status {
-  if has(@watched, register) { :watched } else { @absences[register] }
+pub fn AliasTable.watched(self) -> RegisterSet { @loaded & ~@lost }
+
+pub inline fn AliasTable.status(self, register: Register) -> Status {
+  if has(@watched(), register) { return :watched }
+  if not has(@loaded, register) { return :unwatched }
+  if has(@overwritten, register) { :overwritten } else { :evicted }
 }
 
 // The bytes that a register's entry watches, if it has one.
@@ -59,39 +50,46 @@ pub spec fn AliasTable.entry(self, register: Register) -> Span? {
 }
 
 // Gives a register a new entry in place of any that it had. A full table evicts its oldest.
-pub fn AliasTable.watch(edit self, register: Register, span: Span) {
-  claim @entry(register) == span
-  claim every other: Register {
+pub inline fn AliasTable.watch(edit self, register: Register, span: Span) {
+  tested claim @entry(register) == span
+  tested claim every other: Register {
     other == register or @entry(other) == (old self).entry(other) or @status(other) == :evicted
   }
 
-  @forget(register)
-  if @watched.count_ones() >= @capacity { @remove(@ages.oldest(), :evicted) }
+  others = @watched() & ~only(register)
+  if others.count_ones() >= @capacity {
+    oldest = @ages.take_oldest(others)
+    @lost |= only(oldest)
+    @overwritten &= ~only(oldest)
+  }
 
-  previous = @spans[register]
-  @buckets[first_bucket(previous)] &= ~only(register)
-  @buckets[last_bucket(previous)] &= ~only(register)
-  @buckets[first_bucket(span)] |= only(register)
-  @buckets[last_bucket(span)] |= only(register)
+  @loaded |= only(register)
+  @lost &= ~only(register)
+  @ages.make_newest(register)
+  @set_span(register, span)
+}
 
+inline fn AliasTable.set_span(edit self, register: Register, span: Span) {
   @spans[register] = span
-  @watched |= only(register)
-  @ages.add(register)
+
+  // This writes every lane, since a store would stall if it read a vector just after one changed.
+  key = key_of(span)
+  for k in 0..register_count { @keys[k] ^= (@keys[k] ^ key) & lane_masks[register][k] }
 }
 
 // Frees a register's entry, if it has one.
-pub fn AliasTable.forget(edit self, register: Register) {
-  claim @status(register) == :unwatched
-  claim every other: Register {
+pub inline fn AliasTable.forget(edit self, register: Register) {
+  tested claim @status(register) == :unwatched
+  tested claim every other: Register {
     other == register or @entry(other) == (old self).entry(other)
   }
 
-  @remove(register, :unwatched)
+  @loaded &= ~only(register)
 }
 
 // Removes the entries that share a byte with a store.
 pub inline fn AliasTable.note_store(edit self, stored: Span) {
-  claim every register: Register {
+  tested claim every register: Register {
     if (old self).entry(register) is some(span) and span.overlaps(stored) {
       @status(register) == :overwritten
     } else {
@@ -99,42 +97,39 @@ pub inline fn AliasTable.note_store(edit self, stored: Span) {
     }
   }
 
-  var suspects = (@buckets[first_bucket(stored)] | @buckets[last_bucket(stored)]) & @watched
-  while suspects != 0 {
-    invariant every each: Register {
-      if has(suspects, each) {
-        has(@watched, each) and has(old @watched, each)
-      } else if has(old @watched, each) and @spans[each].overlaps(stored) {
-        @status(each) == :overwritten
-      } else {
-        has(@watched, each) == has(old @watched, each)
-      }
-    }
+  if @watched() == 0 { return }
+  hit = @overlapping(stored, @watched())
+  @lost |= hit
+  @overwritten |= hit
+}
 
+// Returns those of the registers whose spans share a byte with a store.
+inline fn AliasTable.overlapping(self, stored: Span, among: RegisterSet) -> RegisterSet {
+  key = key_of(stored)
+  var suspects = bitmask_x32(k => is_close(@keys[k], key)) & among, hit: RegisterSet = 0
+  while suspects != 0 {
     register = lowest(suspects)
-    if @spans[register].overlaps(stored) { @remove(register, :overwritten) }
+    if @spans[register].overlaps(stored) { hit |= only(register) }
     suspects &= suspects - 1
   }
+
+  hit
 }
 
-fn AliasTable.remove(edit self, register: Register, absence: Absence) {
-  if has(@watched, register) {
-    @watched &= ~only(register)
-    @ages.remove(register)
-  }
+// The higher bits are added in so that arrays which are a power of two apart don't share keys.
+inline fn key_of(span: Span) -> u16 { u16.wrap(span.start + span.start / 2048) }
 
-  @absences[register] = absence
+// Whether two keys are within max_width of each other. The nearest differences are shifted to the
+// lowest signed numbers, since vectors compare those in one instruction.
+inline fn is_close(key: u16, other: u16) -> Bool {
+  i16.wrap(other +% (0x8000 + max_width) -% key) < i16.min_value() + 2 * max_width + 1
 }
 
-// No span is wider than a word, so it touches only the words of its first and last bytes.
-fn first_bucket(span: Span) -> Int { span.start / max_width % bucket_count }
-fn last_bucket(span: Span) -> Int { (span.end() - 1) / max_width % bucket_count }
+// Each register's row has all the bits of its own lane.
+const lane_masks = make_lane_masks()
 
-fn only(register: Register) -> RegisterSet { u32(1) << register }
-fn has(set: RegisterSet, register: Register) -> Bool { (set & only(register)) != 0 }
-
-fn lowest(set: RegisterSet) -> Register {
-  require set != 0
-
-  u8(set.trailing_zeros())
+fn make_lane_masks() -> [[u16; register_count]; register_count] {
+  var rows = [[u16(0); register_count]; register_count]
+  for register in 0..register_count { rows[register][register] = u16.max_value() }
+  rows
 }

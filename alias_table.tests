@@ -1,5 +1,9 @@
 import random
 
+// This offset has the same key as offset 0.
+const same_key = 65_505
+expect key_of(word(same_key)) == key_of(word(0))
+
 fn word(start: Size) -> Span { Span { start, width: 8 } }
 
 fn shares_a_byte(a: Span, b: Span) -> Bool {
@@ -14,9 +18,10 @@ test "a store removes an entry exactly when they share a byte" {
   loaded_width: span.Width = each(1, 2, 4, 8)
   stored_width: span.Width = each(1, 2, 4, 8)
 
-  // These offsets straddle the point where the buckets start over.
-  for loaded_start in 2036..2060 {
-    for stored_start in 2036..2060 {
+  // These offsets straddle the points where the keys skip a number, and start over.
+  middle = each(2048, same_key)
+  for loaded_start in middle - 12..middle + 12 {
+    for stored_start in middle - 12..middle + 12 {
       loaded = Span { start: loaded_start, width: loaded_width }
       stored = Span { start: stored_start, width: stored_width }
       var aliases = AliasTable(1)
@@ -28,10 +33,10 @@ test "a store removes an entry exactly when they share a byte" {
   }
 }
 
-test "a store to another word in the same bucket removes nothing" {
+test "a store to another word with the same key removes nothing" {
   var aliases = AliasTable(2)
   aliases.watch(1, word(0))
-  aliases.note_store(word(bucket_count * 8))
+  aliases.note_store(word(same_key))
   expect aliases.status(1) == :watched
 }
 
@@ -73,7 +78,7 @@ test "a table of any size agrees with a plain list" (capacity: Capacity, seed: u
   var rng = random.new(seed), aliases = AliasTable(capacity), entries = List<Entry>()
   for _ in 0..300 {
     register = u8(1 + rng.below(31))
-    bytes = word(rng.below(4) * 2048 + rng.below(128))
+    bytes = word(rng.below(4) * same_key + rng.below(128))
     match rng.below(8) {
       0 => {
         aliases.forget(register)
@@ -91,7 +96,7 @@ test "a table of any size agrees with a plain list" (capacity: Capacity, seed: u
       }
     }
 
-    expect aliases.watched.count_ones() == entries.size
+    expect aliases.watched().count_ones() == entries.size
     expect entries.all(entry => aliases.status(entry.register) == :watched)
   }
 }

@@ -12,7 +12,8 @@ pub data Span { start: Size, width: Width }
 // Finds an access in a memory that's mapped at `base`, unless any of its bytes is outside.
 pub inline fn Span.locate(address: u64, width: Width, base: u64, memory_size: Size) -> Span? {
   start = address -% base
-  if start > memory_size - width { none } else { Span { start: Int(start), width } }
+  size = u64(memory_size)
+  if start < size and start + u64(width) <= size { Span { start: Int(start), width } } else { none }
 }
 
 pub fn Span.end(self) -> Int { @start + @width }

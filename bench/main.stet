@@ -12,7 +12,7 @@ fn early_loads(count: Size, stride: Int) -> Text {
 
 fn time_loop(title: Str, setup: Str, body: Str, table_entries: Capacity = 31) {
   code = assemble("{setup}\nagain:\n{body}\njmp again")
-  var memory = List.filled(1 << 20, u8(0))
+  var memory = List.filled(1 << 21, u8(0))
   options = Options { memory_base: 0, table_entries }
 
   start = Clock.monotonic()
@@ -28,7 +28,7 @@ fn main() {
   time_loop("early load, store, check", "", "lde8 r1, [8]\nst8 [0], r0\nchk.clr r1, again")
   time_loop("stores, with no entries", "", stores)
   time_loop("stores, with 31 entries", early_loads(31, 8), stores)
-  time_loop("stores, with 31 entries in the same bucket", early_loads(31, 2048), stores)
+  time_loop("stores, with 31 entries with close keys", early_loads(31, 65_504), stores)
   time_loop("early loads that each evict one of 8", "", early_loads(31, 8), 8)
   time_loop("early loads that each evict one of 30", "", early_loads(31, 8), 30)
 }

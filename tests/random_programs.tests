@@ -9,7 +9,7 @@ import ./model { run_model }
 const pointer: Register = 1
 const scratch: [Register; 5] = [2, 3, 4, 16, 31]
 
-// Accesses go to two small areas, which share the alias table's buckets. The second ends memory.
+// Accesses go to two small areas, so that they often overlap. The second ends memory.
 const far_area = 2048
 const area_size = 24
 
