@@ -3,9 +3,10 @@
 must only panic explicitly
 
 import ./alias_table { AliasTable, Capacity }
-import ./instruction { Instruction, Register, register_count }
-import ./pipeline { Cause, Costs, Pipeline }
-import ./program { Program }
+import ./instruction { Register, register_count }
+import ./operator { Operator }
+import ./pipeline { Cause, Costs, Pipeline, Progress }
+import ./program { Encoded, Program }
 import ./registers { Cycle, Fault, Registers }
 import ./span { Span, Width }
 
@@ -29,7 +30,7 @@ pub type Ending = halted | trapped(Trap) | out_of_steps
 
 pub type Core {
   pub readonly memory_base: u64,
-  pub readonly at: Int = 0,  // The index of the next instruction.
+  pub readonly progress: Progress = Progress {},
   pub readonly registers: Registers,
   aliases: AliasTable,
   pipeline: Pipeline,
@@ -49,7 +50,7 @@ pub fn Core.new(arguments: [u64], options: Options) -> Core {
   }
 }
 
-pub fn Core.costs(self) -> Costs { @pipeline.costs() }
+pub fn Core.costs(self) -> Costs { @pipeline.costs(@progress) }
 
 // The bytes that the alias table is watching for a register.
 pub spec fn Core.entry(self, register: Register) -> Span? { @aliases.entry(register) }
@@ -73,190 +74,261 @@ pub simd fn Core.run_until(
   tested claim if (old self).is_current(old memory) { @is_current(memory) }
   claim never allocates
 
-  while @pipeline.instructions < step_limit {
-    if @step(program, edit memory) is some(ending) { return ending }
+  // The compiler keeps a local in machine registers, which it doesn't do for a field.
+  var now = @progress, ending = Ending.out_of_steps
+  while now.instructions < step_limit {
+    if @execute(edit now, program, edit memory) is some(reached) {
+      ending = reached
+      break
+    }
   }
 
-  :out_of_steps
+  @progress = now
+  ending
 }
 
 // Runs the next instruction, and returns none if the program goes on. An instruction that ends the
-// program changes neither the registers nor memory, and `at` stays on it.
-pub inline fn Core.step(edit self, program: Program, edit memory: [u8]) -> Ending? {
+// program changes neither the registers' values nor memory, and `at` stays on it.
+pub inline fn Core.execute(
+  edit self,
+  edit now: Progress,
+  program: Program,
+  edit memory: [u8],
+) -> Ending? {
   tested claim if (old self).is_current(old memory) { @is_current(memory) }
 
-  if not (0 <= @at < program.size) { return :trapped(:ran_off_end) }
-  instruction = program.instruction(@at)
-  (left, right) = (instruction.left, instruction.right)
+  if now.at >= program.size { return :trapped(:ran_off_end) }
+  next = program.encoded(now.at)
+
+  // These are the codes in the table Op. Looking the Op up first would cost 6% more time.
+  match next.opcode() {
+    0x02 => nop(edit now)
+    0x10 => @compute(edit now, next, :add)
+    0x11 => @compute(edit now, next, :subtract)
+    0x12 => @compute(edit now, next, :multiply)
+    0x13 => @compute(edit now, next, :bit_and)
+    0x14 => @compute(edit now, next, :bit_or)
+    0x15 => @compute(edit now, next, :bit_xor)
+    0x16 => @compute(edit now, next, :shift_left)
+    0x17 => @compute(edit now, next, :shift_right)
+    0x18 => @compute(edit now, next, :shift_right_signed)
+    0x20 => @load(edit now, next, 1, memory)
+    0x21 => @load(edit now, next, 2, memory)
+    0x22 => @load(edit now, next, 4, memory)
+    0x23 => @load(edit now, next, 8, memory)
+    0x28 => @load_early(edit now, next, 1, memory)
+    0x29 => @load_early(edit now, next, 2, memory)
+    0x2a => @load_early(edit now, next, 4, memory)
+    0x2b => @load_early(edit now, next, 8, memory)
+    0x30 => @store(edit now, next, 1, edit memory)
+    0x31 => @store(edit now, next, 2, edit memory)
+    0x32 => @store(edit now, next, 4, edit memory)
+    0x33 => @store(edit now, next, 8, edit memory)
+    0x40 => jump(edit now, next)
+    0x41 => @branch(edit now, next, (left, right) => left == right)
+    0x42 => @branch(edit now, next, (left, right) => left != right)
+    0x43 => @branch(edit now, next, (left, right) => Int.wrap(left) < Int.wrap(right))
+    0x44 => @branch(edit now, next, (left, right) => left < right)
+    0x50 => @check(edit now, next, frees_entry: false)
+    0x51 => @check(edit now, next, frees_entry: true)
+    0x52 => @branch_if_marked(edit now, next)
+    0x53 => @resume(edit now, next)
+    else => halt(edit now)  // A Program has no unknown opcodes.
+  }
+}
+
+// Waits for two operands, which may be the same, and spends the instruction's cycle. Returns the
+// fault of the first one that's marked.
+inline fn Core.issue(edit self, edit now: Progress, left: Register, right: Register) -> Fault? {
   if @registers.plain_arrival(left, right) is some(arrival) {
-    @pipeline.issue(arrival)
-  } else {
-    @pipeline.issue(max(@read(left), @read(right)))
-    if @registers.is_marked(left) { return @execute_marked(instruction, @registers.fault(left)) }
-    if @registers.is_marked(right) { return @execute_marked(instruction, @registers.fault(right)) }
+    now.issue(arrival)
+    return none
   }
 
-  @execute(instruction, @registers.number(left), @registers.number(right), edit memory)
+  now.issue(max(@read(left, now.cycles), @read(right, now.cycles)))
+  if @registers.is_marked(left) { return @registers.fault(left) }
+  if @registers.is_marked(right) { @registers.fault(right) } else { none }
+}
+
+inline fn Core.issue_one(edit self, edit now: Progress, operand: Register) -> Fault? {
+  if @registers.plain_arrival(operand, operand) is some(arrival) {
+    now.issue(arrival)
+  } else if @registers.is_unread(operand) {
+    now.issue(@read(operand, now.cycles))
+  } else {
+    now.issue()
+    return @registers.fault(operand)
+  }
+
+  none
 }
 
 // Returns when an operand arrives. The first read of an early load counts the delay that it hid.
-inline fn Core.read(edit self, register: Register) -> Cycle {
+inline fn Core.read(edit self, register: Register, wanted_at: Cycle) -> Cycle {
   arrival = @registers.arrival(register)
   if @registers.is_unread(register) {
-    @pipeline.hide_delay(arrival)
+    @pipeline.hide_delay(arrival, wanted_at)
     @registers.set_arrival(register, arrival)
   }
 
   arrival
 }
 
-// Runs an instruction that has a marked operand. It isn't given the memory.
-inline fn Core.execute_marked(edit self, instruction: Instruction, fault: Fault) -> Ending? {
-  if instruction.op.form == :arithmetic or instruction.op.is_early_load() {
-    @mark(instruction.dest, fault)
-  } else if instruction.op.form == :check {
-    @recover(:marked, instruction.constant)
-  } else {
-    :trapped(:used_mark(fault))
-  }
+inline fn halt(edit now: Progress) -> Ending? {
+  now.issue()
+  :halted
 }
 
-inline fn Core.execute(
+inline fn nop(edit now: Progress) -> Ending? {
+  now.issue()
+  advance(edit now)
+}
+
+inline fn Core.compute(
   edit self,
-  instruction: Instruction,
-  left: u64,
-  right: u64,
-  edit memory: [u8],
+  edit now: Progress,
+  next: Encoded,
+  operator: Operator,
 ) -> Ending? {
-  dest = instruction.dest
-  operand = right +% u64.wrap(instruction.constant)
-  target = instruction.constant
-  match instruction.op {
-    :halt => :halted
-    :nop => @advance()
-    :add => @set(dest, left +% operand)
-    :subtract => @set(dest, left -% operand)
-    :multiply => @set(dest, left *% operand)
-    :bit_and => @set(dest, left & operand)
-    :bit_or => @set(dest, left | operand)
-    :bit_xor => @set(dest, left ^ operand)
-    :shift_left => @set(dest, left <<% (operand & 63))
-    :shift_right => @set(dest, left >> (operand & 63))
-    :shift_right_signed => @set(dest, u64.wrap(Int.wrap(left) >> (operand & 63)))
-    :load1 => @load(dest, operand, 1, memory)
-    :load2 => @load(dest, operand, 2, memory)
-    :load4 => @load(dest, operand, 4, memory)
-    :load8 => @load(dest, operand, 8, memory)
-    :early1 => @load_early(dest, operand, 1, memory)
-    :early2 => @load_early(dest, operand, 2, memory)
-    :early4 => @load_early(dest, operand, 4, memory)
-    :early8 => @load_early(dest, operand, 8, memory)
-    :store1 => @store(left, operand, 1, edit memory)
-    :store2 => @store(left, operand, 2, edit memory)
-    :store4 => @store(left, operand, 4, edit memory)
-    :store8 => @store(left, operand, 8, edit memory)
-    :jump => @branch(true, target)
-    :if_equal => @branch(left == right, target)
-    :if_not_equal => @branch(left != right, target)
-    :if_less => @branch(Int.wrap(left) < Int.wrap(right), target)
-    :if_less_unsigned => @branch(left < right, target)
-    :check | :check_and_clear => @check(instruction)
-    :if_marked => @pass_check()
-    :resume => @resume(target)
-  }
+  (left, right) = (next.left(), next.right())
+  if @issue(edit now, left, right) is some(fault) { return @mark(edit now, next.dest(), fault) }
+  operand = @registers.number(right) +% next.constant()
+  @set(edit now, next.dest(), operator.apply(@registers.number(left), operand))
 }
 
 inline fn Core.load(
   edit self,
-  dest: Register,
-  address: u64,
+  edit now: Progress,
+  next: Encoded,
   width: Width,
   memory: [u8],
 ) -> Ending? {
+  if @issue_one(edit now, next.right()) is some(fault) { return :trapped(:used_mark(fault)) }
+  address = @address(next)
   span = @locate(address, width, memory) else return :trapped(:bad_load(address))
-  @set(dest, span.load(memory), @pipeline.load_arrival())
+  @set(edit now, next.dest(), span.load(memory), @pipeline.load_arrival(now.cycles))
 }
 
 inline fn Core.load_early(
   edit self,
-  dest: Register,
-  address: u64,
+  edit now: Progress,
+  next: Encoded,
   width: Width,
   memory: [u8],
 ) -> Ending? {
-  span = @locate(address, width, memory) else return @mark(dest, Fault { at: @at, address })
+  dest = next.dest()
+  if @issue_one(edit now, next.right()) is some(fault) { return @mark(edit now, dest, fault) }
+  address = @address(next)
+  span =
+    @locate(address, width, memory) else return @mark(edit now, dest, Fault { at: now.at, address })
 
-  @registers.set(dest, span.load(memory))
-  @registers.set_unread(dest, @pipeline.load_arrival())
+  @registers.set_early(dest, span.load(memory), @pipeline.load_arrival(now.cycles))
   @aliases.watch(dest, span)
-  @advance()
+  advance(edit now)
 }
 
 inline fn Core.store(
   edit self,
-  number: u64,
-  address: u64,
+  edit now: Progress,
+  next: Encoded,
   width: Width,
   edit memory: [u8],
 ) -> Ending? {
+  if @issue(edit now, next.left(), next.right()) is some(fault) {
+    return :trapped(:used_mark(fault))
+  }
+
+  address = @address(next)
   span = @locate(address, width, memory) else return :trapped(:bad_store(address))
-  span.store(edit memory, number)
+  span.store(edit memory, @registers.number(next.left()))
   @aliases.note_store(span)
-  @advance()
+  advance(edit now)
+}
+
+inline fn jump(edit now: Progress, next: Encoded) -> Ending? {
+  now.issue()
+  go_to_target(edit now, next)
+}
+
+inline fn Core.branch(
+  edit self,
+  edit now: Progress,
+  next: Encoded,
+  is_taken: pure fn(u64, u64) -> Bool,
+) -> Ending? {
+  (left, right) = (next.left(), next.right())
+  if @issue(edit now, left, right) is some(fault) { return :trapped(:used_mark(fault)) }
+  if not is_taken(@registers.number(left), @registers.number(right)) { return advance(edit now) }
+  go_to_target(edit now, next)
 }
 
 // A check passes only if the table vouches for the register, so any doubt leads to recovery.
-inline fn Core.check(edit self, instruction: Instruction) -> Ending? {
-  target = instruction.constant
-  match @aliases.status(instruction.left) {
-    :overwritten => @recover(:overwritten, target)
-    :evicted => @recover(:evicted, target)
-    :unwatched => @recover(:unwatched, target)
+inline fn Core.check(edit self, edit now: Progress, next: Encoded, frees_entry: Bool) -> Ending? {
+  if @issue_one(edit now, next.left()) is not none { return @recover(edit now, next, :marked) }
+  match @aliases.status(next.left()) {
+    :overwritten => @recover(edit now, next, :overwritten)
+    :evicted => @recover(edit now, next, :evicted)
+    :unwatched => @recover(edit now, next, :unwatched)
     :watched => {
-      if instruction.op == :check_and_clear { @aliases.forget(instruction.left) }
-      @pass_check()
+      if frees_entry { @aliases.forget(next.left()) }
+      @pass_check(edit now)
     }
   }
 }
 
-inline fn Core.pass_check(edit self) -> Ending? {
+inline fn Core.branch_if_marked(edit self, edit now: Progress, next: Encoded) -> Ending? {
+  if @issue_one(edit now, next.left()) is not none { return @recover(edit now, next, :marked) }
+  @pass_check(edit now)
+}
+
+inline fn Core.pass_check(edit self, edit now: Progress) -> Ending? {
   @pipeline.pass_check()
-  @advance()
+  advance(edit now)
 }
 
-inline fn Core.recover(edit self, cause: Cause, target: i32) -> Ending? {
-  @pipeline.start_recovery(cause)
-  @branch(true, target)
+inline fn Core.recover(edit self, edit now: Progress, next: Encoded, cause: Cause) -> Ending? {
+  @pipeline.start_recovery(edit now, cause)
+  go_to_target(edit now, next)
 }
 
-inline fn Core.resume(edit self, target: i32) -> Ending? {
-  @pipeline.end_recovery()
-  @branch(true, target)
+inline fn Core.resume(edit self, edit now: Progress, next: Encoded) -> Ending? {
+  now.issue()
+  @pipeline.end_recovery(now.cycles)
+  go_to_target(edit now, next)
+}
+
+inline fn Core.address(self, next: Encoded) -> u64 {
+  @registers.number(next.right()) +% next.constant()
 }
 
 inline fn Core.locate(self, address: u64, width: Width, memory: [u8]) -> Span? {
   Span.locate(address, width, @memory_base, memory.size)
 }
 
-inline fn Core.set(edit self, dest: Register, number: u64, arrival: Cycle = 0) -> Ending? {
+inline fn Core.set(
+  edit self,
+  edit now: Progress,
+  dest: Register,
+  number: u64,
+  arrival: Cycle = 0,
+) -> Ending? {
   @registers.set(dest, number, arrival)
   @aliases.forget(dest)
-  @advance()
+  advance(edit now)
 }
 
-inline fn Core.mark(edit self, dest: Register, fault: Fault) -> Ending? {
+inline fn Core.mark(edit self, edit now: Progress, dest: Register, fault: Fault) -> Ending? {
   @registers.mark(dest, fault)
   @aliases.forget(dest)
-  @advance()
+  advance(edit now)
 }
 
-inline fn Core.branch(edit self, is_taken: Bool, target: i32) -> Ending? {
-  if not is_taken { return @advance() }
-  @at = target
+inline fn advance(edit now: Progress) -> Ending? {
+  now.at += 1
   none
 }
 
-inline fn Core.advance(edit self) -> Ending? {
-  @at += 1
+inline fn go_to_target(edit now: Progress, next: Encoded) -> Ending? {
+  now.at = next.target()
   none
 }

@@ -44,5 +44,5 @@ pub fn run(
 
   var values = [Value.number(0); register_count]
   for index in 0..register_count { values[index] = processor.registers.value(u8(index)) }
-  Outcome { ending, at: processor.at, registers: values, costs: processor.costs() }
+  Outcome { ending, at: processor.progress.at, registers: values, costs: processor.costs() }
 }

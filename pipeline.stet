@@ -32,11 +32,22 @@ pub data Costs {
 
 pub type Cause = marked | overwritten | evicted | unwatched
 
+// The part of the processor that every instruction changes.
+pub data Progress {
+  at: Size = 0,  // The index of the next instruction.
+  cycles: Cycle = 0,
+  instructions: Int = 0,
+}
+
+// Waits for an instruction's operands to arrive, and spends its cycle.
+pub inline fn Progress.issue(edit self, arrival: Cycle = 0) {
+  @cycles = max(@cycles, arrival) + 1
+  @instructions += 1
+}
+
 pub type Pipeline {
   load_delay: u16,
   recovery_penalty: u16,
-  pub readonly cycles: Cycle = 0,
-  pub readonly instructions: Int = 0,
   hidden_cycles: Int = 0,
   recovery_cycles: Int = 0,  // Leaves out the recovery that's under way.
   recovering_since: Cycle? = none,
@@ -48,39 +59,32 @@ pub fn Pipeline.new(load_delay: u16, recovery_penalty: u16) -> Pipeline {
   Pipeline { load_delay, recovery_penalty }
 }
 
-pub fn Pipeline.costs(self) -> Costs {
+pub fn Pipeline.costs(self, now: Progress) -> Costs {
   tested claim result.cycles == result.instructions + result.stall_cycles + result.penalty_cycles
 
   penalty_cycles = @recoveries.total() * @recovery_penalty
   Costs {
-    cycles: @cycles,
-    instructions: @instructions,
-    stall_cycles: @cycles - @instructions - penalty_cycles,
+    cycles: now.cycles,
+    instructions: now.instructions,
+    stall_cycles: now.cycles - now.instructions - penalty_cycles,
     penalty_cycles,
     hidden_cycles: @hidden_cycles,
-    recovery_cycles: @recovery_cycles + (@cycles - (@recovering_since else @cycles)),
+    recovery_cycles: @recovery_cycles + (now.cycles - (@recovering_since else now.cycles)),
     passed_checks: @passed_checks,
     recoveries: @recoveries,
   }
 }
 
-// Waits for an instruction's operands to arrive, and spends its cycle.
-pub inline fn Pipeline.issue(edit self, arrival: Cycle) {
-  @cycles = max(@cycles, arrival) + 1
-  @instructions += 1
-}
+pub inline fn Pipeline.load_arrival(self, issued_at: Cycle) -> Cycle { issued_at + @load_delay }
 
-// When the number will arrive, if the instruction that has just issued is a load.
-pub inline fn Pipeline.load_arrival(self) -> Cycle { @cycles + @load_delay }
-
-// Notes that the instruction which is about to issue is the first to read an early load's number.
-pub inline fn Pipeline.hide_delay(edit self, arrival: Cycle) {
-  @hidden_cycles += @load_delay - max(arrival - @cycles, 0)
+// Notes the first read of an early load's number.
+pub inline fn Pipeline.hide_delay(edit self, arrival: Cycle, wanted_at: Cycle) {
+  @hidden_cycles += @load_delay - max(arrival - wanted_at, 0)
 }
 
 pub inline fn Pipeline.pass_check(edit self) { @passed_checks += 1 }
 
-pub inline fn Pipeline.start_recovery(edit self, cause: Cause) {
+pub inline fn Pipeline.start_recovery(edit self, edit now: Progress, cause: Cause) {
   match cause {
     :marked => @recoveries.marked += 1
     :overwritten => @recoveries.overwritten += 1
@@ -88,10 +92,10 @@ pub inline fn Pipeline.start_recovery(edit self, cause: Cause) {
     :unwatched => @recoveries.unwatched += 1
   }
 
-  if @recovering_since is none { @recovering_since = @cycles }
-  @cycles += @recovery_penalty
+  if @recovering_since is none { @recovering_since = now.cycles }
+  now.cycles += @recovery_penalty
 }
 
-pub inline fn Pipeline.end_recovery(edit self) {
-  if @recovering_since.take() is some(since) { @recovery_cycles += @cycles - since }
+pub inline fn Pipeline.end_recovery(edit self, ended_at: Cycle) {
+  if @recovering_since.take() is some(since) { @recovery_cycles += ended_at - since }
 }

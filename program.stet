@@ -4,7 +4,9 @@
 must not panic
 
 import cpu/simd
-import ./instruction { BadProgram, Instruction, Op, decode, instruction_size, register_count }
+import ./instruction {
+  BadProgram, Instruction, Op, Register, decode, instruction_size, register_count,
+}
 
 pub type Program { code: [u8], pub readonly size: Size } where size * instruction_size <= code.size
 
@@ -14,19 +16,38 @@ pub fn Program.new(code: [u8]) -> Program fails BadProgram {
   Program { code, size: code.size / instruction_size }
 }
 
-pub inline fn Program.instruction(self, at: Size) -> Instruction {
+pub fn Program.instruction(self, at: Size) -> Instruction {
   require at < @size
 
-  // No register's byte is above 31, so the remainders change nothing.
-  start = at * instruction_size
+  encoded = @encoded(at)
   Instruction {
-    op: op_by_code[@code[start]],
-    dest: @code[start + 1] % register_count,
-    left: @code[start + 2] % register_count,
-    right: @code[start + 3] % register_count,
-    constant: i32.wrap(@code.load_le32(start + 4)),
+    op: op_by_code[encoded.opcode()],
+    dest: encoded.dest(),
+    left: encoded.left(),
+    right: encoded.right(),
+    constant: i32.wrap(encoded.constant()),
   }
 }
+
+// One instruction's bytes. Each field is read where it's needed, which keeps dispatch short.
+pub type Encoded { bytes: [u8] } where bytes.size == instruction_size
+
+pub inline fn Program.encoded(self, at: Size) -> Encoded {
+  require at < @size
+
+  Encoded { bytes: @code[at * instruction_size..(at + 1) * instruction_size] }
+}
+
+pub inline fn Encoded.opcode(self) -> u8 { @bytes[0] }
+
+// No register's byte is above 31, so the remainders change nothing.
+pub inline fn Encoded.dest(self) -> Register { @bytes[1] % register_count }
+pub inline fn Encoded.left(self) -> Register { @bytes[2] % register_count }
+pub inline fn Encoded.right(self) -> Register { @bytes[3] % register_count }
+
+// The constant, with its sign extended.
+pub inline fn Encoded.constant(self) -> u64 { u64.wrap(i32.wrap(@bytes.load_le32(4))) }
+pub inline fn Encoded.target(self) -> Size { @bytes.load_le32(4) }
 
 // The scan takes a block of instructions at a time, one in each lane of a vector.
 const lanes = 8

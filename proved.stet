@@ -3,6 +3,7 @@
 
 import ./core { Core, Ending }
 import ./instruction { Instruction, Op, Register }
+import ./pipeline { Progress }
 import ./program { Program }
 import ./span { Span }
 
@@ -10,13 +11,14 @@ import ./span { Span }
 // been overwritten or evicted stays gone until its register is loaded early again.
 pub fn entries(
   edit core: Core,
+  edit now: Progress,
   program: Program,
   edit memory: [u8],
   register: Register,
 ) -> Ending? {
-  require 0 <= core.at < program.size
+  require now.at < program.size
   spec before = old core
-  spec next = program.instruction(old core.at)
+  spec next = program.instruction(old now.at)
 
   tested claim if core.entry(register) is some(span) {
     if next.op.is_early_load() and next.dest == register {
@@ -31,37 +33,37 @@ pub fn entries(
       and (start + width(next.op) <= span.start or span.start + span.width <= start)
   }
 
-  core.step(program, edit memory)
+  core.execute(edit now, program, edit memory)
 }
 
 // A check recovers from a mark or a missing entry. Otherwise it passes, and the value is current.
-pub fn checks(edit core: Core, program: Program, edit memory: [u8]) -> Ending? {
-  require 0 <= core.at < program.size
+pub fn checks(edit core: Core, edit now: Progress, program: Program, edit memory: [u8]) -> Ending? {
+  require now.at < program.size
   spec before = old core
-  spec next = program.instruction(old core.at)
+  spec next = program.instruction(old now.at)
 
   tested claim if next.op is :check | :check_and_clear and before.is_current(old memory) {
     result is none
       and if not reads_mark(before, next) and before.entry(next.left) is some(span) {
-        core.at == before.at + 1 and core.registers.value(next.left) == :number(span.load(memory))
+        now.at == old now.at + 1 and core.registers.value(next.left) == :number(span.load(memory))
       } else {
-        core.at == next.constant
+        now.at == next.constant
       }
   }
 
   tested claim if next.op == :if_marked {
     result is none
-      and core.at == if reads_mark(before, next) { Int(next.constant) } else { before.at + 1 }
+      and now.at == if reads_mark(before, next) { Int(next.constant) } else { old now.at + 1 }
   }
 
-  core.step(program, edit memory)
+  core.execute(edit now, program, edit memory)
 }
 
 // A mark follows the value, and never reaches memory.
-pub fn marks(edit core: Core, program: Program, edit memory: [u8]) -> Ending? {
-  require 0 <= core.at < program.size
+pub fn marks(edit core: Core, edit now: Progress, program: Program, edit memory: [u8]) -> Ending? {
+  require now.at < program.size
   spec before = old core
-  spec next = program.instruction(old core.at)
+  spec next = program.instruction(old now.at)
 
   tested claim if reads_mark(before, next) or next.op.form != :store { memory == old memory }
   tested claim if reads_mark(before, next) and next.op.form == :store {
@@ -76,14 +78,19 @@ pub fn marks(edit core: Core, program: Program, edit memory: [u8]) -> Ending? {
     other == next.dest or core.registers.value(other) == before.registers.value(other)
   }
 
-  core.step(program, edit memory)
+  core.execute(edit now, program, edit memory)
 }
 
 // An early load never traps, and its fault can only stop an instruction that reads the mark.
-pub fn deferral(edit core: Core, program: Program, edit memory: [u8]) -> Ending? {
-  require 0 <= core.at < program.size
+pub fn deferral(
+  edit core: Core,
+  edit now: Progress,
+  program: Program,
+  edit memory: [u8],
+) -> Ending? {
+  require now.at < program.size
   spec before = old core
-  spec next = program.instruction(old core.at)
+  spec next = program.instruction(old now.at)
   spec can_load = not reads_mark(before, next)
     and offset(before, next) is some(start)
     and start + width(next.op) <= memory.size
@@ -105,7 +112,7 @@ pub fn deferral(edit core: Core, program: Program, edit memory: [u8]) -> Ending?
     }
   }
 
-  core.step(program, edit memory)
+  core.execute(edit now, program, edit memory)
 }
 
 spec fn reads_mark(core: Core, next: Instruction) -> Bool {

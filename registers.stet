@@ -42,17 +42,26 @@ pub fn Registers.number(self, register: Register) -> u64 { @numbers[register] }
 pub fn Registers.fault(self, register: Register) -> Fault { @faults[register] }
 
 pub inline fn Registers.arrival(self, register: Register) -> Cycle {
-  if @is_unread(register) { @unread_arrivals[register] } else { Cycle.of(@states[register]) else 0 }
+  if @is_unread(register) {
+    @unread_arrivals[register]
+  } else {
+    max(Int.wrap(@states[register]), 0)
+  }
 }
 
 // When both numbers will have arrived, unless either register is marked or unread.
 pub inline fn Registers.plain_arrival(self, left: Register, right: Register) -> Cycle? {
-  Cycle.of(max(@states[left], @states[right]))
+  Cycle.of(Int.wrap(max(@states[left], @states[right])))
 }
 
 pub inline fn Registers.set(edit self, register: Register, number: u64, arrival: Cycle = 0) {
   @numbers[register] = number
   @set_arrival(register, arrival)
+}
+
+pub inline fn Registers.set_early(edit self, register: Register, number: u64, arrival: Cycle) {
+  @numbers[register] = number
+  @set_unread(register, arrival)
 }
 
 pub inline fn Registers.set_arrival(edit self, register: Register, arrival: Cycle) {
