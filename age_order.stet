@@ -42,6 +42,23 @@ pub inline fn AgeOrder.take_oldest(edit self, among: RegisterSet) -> Register {
   }
 }
 
+// Lists some registers from the oldest to the newest, and then r0s.
+pub fn AgeOrder.list(self, among: RegisterSet) -> [Register; register_count] {
+  var listed: [Register; register_count] = [anchor; register_count]
+  var count = 0, next = @newer[anchor]
+  for _ in 0..register_count {
+    if next == anchor { break }
+    if has(among, next) {
+      listed[count] = next
+      count += 1
+    }
+
+    next = @newer[next]
+  }
+
+  listed
+}
+
 inline fn AgeOrder.link(edit self, older: Register, newer: Register) {
   @newer[older] = newer
   @older[newer] = older

@@ -116,6 +116,35 @@ inline fn AliasTable.overlapping(self, stored: Span, among: RegisterSet) -> Regi
   hit
 }
 
+// All that the table knows, apart from which bytes its entries watch.
+pub data TableShape {
+  watched: RegisterSet,
+  overwritten: RegisterSet,
+  evicted: RegisterSet,
+  by_age: [Register; register_count],
+}
+
+// Describes the live registers. A dead one's entry matters too if the table could ever be full,
+// which depends on how many registers the program loads early.
+pub fn AliasTable.shape(self, live: RegisterSet, loaded_early: RegisterSet) -> TableShape {
+  watched = if loaded_early.count_ones() > @capacity { @watched() } else { @watched() & live }
+  lost = @loaded & @lost & live
+  TableShape {
+    watched,
+    overwritten: lost & @overwritten,
+    evicted: lost & ~@overwritten,
+    by_age: @ages.list(watched),
+  }
+}
+
+pub fn AliasTable.reshape(edit self, shape: TableShape) {
+  @overwritten = shape.overwritten
+  @lost = shape.overwritten | shape.evicted
+  @loaded = shape.watched | @lost
+  @ages = AgeOrder()
+  for register in shape.by_age[..shape.watched.count_ones()] { @ages.make_newest(register) }
+}
+
 // The higher bits are added in so that arrays which are a power of two apart don't share keys.
 inline fn key_of(span: Span) -> u16 { u16.wrap(span.start + span.start / 2048) }
 

@@ -2,12 +2,13 @@
 
 must only panic explicitly
 
-import ./alias_table { AliasTable, Capacity }
+import ./alias_table { AliasTable, Capacity, TableShape }
 import ./instruction { Register, register_count }
 import ./operator { Operator }
 import ./pipeline { Cause, Costs, Pipeline, Progress }
 import ./program { Encoded, Program }
-import ./registers { Cycle, Fault, Registers }
+import ./register_set { RegisterSet }
+import ./registers { Cycle, Fault, RegisterShape, Registers }
 import ./span { Span, Width }
 
 pub data Options {
@@ -51,6 +52,28 @@ pub fn Core.new(arguments: [u64], options: Options) -> Core {
 }
 
 pub fn Core.costs(self) -> Costs { @pipeline.costs(@progress) }
+
+// The processor's state, less its numbers, addresses and counters. Two runs that have the same
+// shape take the same path at the same cost, for as long as their branches, faults and overlaps
+// agree.
+pub data Shape { at: Size, registers: RegisterShape, aliases: TableShape, is_recovering: Bool }
+
+// `live` has the registers that may still be read, and `loaded_early` every early load's dest.
+pub fn Core.shape(self, live: RegisterSet, loaded_early: RegisterSet) -> Shape {
+  Shape {
+    at: @progress.at,
+    registers: @registers.shape(live, @progress.cycles),
+    aliases: @aliases.shape(live, loaded_early),
+    is_recovering: @pipeline.is_recovering(),
+  }
+}
+
+pub fn Core.reshape(edit self, shape: Shape) {
+  @progress.at = shape.at
+  @registers.retime(shape.registers, @progress.cycles)
+  @aliases.reshape(shape.aliases)
+  @pipeline.set_recovering(shape.is_recovering, @progress.cycles)
+}
 
 // The bytes that the alias table is watching for a register.
 pub spec fn Core.entry(self, register: Register) -> Span? { @aliases.entry(register) }

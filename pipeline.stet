@@ -96,6 +96,13 @@ pub inline fn Pipeline.start_recovery(edit self, edit now: Progress, cause: Caus
   now.cycles += @recovery_penalty
 }
 
+pub fn Pipeline.is_recovering(self) -> Bool { @recovering_since is not none }
+
+pub fn Pipeline.set_recovering(edit self, is_recovering: Bool, now: Cycle) {
+  @end_recovery(now)
+  if is_recovering { @recovering_since = now }
+}
+
 pub inline fn Pipeline.end_recovery(edit self, ended_at: Cycle) {
   if @recovering_since.take() is some(since) { @recovery_cycles += ended_at - since }
 }

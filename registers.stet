@@ -1,8 +1,10 @@
 // What each register holds, and when it can be read.
 
-must not panic
+must only panic explicitly
 
+import masks { bitmask_x32 }
 import ./instruction { Register, register_count }
+import ./register_set { RegisterSet, has, lowest }
 
 // An early load that failed: the index of its instruction, and the address that it tried.
 pub data Fault { at: Int, address: u64 }
@@ -68,7 +70,7 @@ pub inline fn Registers.set_arrival(edit self, register: Register, arrival: Cycl
   @states[register] = u64(arrival)
 }
 
-pub inline fn Registers.set_unread(edit self, register: Register, arrival: Cycle) {
+inline fn Registers.set_unread(edit self, register: Register, arrival: Cycle) {
   @states[register] = unread_state
   @unread_arrivals[register] = arrival
 }
@@ -76,4 +78,37 @@ pub inline fn Registers.set_unread(edit self, register: Register, arrival: Cycle
 pub inline fn Registers.mark(edit self, register: Register, fault: Fault) {
   @states[register] = marked_state
   @faults[register] = fault
+}
+
+// Which registers are marked or unread, and how many cycles each one's number is still away.
+pub data RegisterShape { marked: RegisterSet, unread: RegisterSet, waits: [u16; register_count] }
+
+// Describes the live registers, as if the rest held numbers that have arrived.
+pub simd fn Registers.shape(self, live: RegisterSet, now: Cycle) -> RegisterShape {
+  marked = bitmask_x32(k => @states[k] == marked_state) & live
+  unread = bitmask_x32(k => @states[k] == unread_state) & live
+  var waiting = (bitmask_x32(k => Int.wrap(@states[k]) > now) & live)
+    | (bitmask_x32(k => @unread_arrivals[k] > now) & unread)
+
+  var waits = [u16(0); register_count]
+  while waiting != 0 {
+    register = lowest(waiting)
+    waits[register] = u16.of(@arrival(register) - now) else panic("no wait is above load_delay")
+    waiting &= waiting - 1
+  }
+
+  RegisterShape { marked, unread, waits }
+}
+
+// Takes on a shape's timing. The marks stay as they are, since a shape leaves out the dead ones.
+pub fn Registers.retime(edit self, shape: RegisterShape, now: Cycle) {
+  for index in 0..register_count {
+    register = u8(index)
+    arrival = now + shape.waits[register]
+    if has(shape.unread, register) {
+      @set_unread(register, arrival)
+    } else if not @is_marked(register) {
+      @set_arrival(register, arrival)
+    }
+  }
 }

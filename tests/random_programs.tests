@@ -1,8 +1,11 @@
 // Compares the processor with the plain model, on random programs.
 
 import random { Rng }
+import ../core { Core }
 import ../earlyload { Capacity, Options, run }
 import ../instruction { Instruction, Op, Register, encode }
+import ../liveness { live_registers, registers_loaded_early }
+import ../program { Program }
 import ./model { run_model }
 
 // r1 starts as a pointer to memory. There are few others, so that instructions often share them.
@@ -46,12 +49,15 @@ fn random_instruction(edit rng: Rng, at: Int, count: Int) -> Instruction {
   made
 }
 
-fn expect_agreement(edit rng: Rng, options: Options) {
+fn random_code(edit rng: Rng) -> List<u8> {
   count = 1 + rng.below(60)
   var program = List<Instruction>()
   for at in 0..count { program.push(random_instruction(edit rng, at, count)) }
+  encode(program)
+}
 
-  code = encode(program)
+fn expect_agreement(edit rng: Rng, options: Options) {
+  code = random_code(edit rng)
   arguments = [options.memory_base, rng.next(), rng.next()]
   var memory = rng.bytes(far_area + area_size)
   var model_memory = copy memory
@@ -72,4 +78,24 @@ test "the processor agrees with the plain model" (seed: u64, memory_base: u64) {
 
     for _ in 0..3 { expect_agreement(edit rng, options) }
   }
+}
+
+test "a processor that keeps only its shape after each step has the same costs" (seed: u64) {
+  var rng = random.new(seed)
+  options = Options { table_entries: 1 + rng.below(6), load_delay: u16(rng.below(9)) }
+  code = random_code(edit rng)
+  var memory = rng.bytes(far_area + area_size)
+  var model_memory = copy memory
+  expected = run_model(code, edit model_memory, [options.memory_base], options, 150)
+
+  program = Program(code)
+  (live, loaded_early) = (live_registers(program), registers_loaded_early(program))
+  var processor = Core([options.memory_base], options)
+  for steps in 1..=150 {
+    if processor.run_until(program, edit memory, steps) != :out_of_steps { break }
+    live_here = live.get(processor.progress.at) else break
+    processor.reshape(processor.shape(live_here, loaded_early))
+  }
+
+  expect processor.costs() == expected.costs and memory == model_memory
 }
