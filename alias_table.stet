@@ -69,7 +69,8 @@ pub inline fn AliasTable.watch(edit self, register: Register, span: Span) {
   @set_span(register, span)
 }
 
-inline fn AliasTable.set_span(edit self, register: Register, span: Span) {
+// Changes which bytes a register's entry watches, and not whether it has one.
+pub inline fn AliasTable.set_span(edit self, register: Register, span: Span) {
   @spans[register] = span
 
   // This writes every lane, since a store would stall if it read a vector just after one changed.
@@ -104,7 +105,7 @@ pub inline fn AliasTable.note_store(edit self, stored: Span) {
 }
 
 // Returns those of the registers whose spans share a byte with a store.
-inline fn AliasTable.overlapping(self, stored: Span, among: RegisterSet) -> RegisterSet {
+pub inline fn AliasTable.overlapping(self, stored: Span, among: RegisterSet) -> RegisterSet {
   key = key_of(stored)
   var suspects = bitmask_x32(k => is_close(@keys[k], key)) & among, hit: RegisterSet = 0
   while suspects != 0 {

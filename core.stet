@@ -32,9 +32,12 @@ pub type Ending = halted | trapped(Trap) | out_of_steps
 pub type Core {
   pub readonly memory_base: u64,
   pub readonly progress: Progress = Progress {},
-  pub readonly registers: Registers,
-  aliases: AliasTable,
   pipeline: Pipeline,
+
+  // A replay writes numbers, marks and spans straight into these, and `reshape` then mends the
+  // rest.
+  pub registers: Registers,
+  pub aliases: AliasTable,
 }
 
 pub fn Core.new(arguments: [u64], options: Options) -> Core {
@@ -87,18 +90,14 @@ pub spec fn Core.is_current(self, memory: [u8]) -> Bool {
   }
 }
 
-// Runs until the program ends, or `step_limit` instructions have run since it began.
-pub simd fn Core.run_until(
-  edit self,
-  program: Program,
-  edit memory: [u8],
-  step_limit: Int,
-) -> Ending {
+// Runs until the program ends, or for this many instructions.
+pub simd fn Core.run_for(edit self, program: Program, edit memory: [u8], steps: Int) -> Ending {
   tested claim if (old self).is_current(old memory) { @is_current(memory) }
   claim never allocates
 
   // The compiler keeps a local in machine registers, which it doesn't do for a field.
   var now = @progress, ending = Ending.out_of_steps
+  step_limit = now.instructions + steps
   while now.instructions < step_limit {
     if @execute(edit now, program, edit memory) is some(reached) {
       ending = reached
@@ -324,7 +323,7 @@ inline fn Core.address(self, next: Encoded) -> u64 {
   @registers.number(next.right()) +% next.constant()
 }
 
-inline fn Core.locate(self, address: u64, width: Width, memory: [u8]) -> Span? {
+pub inline fn Core.locate(self, address: u64, width: Width, memory: [u8]) -> Span? {
   Span.locate(address, width, @memory_base, memory.size)
 }
 

@@ -9,6 +9,7 @@ import ./instruction { register_count }
 import ./pipeline
 import ./program { Program }
 import ./registers
+import ./tracer { run_traced }
 
 pub type BadProgram = instruction.BadProgram
 pub type Capacity = alias_table.Capacity
@@ -40,9 +41,9 @@ pub fn run(
 
   program = Program(code)
   var processor = Core(arguments, options)
-  ending = processor.run_until(program, edit memory, max_steps else Int.max_value())
+  (ending, costs) = run_traced(edit processor, program, edit memory, max_steps else Int.max_value())
 
   var values = [Value.number(0); register_count]
   for index in 0..register_count { values[index] = processor.registers.value(u8(index)) }
-  Outcome { ending, at: processor.progress.at, registers: values, costs: processor.costs() }
+  Outcome { ending, at: processor.progress.at, registers: values, costs }
 }

@@ -91,8 +91,8 @@ test "a processor that keeps only its shape after each step has the same costs" 
   program = Program(code)
   (live, loaded_early) = (live_registers(program), registers_loaded_early(program))
   var processor = Core([options.memory_base], options)
-  for steps in 1..=150 {
-    if processor.run_until(program, edit memory, steps) != :out_of_steps { break }
+  for _ in 0..150 {
+    if processor.run_for(program, edit memory, 1) != :out_of_steps { break }
     live_here = live.get(processor.progress.at) else break
     processor.reshape(processor.shape(live_here, loaded_early))
   }

@@ -1,0 +1,62 @@
+// Costs as a row of numbers, so that traces can add and subtract them.
+
+import arrays
+import ./pipeline { Costs, Recoveries }
+
+const counter_count = 11
+
+pub type Tally { counters: [Int; counter_count] }
+
+pub fn Tally.new(costs: Costs = Costs {}) -> Tally {
+  Tally {
+    counters: [
+      costs.instructions,
+      costs.cycles,
+      costs.stall_cycles,
+      costs.penalty_cycles,
+      costs.hidden_cycles,
+      costs.recovery_cycles,
+      costs.passed_checks,
+      costs.recoveries.marked,
+      costs.recoveries.overwritten,
+      costs.recoveries.evicted,
+      costs.recoveries.unwatched,
+    ],
+  }
+}
+
+pub fn Tally.instructions(self) -> Int { @counters[0] }
+
+pub fn Tally.minus(self, other: Tally) -> Tally {
+  var counters = @counters
+  for k in 0..counter_count { counters[k] -= other.counters[k] }
+  Tally { counters }
+}
+
+// A sum of tallies. Some are negative, so a partial sum can be far larger than the whole.
+pub type Total { counters: [i128; counter_count] = [0; counter_count] }
+
+pub fn Total.new() -> Total { Total {} }
+
+pub fn Total.add(edit self, tally: Tally, times: Int = 1) {
+  for k in 0..counter_count { @counters[k] += i128(tally.counters[k]) * times }
+}
+
+pub fn Total.costs(self) -> Costs {
+  counters = arrays.map(@counters, counter => Int(counter))
+  Costs {
+    instructions: counters[0],
+    cycles: counters[1],
+    stall_cycles: counters[2],
+    penalty_cycles: counters[3],
+    hidden_cycles: counters[4],
+    recovery_cycles: counters[5],
+    passed_checks: counters[6],
+    recoveries: Recoveries {
+      marked: counters[7],
+      overwritten: counters[8],
+      evicted: counters[9],
+      unwatched: counters[10],
+    },
+  }
+}

@@ -1,0 +1,168 @@
+// Compares runs that use traces with runs that only interpret, and with the plain model.
+
+import random { Rng }
+import ../assembler { assemble }
+import ../bench/kernels { Kernel, Recipe, Style }
+import ../core { Core }
+import ../earlyload { Options, Outcome, Value, run }
+import ../instruction { Instruction, Op, Register, encode }
+import ../program { Program }
+import ../tracer { Policy, run_traced }
+import ./model { run_model }
+
+const never_trace = Policy { warm_up: 1 << 50 }
+const eager = Policy { warm_up: 0, warm_up_passes: 0, price: 0 }
+
+data Case { code: List<u8>, memory: List<u8>, options: Options = Options {}, max_steps: Size }
+
+fn Case.run_with(self, policy: Policy) -> (Outcome, List<u8>) {
+  var memory = @memory, processor = Core([@options.memory_base], @options)
+  (ending, costs) = run_traced(edit processor, Program(@code), edit memory, @max_steps, policy)
+
+  var registers = [Value.number(0); 32]
+  for index in 0..32 { registers[index] = processor.registers.value(u8(index)) }
+  (Outcome { ending, at: processor.progress.at, registers, costs }, memory)
+}
+
+fn Case.run_on_model(self) -> (Outcome, List<u8>) {
+  var memory = @memory
+  outcome = run_model(@code, edit memory, [@options.memory_base], @options, @max_steps)
+  (outcome, memory)
+}
+
+fn pick<T: Copy>(edit rng: Rng, choices: [T]) -> T { choices[rng.below(choices.size)] }
+
+// Each pass of a random loop puts a new number in r2, and new pointers in r3 and r4. r5 is a
+// pointer that's often bad.
+const loop_head = """
+  mul r2, r2, 1664525
+  add r2, r2, 1013904223
+  shr r3, r2, 60
+  add r3, r3, r1
+  shr r4, r2, 40
+  and r5, r4, 63
+  add r5, r5, r1
+  and r4, r4, 31
+  add r4, r4, r1
+  """
+
+const loop_memory_size = 48
+
+// Marks go mostly to r16 and above, and only checks and arithmetic read those, so that most loops
+// last for many passes.
+fn random_instruction(edit rng: Rng, at: Int, count: Int) -> Instruction {
+  op = match rng.below(8) {
+    0 | 1 => pick(edit rng, [Op.early1, :early2, :early4, :early8])
+    2 => pick(edit rng, [Op.check, :check_and_clear])
+    3 => pick(edit rng, [Op.store1, :store2, :store4, :store8])
+    else => pick(edit rng, Op.all[1..])
+  }
+
+  form = op.form
+  may_mark = rng.chance(if form is :arithmetic | :check or op.is_early_load() { 0.4 } else { 0.02 })
+  pool: [Register; 3] = if may_mark { [16, 17, 31] } else { [6, 7, 8] }
+  var made = Instruction { op }
+  if form.has_dest { made.dest = pick(edit rng, pool) }
+  if form.has_left { made.left = pick(edit rng, pool) }
+  if form.has_right { made.right = pick(edit rng, [pool[0], pool[1], 2, 6]) }
+  if form != :bare { made.constant = i32(rng.below(10)) }
+  if form is :load | :store {
+    made.right = pick(edit rng, if may_mark { [u8(5), 5, 16] } else { [u8(1), 3, 4] })
+  }
+
+  if form.has_target {
+    made.constant = i32((at + 1 + rng.below(if rng.chance(0.1) { count } else { 3 })) % count)
+  }
+
+  made
+}
+
+fn random_loop(edit rng: Rng) -> Case {
+  var code = assemble(loop_head)
+  count = code.size / 8 + 2 + rng.below(30)
+  for at in code.size / 8..count - 1 { code += encode([random_instruction(edit rng, at, count)]) }
+
+  // A branch here may fall off the end, after many passes.
+  code += assemble(pick(edit rng, ["top: jmp top", "top: bne r4, r0, top", "top: bne r3, r5, top"]))
+  options = Options {
+    memory_base: pick(edit rng, [u64(0), 0x1000, u64.max_value() - 20]),
+    table_entries: pick(edit rng, [1, 2, 3, 5, 31]),
+    load_delay: pick(edit rng, [u16(0), 1, 4, 9, 65535]),
+    recovery_penalty: pick(edit rng, [u16(0), 2, 10, 65535]),
+  }
+
+  Case { code, memory: rng.bytes(loop_memory_size), options, max_steps: rng.below(3000) }
+}
+
+test "traces change nothing about a random loop, however they're cut or dropped" (seed: u64) {
+  var rng = random.new(seed)
+  case = random_loop(edit rng)
+  cramped = Policy {
+    ..eager,
+    price: rng.below(4),
+    max_points: 2 + rng.below(100),
+    max_actions: 2 + rng.below(200),
+    patience: rng.below(1000),
+    max_trace_length: 1 + rng.below(40),
+  }
+
+  expected = case.run_with(never_trace)
+  expect case.run_with(eager) == expected
+  expect case.run_with(cramped) == expected
+}
+
+test "the benchmark's kernels agree with the plain model" {
+  var rng = random.new(1)
+  (scale, table_entries) = each((0, 31), (1, 2), (2, 8))
+  recipe = Recipe {
+    kernel: each(Kernel.all),
+    style: each(Style.all),
+    scale,
+    memory_size: 2048,
+    overlap: 0.2,
+  }
+
+  job = recipe.job(edit rng)
+  case = Case {
+    code: assemble(job.source),
+    memory: job.memory + List.filled(1024, u8(0)),
+    options: Options { table_entries },
+    max_steps: 2000,
+  }
+
+  expect case.run_with(eager) == case.run_on_model()
+}
+
+test "a traced run stops at exactly its limit, with the marks that nothing would have read" {
+  code = assemble("""
+    top:  add r2, r2, 8
+          and r2, r2, 31
+          lde8 r3, [r2+0x1000]
+          add r4, r3, 1
+          lde8 r5, [r1]
+          st1 [r2+0x1000], r2
+          chk r5, fix
+          jmp top
+    fix:  resume top
+    """)
+
+  case = Case { code, memory: List.filled(28, u8(1)), max_steps: each(300..340) }
+  expect case.run_with(eager) == case.run_on_model()
+}
+
+test "a long loop ends as the plain model's does" {
+  last = each(
+    "ld8 r3, [r1]\njmp top",
+    "st2 [r1], r1\njmp top",
+    "lde4 r3, [r1]\nst4 [0x1000], r3\njmp top",
+    "bltu r1, r2, top",
+    "bltu r1, r2, top\nhalt",
+  )
+
+  code = assemble("top: add r1, r1, 1\n{"nop\n".repeat(10)}{last}")
+  arguments = [u64(0x1000), 0x1400]
+  var memory = List.filled(1024, u8(7)), model_memory = List.filled(1024, u8(7))
+  expected = run_model(code, edit model_memory, arguments, Options {}, 1 << 20)
+  expect expected.costs.instructions > Policy {}.warm_up + 1000
+  expect run(code, edit memory, arguments) == expected and memory == model_memory
+}

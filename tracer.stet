@@ -1,0 +1,184 @@
+// Runs a program, and chooses when to interpret it, when to record traces and when to replay them.
+// None of those choices changes an answer.
+
+import ./core { Core, Ending, Shape }
+import ./liveness { live_registers, registers_loaded_early }
+import ./pipeline { Costs }
+import ./program { Program }
+import ./recorder { needs_point, record_step }
+import ./register_set { RegisterSet }
+import ./replay { replay }
+import ./tally { Tally, Total }
+import ./traces { Action, Guard, Traces }
+
+// Tests pass smaller numbers, so that short runs reach every case.
+pub data Policy {
+  // A run is interpreted for this many instructions, and for some more for each one in the program.
+  warm_up: Size = 10_000,
+  warm_up_passes: Size = 16,
+
+  // Recording an instruction has to be earned by interpreting this many, since it's far slower.
+  price: Size = 64,
+
+  // These keep the traces to about 2 MB. Once they're full, whatever they lack is interpreted, and
+  // after `patience` instructions of that they're dropped, in case the program has moved on.
+  max_points: Size = 8192,
+  max_actions: Size = 16_384,
+  patience: Size = 8_000_000,
+
+  max_trace_length: Size = 1024,
+}
+
+// Entering and leaving the traces takes about as long as interpreting this many instructions.
+const entry_cost = 64
+
+// The most that's interpreted between tries at the traces. As it's prime, the tries fall on each of
+// a loop's instructions in turn.
+const max_pause = 4093
+
+type Tracer {
+  policy: Policy,
+  program: Program,
+  max_steps: Int,
+  live: List<RegisterSet>,
+  loaded_early: RegisterSet,
+  traces: Traces = Traces {},
+  credit: Int = 0,  // What's been earned toward recording.
+
+  // The core counts none of what's replayed. The costs leave out the links that are still in use.
+  replayed_steps: Int = 0,
+  replayed_costs: Total = Total(),
+}
+
+// Gives the same ending and costs as `Core.run_for` on a new core, and leaves the same values.
+pub fn run_traced(
+  edit core: Core,
+  program: Program,
+  edit memory: [u8],
+  max_steps: Int,
+  policy: Policy = Policy {},
+) -> (Ending, Costs) {
+  warm_up = policy.warm_up + policy.warm_up_passes * program.size
+  ending = core.run_for(program, edit memory, min(warm_up, max_steps))
+  if ending != :out_of_steps or max_steps <= warm_up { return (ending, core.costs()) }
+
+  var tracer = Tracer {
+    policy,
+    program,
+    max_steps,
+    live: live_registers(program),
+    loaded_early: registers_loaded_early(program),
+  }
+
+  last_ending = tracer.run(edit core, edit memory)
+  tracer.drop_traces()
+  tracer.replayed_costs.add(Tally(core.costs()))
+  (last_ending, tracer.replayed_costs.costs())
+}
+
+// Takes turns between the traces and the interpreter, whose turns grow while the traces don't pay.
+fn Tracer.run(edit self, edit core: Core, edit memory: [u8]) -> Ending {
+  var pause = 1
+  while @steps_left(core) > 0 {
+    if @is_full() and @credit > @policy.patience { @drop_traces() }
+
+    before = @replayed_steps
+    traced = @try_traces(edit core, edit memory)
+    if traced != :out_of_steps { return traced }
+
+    has_paid = @replayed_steps - before >= 2 * entry_cost
+    pause = if has_paid { pause / 4 + 4 } else { min(pause + pause / 2 + 1, max_pause) }
+    @credit += pause + entry_cost
+    interpreted = core.run_for(@program, edit memory, min(pause, @steps_left(core)))
+    if interpreted != :out_of_steps { return interpreted }
+  }
+
+  :out_of_steps
+}
+
+// Replays from the core's shape if it's known, and records what was missing if that's been earned.
+fn Tracer.try_traces(edit self, edit core: Core, edit memory: [u8]) -> Ending {
+  if not @is_at_point(core) { return :out_of_steps }
+  may_record = @credit >= 0 and not @is_full()
+  shape = @shape(core)
+  entry = @traces.points.position(shape) else {
+    if not may_record { return :out_of_steps }
+    return @record(@traces.add_point(shape, Tally()), edit core, edit memory)
+  }
+
+  failed = @replay_from(entry, edit core, edit memory) else return :out_of_steps
+  if not may_record { return :out_of_steps }
+
+  // A branch that didn't go one way went the other, so the new trace's test of it is skipped.
+  skipped = Int(@traces.actions[failed].kind.is_branch())
+  @traces.guards[failed].otherwise = u32(@traces.actions.size + skipped)
+  @record(@traces.guards[failed].point, edit core, edit memory)
+}
+
+// Returns the action whose guard failed, unless there were too few steps left to go on.
+fn Tracer.replay_from(edit self, entry: Int, edit core: Core, edit memory: [u8]) -> Int? {
+  // Steps are only counted at links, so enough are held back to get from one link to the next.
+  budget = @steps_left(core) - @traces.deepest
+  if budget < 0 { return none }
+
+  start = @traces.points.value_at(entry)
+  stop = replay(edit @traces, start.action, budget, edit core, edit memory)
+  core.reshape(@traces.points.key_at(stop.point))
+
+  unlinked = @traces.points.value_at(stop.point).costs.minus(start.costs)
+  @replayed_costs.add(unlinked)
+  @replayed_steps += stop.linked_steps + unlinked.instructions()
+  stop.failed_action
+}
+
+// Records a trace from a point that has the core's shape. If the run ends first, the trace is left
+// unfinished, as nothing will replay it.
+fn Tracer.record(edit self, start: u32, edit core: Core, edit memory: [u8]) -> Ending {
+  origin = Tally(core.costs()).minus(@traces.points.value_at(start).costs)
+  var point = start, length = 0
+  while @steps_left(core) > 0 {
+    ending = record_step(edit @traces, point, edit core, @program, edit memory)
+    if ending != :out_of_steps or core.progress.at == @program.size { return ending }
+    @credit -= @policy.price
+    length += 1
+
+    must_end = length >= @policy.max_trace_length or @is_full()
+    if not must_end and not @is_at_point(core) { continue }
+
+    (shape, costs) = (@shape(core), Tally(core.costs()).minus(origin))
+    if @traces.points.position(shape) is some(known) {
+      @traces.add_link(u32(known), costs)
+      break
+    }
+
+    point = @traces.add_point(shape, costs)
+    if must_end {
+      @traces.add_action(Action { kind: :leave }, Guard { point })
+      break
+    }
+  }
+
+  :out_of_steps
+}
+
+fn Tracer.drop_traces(edit self) {
+  for link in @traces.links { @replayed_costs.add(link.costs, link.times_followed) }
+  @traces = Traces {}
+  @credit = 0
+}
+
+// Whether there's only room left to end a trace.
+fn Tracer.is_full(self) -> Bool {
+  @traces.points.size + 1 >= @policy.max_points or @traces.actions.size + 1 >= @policy.max_actions
+}
+
+fn Tracer.steps_left(self, core: Core) -> Int {
+  @max_steps - @replayed_steps - core.progress.instructions
+}
+
+fn Tracer.is_at_point(self, core: Core) -> Bool {
+  at = core.progress.at
+  at < @program.size and needs_point(@program.instruction(at), at)
+}
+
+fn Tracer.shape(self, core: Core) -> Shape { core.shape(@live[core.progress.at], @loaded_early) }
