@@ -1,6 +1,7 @@
 // Runs recorded traces.
 
 import ./core { Core, Shape }
+import ./lookahead { Lookahead }
 import ./operator { Operator }
 import ./registers { Fault }
 import ./span { Width }
@@ -22,6 +23,7 @@ pub fn replay(
     traces.actions,
     traces.guards,
     traces.points,
+    traces.lookaheads,
     edit traces.links,
     first,
     budget,
@@ -34,6 +36,7 @@ simd fn follow(
   actions: [Action],
   guards: [Guard],
   points: Map<Shape, Point>,
+  lookaheads: [Lookahead],
   edit links: [Link],
   first: Size,
   budget: Int,
@@ -82,6 +85,7 @@ simd fn follow(
       :not_less => Int.wrap(left(action, core)) >= Int.wrap(right(action, core))
       :below => left(action, core) < right(action, core)
       :not_below => left(action, core) >= right(action, core)
+      :prefetch => prefetch(lookaheads[action.constant], right(action, core), memory)
       :leave => false
       :link => {
         edit link = links[action.constant]
@@ -122,6 +126,11 @@ inline fn compute(action: Action, operator: Operator, edit core: Core) -> Bool {
 
 inline fn copy_mark(action: Action, edit core: Core) -> Bool {
   core.registers.mark(action.dest, core.registers.fault(action.left))
+  true
+}
+
+inline fn prefetch(lookahead: Lookahead, pointer: u64, memory: [u8]) -> Bool {
+  if lookahead.target(pointer, memory) is some(target) { memory.prefetch(target) }
   true
 }
 

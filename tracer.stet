@@ -3,6 +3,7 @@
 
 import ./core { Core, Ending, Shape }
 import ./liveness { live_registers, registers_loaded_early }
+import ./lookahead { plan_lookahead }
 import ./pipeline { Costs }
 import ./program { Program }
 import ./recorder { needs_point, record_step }
@@ -14,7 +15,7 @@ import ./traces { Action, Guard, Traces }
 // Tests pass smaller numbers, so that short runs reach every case.
 pub data Policy {
   // A run is interpreted for this many instructions, and for some more for each one in the program.
-  warm_up: Size = 10_000,
+  warm_up: Size = 50_000,
   warm_up_passes: Size = 16,
 
   // Recording an instruction has to be earned by interpreting this many, since it's far slower.
@@ -27,6 +28,9 @@ pub data Policy {
   patience: Size = 8_000_000,
 
   max_trace_length: Size = 1024,
+
+  // Accesses that lie within this many bytes are likely to be in the host's cache already.
+  cached_size: Size = 1 << 20,
 }
 
 // Entering and leaving the traces takes about as long as interpreting this many instructions.
@@ -43,6 +47,8 @@ type Tracer {
   live: List<RegisterSet>,
   loaded_early: RegisterSet,
   traces: Traces = Traces {},
+  // For each load that was recorded, its lookahead in the traces.
+  planned: Map<Size, i32?> = Map(),
   credit: Int = 0,  // What's been earned toward recording.
 
   // The core counts none of what's replayed. The costs leave out the links that are still in use.
@@ -137,6 +143,7 @@ fn Tracer.record(edit self, start: u32, edit core: Core, edit memory: [u8]) -> E
   origin = Tally(core.costs()).minus(@traces.points.value_at(start).costs)
   var point = start, length = 0
   while @steps_left(core) > 0 {
+    if memory.size > @policy.cached_size { @add_prefetch(point, core, memory) }
     ending = record_step(edit @traces, point, edit core, @program, edit memory)
     if ending != :out_of_steps or core.progress.at == @program.size { return ending }
     @credit -= @policy.price
@@ -161,15 +168,34 @@ fn Tracer.record(edit self, start: u32, edit core: Core, edit memory: [u8]) -> E
   :out_of_steps
 }
 
+// Adds a prefetch to the trace, if the next instruction is a load that would gain from one.
+fn Tracer.add_prefetch(edit self, point: u32, core: Core, memory: [u8]) {
+  at = core.progress.at
+  next = @program.instruction(at)
+  if next.op.form != :load { return }
+  if not @planned.has(at) {
+    plan = plan_lookahead(core, @program, memory, @policy.cached_size)
+    @planned[at] = plan.map(_ => i32(@traces.lookaheads.size))
+    if plan is some(lookahead) { @traces.lookaheads.push(lookahead) }
+  }
+
+  index = @planned[at] else return
+  @traces.add_action(
+    Action { kind: :prefetch, right: next.right, constant: index },
+    Guard { point },
+  )
+}
+
 fn Tracer.drop_traces(edit self) {
   for link in @traces.links { @replayed_costs.add(link.costs, link.times_followed) }
   @traces = Traces {}
+  @planned.clear()
   @credit = 0
 }
 
 // Whether there's only room left to end a trace.
 fn Tracer.is_full(self) -> Bool {
-  @traces.points.size + 1 >= @policy.max_points or @traces.actions.size + 1 >= @policy.max_actions
+  @traces.points.size + 1 >= @policy.max_points or @traces.actions.size + 2 >= @policy.max_actions
 }
 
 fn Tracer.steps_left(self, core: Core) -> Int {

@@ -9,6 +9,7 @@
 
 import ./core { Shape }
 import ./instruction { Register }
+import ./lookahead { Lookahead }
 import ./register_set { RegisterSet }
 import ./tally { Tally }
 
@@ -49,8 +50,9 @@ pub type Kind =
   | not_less
   | below
   | not_below
-  | link   // Follows the link whose index is the constant.
-  | leave  // A guard that always fails, at the end of a trace that was cut short.
+  | prefetch  // Uses the lookahead whose index is the constant, from the pointer in right.
+  | link      // Follows the link whose index is the constant.
+  | leave     // A guard that always fails, at the end of a trace that was cut short.
 
 pub fn Kind.is_branch(self) -> Bool {
   self is :equal | :not_equal | :less | :not_less | :below | :not_below
@@ -84,6 +86,7 @@ pub data Traces {
   guards: List<Guard> = [],  // There's one for each action.
   points: Map<Shape, Point> = Map(),
   links: List<Link> = [],
+  lookaheads: List<Lookahead> = [],
   deepest: Int = 0,  // The most instructions in the costs at any point, or at the end of any trace.
 }
 

@@ -11,7 +11,7 @@ import ../tracer { Policy, run_traced }
 import ./model { run_model }
 
 const never_trace = Policy { warm_up: 1 << 50 }
-const eager = Policy { warm_up: 0, warm_up_passes: 0, price: 0 }
+const eager = Policy { warm_up: 0, warm_up_passes: 0, price: 0, cached_size: 0 }
 
 data Case { code: List<u8>, memory: List<u8>, options: Options = Options {}, max_steps: Size }
 
@@ -159,7 +159,7 @@ test "a long loop ends as the plain model's does" {
     "bltu r1, r2, top\nhalt",
   )
 
-  code = assemble("top: add r1, r1, 1\n{"nop\n".repeat(10)}{last}")
+  code = assemble("top: add r1, r1, 1\n{"nop\n".repeat(50)}{last}")
   arguments = [u64(0x1000), 0x1400]
   var memory = List.filled(1024, u8(7)), model_memory = List.filled(1024, u8(7))
   expected = run_model(code, edit model_memory, arguments, Options {}, 1 << 20)
