@@ -8,6 +8,7 @@ pub module
 must not panic
 
 import ./instruction { Flaw, Instruction, Op, Register, encode }
+import ./quick_assembler { quick_assemble }
 
 pub type Mistake =
   | unknown_mnemonic(Text)
@@ -49,6 +50,12 @@ data Statement { line: Int, text: Str }
 data Listing { statements: List<Statement> = [], labels: Map<Text, Int> = Map() }
 
 pub fn assemble(source: Str) -> List<u8> fails BadAssembly {
+  tested claim same as plain_assemble
+
+  quick_assemble(source) else plain_assemble(source)
+}
+
+fn plain_assemble(source: Str) -> List<u8> fails BadAssembly {
   listing = split_source(source)
   var program = List<Instruction>()
   for statement in listing.statements {

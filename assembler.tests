@@ -1,4 +1,5 @@
-import ./instruction { decode }
+import random { Rng }
+import ./instruction { Form, decode }
 
 test "each form is assembled, with labels before and after their use" {
   code = assemble("""
@@ -44,4 +45,78 @@ test complaint {
   "jmp away"               => "line 1: the label 'away' isn't defined"
   "jmp end\nend:"          => "line 1: the instruction jumps outside the program"
   "add r0, r1, 1"          => "line 1: the instruction writes to r0"
+}
+
+fn pick(edit rng: Rng, choices: [Str]) -> Text { choices[rng.below(choices.size)] }
+
+// Each ~ stands for any blanks, R for a register, S for a sum and L for a label.
+table operand_pattern(form: Form) -> Str {
+  :bare       => ""
+  :arithmetic => " R,R,S"
+  :load       => "\tR,~[S]"
+  :store      => " ~[S]~,R"
+  :jump       => " ~L"
+  :branch     => " R,R,~L"
+  :check      => " R,~L"
+}
+
+fn expand(edit rng: Rng, pattern: Str, label_count: Int) -> Text {
+  var text = ""
+  for symbol in pattern.chars {
+    text.add(match symbol {
+      '~' => pick(edit rng, ["", "", " ", " \t "])
+      'R' => expand(edit rng, "~r{1 + rng.below(31)}~", 0)
+      'S' => expand(
+        edit rng,
+        pick(edit rng, ["R", "R+~N~", "R-~N", "~N", "~-N~", "+~N", "r0", "-0x80000000"]),
+        0,
+      )
+      'N' => pick(edit rng, ["0", "7", "0012", "0xfF", "2147483647"])
+      'L' => "a_.{rng.below(label_count)}"
+      else => "{symbol}"
+    })
+  }
+
+  text
+}
+
+fn random_source(edit rng: Rng, ops: [Op]) -> Text {
+  var source = ""
+  for index, op in ops {
+    gap = pick(edit rng, ["~", "~\n~", ";\n\n"])
+    ending = pick(edit rng, ["\n", "\r\n", "; a, b: é\n"])
+    source.add(
+      expand(
+        edit rng,
+        "~a_.{index}:{gap}{op.mnemonic}{operand_pattern(op.form)}~{ending}",
+        ops.size,
+      )
+    )
+  }
+
+  if rng.chance(0.5) { source.trim_end() } else { source }
+}
+
+test "the quick pass takes every instruction, however it's spaced" (seed: u64) {
+  var rng = random.new(seed)
+  source = random_source(edit rng, Op.all)
+  expect quick_assemble(source) == plain_assemble(source)
+}
+
+test "whatever the quick pass makes of damaged source, the plain assembler makes too" (seed: u64) {
+  var rng = random.new(seed)
+  source = random_source(edit rng, List.filled_by(2, _ => Op.all[rng.below(Op.all.size)]))
+  strays = " \t\r\n,;:[]+-_.rx0139"
+  for at in 0..=source.size {
+    stray = if rng.chance(0.9) { strays[rng.below(strays.size)] } else { u8(rng.below(128)) }
+    rest = source.bytes[min(at + rng.below(3), source.size)..]
+    for damaged in [
+      concat([source.bytes[..at], [stray], rest]),
+      concat([source.bytes[..at], rest]),
+      copy source.bytes[..at],
+    ] {
+      text = damaged.utf8() else continue
+      if quick_assemble(text) is some(code) { expect plain_assemble(text) == code }
+    }
+  }
 }

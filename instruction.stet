@@ -118,12 +118,15 @@ pub fn Instruction.flaw(self, count: Int) -> Flaw? {
 // Writes instructions as program bytes. Any flaw in them is reported when the bytes are decoded.
 pub fn encode(program: [Instruction]) -> List<u8> {
   var code = List<u8>()
-  for instruction in program {
-    code.extend([instruction.op.code, instruction.dest, instruction.left, instruction.right])
-    code.put_le32(u32.wrap(instruction.constant))
-  }
-
+  code.reserve(program.size * instruction_size)
+  for instruction in program { code.put_le64(instruction.word()) }
   code
+}
+
+// An instruction's bytes, as a little-endian number.
+internal inline fn Instruction.word(self) -> u64 {
+  registers = u64(@dest) | (u64(@left) << 8) | (u64(@right) << 16)
+  u64(@op.code) | (registers << 8) | (u64(u32.wrap(@constant)) << 32)
 }
 
 pub fn decode(code: [u8]) -> List<Instruction> fails BadProgram {
