@@ -88,14 +88,14 @@ simd fn follow(
       :prefetch => prefetch(lookaheads[action.constant], right(action, core), memory)
       :leave => false
       :link => {
-        edit link = links[action.constant]
+        edit link = links[guards[at].link]
         link.times_followed += 1
         linked_steps += link.costs.instructions()
         if linked_steps > budget {
-          return Stop { point: link.point, failed_action: none, linked_steps }
+          return Stop { point: guards[at].point, failed_action: none, linked_steps }
         }
 
-        at = link.action
+        at = action.constant
         continue
       }
     }

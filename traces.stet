@@ -51,7 +51,7 @@ pub type Kind =
   | below
   | not_below
   | prefetch  // Uses the lookahead whose index is the constant, from the pointer in right.
-  | link      // Follows the link whose index is the constant.
+  | link      // Goes to the action whose index is the constant.
   | leave     // A guard that always fails, at the end of a trace that was cut short.
 
 pub fn Kind.is_branch(self) -> Bool {
@@ -73,13 +73,14 @@ pub data Guard {
   otherwise: u32 = 0,  // The first action of another trace from that point, or 0 if there's none.
   watched: RegisterSet = 0,
   overlapped: RegisterSet = 0,  // Those of the watched entries that a store removes.
+  link: u32 = 0,                // For a link, its index.
 }
 
 // The costs are counted from the start of the trace, or of the one that it branched from.
 pub data Point { action: u32, costs: Tally }
 
 // The costs are those at the end of its trace, less those at its point.
-pub data Link { point: u32, action: u32, times_followed: Int = 0, costs: Tally }
+pub data Link { times_followed: Int = 0, costs: Tally }
 
 pub data Traces {
   actions: List<Action> = [],
@@ -104,7 +105,10 @@ pub fn Traces.add_point(edit self, shape: Shape, costs: Tally) -> u32 {
 // Ends a trace that has reached a point's shape, at these costs.
 pub fn Traces.add_link(edit self, point: u32, costs: Tally) {
   @deepest = max(@deepest, costs.instructions())
-  @add_action(Action { kind: :link, constant: i32(@links.size) }, Guard { point })
   target = @points.value_at(point)
-  @links.push(Link { point, action: target.action, costs: costs.minus(target.costs) })
+  @add_action(
+    Action { kind: :link, constant: i32(target.action) },
+    Guard { point, link: u32(@links.size) },
+  )
+  @links.push(Link { costs: costs.minus(target.costs) })
 }

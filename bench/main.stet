@@ -27,8 +27,10 @@ fn main() {
   time_loop("arithmetic", "", "add r1, r1, 3\nxor r2, r2, r1\nmul r3, r2, r1\n".repeat(10))
   time_loop("early load, store, check", "", "lde8 r1, [8]\nst8 [0], r0\nchk.clr r1, again")
   time_loop("stores, with no entries", "", stores)
-  time_loop("stores, with 31 entries", early_loads(31, 8), stores)
-  time_loop("stores, with 31 entries with close keys", early_loads(31, 65_504), stores)
+
+  // These tables are one short, or a trace would see that their entries can't matter.
+  time_loop("stores, with 30 entries", early_loads(31, 8), stores, 30)
+  time_loop("stores, with 30 entries with close keys", early_loads(31, 65_504), stores, 30)
   time_loop("early loads that each evict one of 8", "", early_loads(31, 8), 8)
   time_loop("early loads that each evict one of 30", "", early_loads(31, 8), 30)
 }
