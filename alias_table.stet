@@ -18,6 +18,8 @@ pub type Capacity = Int where 1 <= it < register_count
 // What the table knows of a register's value.
 pub type Status = watched | overwritten | evicted | unwatched
 
+type Keys = [u16; register_count]
+
 pub type AliasTable {
   capacity: Capacity,
   loaded: RegisterSet = 0,       // These were given an entry, and haven't been forgotten since.
@@ -25,13 +27,13 @@ pub type AliasTable {
   overwritten: RegisterSet = 0,  // Of those, these lost it to a store.
   ages: AgeOrder = AgeOrder(),   // Has every watched register, and some that no longer are.
   spans: [Span; register_count] = [Span { start: 0, width: 1 }; register_count],
-  keys: [u16; register_count] = [0; register_count],
+  keys: Keys = [0; register_count],
 }
   // A store can't miss an entry by looking only at the keys.
-  tested claim every register: Register { @keys[register] == key_of(@spans[register]) }
+  claim every register: Register { @keys[register] == key_of(@spans[register]) }
 
 pub fn AliasTable.new(capacity: Capacity) -> AliasTable {
-  tested claim every register: Register { result.status(register) == :unwatched }
+  claim every register: Register { result.status(register) == :unwatched }
 
   AliasTable { capacity }
 }
@@ -51,8 +53,8 @@ pub spec fn AliasTable.entry(self, register: Register) -> Span? {
 
 // Gives a register a new entry in place of any that it had. A full table evicts its oldest.
 pub inline fn AliasTable.watch(edit self, register: Register, span: Span) {
-  tested claim @entry(register) == span
-  tested claim every other: Register {
+  claim @entry(register) == span
+  claim every other: Register {
     other == register or @entry(other) == (old self).entry(other) or @status(other) == :evicted
   }
 
@@ -72,16 +74,31 @@ pub inline fn AliasTable.watch(edit self, register: Register, span: Span) {
 // Changes which bytes a register's entry watches, and not whether it has one.
 pub inline fn AliasTable.set_span(edit self, register: Register, span: Span) {
   @spans[register] = span
+  @keys = with_lane(@keys, register, key_of(span))
+}
 
-  // This writes every lane, since a store would stall if it read a vector just after one changed.
-  key = key_of(span)
-  for k in 0..register_count { @keys[k] ^= (@keys[k] ^ key) & lane_masks[register][k] }
+// This writes every lane, since a store would stall if it read a vector just after one changed.
+inline fn with_lane(keys: Keys, register: Register, key: u16) -> Keys {
+  claim every k in 0..register_count {
+    result[k] == if k == register { key } else { keys[k] }
+  }
+
+  var changed: Keys = [0; register_count]
+  for k in 0..register_count {
+    invariant every done in 0..k {
+      changed[done] == if done == register { key } else { keys[done] }
+    }
+
+    changed[k] = if u16(k) == u16(register) { key } else { keys[k] }
+  }
+
+  changed
 }
 
 // Frees a register's entry, if it has one.
 pub inline fn AliasTable.forget(edit self, register: Register) {
-  tested claim @status(register) == :unwatched
-  tested claim every other: Register {
+  claim @status(register) == :unwatched
+  claim every other: Register {
     other == register or @entry(other) == (old self).entry(other)
   }
 
@@ -90,7 +107,7 @@ pub inline fn AliasTable.forget(edit self, register: Register) {
 
 // Removes the entries that share a byte with a store.
 pub inline fn AliasTable.note_store(edit self, stored: Span) {
-  tested claim every register: Register {
+  claim every register: Register {
     if (old self).entry(register) is some(span) and span.overlaps(stored) {
       @status(register) == :overwritten
     } else {
@@ -106,9 +123,25 @@ pub inline fn AliasTable.note_store(edit self, stored: Span) {
 
 // Returns those of the registers whose spans share a byte with a store.
 pub inline fn AliasTable.overlapping(self, stored: Span, among: RegisterSet) -> RegisterSet {
+  claim every each: Register {
+    has(result, each) == (has(among, each) and @spans[each].overlaps(stored))
+  }
+
   key = key_of(stored)
+  prove every each: Register {
+    if @spans[each].overlaps(stored) { is_close(@keys[each], key) }
+  }
+
   var suspects = bitmask_x32(k => is_close(@keys[k], key)) & among, hit: RegisterSet = 0
   while suspects != 0 {
+    invariant every each: Register {
+      if has(suspects, each) {
+        has(among, each) and not has(hit, each)
+      } else {
+        has(hit, each) == (has(among, each) and @spans[each].overlaps(stored))
+      }
+    }
+
     register = lowest(suspects)
     if @spans[register].overlaps(stored) { hit |= only(register) }
     suspects &= suspects - 1
@@ -153,13 +186,4 @@ inline fn key_of(span: Span) -> u16 { u16.wrap(span.start + span.start / 2048) }
 // lowest signed numbers, since vectors compare those in one instruction.
 inline fn is_close(key: u16, other: u16) -> Bool {
   i16.wrap(other +% (0x8000 + max_width) -% key) < i16.min_value() + 2 * max_width + 1
-}
-
-// Each register's row has all the bits of its own lane.
-const lane_masks = make_lane_masks()
-
-fn make_lane_masks() -> [[u16; register_count]; register_count] {
-  var rows = [[u16(0); register_count]; register_count]
-  for register in 0..register_count { rows[register][register] = u16.max_value() }
-  rows
 }

@@ -42,7 +42,7 @@ pub type Core {
 
 pub fn Core.new(arguments: [u64], options: Options) -> Core {
   require arguments.size < register_count
-  tested claim every register: Register { result.entry(register) is none }
+  claim every register: Register { result.entry(register) is none }
 
   var registers = Registers()
   for index, argument in arguments { registers.set(u8(index + 1), argument) }
@@ -92,12 +92,12 @@ pub spec fn Core.is_current(self, memory: [u8]) -> Bool {
 
 // Runs until the program ends, or for this many instructions.
 pub simd fn Core.run_for(edit self, program: Program, edit memory: [u8], steps: Int) -> Ending {
-  tested claim if (old self).is_current(old memory) { @is_current(memory) }
+  claim if (old self).is_current(old memory) { @is_current(memory) }
   claim never allocates
 
   // The compiler keeps a local in machine registers, which it doesn't do for a field.
   var now = @progress, ending = Ending.out_of_steps
-  step_limit = now.instructions + steps
+  step_limit = now.instructions.checked_add(steps) else panic("the count of instructions fits")
   while now.instructions < step_limit {
     if @execute(edit now, program, edit memory) is some(reached) {
       ending = reached
@@ -117,7 +117,7 @@ pub inline fn Core.execute(
   program: Program,
   edit memory: [u8],
 ) -> Ending? {
-  tested claim if (old self).is_current(old memory) { @is_current(memory) }
+  claim if (old self).is_current(old memory) { @is_current(memory) }
 
   if now.at >= program.size { return :trapped(:ran_off_end) }
   next = program.encoded(now.at)

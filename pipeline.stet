@@ -60,7 +60,7 @@ pub fn Pipeline.new(load_delay: u16, recovery_penalty: u16) -> Pipeline {
 }
 
 pub fn Pipeline.costs(self, now: Progress) -> Costs {
-  tested claim result.cycles == result.instructions + result.stall_cycles + result.penalty_cycles
+  claim result.cycles == result.instructions + result.stall_cycles + result.penalty_cycles
 
   penalty_cycles = @recoveries.total() * @recovery_penalty
   Costs {

@@ -19,16 +19,14 @@ pub fn entries(
   require now.at < program.size
   spec before = old core
   spec next = program.instruction(old now.at)
+  spec is_loaded = next.op.is_early_load() and next.dest == register
 
-  tested claim if core.entry(register) is some(span) {
-    if next.op.is_early_load() and next.dest == register {
-      offset(before, next) == span.start and width(next.op) == span.width
-    } else {
-      before.entry(register) == span
-    }
+  claim if not is_loaded and core.entry(register) is some(span) { before.entry(register) == span }
+  claim if is_loaded and core.entry(register) is some(span) {
+    offset(before, next) == span.start and width(next.op) == span.width
   }
 
-  tested claim if next.op.form == :store and result is none and core.entry(register) is some(span) {
+  claim if next.op.form == :store and result is none and core.entry(register) is some(span) {
     offset(before, next) is some(start)
       and (start + width(next.op) <= span.start or span.start + span.width <= start)
   }
@@ -42,18 +40,18 @@ pub fn checks(edit core: Core, edit now: Progress, program: Program, edit memory
   spec before = old core
   spec next = program.instruction(old now.at)
 
-  tested claim if next.op is :check | :check_and_clear and before.is_current(old memory) {
+  claim if next.op is :check | :check_and_clear and before.is_current(old memory) {
     result is none
       and if not reads_mark(before, next) and before.entry(next.left) is some(span) {
         now.at == old now.at + 1 and core.registers.value(next.left) == :number(span.load(memory))
       } else {
-        now.at == next.constant
+        now.at == target(next)
       }
   }
 
-  tested claim if next.op == :if_marked {
+  claim if next.op == :if_marked {
     result is none
-      and now.at == if reads_mark(before, next) { Int(next.constant) } else { old now.at + 1 }
+      and now.at == if reads_mark(before, next) { target(next) } else { old now.at + 1 }
   }
 
   core.execute(edit now, program, edit memory)
@@ -65,16 +63,16 @@ pub fn marks(edit core: Core, edit now: Progress, program: Program, edit memory:
   spec before = old core
   spec next = program.instruction(old now.at)
 
-  tested claim if reads_mark(before, next) or next.op.form != :store { memory == old memory }
-  tested claim if reads_mark(before, next) and next.op.form == :store {
+  claim if reads_mark(before, next) or next.op.form != :store { memory == old memory }
+  claim if reads_mark(before, next) and next.op.form == :store {
     result is some(:trapped(:used_mark(_)))
   }
 
-  tested claim if next.op.form == :arithmetic {
+  claim if next.op.form == :arithmetic {
     result is none and (core.registers.value(next.dest) is :marked(_)) == reads_mark(before, next)
   }
 
-  tested claim every other: Register {
+  claim every other: Register {
     other == next.dest or core.registers.value(other) == before.registers.value(other)
   }
 
@@ -95,7 +93,7 @@ pub fn deferral(
     and offset(before, next) is some(start)
     and start + width(next.op) <= memory.size
 
-  tested claim if next.op.is_early_load() {
+  claim if next.op.is_early_load() {
     result is none
       and if can_load {
         core.entry(next.dest) is not none
@@ -104,7 +102,7 @@ pub fn deferral(
       }
   }
 
-  tested claim if result is some(:trapped(trap)) {
+  claim if result is some(:trapped(trap)) {
     if trap is :used_mark(_) {
       reads_mark(before, next)
     } else {
@@ -116,8 +114,12 @@ pub fn deferral(
 }
 
 spec fn reads_mark(core: Core, next: Instruction) -> Bool {
-  core.registers.value(next.left) is :marked(_) or core.registers.value(next.right) is :marked(_)
+  (next.op.form.has_left and core.registers.value(next.left) is :marked(_))
+    or (next.op.form.has_right and core.registers.value(next.right) is :marked(_))
 }
+
+// A Program has no negative target, so this is just the constant.
+spec fn target(next: Instruction) -> Int { u32.wrap(next.constant) }
 
 // How far into memory an instruction's address is, unless the address is marked.
 spec fn offset(core: Core, next: Instruction) -> Int? {

@@ -19,9 +19,11 @@ pub type Cycle = Int where it >= 0
 const unread_state = u64.max_value() - 1
 const marked_state = u64.max_value()
 
+type State = u64 where it <= Int.max_value() or it >= unread_state
+
 pub type Registers {
   numbers: [u64; register_count] = [0; register_count],
-  states: [u64; register_count] = [0; register_count],
+  states: [State; register_count] = [0; register_count],
   unread_arrivals: [Cycle; register_count] = [0; register_count],
   faults: [Fault; register_count] = [Fault { at: 0, address: 0 }; register_count],
 }
@@ -104,7 +106,7 @@ pub simd fn Registers.shape(self, live: RegisterSet, now: Cycle) -> RegisterShap
 pub fn Registers.retime(edit self, shape: RegisterShape, now: Cycle) {
   for index in 0..register_count {
     register = u8(index)
-    arrival = now + shape.waits[register]
+    arrival = now.checked_add(shape.waits[register]) else panic("the count of cycles fits")
     if has(shape.unread, register) {
       @set_unread(register, arrival)
     } else if not @is_marked(register) {
