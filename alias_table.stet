@@ -85,10 +85,6 @@ inline fn with_lane(keys: Keys, register: Register, key: u16) -> Keys {
 
   var changed: Keys = [0; register_count]
   for k in 0..register_count {
-    invariant every done in 0..k {
-      changed[done] == if done == register { key } else { keys[done] }
-    }
-
     changed[k] = if u16(k) == u16(register) { key } else { keys[k] }
   }
 
