@@ -1,6 +1,5 @@
 // Costs as a row of numbers, so that traces can add and subtract them.
 
-import arrays
 import ./pipeline { Costs, Recoveries }
 
 const counter_count = 11
@@ -43,7 +42,8 @@ pub fn Total.add(edit self, tally: Tally, times: Int = 1) {
 }
 
 pub fn Total.costs(self) -> Costs {
-  counters = arrays.map(@counters, counter => Int(counter))
+  var counters = [0; counter_count]
+  for k in 0..counter_count { counters[k] = Int(@counters[k]) }
   Costs {
     instructions: counters[0],
     cycles: counters[1],
