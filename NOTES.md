@@ -23,6 +23,8 @@ the ones that the owner may want to change.
 5. The costs add up: every cycle is an instruction, a stall or a recovery penalty, and delay that
    was waited for is never reported as hidden.
 6. No program bytes can crash my program, or touch anything but the memory that I passed in.
+7. My results and costs never depend on whether a loop was interpreted or replayed from a trace, and
+   a run that doesn't end sooner stops after exactly `max_steps` instructions.
 
 ## Other rules
 - A store removes an entry that it overlaps even if it writes the same value.

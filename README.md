@@ -102,24 +102,48 @@ until the value arrives.
 | `recoveries` | How many jumped, by cause: `marked`, `overwritten`, `evicted` or `unwatched` |
 
 ## Speed
-A store reads two hash buckets, and compares bytes only with the entries in them. bench/ measured 4
-to 11 ns an instruction, and a store took about 5 ns with either no entries or 31. The worst case, a
-store with all 31 entries in its bucket, took 29 ns.
+`run` scans the bytes for flaws, and then interprets them where they lie (core.stet). A store compares
+a 16-bit key with every entry's at once, and compares bytes only where the keys are close.
+
+After about 50,000 instructions, it starts to record the paths through the program's loops as
+*traces*, and to replay them (start with traces.stet and tracer.stet). A replay does only the
+arithmetic and the accesses, and tests that each branch, fault and overlap goes as recorded, so its
+checks and timing are free. It also prefetches what an array of pointers or indexes is about to
+reach. The answers are the same either way. A loop with too many different states to record, as when
+stores often hit any of 24 loads in flight, stays with the interpreter.
+
+| `stet build bench/…` | What it runs | Time |
+|-|-|-|
+| sweep.stet | 72 runs of 15 million instructions, over 1 to 16 MiB | 1.8 s, at 1 to 4 ns an instruction |
+| suite.stet | 10,000 programs, each assembled or encoded and run on 20 memories | 1.2 s, of which 0.2 s is assembling |
+| main.stet | Loops that stress one part each | 1.4 to 4.3 ns an instruction, but 28 ns for a store whose key is close to 30 entries' |
+
+The first two are the best times on a shared machine, where a run could take nearly twice as long. A
+short run allocates nothing. A long one takes four bytes for each of the program's instructions, and
+under 1 MB for its traces.
 
 ## What's proved
-These hold for every program and memory. Most of the claims are in proved.stet.
+These hold for each instruction that the interpreter runs, in every program and memory. Most of the
+claims are in proved.stet.
 - A store removes every entry that it overlaps, and only a new early load into a register gives it
   an entry again. `chk` and `chk.clr` always recover if the entry is gone, however it was lost.
-- If one of them passes, the register holds what a load of those bytes would read now.
+- If one of them passes in a run that has only been interpreted, the register holds what a load of
+  those bytes would read now.
 - A store with a marked value or address traps, and leaves memory as it was. The result of arithmetic
   is marked exactly when an operand is.
 - Early loads and arithmetic never trap, and a mark can only trap an instruction that reads it.
 - The table keeps every entry that a store doesn't overlap.
-- The cycles are the sum of their three parts.
-- No input makes the decoder or the assembler panic, and no access to the registers, the table or
-  memory is out of bounds. Nothing is allocated once the program has been decoded.
+- No access to the registers, the table or memory is out of bounds, and nothing is allocated.
 
-The rest is only tested, with examples and against plain models on random input: the encoding and
-the assembler, the numbers that instructions compute, when and which entry is evicted, and the
-stalls, hidden delay and recovery costs. Two things are checked at run time, and would panic: more
-than 31 arguments, and a counter that overflows, which takes about 2^46 instructions or more.
+It's also proved that no input makes the scan for flaws, the decoder or the assembler panic. The
+interpreter's cycles are the sum of their three parts, but only because the stalls are worked out as
+the remainder.
+
+**That a replay gives the interpreter's answers is only tested,** on random loops and the sweep's
+kernels. So the rules above are proved for the first 50,000 instructions of a run, and tested beyond.
+
+These are only tested too, with examples and against plain versions on random input: the encoding,
+the assembler, which programs are refused, the numbers that instructions compute, when and which entry
+is evicted, and the stalls, hidden delay and recovery costs. Three things are checked at run time, and
+would panic: more than 31 arguments, a counter that overflows, which takes about 2^46 instructions or
+more, and a number out of range inside the traces, which would be a bug.

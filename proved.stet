@@ -1,4 +1,4 @@
-// The rules in NOTES.md, as claims about one step of the processor from any state. This file is
+// The rules in NOTES.md, as claims about one step of the interpreter from any state. This file is
 // only here for its proofs, and the package's users can't import it.
 
 import ./core { Core, Ending }
