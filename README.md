@@ -120,7 +120,7 @@ stores often hit any of 24 loads in flight, stays with the interpreter.
 
 The first two are the best times on a shared machine, where a run could take nearly twice as long. A
 short run allocates nothing. A long one takes four bytes for each of the program's instructions, and
-under 1 MB for its traces.
+up to about 1 MB for its traces.
 
 ## What's proved
 These hold for each instruction that the interpreter runs, in every program and memory. Most of the

@@ -21,7 +21,7 @@ pub data Policy {
   // Recording an instruction has to be earned by interpreting this many, since it's far slower.
   price: Size = 64,
 
-  // These keep the traces to under 1 MB. Once they're full, whatever they lack is interpreted, and
+  // These keep the traces to about 1 MB. Once they're full, whatever they lack is interpreted, and
   // after `patience` instructions of that they're dropped, in case the program has moved on.
   max_points: Size = 2048,
   max_actions: Size = 4096,
