@@ -2,7 +2,7 @@
 
 import random { Rng }
 import ../core { Core }
-import ../earlyload { Capacity, Options, run }
+import ../earlyload { Capacity, Costs, Options, run }
 import ../instruction { Instruction, Op, Register, encode }
 import ../liveness { live_registers, registers_loaded_early }
 import ../program { Program }
@@ -56,14 +56,41 @@ fn random_code(edit rng: Rng) -> List<u8> {
   encode(program)
 }
 
-fn expect_agreement(edit rng: Rng, options: Options) {
-  code = random_code(edit rng)
+// Loads every register but the pointer early, in any order and some twice, and then checks each. A
+// few stores and checks come between the loads, and free some entries.
+fn crowded_code(edit rng: Rng) -> List<u8> {
+  var registers = List.filled_by(30, index => Register(index + 2))
+  rng.shuffle(edit registers)
+
+  var program = List<Instruction>()
+  for dest in registers {
+    constant = i32(pick(edit rng, [0, far_area]) + rng.below(area_size - 1))
+    other = pick(edit rng, registers)
+    program.push(Instruction { op: :early2, dest, right: pointer, constant })
+    program.push(match rng.below(12) {
+      0 => Instruction { op: :store1, right: pointer, constant }
+      1 => Instruction { op: :check_and_clear, left: other, constant: i32(program.size + 1) }
+      2 => Instruction { op: :early1, dest: other, right: pointer, constant }
+      else => Instruction { op: :nop }
+    })
+  }
+
+  for left in registers {
+    program.push(Instruction { op: :check, left, constant: i32(program.size + 2) })
+    program.push(Instruction { op: :add, dest: pointer, left: pointer, right: left })
+  }
+
+  encode(program + [Instruction { op: :halt }])
+}
+
+fn expect_agreement(edit rng: Rng, code: [u8], options: Options) -> Costs {
   arguments = [options.memory_base, rng.next(), rng.next()]
   var memory = rng.bytes(far_area + area_size)
   var model_memory = copy memory
   expected = run_model(code, edit model_memory, arguments, options, 150)
   expect run(code, edit memory, arguments, options, max_steps: 150) == expected
   expect memory == model_memory
+  expected.costs
 }
 
 test "the processor agrees with the plain model" (seed: u64, memory_base: u64) {
@@ -76,8 +103,18 @@ test "the processor agrees with the plain model" (seed: u64, memory_base: u64) {
       recovery_penalty: u16(rng.below(5)),
     }
 
-    for _ in 0..3 { expect_agreement(edit rng, options) }
+    for _ in 0..3 {
+      code = random_code(edit rng)
+      _ = expect_agreement(edit rng, code, options)
+    }
   }
+}
+
+test "programs that fill the table agree with the plain model" (seed: u64, size: Capacity) {
+  var rng = random.new(seed)
+  code = crowded_code(edit rng)
+  expect expect_agreement(edit rng, code, Options {}).recoveries.evicted > 0
+  _ = expect_agreement(edit rng, code, Options { table_entries: size })
 }
 
 test "a processor that keeps only its shape after each step has the same costs" (seed: u64) {

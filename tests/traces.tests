@@ -166,3 +166,40 @@ test "a long loop ends as the plain model's does" {
   expect expected.costs.instructions > Policy {}.warm_up + 1000
   expect run(code, edit memory, arguments) == expected and memory == model_memory
 }
+
+// Ten loads are in flight, so the default table evicts. The first load's address is bad in one pass
+// of 16, and the store walks over the words of the others.
+fn checked_loop() -> Text {
+  var loads = "", checks = "", repairs = ""
+  for index in 0..10 {
+    (register, address) = ("r{index + 10}", if index == 0 { "[r3]" } else { "[r1+{8 * index}]" })
+    check = ["chk", "chk.clr", "bmark"][index % 3]
+    loads.add("lde8 {register}, {address}\n")
+    checks.add("{check} {register}, fix{index}\nback{index}: add r4, r4, {register}\n")
+    repairs.add("fix{index}: ld8 {register}, [r1+{8 * index}]\nresume back{index}\n")
+  }
+
+  """
+    top: add r2, r2, 8
+    and r2, r2, 127
+    add r3, r1, r2+4
+    {loads}st1 [r3], r4
+    {checks}chk r14, top
+    halt
+    {repairs}
+    """
+}
+
+test "a long run's checks recover for every cause, as the plain model's do" {
+  set_time_limit(120s)
+  (code, arguments, max_steps) = (assemble(checked_loop()), [u64(0x1000)], 70_000)
+  var memory = List.filled_by(128, offset => u8(offset))
+  var model_memory = copy memory
+  expected = run_model(code, edit model_memory, arguments, Options {}, max_steps)
+  expect run(code, edit memory, arguments, max_steps: max_steps) == expected
+  expect memory == model_memory
+
+  causes = expected.costs.recoveries
+  expect expected.ending == :out_of_steps and max_steps > Policy {}.warm_up + 15_000
+  expect [causes.marked, causes.overwritten, causes.evicted, causes.unwatched].all(n => n > 100)
+}
