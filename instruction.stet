@@ -129,12 +129,55 @@ internal inline fn Instruction.word(self) -> u64 {
   u64(@op.code) | (registers << 8) | (u64(u32.wrap(@constant)) << 32)
 }
 
+internal spec fn op_of(code: u8) -> Op? {
+  claim every op: Op { (result == op) == (op.code == code) }
+
+  op_by_code[code]
+}
+
+// The instruction that eight bytes spell, unless its opcode or a register is unknown.
+internal spec fn spelled(bytes: [u8]) -> Instruction? {
+  require bytes.size == instruction_size
+
+  Instruction {
+    op: try op_of(bytes[0]),
+    dest: try Register.of(bytes[1]),
+    left: try Register.of(bytes[2]),
+    right: try Register.of(bytes[3]),
+    constant: i32.wrap(bytes.load_le32(4)),
+  }
+}
+
+// The instruction with this index, unless it has a flaw.
+internal spec fn flawless_at(code: [u8], at: Int) -> Instruction? {
+  opaque
+  count = code.size / instruction_size
+  if not (0 <= at < count <= 1 << 56) { return none }
+  found = try spelled(code[at * instruction_size..(at + 1) * instruction_size])
+  if found.flaw(count) is none { found } else { none }
+}
+
+internal spec fn is_program(code: [u8]) -> Bool {
+  code.size % instruction_size == 0
+    and every at in 0..code.size / instruction_size { flawless_at(code, at) is not none }
+}
+
 pub fn decode(code: [u8]) -> List<Instruction> fails BadProgram {
+  claim succeeds == is_program(code)
+  claim if succeeds {
+    result.size == code.size / instruction_size
+      and every at, instruction in result { flawless_at(code, at) == instruction }
+  }
+
   count = code.size / instruction_size
   if code.size % instruction_size != 0 { fail BadProgram { at: count, flaw: :truncated } }
 
   var program = List<Instruction>()
   for at in 0..count {
+    invariant program.size == at
+    invariant every k in 0..at { flawless_at(code, k) == program[k] }
+
+    proof unfold flawless_at(code, at)
     bytes = code[at * instruction_size..(at + 1) * instruction_size]
     op = op_by_code[bytes[0]] else fail BadProgram { at, flaw: :unknown_opcode }
     instruction = Instruction {

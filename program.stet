@@ -3,14 +3,24 @@
 
 must not panic
 
+part proofs/program
+
 import cpu/simd
 import ./instruction {
-  BadProgram, Instruction, Op, Register, decode, instruction_size, register_count,
+  BadProgram, Instruction, Op, Register, decode, flawless_at, instruction_size, is_program, op_of,
+  register_count,
 }
 
 pub type Program { code: [u8], pub readonly size: Size } where size * instruction_size <= code.size
+  claim is_program(@code) and @size == @code.size / instruction_size
+
+pub spec fn Program.bytes(self) -> [u8] { @code }
 
 pub fn Program.new(code: [u8]) -> Program fails BadProgram {
+  claim succeeds == is_program(code)
+  claim if succeeds { result.bytes() == code }
+  claim if decode(code) fails flaw { fails found and found == flaw }
+
   // The quick scan only says that there's a flaw, and `decode` fails with the first one.
   if not is_flawless(code) { _ = decode(code) }
   Program { code, size: code.size / instruction_size }
@@ -18,7 +28,9 @@ pub fn Program.new(code: [u8]) -> Program fails BadProgram {
 
 pub fn Program.instruction(self, at: Size) -> Instruction {
   require at < @size
+  claim flawless_at(@bytes(), at) == result
 
+  proof unfold flawless_at(@code, at)
   encoded = @encoded(at)
   Instruction {
     op: op_by_code[encoded.opcode()],
@@ -55,6 +67,8 @@ const block_size = lanes * instruction_size
 
 // Says whether `decode` would accept the bytes, without a branch for each instruction.
 simd fn is_flawless(code: [u8]) -> Bool {
+  claim result == is_program(code)
+
   simd.enable_gathers()
   if code.size % instruction_size != 0 { return false }
 
@@ -62,6 +76,9 @@ simd fn is_flawless(code: [u8]) -> Bool {
   target_limit = u32(min(code.size / instruction_size, 1 << 31))
   var flaws = [u32(0); lanes], at: Size = 0
   while at + block_size <= code.size {
+    invariant at % instruction_size == 0
+    invariant (every k in 0..lanes { flaws[k] == 0 }) == is_flawless_before(code, at)
+
     var heads = [u32(0); lanes], constants = [u32(0); lanes], rules = [u32(0); lanes]
     for k in 0..lanes { heads[k] = code.load_le32(at + k * instruction_size) }
     for k in 0..lanes { constants[k] = code.load_le32(at + k * instruction_size + 4) }
@@ -70,17 +87,24 @@ simd fn is_flawless(code: [u8]) -> Bool {
       flaws[k] |= flawed_bits(heads[k], constants[k], rules[k], target_limit)
     }
 
+    proof block_is_scanned(code, at)
     at += block_size
   }
 
   var found = u32(0)
   for k in 0..lanes { found |= flaws[k] }
+  prove (found == 0) == every k in 0..lanes { flaws[k] == 0 }
   while at + instruction_size <= code.size {
+    invariant at % instruction_size == 0 and (found == 0) == is_flawless_before(code, at)
+
+    proof one_is_scanned(code, at)
     rule = rule_by_code[code[at]]
     found |= flawed_bits(code.load_le32(at), code.load_le32(at + 4), rule, target_limit)
     at += instruction_size
   }
 
+  prove at == code.size
+  prove is_flawless_before(code, at) == is_program(code)
   found == 0
 }
 
