@@ -9,6 +9,7 @@ must not panic
 import masks { bitmask_x32 }
 import ./age_order { AgeOrder }
 import ./instruction { Register, register_count }
+import ./plain/table { Entry, Focus, Table, each_register, used_is_counted }
 import ./register_set { RegisterSet, has, lowest, only }
 import ./span { Span, max_width }
 
@@ -31,9 +32,22 @@ pub type AliasTable {
 }
   // A store can't miss an entry by looking only at the keys.
   claim every register: Register { @keys[register] == key_of(@spans[register]) }
+  claim every register: Register { not has(@loaded & ~@lost, register) or @ages.holds(register) }
+
+// The plain table that this one stands for.
+pub spec fn AliasTable.plain(self) -> Table {
+  entries = each_register().map(register => Entry {
+    status: @status(register),
+    span: @spans[register],
+    loaded_at: @ages.loaded_at(register),
+  })
+
+  Table { capacity: @capacity, entries, next_load: @ages.next_load() }
+}
 
 pub fn AliasTable.new(capacity: Capacity) -> AliasTable {
   claim every register: Register { result.status(register) == :unwatched }
+  claim result.plain() == Table.new(capacity)
 
   AliasTable { capacity }
 }
@@ -53,26 +67,51 @@ pub spec fn AliasTable.entry(self, register: Register) -> Span? {
 
 // Gives a register a new entry in place of any that it had. A full table evicts its oldest.
 pub inline fn AliasTable.watch(edit self, register: Register, span: Span) {
+  proved require register != 0
+  claim @plain() == (old self).plain().watch(register, span)
   claim @entry(register) == span
   claim every other: Register {
     other == register or @entry(other) == (old self).entry(other) or @status(other) == :evicted
   }
 
-  others = @watched() & ~only(register)
-  if others.count_ones() >= @capacity {
-    oldest = @ages.take_oldest(others)
+  @forget(register)
+  @make_room()
+  @add(register, span)
+}
+
+inline fn AliasTable.make_room(edit self) {
+  claim @plain() == (old self).plain().make_room()
+
+  watched = @watched()
+  spec before = @plain()
+  proof used_is_counted(before, watched)
+  if watched.count_ones() >= @capacity {
+    oldest = @ages.take_oldest(watched)
+    prove every each: Register { before.is_oldest(each) == (each == oldest) }
     @lost |= only(oldest)
     @overwritten &= ~only(oldest)
-  }
+    prove every each: Register {
+      @status(each) == if each == oldest { :evicted } else { (old self).status(each) }
+    }
 
+    prove every each: Register { @plain().entries[each] == before.make_room().entries[each] }
+  }
+}
+
+inline fn AliasTable.add(edit self, register: Register, span: Span) {
+  proved require register != 0
+  claim @plain() == (old self).plain().add(register, span)
+
+  @ages.make_newest(register)
   @loaded |= only(register)
   @lost &= ~only(register)
-  @ages.make_newest(register)
   @set_span(register, span)
 }
 
 // Changes which bytes a register's entry watches, and not whether it has one.
 pub inline fn AliasTable.set_span(edit self, register: Register, span: Span) {
+  claim @plain() == (old self).plain().with_span(register, span)
+
   @spans[register] = span
   @keys = with_lane(@keys, register, key_of(span))
 }
@@ -93,6 +132,7 @@ inline fn with_lane(keys: Keys, register: Register, key: u16) -> Keys {
 
 // Frees a register's entry, if it has one.
 pub inline fn AliasTable.forget(edit self, register: Register) {
+  claim @plain() == (old self).plain().forget(register)
   claim @status(register) == :unwatched
   claim every other: Register {
     other == register or @entry(other) == (old self).entry(other)
@@ -103,6 +143,7 @@ pub inline fn AliasTable.forget(edit self, register: Register) {
 
 // Removes the entries that share a byte with a store.
 pub inline fn AliasTable.note_store(edit self, stored: Span) {
+  claim @plain() == (old self).plain().note_store(stored)
   claim every register: Register {
     if (old self).entry(register) is some(span) and span.overlaps(stored) {
       @status(register) == :overwritten
@@ -154,9 +195,49 @@ pub data TableShape {
   by_age: [Register; register_count],
 }
 
+pub spec fn TableShape.status(self, register: Register) -> Status {
+  if has(@overwritten, register) { return :overwritten }
+  if has(@evicted, register) { return :evicted }
+  if has(@watched, register) { :watched } else { :unwatched }
+}
+
+pub spec fn TableShape.rank(self, register: Register) -> Int {
+  opaque
+
+  claim 0 <= result <= register_count
+  claim result == register_count or @by_age[result] == register
+  claim every index in 0..result { @by_age[index] != register }
+
+  @by_age.find(register) else register_count
+}
+
+// Whether `by_age` starts with each watched register, once.
+pub spec fn TableShape.is_listed(self) -> Bool {
+  count = @watched.count_ones()
+  count <= register_count
+    and (every index in 0..count { @by_age[index] != 0 and @rank(@by_age[index]) == index })
+    and every register: Register { not has(@watched, register) or @rank(register) < count }
+}
+
+// A table that has this shape.
+pub spec fn TableShape.plain(self, capacity: Int) -> Table {
+  entries = each_register().map(register => Entry {
+    status: @status(register),
+    span: Span { start: 0, width: 1 },
+    loaded_at: @rank(register),
+  })
+
+  Table { capacity, entries, next_load: register_count }
+}
+
 // Describes the live registers. A dead one's entry matters too if the table could ever be full,
 // which depends on how many registers the program loads early.
 pub fn AliasTable.shape(self, live: RegisterSet, loaded_early: RegisterSet) -> TableShape {
+  claim result.is_listed()
+  claim if @plain().only_watches(loaded_early) {
+    result.plain(@plain().capacity).is_like(@plain(), Focus { live, loaded_early })
+  }
+
   watched = if loaded_early.count_ones() > @capacity { @watched() } else { @watched() & live }
   lost = @loaded & @lost & live
   TableShape {
@@ -168,11 +249,29 @@ pub fn AliasTable.shape(self, live: RegisterSet, loaded_early: RegisterSet) -> T
 }
 
 pub fn AliasTable.reshape(edit self, shape: TableShape) {
+  proved require shape.is_listed()
+  claim @plain().capacity == (old self).plain().capacity
+  claim every each: Register {
+    @plain().entries[each].span == (old self).plain().entries[each].span
+      and @plain().entries[each].status == shape.status(each)
+      and (not has(shape.watched, each)
+        or @plain().entries[each].loaded_at == register_count + shape.rank(each))
+  }
+
   @overwritten = shape.overwritten
   @lost = shape.overwritten | shape.evicted
   @loaded = shape.watched | @lost
   @ages = AgeOrder()
-  for register in shape.by_age[..shape.watched.count_ones()] { @ages.make_newest(register) }
+  for _done, register in shape.by_age[..shape.watched.count_ones()] {
+    invariant @ages.next_load() == register_count + _done
+    invariant every each: Register {
+      if shape.rank(each) < _done {
+        @ages.holds(each) and @ages.loaded_at(each) == register_count + shape.rank(each)
+      }
+    }
+
+    @ages.make_newest(register)
+  }
 }
 
 // The higher bits are added in so that arrays which are a power of two apart don't share keys.

@@ -72,10 +72,10 @@ test "the largest table holds every register, and one store can empty it" {
   for register in 1..32 { expect aliases.status(u8(register)) == :overwritten }
 }
 
-data Entry { register: Register, span: Span }
+data Listed { register: Register, span: Span }
 
 test "a table of any size agrees with a plain list" (capacity: Capacity, seed: u64) {
-  var rng = random.new(seed), aliases = AliasTable(capacity), entries = List<Entry>()
+  var rng = random.new(seed), aliases = AliasTable(capacity), entries = List<Listed>()
   for _ in 0..300 {
     register = u8(1 + rng.below(31))
     bytes = word(rng.below(4) * same_key + rng.below(128))
@@ -91,7 +91,7 @@ test "a table of any size agrees with a plain list" (capacity: Capacity, seed: u
       else => {
         aliases.watch(register, bytes)
         entries.retain(entry => entry.register != register)
-        entries.push(Entry { register, span: bytes })
+        entries.push(Listed { register, span: bytes })
         if entries.size > capacity { _ = entries.remove(0) }
       }
     }

@@ -72,6 +72,8 @@ pub fn Core.shape(self, live: RegisterSet, loaded_early: RegisterSet) -> Shape {
 }
 
 pub fn Core.reshape(edit self, shape: Shape) {
+  proved require shape.aliases.is_listed()
+
   @progress.at = shape.at
   @registers.retime(shape.registers, @progress.cycles)
   @aliases.reshape(shape.aliases)
