@@ -28,7 +28,7 @@ pub fn Program.new(code: [u8]) -> Program fails BadProgram {
 
 pub fn Program.instruction(self, at: Size) -> Instruction {
   require at < @size
-  claim flawless_at(@bytes(), at) == result
+  claim flawless_at(@bytes(), at) == result and result.flaw(@size) is none
 
   proof unfold flawless_at(@code, at)
   encoded = @encoded(at)

@@ -2,6 +2,8 @@
 
 must not panic
 
+import ./plain/memory { loaded, stored }
+
 pub const max_width = 8
 
 pub type Width = Int where 1 <= it <= max_width and it is 1 | 2 | 4 | 8
@@ -32,7 +34,9 @@ spec fn Span.covers(self, offset: Int) -> Bool { @start <= offset < @start + @wi
 // Reads a little-endian number, and extends it with zeros.
 pub inline fn Span.load(self, memory: [u8]) -> u64 {
   require @end() <= memory.size
+  claim result == loaded(memory, self)
 
+  proof unfold loaded(memory, self)
   match @width {
     1 => u64(memory[@start])
     2 => u64(memory.load_le16(@start))
@@ -44,7 +48,9 @@ pub inline fn Span.load(self, memory: [u8]) -> u64 {
 // Writes as many of the number's low bytes as fit.
 pub inline fn Span.store(self, edit memory: [u8], number: u64) {
   require @end() <= memory.size
+  claim memory == stored(old memory, self, number)
 
+  proof unfold stored(memory, self, number)
   match @width {
     1 => memory[@start] = u8.wrap(number)
     2 => memory.store_le16(@start, u16.wrap(number))
