@@ -22,7 +22,7 @@ pub type Status = watched | overwritten | evicted | unwatched
 type Keys = [u16; register_count]
 
 pub type AliasTable {
-  capacity: Capacity,
+  pub readonly capacity: Capacity,
   loaded: RegisterSet = 0,       // These were given an entry, and haven't been forgotten since.
   lost: RegisterSet = 0,         // Of those, these no longer have it.
   overwritten: RegisterSet = 0,  // Of those, these lost it to a store.
@@ -36,13 +36,17 @@ pub type AliasTable {
 
 // The plain table that this one stands for.
 pub spec fn AliasTable.plain(self) -> Table {
-  entries = each_register().map(register => Entry {
-    status: @status(register),
-    span: @spans[register],
-    loaded_at: @ages.loaded_at(register),
-  })
+  opaque
 
+  claim result.capacity == @capacity and result.next_load == @ages.next_load()
+  claim every register: Register { result.entries[register] == @plain_entry(register) }
+
+  entries = each_register().map(register => @plain_entry(register))
   Table { capacity: @capacity, entries, next_load: @ages.next_load() }
+}
+
+spec fn AliasTable.plain_entry(self, register: Register) -> Entry {
+  Entry { status: @status(register), span: @spans[register], loaded_at: @ages.loaded_at(register) }
 }
 
 pub fn AliasTable.new(capacity: Capacity) -> AliasTable {

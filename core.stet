@@ -2,10 +2,15 @@
 
 must only panic explicitly
 
+part proofs/core
+
 import ./alias_table { AliasTable, Capacity, TableShape }
-import ./instruction { Register, register_count }
+import ./instruction { Instruction, Op, Register, register_count }
 import ./operator { Operator }
 import ./pipeline { Cause, Costs, Pipeline, Progress }
+import ./plain/counts { Counts }
+import ./plain/cpu { Cpu, Slot, calculate, takes_branch }
+import ./plain/machine { Machine, leaves_memory, stays_ended, step_basics, width_of }
 import ./program { Encoded, Program }
 import ./register_set { RegisterSet }
 import ./registers { Cycle, Fault, RegisterShape, Registers }
@@ -42,16 +47,44 @@ pub type Core {
 
 pub fn Core.new(arguments: [u64], options: Options) -> Core {
   require arguments.size < register_count
-  claim every register: Register { result.entry(register) is none }
+  claim result.cpu(result.progress) == Cpu.new(arguments, options)
 
   var registers = Registers()
-  for index, argument in arguments { registers.set(u8(index + 1), argument) }
+  for index, argument in arguments {
+    invariant every each: Register {
+      registers.slots()[each] == Slot { value: :number(arguments[..index].get(each - 1) else 0) }
+    }
+
+    registers.set(u8(index + 1), argument)
+  }
+
   Core {
     memory_base: options.memory_base,
     registers,
     aliases: AliasTable(options.table_entries),
     pipeline: Pipeline(options.load_delay, options.recovery_penalty),
   }
+}
+
+// What the core stands for in the plain machine, if it has made this much progress.
+pub spec fn Core.cpu(self, now: Progress) -> Cpu {
+  Cpu {
+    options: Options {
+      memory_base: @memory_base,
+      table_entries: @aliases.capacity,
+      load_delay: @pipeline.load_delay,
+      recovery_penalty: @pipeline.recovery_penalty,
+    },
+    at: now.at,
+    slots: @registers.slots(),
+    table: @aliases.plain(),
+    is_recovering: @pipeline.is_recovering(),
+    costs: @pipeline.counts(now),
+  }
+}
+
+pub spec fn Core.machine(self, now: Progress, memory: [u8], ending: Ending?) -> Machine {
+  Machine { cpu: @cpu(now), memory, ending }
 }
 
 pub fn Core.costs(self) -> Costs { @pipeline.costs(@progress) }
@@ -92,16 +125,30 @@ pub spec fn Core.is_current(self, memory: [u8]) -> Bool {
   }
 }
 
+pub spec fn ended(ending: Ending) -> Ending? {
+  if ending == :out_of_steps { none } else { ending }
+}
+
 // Runs until the program ends, or for this many instructions.
 pub simd fn Core.run_for(edit self, program: Program, edit memory: [u8], steps: Int) -> Ending {
-  claim if (old self).is_current(old memory) { @is_current(memory) }
+  spec before = (old self).machine(old @progress, old memory, none)
+  proved require before.cpu.has_zero()
+  claim @machine(@progress, memory, ended(result)) == before.after(program, steps)
   claim never allocates
 
   // The compiler keeps a local in machine registers, which it doesn't do for a field.
   var now = @progress, ending = Ending.out_of_steps
   step_limit = now.instructions.checked_add(steps) else panic("the count of instructions fits")
   while now.instructions < step_limit {
+    spec done = now.instructions - @progress.instructions
+
+    invariant ending == :out_of_steps and 0 <= done <= max(steps, 0)
+    invariant @machine(now, memory, none) == before.after(program, done) and @cpu(now).has_zero()
+
+    proof step_basics(@machine(now, memory, none), program)
+    spec next_count = now.instructions - @progress.instructions + 1
     if @execute(edit now, program, edit memory) is some(reached) {
+      proof stays_ended(before, program, next_count, steps)
       ending = reached
       break
     }
@@ -119,10 +166,17 @@ pub inline fn Core.execute(
   program: Program,
   edit memory: [u8],
 ) -> Ending? {
-  claim if (old self).is_current(old memory) { @is_current(memory) }
+  spec before = (old self).machine(old now, old memory, none)
+  proved require before.cpu.has_zero()
+  claim @machine(now, memory, result) == before.step(program)
 
+  proof unfold before.step(program)
   if now.at >= program.size { return :trapped(:ran_off_end) }
   next = program.encoded(now.at)
+  spec instruction = program.instruction(now.at)
+  prove next.instruction() == instruction and is_ready(before.cpu, next)
+  proof if instruction.op.form is not :load | :store { leaves_memory(before, instruction) }
+  proof if instruction.op is :halt | :nop | :jump { only_issues(self, now, instruction) }
 
   // These are the codes in the table Op. Looking the Op up first would cost 6% more time.
   match next.opcode() {
@@ -164,6 +218,10 @@ pub inline fn Core.execute(
 // Waits for two operands, which may be the same, and spends the instruction's cycle. Returns the
 // fault of the first one that's marked.
 inline fn Core.issue(edit self, edit now: Progress, left: Register, right: Register) -> Fault? {
+  spec before = (old self).cpu(old now)
+  claim @cpu(now) == before.issue(left, right)
+  claim result == before.fault(left, right)
+
   if @registers.plain_arrival(left, right) is some(arrival) {
     now.issue(arrival)
     return none
@@ -175,6 +233,10 @@ inline fn Core.issue(edit self, edit now: Progress, left: Register, right: Regis
 }
 
 inline fn Core.issue_one(edit self, edit now: Progress, operand: Register) -> Fault? {
+  spec before = (old self).cpu(old now)
+  claim @cpu(now) == before.issue(operand, operand)
+  claim result == before.fault(operand, operand)
+
   if @registers.plain_arrival(operand, operand) is some(arrival) {
     now.issue(arrival)
   } else if @registers.is_unread(operand) {
@@ -214,9 +276,18 @@ inline fn Core.compute(
   next: Encoded,
   operator: Operator,
 ) -> Ending? {
+  spec instruction = next.instruction()
+  spec before = (old self).cpu(old now)
+  proved require is_ready(before, next)
+    and instruction.op.form == :arithmetic
+    and operator == operator_of(instruction.op)
+  claim (@cpu(now), result) == before.execute(instruction)
+
+  proof unfold before.execute(instruction)
   (left, right) = (next.left(), next.right())
   if @issue(edit now, left, right) is some(fault) { return @mark(edit now, next.dest(), fault) }
   operand = @registers.number(right) +% next.constant()
+  proof operators_agree(instruction.op, @registers.number(left), operand)
   @set(edit now, next.dest(), operator.apply(@registers.number(left), operand))
 }
 
@@ -227,6 +298,14 @@ inline fn Core.load(
   width: Width,
   memory: [u8],
 ) -> Ending? {
+  spec instruction = next.instruction()
+  spec before = (old self).machine(old now, memory, none)
+  proved require is_ready(before.cpu, next)
+    and instruction.op.is_ordinary_load()
+    and width == width_of(instruction.op)
+  claim @machine(now, memory, result) == before.execute(instruction)
+
+  proof unfold before.execute(instruction)
   if @issue_one(edit now, next.right()) is some(fault) { return :trapped(:used_mark(fault)) }
   address = @address(next)
   span = @locate(address, width, memory) else return :trapped(:bad_load(address))
@@ -240,6 +319,14 @@ inline fn Core.load_early(
   width: Width,
   memory: [u8],
 ) -> Ending? {
+  spec instruction = next.instruction()
+  spec before = (old self).machine(old now, memory, none)
+  proved require is_ready(before.cpu, next)
+    and instruction.op.is_early_load()
+    and width == width_of(instruction.op)
+  claim @machine(now, memory, result) == before.execute(instruction)
+
+  proof unfold before.execute(instruction)
   dest = next.dest()
   if @issue_one(edit now, next.right()) is some(fault) { return @mark(edit now, dest, fault) }
   address = @address(next)
@@ -258,6 +345,14 @@ inline fn Core.store(
   width: Width,
   edit memory: [u8],
 ) -> Ending? {
+  spec instruction = next.instruction()
+  spec before = (old self).machine(old now, old memory, none)
+  proved require is_ready(before.cpu, next)
+    and instruction.op.form == :store
+    and width == width_of(instruction.op)
+  claim @machine(now, memory, result) == before.execute(instruction)
+
+  proof unfold before.execute(instruction)
   if @issue(edit now, next.left(), next.right()) is some(fault) {
     return :trapped(:used_mark(fault))
   }
@@ -280,6 +375,18 @@ inline fn Core.branch(
   next: Encoded,
   is_taken: pure fn(u64, u64) -> Bool,
 ) -> Ending? {
+  spec instruction = next.instruction()
+  spec before = (old self).cpu(old now)
+  proved require is_ready(before, next) and instruction.op.form == :branch
+  proved require every left: u64 {
+    every right: u64 {
+      is_taken(left, right) == takes_branch(instruction.op, left, right)
+    }
+  }
+
+  claim (@cpu(now), result) == before.execute(instruction)
+
+  proof unfold before.execute(instruction)
   (left, right) = (next.left(), next.right())
   if @issue(edit now, left, right) is some(fault) { return :trapped(:used_mark(fault)) }
   if not is_taken(@registers.number(left), @registers.number(right)) { return advance(edit now) }
@@ -288,6 +395,13 @@ inline fn Core.branch(
 
 // A check passes only if the table vouches for the register, so any doubt leads to recovery.
 inline fn Core.check(edit self, edit now: Progress, next: Encoded, frees_entry: Bool) -> Ending? {
+  spec instruction = next.instruction()
+  spec before = (old self).cpu(old now)
+  proved require is_ready(before, next)
+    and instruction.op == if frees_entry { :check_and_clear } else { :check }
+  claim (@cpu(now), result) == before.execute(instruction)
+
+  proof unfold before.execute(instruction)
   if @issue_one(edit now, next.left()) is not none { return @recover(edit now, next, :marked) }
   match @aliases.status(next.left()) {
     :overwritten => @recover(edit now, next, :overwritten)
@@ -301,6 +415,12 @@ inline fn Core.check(edit self, edit now: Progress, next: Encoded, frees_entry: 
 }
 
 inline fn Core.branch_if_marked(edit self, edit now: Progress, next: Encoded) -> Ending? {
+  spec instruction = next.instruction()
+  spec before = (old self).cpu(old now)
+  proved require is_ready(before, next) and instruction.op == :if_marked
+  claim (@cpu(now), result) == before.execute(instruction)
+
+  proof unfold before.execute(instruction)
   if @issue_one(edit now, next.left()) is not none { return @recover(edit now, next, :marked) }
   @pass_check(edit now)
 }
@@ -311,11 +431,19 @@ inline fn Core.pass_check(edit self, edit now: Progress) -> Ending? {
 }
 
 inline fn Core.recover(edit self, edit now: Progress, next: Encoded, cause: Cause) -> Ending? {
+  claim result is none and @cpu(now) == (old self).cpu(old now).recover(cause, next.target())
+
   @pipeline.start_recovery(edit now, cause)
   go_to_target(edit now, next)
 }
 
 inline fn Core.resume(edit self, edit now: Progress, next: Encoded) -> Ending? {
+  spec instruction = next.instruction()
+  spec before = (old self).cpu(old now)
+  proved require is_ready(before, next) and instruction.op == :resume
+  claim (@cpu(now), result) == before.execute(instruction)
+
+  proof unfold before.execute(instruction)
   now.issue()
   @pipeline.end_recovery(now.cycles)
   go_to_target(edit now, next)
@@ -336,12 +464,18 @@ inline fn Core.set(
   number: u64,
   arrival: Cycle = 0,
 ) -> Ending? {
+  spec slot = Slot { value: :number(number), arrival }
+  claim result is none and @cpu(now) == (old self).cpu(old now).write(dest, slot)
+
   @registers.set(dest, number, arrival)
   @aliases.forget(dest)
   advance(edit now)
 }
 
 inline fn Core.mark(edit self, edit now: Progress, dest: Register, fault: Fault) -> Ending? {
+  spec slot = Slot { value: :marked(fault) }
+  claim result is none and @cpu(now) == (old self).cpu(old now).write(dest, slot)
+
   @registers.mark(dest, fault)
   @aliases.forget(dest)
   advance(edit now)

@@ -63,6 +63,8 @@ pub table Op         | code: u8 | mnemonic: Str | form: Form {
   resume             | 0x53     | "resume"      | :jump
 }
 
+internal spec fn Op.is_ordinary_load(self) -> Bool { self is :load1 | :load2 | :load4 | :load8 }
+
 pub fn Op.is_early_load(self) -> Bool { self is :early1 | :early2 | :early4 | :early8 }
 
 // Arithmetic works on left and right + constant, and a load or a store has right + constant as its

@@ -1,6 +1,7 @@
 // Counts cycles. Instructions issue in order, one in each cycle, and an instruction that reads a
 // loaded register stalls until the value arrives. Timing never changes a program's results.
 
+import ./plain/counts { Counts, counts_of }
 import ./registers { Cycle }
 
 // How many checks jumped to recovery code, for each cause.
@@ -46,8 +47,8 @@ pub inline fn Progress.issue(edit self, arrival: Cycle = 0) {
 }
 
 pub type Pipeline {
-  load_delay: u16,
-  recovery_penalty: u16,
+  pub readonly load_delay: u16,
+  pub readonly recovery_penalty: u16,
   hidden_cycles: Int = 0,
   recovery_cycles: Int = 0,  // Leaves out the recovery that's under way.
   recovering_since: Cycle? = none,
@@ -59,8 +60,28 @@ pub fn Pipeline.new(load_delay: u16, recovery_penalty: u16) -> Pipeline {
   Pipeline { load_delay, recovery_penalty }
 }
 
+// The stalls are whatever is left over. The plain machine counts each one, and has to agree.
+pub spec fn Pipeline.counts(self, now: Progress) -> Counts {
+  (marked, overwritten) = (@recoveries.marked, @recoveries.overwritten)
+  (evicted, unwatched) = (@recoveries.evicted, @recoveries.unwatched)
+  penalty_cycles = (marked + overwritten + evicted + unwatched) * @recovery_penalty
+  Counts {
+    instructions: now.instructions,
+    cycles: now.cycles,
+    stall_cycles: now.cycles - now.instructions - penalty_cycles,
+    penalty_cycles,
+    hidden_cycles: @hidden_cycles,
+    recovery_cycles: @recovery_cycles + now.cycles - (@recovering_since else now.cycles),
+    passed_checks: @passed_checks,
+    marked,
+    overwritten,
+    evicted,
+    unwatched,
+  }
+}
+
 pub fn Pipeline.costs(self, now: Progress) -> Costs {
-  claim result.cycles == result.instructions + result.stall_cycles + result.penalty_cycles
+  claim counts_of(result) == @counts(now)
 
   penalty_cycles = @recoveries.total() * @recovery_penalty
   Costs {

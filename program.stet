@@ -31,14 +31,7 @@ pub fn Program.instruction(self, at: Size) -> Instruction {
   claim flawless_at(@bytes(), at) == result and result.flaw(@size) is none
 
   proof unfold flawless_at(@code, at)
-  encoded = @encoded(at)
-  Instruction {
-    op: op_by_code[encoded.opcode()],
-    dest: encoded.dest(),
-    left: encoded.left(),
-    right: encoded.right(),
-    constant: i32.wrap(encoded.constant()),
-  }
+  @encoded(at).instruction()
 }
 
 // One instruction's bytes. Each field is read where it's needed, which keeps dispatch short.
@@ -46,8 +39,30 @@ pub type Encoded { bytes: [u8] } where bytes.size == instruction_size
 
 pub inline fn Program.encoded(self, at: Size) -> Encoded {
   require at < @size
+  claim flawless_at(@bytes(), at) is some(next) and result.spells(next)
 
+  proof unfold flawless_at(@code, at)
   Encoded { bytes: @code[at * instruction_size..(at + 1) * instruction_size] }
+}
+
+pub inline fn Encoded.instruction(self) -> Instruction {
+  Instruction {
+    op: op_by_code[@opcode()],
+    dest: @dest(),
+    left: @left(),
+    right: @right(),
+    constant: i32.wrap(@constant()),
+  }
+}
+
+// Whether each field reads as the instruction's does.
+pub spec fn Encoded.spells(self, next: Instruction) -> Bool {
+  (@opcode(), @dest(), @left(), @right()) == (next.op.code, next.dest, next.left, next.right)
+    and @constant() == u64.wrap(next.constant)
+    and (not next.op.form.has_target or @target() == next.constant)
+    and next.op.form.has_dest == (next.dest != 0)
+    and (next.op.form.has_left or next.left == 0)
+    and (next.op.form.has_right or next.right == 0)
 }
 
 pub inline fn Encoded.opcode(self) -> u8 { @bytes[0] }

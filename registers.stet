@@ -4,6 +4,8 @@ must only panic explicitly
 
 import masks { bitmask_x32 }
 import ./instruction { Register, register_count }
+import ./plain/cpu { Slot }
+import ./plain/table { each_register }
 import ./register_set { RegisterSet, has, lowest }
 
 // An early load that failed: the index of its instruction, and the address that it tried.
@@ -29,6 +31,20 @@ pub type Registers {
 }
 
 pub fn Registers.new() -> Registers { Registers {} }
+
+// What these stand for in the plain machine.
+pub spec fn Registers.slots(self) -> List<Slot> {
+  opaque
+
+  claim result.size == register_count
+  claim every register: Register { result[register] == @slot(register) }
+
+  each_register().map(register => @slot(register))
+}
+
+pub spec fn Registers.slot(self, register: Register) -> Slot {
+  Slot { value: @value(register), arrival: @arrival(register), is_unread: @is_unread(register) }
+}
 
 pub fn Registers.value(self, register: Register) -> Value {
   if @is_marked(register) { :marked(@faults[register]) } else { :number(@numbers[register]) }
@@ -59,11 +75,17 @@ pub inline fn Registers.plain_arrival(self, left: Register, right: Register) -> 
 }
 
 pub inline fn Registers.set(edit self, register: Register, number: u64, arrival: Cycle = 0) {
+  claim @slots()
+    == (old self).slots().with_item_at(register, Slot { value: :number(number), arrival })
+
   @numbers[register] = number
   @set_arrival(register, arrival)
 }
 
 pub inline fn Registers.set_early(edit self, register: Register, number: u64, arrival: Cycle) {
+  spec slot = Slot { value: :number(number), arrival, is_unread: true }
+  claim @slots() == (old self).slots().with_item_at(register, slot)
+
   @numbers[register] = number
   @set_unread(register, arrival)
 }
@@ -78,6 +100,8 @@ inline fn Registers.set_unread(edit self, register: Register, arrival: Cycle) {
 }
 
 pub inline fn Registers.mark(edit self, register: Register, fault: Fault) {
+  claim @slots() == (old self).slots().with_item_at(register, Slot { value: :marked(fault) })
+
   @states[register] = marked_state
   @faults[register] = fault
 }

@@ -1,7 +1,7 @@
 // The processor without its memory, as plainly as it can be put. Only proofs use it.
 
-import ../core { Options }
-import ../instruction { Instruction, Register, register_count }
+import ../core { Ending, Options }
+import ../instruction { Instruction, Op, Register, register_count }
 import ../pipeline { Cause }
 import ../registers { Fault, Value }
 import ../span { Span }
@@ -42,15 +42,42 @@ pub spec fn Cpu.has_zero(self) -> Bool {
   @value(0) == :number(0) and @wait(0) == 0 and not @slots[0].is_unread
 }
 
-// What an instruction reads: left and right, or else the fault of the first that's marked.
-pub spec type Operands = numbers(u64, u64) | marked(Fault)
+// The fault of the first of two registers that's marked.
+pub spec fn Cpu.fault(self, left: Register, right: Register) -> Fault? {
+  if @value(left) is :marked(fault) { return fault }
+  if @value(right) is :marked(fault) { fault } else { none }
+}
 
-pub spec fn Cpu.operands(self, next: Instruction) -> Operands {
-  match (@value(next.left), @value(next.right)) {
-    (:marked(fault), _) => :marked(fault)
-    (_, :marked(fault)) => :marked(fault)
-    (:number(left), :number(right)) => :numbers(left, right)
+// It's only asked of a register that isn't marked.
+pub spec fn Cpu.number(self, register: Register) -> u64 {
+  if @value(register) is :number(number) { number } else { 0 }
+}
+
+pub spec fn Cpu.operand(self, next: Instruction) -> u64 {
+  @number(next.right) +% u64.wrap(next.constant)
+}
+
+// Runs an instruction that isn't a load or a store, and says whether that ends the program.
+pub spec fn Cpu.execute(self, next: Instruction) -> (Cpu, Ending?) {
+  opaque
+  issued = @issue(next.left, next.right)
+  fault = @fault(next.left, next.right)
+  (left, right) = (@number(next.left), @number(next.right))
+  if next.op == :halt { return (issued, :halted) }
+  if next.op.form == :branch and fault is some(used) { return (issued, :trapped(:used_mark(used))) }
+
+  after = match next.op.form {
+    :arithmetic if fault is some(first) => issued.write(next.dest, Slot { value: :marked(first) })
+    :arithmetic =>
+      issued.write(next.dest, Slot { value: :number(calculate(next.op, left, @operand(next))) })
+    :check => issued.check(next)
+    :branch if takes_branch(next.op, left, right) => issued.go_to(next.constant)
+    :jump if next.op == :resume => issued.resume(next.constant)
+    :jump => issued.go_to(next.constant)
+    else => issued.advance()
   }
+
+  (after, none)
 }
 
 // The delay that reading a register now would hide.
@@ -127,4 +154,28 @@ pub spec fn Cpu.recover(self, cause: Cause, target: Int) -> Cpu {
 
 pub spec fn Cpu.resume(self, target: Int) -> Cpu {
   Cpu { ..self, at: target, is_recovering: false }
+}
+
+pub spec fn calculate(op: Op, left: u64, right: u64) -> u64 {
+  opaque
+  match op {
+    :add => left +% right
+    :subtract => left -% right
+    :multiply => left *% right
+    :bit_and => left & right
+    :bit_or => left | right
+    :bit_xor => left ^ right
+    :shift_left => left <<% (right & 63)
+    :shift_right => left >> (right & 63)
+    else => u64.wrap(Int.wrap(left) >> (right & 63))
+  }
+}
+
+pub spec fn takes_branch(op: Op, left: u64, right: u64) -> Bool {
+  match op {
+    :if_equal => left == right
+    :if_not_equal => left != right
+    :if_less => Int.wrap(left) < Int.wrap(right)
+    else => left < right
+  }
 }

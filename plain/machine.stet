@@ -32,33 +32,23 @@ pub spec fn Machine.next(self, program: Program) -> Instruction? {
 
 pub spec fn Machine.execute(self, next: Instruction) -> Machine {
   opaque
-  issued = @with_cpu(@cpu.issue(next.left, next.right))
-  cpu = issued.cpu
-  if next.op.form == :check { return @with_cpu(cpu.check(next)) }
-  match @cpu.operands(next) {
-    :numbers(left, right) => issued.perform(next, left, right)
-    :marked(fault) if next.op.form == :arithmetic or next.op.is_early_load() => {
-      @with_cpu(cpu.write(next.dest, Slot { value: :marked(fault) }))
-    }
-    :marked(fault) => issued.end(:trapped(:used_mark(fault)))
+  if next.op.form is not :load | :store {
+    (cpu, ending) = @cpu.execute(next)
+    return Machine { cpu, memory: @memory, ending }
   }
-}
 
-// Does the work of an instruction that isn't a check, and reads no mark.
-pub spec fn Machine.perform(self, next: Instruction, left: u64, right: u64) -> Machine {
-  sum = right +% u64.wrap(next.constant)
-  match next.op.form {
-    :arithmetic => {
-      @with_cpu(@cpu.write(next.dest, Slot { value: :number(calculate(next.op, left, sum)) }))
-    }
-    :load if next.op.is_early_load() => @load_early(next, sum)
-    :load => @load(next, sum)
-    :store => @store(next, sum, left)
-    :branch if is_taken(next.op, left, right) => @with_cpu(@cpu.go_to(next.constant))
-    :jump if next.op == :resume => @with_cpu(@cpu.resume(next.constant))
-    :jump => @with_cpu(@cpu.go_to(next.constant))
-    :bare if next.op == :halt => @end(:halted)
-    else => @with_cpu(@cpu.advance())
+  issued = @with_cpu(@cpu.issue(next.left, next.right))
+  if @cpu.fault(next.left, next.right) is some(fault) {
+    if not next.op.is_early_load() { return issued.end(:trapped(:used_mark(fault))) }
+    return @with_cpu(issued.cpu.write(next.dest, Slot { value: :marked(fault) }))
+  }
+
+  address = @cpu.operand(next)
+  if next.op.form == :store { return issued.store(next, address, @cpu.number(next.left)) }
+  if next.op.is_early_load() {
+    issued.load_early(next, address)
+  } else {
+    issued.load(next, address)
   }
 }
 
@@ -101,26 +91,40 @@ pub spec fn width_of(op: Op) -> Width {
   }
 }
 
-pub spec fn calculate(op: Op, left: u64, right: u64) -> u64 {
-  opaque
-  match op {
-    :add => left +% right
-    :subtract => left -% right
-    :multiply => left *% right
-    :bit_and => left & right
-    :bit_or => left | right
-    :bit_xor => left ^ right
-    :shift_left => left <<% (right & 63)
-    :shift_right => left >> (right & 63)
-    else => u64.wrap(Int.wrap(left) >> (right & 63))
+pub proof fn step_basics(before: Machine, program: Program) {
+  require before.cpu.has_zero()
+
+  spec after = before.step(program)
+  claim after.cpu.has_zero() and after.cpu.options == before.cpu.options
+  claim after.memory.size == before.memory.size
+  claim if before.ending is not none { after == before } else { after.ending != :out_of_steps }
+  claim if after.ending is none {
+    after.cpu.costs.instructions == before.cpu.costs.instructions + 1
+  }
+
+  unfold before.step(program)
+  if before.next(program) is some(next) {
+    unfold before.execute(next)
+    unfold before.cpu.execute(next)
   }
 }
 
-pub spec fn is_taken(op: Op, left: u64, right: u64) -> Bool {
-  match op {
-    :if_equal => left == right
-    :if_not_equal => left != right
-    :if_less => Int.wrap(left) < Int.wrap(right)
-    else => left < right
+pub proof fn stays_ended(start: Machine, program: Program, steps: Int, more_steps: Int) {
+  require start.after(program, steps).ending is not none, steps <= more_steps
+  claim start.after(program, more_steps) == start.after(program, steps)
+  decreases more_steps - steps
+
+  if steps < more_steps {
+    stays_ended(start, program, steps, more_steps - 1)
+    unfold start.after(program, steps).step(program)
   }
+}
+
+pub proof fn leaves_memory(before: Machine, next: Instruction) {
+  require next.op.form is not :load | :store
+
+  spec (cpu, ending) = (before.cpu.execute(next).0, before.cpu.execute(next).1)
+  claim before.execute(next) == Machine { cpu, memory: before.memory, ending }
+
+  unfold before.execute(next)
 }
