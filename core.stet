@@ -113,18 +113,6 @@ pub fn Core.reshape(edit self, shape: Shape) {
   @pipeline.set_recovering(shape.is_recovering, @progress.cycles)
 }
 
-// The bytes that the alias table is watching for a register.
-pub spec fn Core.entry(self, register: Register) -> Span? { @aliases.entry(register) }
-
-// Whether each register that has an entry holds what a load of those bytes would read now.
-pub spec fn Core.is_current(self, memory: [u8]) -> Bool {
-  every register: Register {
-    if @entry(register) is some(span) {
-      span.end() <= memory.size and @registers.value(register) == :number(span.load(memory))
-    }
-  }
-}
-
 pub spec fn ended(ending: Ending) -> Ending? {
   if ending == :out_of_steps { none } else { ending }
 }

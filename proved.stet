@@ -1,108 +1,197 @@
-// The rules in NOTES.md, as claims about one step of the interpreter from any state. This file is
-// only here for its proofs, and the package's users can't import it.
+// The rules in NOTES.md, as claims about the plain machine. `run` claims to give that machine's
+// answers, so they hold for the whole of every run. The package's users can't import this file.
 
-import ./core { Core, Ending }
-import ./instruction { Instruction, Op, Register }
-import ./pipeline { Progress }
+part proofs/proved
+
+import ./core { Options }
+import ./earlyload
+import ./instruction { Instruction, Register, register_count }
+import ./plain/machine { Machine, step_basics, width_of }
+import ./plain/memory { loaded, other_bytes_stay, stored }
+import ./plain/table { Table, differ_at, fewer_entries, forgetting_frees }
 import ./program { Program }
 import ./span { Span }
 
-// Only an early load makes an entry, and a store to any of its bytes removes it. So an entry that's
-// been overwritten or evicted stays gone until its register is loaded early again.
-pub fn entries(
-  edit core: Core,
-  edit now: Progress,
+// What holds before and after each instruction of every run.
+pub proof fn always(
   program: Program,
-  edit memory: [u8],
-  register: Register,
-) -> Ending? {
-  require now.at < program.size
-  spec before = old core
-  spec next = program.instruction(old now.at)
+  memory: [u8],
+  arguments: [u64],
+  options: Options,
+  steps: Int,
+) {
+  spec now = Machine.new(memory, arguments, options).after(program, steps)
+  claim is_sound(now)
+  claim now.memory.size == memory.size and now.cpu.options == options
+  claim if now.ending is none { now.cpu.costs.instructions == max(steps, 0) }
+
+  decreases steps
+
+  if steps > 0 {
+    always(program, memory, arguments, options, steps - 1)
+    before = Machine.new(memory, arguments, options).after(program, steps - 1)
+    stays_sound(before, program)
+    step_basics(before, program)
+  } else {
+    starts_sound(memory, arguments, options)
+  }
+}
+
+spec fn is_sound(machine: Machine) -> Bool {
+  machine.cpu.has_zero()
+    and is_current(machine)
+    and fits(machine.cpu.table)
+    and costs_add_up(machine)
+}
+
+// Each register that has an entry holds what a load of those bytes would read now.
+spec fn is_current(machine: Machine) -> Bool {
+  every register: Register {
+    if entry(machine, register) is some(span) {
+      span.start + span.width <= machine.memory.size
+        and machine.cpu.value(register) == :number(loaded(machine.memory, span))
+    }
+  }
+}
+
+// The table is within its size, and no two entries have the same age.
+spec fn fits(table: Table) -> Bool {
+  1 <= table.capacity and table.used() <= table.capacity and has_distinct_ages(table)
+}
+
+spec fn costs_add_up(machine: Machine) -> Bool {
+  (cpu, costs) = (machine.cpu, machine.cpu.costs)
+  recoveries = costs.marked + costs.overwritten + costs.evicted + costs.unwatched
+  costs.cycles == costs.instructions + costs.stall_cycles + costs.penalty_cycles
+    and costs.stall_cycles >= 0
+    and costs.hidden_cycles >= 0
+    and min(min(costs.marked, costs.overwritten), min(costs.evicted, costs.unwatched)) >= 0
+    and 0 <= costs.passed_checks <= costs.instructions - recoveries
+    and costs.penalty_cycles == recoveries * cpu.options.recovery_penalty
+    and 0 <= costs.penalty_cycles <= costs.recovery_cycles <= costs.cycles
+    and every register: Register { cpu.wait(register) <= cpu.options.load_delay }
+}
+
+// Only an early load makes an entry, and a store to any of its bytes removes it.
+pub proof fn entries(before: Machine, program: Program, next: Instruction, register: Register) {
+  require runs(before, program, next)
+
+  spec after = before.step(program)
   spec is_loaded = next.op.is_early_load() and next.dest == register
-
-  claim if not is_loaded and core.entry(register) is some(span) { before.entry(register) == span }
-  claim if is_loaded and core.entry(register) is some(span) {
-    offset(before, next) == span.start and width(next.op) == span.width
+  claim if not is_loaded and entry(after, register) is some(span) {
+    entry(before, register) == span
   }
 
-  claim if next.op.form == :store and result is none and core.entry(register) is some(span) {
-    offset(before, next) is some(start)
-      and (start + width(next.op) <= span.start or span.start + span.width <= start)
+  claim if is_loaded and entry(after, register) is some(span) {
+    offset(before, next) == span.start and width_of(next.op) == span.width
   }
 
-  core.execute(edit now, program, edit memory)
+  claim if after.ending is none and entry(after, register) is some(span) {
+    not stores_over(before, next, span)
+  }
+
+  look_inside(before, program, next)
+}
+
+// An entry that's been overwritten or evicted stays gone until its register is loaded early again.
+pub proof fn lost_entries(start: Machine, program: Program, register: Register, steps: Int) {
+  require is_sound(start), entry(start, register) is none
+  require every step in 0..steps {
+    not (start.after(program, step).next(program) is some(next)
+      and next.op.is_early_load()
+      and next.dest == register)
+  }
+
+  claim is_sound(start.after(program, steps))
+    and entry(start.after(program, steps), register) is none
+  decreases steps
+
+  if steps > 0 {
+    lost_entries(start, program, register, steps - 1)
+    before = start.after(program, steps - 1)
+    stays_sound(before, program)
+    if before.ending is none and before.next(program) is some(next) {
+      entries(before, program, next, register)
+    } else {
+      unfold before.step(program)
+    }
+  }
 }
 
 // A check recovers from a mark or a missing entry. Otherwise it passes, and the value is current.
-pub fn checks(edit core: Core, edit now: Progress, program: Program, edit memory: [u8]) -> Ending? {
-  require now.at < program.size
-  spec before = old core
-  spec next = program.instruction(old now.at)
+pub proof fn checks(before: Machine, program: Program, next: Instruction) {
+  require runs(before, program, next)
 
-  claim if next.op is :check | :check_and_clear and before.is_current(old memory) {
-    result is none
-      and if not reads_mark(before, next) and before.entry(next.left) is some(span) {
-        now.at == old now.at + 1 and core.registers.value(next.left) == :number(span.load(memory))
+  spec after = before.step(program)
+  spec passes = after.cpu.at == before.cpu.at + 1
+    and after.cpu.costs.passed_checks == before.cpu.costs.passed_checks + 1
+  spec recovers = after.cpu.at == next.constant and after.cpu.is_recovering
+
+  claim if next.op is :check | :check_and_clear {
+    after.ending is none
+      and if entry(before, next.left) is some(span) {
+        passes and after.cpu.value(next.left) == :number(loaded(before.memory, span))
       } else {
-        now.at == target(next)
+        recovers
       }
   }
 
-  claim if next.op == :if_marked {
-    result is none
-      and now.at == if reads_mark(before, next) { target(next) } else { old now.at + 1 }
+  claim if next.op.form == :check and reads_mark(before, next) { after.ending is none and recovers }
+  claim if next.op == :if_marked and not reads_mark(before, next) {
+    after.ending is none and passes
   }
 
-  core.execute(edit now, program, edit memory)
+  look_inside(before, program, next)
 }
 
-// A mark follows the value, and never reaches memory.
-pub fn marks(edit core: Core, edit now: Progress, program: Program, edit memory: [u8]) -> Ending? {
-  require now.at < program.size
-  spec before = old core
-  spec next = program.instruction(old now.at)
+// A mark follows the value, and never reaches memory, an address or a branch.
+pub proof fn marks(before: Machine, program: Program, next: Instruction) {
+  require runs(before, program, next)
 
-  claim if reads_mark(before, next) or next.op.form != :store { memory == old memory }
-  claim if reads_mark(before, next) and next.op.form == :store {
-    result is some(:trapped(:used_mark(_)))
+  spec after = before.step(program)
+  claim if reads_mark(before, next) or next.op.form != :store { after.memory == before.memory }
+  claim if reads_mark(before, next)
+      and (next.op.form is :store | :branch or next.op.is_ordinary_load()) {
+    after.ending is some(:trapped(:used_mark(_)))
   }
 
   claim if next.op.form == :arithmetic {
-    result is none and (core.registers.value(next.dest) is :marked(_)) == reads_mark(before, next)
+    after.ending is none and after.cpu.is_marked(next.dest) == reads_mark(before, next)
   }
 
   claim every other: Register {
-    other == next.dest or core.registers.value(other) == before.registers.value(other)
+    if other != next.dest or other == 0 or after.ending is not none {
+      after.cpu.value(other) == before.cpu.value(other)
+    }
   }
 
-  core.execute(edit now, program, edit memory)
+  claim if after.ending is not none {
+    after.memory == before.memory and after.cpu.at == before.cpu.at
+  }
+
+  look_inside(before, program, next)
 }
 
 // An early load never traps, and its fault can only stop an instruction that reads the mark.
-pub fn deferral(
-  edit core: Core,
-  edit now: Progress,
-  program: Program,
-  edit memory: [u8],
-) -> Ending? {
-  require now.at < program.size
-  spec before = old core
-  spec next = program.instruction(old now.at)
+pub proof fn deferral(before: Machine, program: Program, next: Instruction) {
+  require runs(before, program, next)
+  require before.memory.size <= 1 << 56  // No program can pass in more.
+
+  spec after = before.step(program)
   spec can_load = not reads_mark(before, next)
     and offset(before, next) is some(start)
-    and start + width(next.op) <= memory.size
+    and start + width_of(next.op) <= before.memory.size
 
   claim if next.op.is_early_load() {
-    result is none
+    after.ending is none
       and if can_load {
-        core.entry(next.dest) is not none
+        entry(after, next.dest) is not none
       } else {
-        core.registers.value(next.dest) is :marked(_)
+        after.cpu.is_marked(next.dest)
       }
   }
 
-  claim if result is some(:trapped(trap)) {
+  claim if after.ending is some(:trapped(trap)) {
     if trap is :used_mark(_) {
       reads_mark(before, next)
     } else {
@@ -110,28 +199,108 @@ pub fn deferral(
     }
   }
 
-  core.execute(edit now, program, edit memory)
+  look_inside(before, program, next)
 }
 
-spec fn reads_mark(core: Core, next: Instruction) -> Bool {
-  (next.op.form.has_left and core.registers.value(next.left) is :marked(_))
-    or (next.op.form.has_right and core.registers.value(next.right) is :marked(_))
+// An entry is only lost for a cause. Eviction takes the oldest entry, from a table that's full.
+pub proof fn survival(before: Machine, program: Program, next: Instruction, register: Register) {
+  require runs(before, program, next), entry(before, register) is not none
+
+  spec (after, table) = (before.step(program), before.cpu.table)
+  claim entry(after, register) == entry(before, register)
+    or next.dest == register
+    or (next.op == :check_and_clear and next.left == register)
+    or stores_over(before, next, table.entries[register].span)
+    or (next.op.is_early_load()
+      and not table.is_watched(next.dest)
+      and table.used() == table.capacity
+      and every other: Register {
+        other == register or not table.is_watched(other) or table.is_older(register, other)
+      })
+
+  look_inside(before, program, next)
+  forgetting_frees(table, next.dest)
+  unfold before.execute(next)
+  if next.op.form == :store
+      and before.locate(before.cpu.operand(next), width_of(next.op)) is some(span) {
+    prove reads_mark(before, next)
+      or table.is_hit(register, span) == stores_over(before, next, table.entries[register].span)
+  }
 }
 
-// A Program has no negative target, so this is just the constant.
-spec fn target(next: Instruction) -> Int { u32.wrap(next.constant) }
+// An instruction hides the delay of the early loads that it's the first to read, and no other.
+pub proof fn hiding(before: Machine, program: Program, next: Instruction) {
+  require runs(before, program, next)
+
+  spec (cpu, after) = (before.cpu, before.step(program).cpu)
+  spec spent = after.costs.minus(cpu.costs)
+  claim spent.hidden_cycles
+    == cpu.hidden(next.left) + if next.right == next.left { 0 } else { cpu.hidden(next.right) }
+
+  claim every operand in [next.left, next.right] {
+    spent.stall_cycles >= cpu.wait(operand) and (operand == next.dest or after.hidden(operand) == 0)
+  }
+
+  // What a load hides and what was waited for it never come to more than its delay.
+  claim every operand in [next.left, next.right] {
+    cpu.hidden(operand) + cpu.wait(operand) <= cpu.options.load_delay
+  }
+
+  claim every register: Register {
+    if after.slots[register].is_unread and not cpu.slots[register].is_unread {
+      next.op.is_early_load() and next.dest == register
+    }
+  }
+
+  look_inside(before, program, next)
+}
+
+// What an early load hides is at most the cycles that were spent between it and its first read.
+pub proof fn hidden_time(start: Machine, program: Program, load: Instruction, steps: Int) {
+  require runs(start, program, load), load.op.is_early_load(), steps >= 0
+
+  spec loaded_at = start.step(program)
+  spec now = loaded_at.after(program, steps)
+
+  require every step in 0..steps {
+    not (loaded_at.after(program, step).next(program) is some(next) and next.dest == load.dest)
+  }
+
+  claim now.cpu.hidden(load.dest) <= now.cpu.costs.cycles - loaded_at.cpu.costs.cycles
+
+  stays_sound(start, program)
+  look_inside(start, program, load)
+  keeps_arrival(loaded_at, program, load.dest, steps)
+}
+
+// Whether this is a state of a run, and the instruction that it runs next.
+spec fn runs(machine: Machine, program: Program, next: Instruction) -> Bool {
+  is_sound(machine) and machine.ending is none and machine.next(program) == next
+}
+
+// The bytes that the table is watching for a register.
+spec fn entry(machine: Machine, register: Register) -> Span? {
+  if machine.cpu.table.is_watched(register) {
+    machine.cpu.table.entries[register].span
+  } else {
+    none
+  }
+}
+
+spec fn reads_mark(machine: Machine, next: Instruction) -> Bool {
+  (next.op.form.has_left and machine.cpu.value(next.left) is :marked(_))
+    or (next.op.form.has_right and machine.cpu.value(next.right) is :marked(_))
+}
 
 // How far into memory an instruction's address is, unless the address is marked.
-spec fn offset(core: Core, next: Instruction) -> Int? {
-  :number(pointer) = core.registers.value(next.right) else return none
-  Int(pointer +% u64.wrap(next.constant) -% core.memory_base)
+spec fn offset(machine: Machine, next: Instruction) -> Int? {
+  :number(pointer) = machine.cpu.value(next.right) else return none
+  Int(pointer +% u64.wrap(next.constant) -% machine.cpu.options.memory_base)
 }
 
-spec fn width(op: Op) -> Int {
-  match op {
-    :load1 | :early1 | :store1 => 1
-    :load2 | :early2 | :store2 => 2
-    :load4 | :early4 | :store4 => 4
-    else => 8
-  }
+spec fn stores_over(machine: Machine, next: Instruction, span: Span) -> Bool {
+  next.op.form == :store
+    and offset(machine, next) is some(start)
+    and start < span.start + span.width
+    and span.start < start + width_of(next.op)
 }

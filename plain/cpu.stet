@@ -37,9 +37,12 @@ pub spec fn Cpu.wait(self, register: Register) -> Int {
   max(@slots[register].arrival - @costs.cycles, 0)
 }
 
-// Whether r0 holds a 0 that nothing has to wait for.
+// Whether r0 holds a 0 that nothing has to wait for, and has no entry.
 pub spec fn Cpu.has_zero(self) -> Bool {
-  @value(0) == :number(0) and @wait(0) == 0 and not @slots[0].is_unread
+  @value(0) == :number(0)
+    and @wait(0) == 0
+    and not @slots[0].is_unread
+    and @table.entries[0].status == :unwatched
 }
 
 // The fault of the first of two registers that's marked.

@@ -1,5 +1,7 @@
 // The alias table, as plainly as it can be put. Only proofs use it.
 
+part proofs/table
+
 import ../alias_table { Status }
 import ../instruction { Register, register_count }
 import ../register_set { RegisterSet, has }
@@ -119,43 +121,4 @@ pub spec fn Table.is_like(self, other: Table, focus: Focus) -> Bool {
 
 pub spec fn Table.only_watches(self, registers: RegisterSet) -> Bool {
   every register: Register { not @is_watched(register) or has(registers, register) }
-}
-
-// The real table keeps a bit for each entry, and counts those.
-pub proof fn used_is_counted(table: Table, watched: RegisterSet) {
-  require every register: Register { table.is_watched(register) == has(watched, register) }
-  claim table.used() == watched.count_ones()
-
-  unfold table.used()
-  counted_below(table, watched, register_count)
-  prove each_register()[..register_count] == each_register()
-  prove below(watched, register_count) == watched by bits
-}
-
-spec fn below(set: RegisterSet, end: Int) -> RegisterSet {
-  require 0 <= end <= register_count
-
-  set & u32.wrap((u64(1) << end) - 1)
-}
-
-proof fn counted_below(table: Table, watched: RegisterSet, end: Int) {
-  require 0 <= end <= register_count
-  require every register: Register { table.is_watched(register) == has(watched, register) }
-  claim each_register()[..end].count(register => table.is_watched(register))
-    == below(watched, end).count_ones()
-  decreases end
-
-  if end > 0 {
-    counted_below(table, watched, end - 1)
-    last = u8(end - 1)
-    prove each_register()[..end] == each_register()[..end - 1] + [last]
-    one_more_bit(watched, last)
-  }
-}
-
-proof fn one_more_bit(set: RegisterSet, last: Register) {
-  claim below(set, last + 1).count_ones()
-      == below(set, last).count_ones() + Int(has(set, last)) by {
-    cases last
-  }
 }

@@ -1,0 +1,138 @@
+// Why every state of the plain machine is sound.
+
+part of proved
+
+spec fn has_distinct_ages(table: Table) -> Bool {
+  every a: Register {
+    table.entries[a].loaded_at < table.next_load and every b: Register {
+      a == b or table.entries[a].loaded_at != table.entries[b].loaded_at
+    }
+  }
+}
+
+proof fn look_inside(before: Machine, program: Program, next: Instruction) {
+  require before.ending is none, before.next(program) == next
+  claim before.step(program) == before.execute(next) and next.flaw(program.size) is none
+
+  unfold before.step(program)
+}
+
+proof fn starts_sound(memory: [u8], arguments: [u64], options: Options) {
+  claim is_sound(Machine.new(memory, arguments, options))
+
+  unfold Table.new(options.table_entries).used()
+}
+
+proof fn stays_sound(before: Machine, program: Program) {
+  require is_sound(before)
+  claim is_sound(before.step(program))
+
+  step_basics(before, program)
+  if before.ending is none and before.next(program) is some(next) {
+    look_inside(before, program, next)
+    stays_current(before, next)
+    still_fits(before, next)
+    still_adds_up(before, next)
+  } else {
+    unfold before.step(program)
+  }
+}
+
+proof fn stays_current(before: Machine, next: Instruction) {
+  require is_current(before)
+  claim is_current(before.execute(next))
+
+  unfold before.execute(next)
+  unfold before.cpu.execute(next)
+  if before.locate(before.cpu.operand(next), width_of(next.op)) is some(written) {
+    number = before.cpu.number(next.left)
+    prove every register: Register {
+      if entry(before, register) is some(span) and not span.overlaps(written) {
+        loaded(stored(before.memory, written, number), span) == loaded(before.memory, span)
+      }
+    } by {
+      other_bytes_stay(before.memory, written, number, before.cpu.table.entries[register].span)
+    }
+  }
+}
+
+proof fn still_adds_up(before: Machine, next: Instruction) {
+  require costs_add_up(before)
+  claim costs_add_up(before.execute(next))
+
+  unfold before.execute(next)
+  unfold before.cpu.execute(next)
+}
+
+proof fn still_fits(before: Machine, next: Instruction) {
+  require fits(before.cpu.table)
+  claim fits(before.execute(next).cpu.table)
+
+  unfold before.execute(next)
+  unfold before.cpu.execute(next)
+  table = before.cpu.table
+  forgetting_frees(table, next.dest)
+  forgetting_frees(table, next.left)
+  if before.locate(before.cpu.operand(next), width_of(next.op)) is some(span) {
+    fewer_entries(table.note_store(span), table)
+    watching_fits(table.forget(next.dest), next.dest, span)
+  }
+}
+
+proof fn watching_fits(table: Table, register: Register, span: Span) {
+  require fits(table)
+  claim fits(table.make_room().add(register, span))
+
+  roomy = table.make_room()
+  differ_at(roomy.add(register, span), roomy, register)
+  if table.used() >= table.capacity {
+    if oldest_below(table, register_count) is some(oldest) {
+      prove every each: Register { table.is_oldest(each) == (each == oldest) }
+      differ_at(roomy, table, oldest)
+    } else {
+      unfold table.used()
+    }
+  } else {
+    fewer_entries(roomy, table)
+  }
+
+  prove roomy.used() < table.capacity
+}
+
+spec fn oldest_below(table: Table, end: Int) -> Register? {
+  require 0 <= end <= register_count
+  claim if result is some(oldest) { table.is_watched(oldest) }
+  claim every each: Register {
+    if each < end and table.is_watched(each) {
+      result is some(oldest) and not table.is_older(each, oldest)
+    }
+  }
+
+  if end == 0 { return none }
+  (earlier, last) = (oldest_below(table, end - 1), Register(end - 1))
+  if not table.is_watched(last) { return earlier }
+  if earlier is some(oldest) and table.is_older(oldest, last) { oldest } else { last }
+}
+
+proof fn keeps_arrival(start: Machine, program: Program, register: Register, steps: Int) {
+  require every step in 0..steps {
+    not (start.after(program, step).next(program) is some(next) and next.dest == register)
+  }
+
+  spec (before, now) = (start.cpu, start.after(program, steps).cpu)
+  claim now.options == before.options and now.costs.cycles >= before.costs.cycles
+  claim now.slots[register].arrival == before.slots[register].arrival
+  claim before.slots[register].is_unread or not now.slots[register].is_unread
+
+  decreases steps
+
+  if steps > 0 {
+    keeps_arrival(start, program, register, steps - 1)
+    last = start.after(program, steps - 1)
+    unfold last.step(program)
+    if last.next(program) is some(next) {
+      unfold last.execute(next)
+      unfold last.cpu.execute(next)
+    }
+  }
+}
