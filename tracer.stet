@@ -2,12 +2,11 @@
 // None of those choices changes an answer.
 
 import ./core { Core, Ending, Shape }
-import ./liveness { live_registers, registers_loaded_early }
+import ./liveness { Survey }
 import ./lookahead { plan_lookahead }
 import ./pipeline { Costs }
 import ./program { Program }
 import ./recorder { needs_point, record_step }
-import ./register_set { RegisterSet }
 import ./replay { replay }
 import ./tally { Tally, Total }
 import ./traces { Action, Guard, Traces }
@@ -42,10 +41,8 @@ const max_pause = 4093
 
 type Tracer {
   policy: Policy,
-  program: Program,
+  survey: Survey,
   max_steps: Int,
-  live: List<RegisterSet>,
-  loaded_early: RegisterSet,
   traces: Traces = Traces {},
   // For each load that was recorded, its lookahead in the traces.
   planned: Map<Size, i32?> = Map(),
@@ -68,13 +65,7 @@ pub fn run_traced(
   ending = core.run_for(program, edit memory, min(warm_up, max_steps))
   if ending != :out_of_steps or max_steps <= warm_up { return (ending, core.costs()) }
 
-  var tracer = Tracer {
-    policy,
-    program,
-    max_steps,
-    live: live_registers(program),
-    loaded_early: registers_loaded_early(program),
-  }
+  var tracer = Tracer { policy, survey: Survey(program), max_steps }
 
   last_ending = tracer.run(edit core, edit memory)
   tracer.drop_traces()
@@ -95,7 +86,7 @@ fn Tracer.run(edit self, edit core: Core, edit memory: [u8]) -> Ending {
     has_paid = @replayed_steps - before >= 2 * entry_cost
     pause = if has_paid { pause / 4 + 4 } else { min(pause + pause / 2 + 1, max_pause) }
     @credit += pause + entry_cost
-    interpreted = core.run_for(@program, edit memory, min(pause, @steps_left(core)))
+    interpreted = core.run_for(@survey.program, edit memory, min(pause, @steps_left(core)))
     if interpreted != :out_of_steps { return interpreted }
   }
 
@@ -144,8 +135,8 @@ fn Tracer.record(edit self, start: u32, edit core: Core, edit memory: [u8]) -> E
   var point = start, length = 0
   while @steps_left(core) > 0 {
     if memory.size > @policy.cached_size { @add_prefetch(point, core, memory) }
-    ending = record_step(edit @traces, point, edit core, @program, edit memory)
-    if ending != :out_of_steps or core.progress.at == @program.size { return ending }
+    ending = record_step(edit @traces, point, edit core, @survey.program, edit memory)
+    if ending != :out_of_steps or core.progress.at == @survey.program.size { return ending }
     @credit -= @policy.price
     length += 1
 
@@ -171,10 +162,10 @@ fn Tracer.record(edit self, start: u32, edit core: Core, edit memory: [u8]) -> E
 // Adds a prefetch to the trace, if the next instruction is a load that would gain from one.
 fn Tracer.add_prefetch(edit self, point: u32, core: Core, memory: [u8]) {
   at = core.progress.at
-  next = @program.instruction(at)
+  next = @survey.program.instruction(at)
   if next.op.form != :load { return }
   if not @planned.has(at) {
-    plan = plan_lookahead(core, @program, memory, @policy.cached_size)
+    plan = plan_lookahead(core, @survey.program, memory, @policy.cached_size)
     @planned[at] = plan.map(_ => i32(@traces.lookaheads.size))
     if plan is some(lookahead) { @traces.lookaheads.push(lookahead) }
   }
@@ -204,7 +195,9 @@ fn Tracer.steps_left(self, core: Core) -> Int {
 
 fn Tracer.is_at_point(self, core: Core) -> Bool {
   at = core.progress.at
-  at < @program.size and needs_point(@program.instruction(at), at)
+  at < @survey.program.size and needs_point(@survey.program.instruction(at), at)
 }
 
-fn Tracer.shape(self, core: Core) -> Shape { core.shape(@live[core.progress.at], @loaded_early) }
+fn Tracer.shape(self, core: Core) -> Shape {
+  core.shape(@survey.live[core.progress.at], @survey.loaded_early)
+}
