@@ -119,6 +119,9 @@ pub spec fn Table.is_like(self, other: Table, focus: Focus) -> Bool {
     }
 }
 
+// Whether each entry is for one of these registers, and for a load that has been made.
 pub spec fn Table.only_watches(self, registers: RegisterSet) -> Bool {
-  every register: Register { not @is_watched(register) or has(registers, register) }
+  every each: Register {
+    not @is_watched(each) or (has(registers, each) and @entries[each].loaded_at < @next_load)
+  }
 }

@@ -72,3 +72,19 @@ proof fn one_more_bit(set: RegisterSet, last: Register) {
     cases last
   }
 }
+
+// A table that only watches some registers, and not all of those, has fewer entries than they.
+pub proof fn within_set(table: Table, registers: RegisterSet, left_out: Register) {
+  require table.only_watches(registers), has(registers, left_out), not table.is_watched(left_out)
+  claim table.used() < registers.count_ones()
+
+  entries = each_register().map(each => Entry {
+    ..table.entries[each],
+    status: if has(registers, each) { :watched } else { :unwatched },
+  })
+
+  full = Table { ..table, entries }
+  used_is_counted(full, registers)
+  forgetting_frees(full, left_out)
+  fewer_entries(table, full.forget(left_out))
+}
