@@ -234,10 +234,20 @@ pub spec fn TableShape.plain(self, capacity: Int) -> Table {
   Table { capacity, entries, next_load: register_count }
 }
 
+// Whether a table has taken this shape, and kept its spans.
+pub spec fn TableShape.is_applied(self, before: Table, after: Table) -> Bool {
+  after.capacity == before.capacity and every each: Register {
+    after.entries[each].span == before.entries[each].span
+      and after.entries[each].status == @status(each)
+      and after.entries[each].loaded_at < after.next_load
+      and (not has(@watched, each) or after.entries[each].loaded_at == register_count + @rank(each))
+  }
+}
+
 // Describes the live registers. A dead one's entry matters too if the table could ever be full,
 // which depends on how many registers the program loads early.
 pub fn AliasTable.shape(self, live: RegisterSet, loaded_early: RegisterSet) -> TableShape {
-  claim result.is_listed()
+  claim result.is_listed() and (@status(0) != :unwatched or result.status(0) == :unwatched)
   claim if @plain().only_watches(loaded_early) {
     result.plain(@plain().capacity).is_like(@plain(), Focus { live, loaded_early })
   }
@@ -254,13 +264,7 @@ pub fn AliasTable.shape(self, live: RegisterSet, loaded_early: RegisterSet) -> T
 
 pub fn AliasTable.reshape(edit self, shape: TableShape) {
   proved require shape.is_listed()
-  claim @plain().capacity == (old self).plain().capacity
-  claim every each: Register {
-    @plain().entries[each].span == (old self).plain().entries[each].span
-      and @plain().entries[each].status == shape.status(each)
-      and (not has(shape.watched, each)
-        or @plain().entries[each].loaded_at == register_count + shape.rank(each))
-  }
+  claim shape.is_applied((old self).plain(), @plain())
 
   @overwritten = shape.overwritten
   @lost = shape.overwritten | shape.evicted

@@ -6,11 +6,14 @@ part proofs/core
 
 import ./alias_table { AliasTable, Capacity, TableShape }
 import ./instruction { Instruction, Op, Register, register_count }
+import ./liveness { Survey }
 import ./operator { Operator }
 import ./pipeline { Cause, Costs, Pipeline, Progress }
 import ./plain/counts { Counts }
 import ./plain/cpu { Cpu, Slot, calculate, takes_branch }
+import ./plain/likeness { is_like }
 import ./plain/machine { Machine, leaves_memory, stays_ended, step_basics, width_of }
+import ./plain/shapes { describes, is_reshaped }
 import ./program { Encoded, Program }
 import ./register_set { RegisterSet }
 import ./registers { Cycle, Fault, RegisterShape, Registers }
@@ -94,18 +97,24 @@ pub fn Core.costs(self) -> Costs { @pipeline.costs(@progress) }
 // agree.
 pub data Shape { at: Size, registers: RegisterShape, aliases: TableShape, is_recovering: Bool }
 
-// `live` has the registers that may still be read, and `loaded_early` every early load's dest.
-pub fn Core.shape(self, live: RegisterSet, loaded_early: RegisterSet) -> Shape {
+pub fn Core.shape(self, survey: Survey) -> Shape {
+  require @progress.at < survey.program.size
+  proved require is_like(@cpu(@progress), @cpu(@progress), survey)
+  claim describes(result, @cpu(@progress), survey)
+
+  proof unfold is_like(@cpu(@progress), @cpu(@progress), survey)
+  live = survey.live[@progress.at]
   Shape {
     at: @progress.at,
     registers: @registers.shape(live, @progress.cycles),
-    aliases: @aliases.shape(live, loaded_early),
+    aliases: @aliases.shape(live, survey.loaded_early),
     is_recovering: @pipeline.is_recovering(),
   }
 }
 
 pub fn Core.reshape(edit self, shape: Shape) {
   proved require shape.aliases.is_listed()
+  claim is_reshaped((old self).cpu(old @progress), @cpu(@progress), shape)
 
   @progress.at = shape.at
   @registers.retime(shape.registers, @progress.cycles)

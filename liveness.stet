@@ -68,7 +68,7 @@ pub spec fn misses_no_load(program: Program, loaded_early: RegisterSet, at: Int)
 const max_passes = 12
 
 // For each instruction, the registers that may be read from there on before they're written.
-pub fn live_registers(program: Program) -> List<RegisterSet> {
+fn live_registers(program: Program) -> List<RegisterSet> {
   claim result.size == program.size
   claim every at in 0..program.size { misses_no_read(program, result, at) }
 
@@ -97,7 +97,7 @@ pub fn live_registers(program: Program) -> List<RegisterSet> {
 }
 
 // The registers that any of the program's early loads write.
-pub fn registers_loaded_early(program: Program) -> RegisterSet {
+fn registers_loaded_early(program: Program) -> RegisterSet {
   claim every at in 0..program.size { misses_no_load(program, result, at) }
 
   var loaded: RegisterSet = 0

@@ -6,7 +6,6 @@ part proofs/proved
 import ./core { Options }
 import ./earlyload
 import ./instruction { Instruction, Register, register_count }
-import ./plain/likeness
 import ./plain/machine { Machine, step_basics, width_of }
 import ./plain/memory { loaded, other_bytes_stay, stored }
 import ./plain/table { Table, differ_at, fewer_entries, forgetting_frees }

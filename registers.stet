@@ -109,8 +109,35 @@ pub inline fn Registers.mark(edit self, register: Register, fault: Fault) {
 // Which registers are marked or unread, and how many cycles each one's number is still away.
 pub data RegisterShape { marked: RegisterSet, unread: RegisterSet, waits: [u16; register_count] }
 
+// Whether a register has taken this shape's timing. One that's unread loses any mark.
+pub spec fn RegisterShape.is_applied(
+  self,
+  register: Register,
+  before: Slot,
+  after: Slot,
+  now: Int,
+) -> Bool {
+  if before.value is :marked(_) { return has(@unread, register) or after == before }
+  after == Slot {
+    value: before.value,
+    arrival: now + @waits[register],
+    is_unread: has(@unread, register),
+  }
+}
+
+spec fn Registers.wait(self, register: Register, now: Cycle) -> Int {
+  max(@arrival(register) - now, 0)
+}
+
 // Describes the live registers, as if the rest held numbers that have arrived.
 pub simd fn Registers.shape(self, live: RegisterSet, now: Cycle) -> RegisterShape {
+  proved require every each: Register { not has(live, each) or @wait(each, now) <= u16.max_value() }
+  claim every each: Register {
+    has(result.marked, each) == (has(live, each) and @is_marked(each))
+      and has(result.unread, each) == (has(live, each) and @is_unread(each))
+      and result.waits[each] == if has(live, each) { @wait(each, now) } else { 0 }
+  }
+
   marked = bitmask_x32(k => @states[k] == marked_state) & live
   unread = bitmask_x32(k => @states[k] == unread_state) & live
   var waiting = (bitmask_x32(k => Int.wrap(@states[k]) > now) & live)
@@ -118,6 +145,14 @@ pub simd fn Registers.shape(self, live: RegisterSet, now: Cycle) -> RegisterShap
 
   var waits = [u16(0); register_count]
   while waiting != 0 {
+    invariant every each: Register {
+      if has(waiting, each) {
+        has(live, each) and @wait(each, now) > 0
+      } else {
+        waits[each] == if has(live, each) { @wait(each, now) } else { 0 }
+      }
+    }
+
     register = lowest(waiting)
     waits[register] = u16.of(@arrival(register) - now) else panic("no wait is above load_delay")
     waiting &= waiting - 1
@@ -128,7 +163,19 @@ pub simd fn Registers.shape(self, live: RegisterSet, now: Cycle) -> RegisterShap
 
 // Takes on a shape's timing. The marks stay as they are, since a shape leaves out the dead ones.
 pub fn Registers.retime(edit self, shape: RegisterShape, now: Cycle) {
+  claim every each: Register {
+    shape.is_applied(each, (old self).slot(each), @slot(each), now)
+  }
+
   for index in 0..register_count {
+    invariant every each: Register {
+      if each < index {
+        shape.is_applied(each, (old self).slot(each), @slot(each), now)
+      } else {
+        @slot(each) == (old self).slot(each)
+      }
+    }
+
     register = u8(index)
     arrival = now.checked_add(shape.waits[register]) else panic("the count of cycles fits")
     if has(shape.unread, register) {

@@ -97,7 +97,7 @@ fn Tracer.run(edit self, edit core: Core, edit memory: [u8]) -> Ending {
 fn Tracer.try_traces(edit self, edit core: Core, edit memory: [u8]) -> Ending {
   if not @is_at_point(core) { return :out_of_steps }
   may_record = @credit >= 0 and not @is_full()
-  shape = @shape(core)
+  shape = core.shape(@survey)
   entry = @traces.points.position(shape) else {
     if not may_record { return :out_of_steps }
     return @record(@traces.add_point(shape, Tally()), edit core, edit memory)
@@ -143,7 +143,7 @@ fn Tracer.record(edit self, start: u32, edit core: Core, edit memory: [u8]) -> E
     must_end = length >= @policy.max_trace_length or @is_full()
     if not must_end and not @is_at_point(core) { continue }
 
-    (shape, costs) = (@shape(core), Tally(core.costs()).minus(origin))
+    (shape, costs) = (core.shape(@survey), Tally(core.costs()).minus(origin))
     if @traces.points.position(shape) is some(known) {
       @traces.add_link(u32(known), costs)
       break
@@ -196,8 +196,4 @@ fn Tracer.steps_left(self, core: Core) -> Int {
 fn Tracer.is_at_point(self, core: Core) -> Bool {
   at = core.progress.at
   at < @survey.program.size and needs_point(@survey.program.instruction(at), at)
-}
-
-fn Tracer.shape(self, core: Core) -> Shape {
-  core.shape(@survey.live[core.progress.at], @survey.loaded_early)
 }

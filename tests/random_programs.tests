@@ -4,7 +4,7 @@ import random { Rng }
 import ../core { Core }
 import ../earlyload { Capacity, Costs, Options, run }
 import ../instruction { Instruction, Op, Register, encode }
-import ../liveness { live_registers, registers_loaded_early }
+import ../liveness { Survey }
 import ../program { Program }
 import ./model { run_model }
 
@@ -126,12 +126,12 @@ test "a processor that keeps only its shape after each step has the same costs" 
   expected = run_model(code, edit model_memory, [options.memory_base], options, 150)
 
   program = Program(code)
-  (live, loaded_early) = (live_registers(program), registers_loaded_early(program))
+  survey = Survey(program)
   var processor = Core([options.memory_base], options)
   for _ in 0..150 {
     if processor.run_for(program, edit memory, 1) != :out_of_steps { break }
-    live_here = live.get(processor.progress.at) else break
-    processor.reshape(processor.shape(live_here, loaded_early))
+    if processor.progress.at == program.size { break }
+    processor.reshape(processor.shape(survey))
   }
 
   expect processor.costs() == expected.costs and memory == model_memory
