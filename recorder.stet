@@ -1,10 +1,18 @@
 // Turns an instruction into a trace's action, by running it on the real processor and seeing what
 // happened. So the rules for timing, eviction and checks are written only there.
 
-import ./core { Core, Ending }
-import ./instruction { Instruction, Op }
+part proofs/recorder
+
+import ./core { Core, Ending, ended }
+import ./instruction { Instruction, Op, Register }
+import ./liveness { Survey }
+import ./plain/history { Turn, action_for, flag_of, is_silent, records, takes_turn }
+import ./plain/likeness { target }
+import ./plain/machine { Machine, step_basics }
+import ./plain/shapes { shape_is_well_formed }
 import ./program { Program }
-import ./traces { Action, Guard, Kind, Traces }
+import ./register_set { has }
+import ./traces { Action, Guard, Kind, Traces, action_limit }
 
 // Runs the next instruction, and adds its action if it needs one. `point` is the latest point.
 pub fn record_step(
@@ -14,29 +22,59 @@ pub fn record_step(
   program: Program,
   edit memory: [u8],
 ) -> Ending {
+  spec before = old traces
+  spec machine = (old core).machine(old core.progress, old memory, none)
+  require core.progress.at < program.size
+  proved require before.is_right()
+  proved require before.program() == program and before.history.end.machine == machine
+  proved require machine.cpu.has_zero() and before.actions.size < action_limit
+  proved require not needs_point(program.instruction(machine.cpu.at), machine.cpu.at)
+    or before.is_at(point, before.history.end)
+  claim core.machine(core.progress, memory, ended(result)) == machine.step(program)
+  claim traces.extends(before, 1)
+  claim result != :out_of_steps or traces.history.end == before.history.end.step(program)
+
   at = core.progress.at
   next = program.instruction(at)
   marked = if core.registers.is_marked(next.left) { next.left } else { next.right }
   reads_mark = core.registers.is_marked(marked)
 
   ending = core.run_for(program, edit memory, 1)
-  if ending != :out_of_steps or not needs_action(next, at) { return ending }
+  prove core.machine(core.progress, memory, ended(ending)) == machine.step(program)
+  if ending != :out_of_steps { return ending }
+  if not needs_action(next, at) {
+    proof unfold is_silent(machine, program)
+    traces.pass()
+    return ending
+  }
 
   if reads_mark {
+    proof records_mark(machine, traces.survey(), next)
     traces.add_action(Action { kind: :copy_mark, dest: next.dest, left: marked }, Guard { point })
     return ending
   }
 
-  watched = traces.points.key_at(point).aliases.watched
-  kind = kind_of(next.op, match next.op.form {
+  watched = if next.op.form == :store { traces.points.key_at(point).aliases.watched } else { 0 }
+  flag = match next.op.form {
     :branch => core.progress.at != at + 1
     :store => watched != 0
     else => core.registers.is_marked(next.dest)
-  })
+  }
 
+  overlapped = watched & ~core.aliases.watched()
+  proof if next.op.form == :store {
+    shape_is_well_formed(traces.shape_at(point), machine.cpu, traces.survey())
+  }
+
+  prove every each: Register {
+    has(core.aliases.watched(), each) == machine.step(program).cpu.table.is_watched(each)
+  }
+
+  proof records_work(machine, traces.survey(), next, Turn { flag, watched, overlapped })
+  (dest, left, right) = (next.dest, next.left, next.right)
   traces.add_action(
-    Action { kind, dest: next.dest, left: next.left, right: next.right, constant: next.constant },
-    Guard { point, watched, overlapped: watched & ~core.aliases.watched() },
+    Action { kind: kind_of(next.op, flag), dest, left, right, constant: next.constant },
+    Guard { point, watched, overlapped },
   )
 
   ending
@@ -51,7 +89,7 @@ pub fn needs_point(next: Instruction, at: Size) -> Bool {
   }
 }
 
-fn needs_action(next: Instruction, at: Size) -> Bool {
+pub fn needs_action(next: Instruction, at: Size) -> Bool {
   match next.op.form {
     :arithmetic | :load | :store => true
     :branch => next.constant != at + 1
@@ -60,7 +98,9 @@ fn needs_action(next: Instruction, at: Size) -> Bool {
 }
 
 // The flag says that an early load failed, a store had entries to test, or a branch was taken.
-fn kind_of(op: Op, flag: Bool) -> Kind {
+pub fn kind_of(op: Op, flag: Bool) -> Kind {
+  require op.form is :arithmetic | :load | :store | :branch
+
   match op {
     :add => :add
     :subtract => :subtract

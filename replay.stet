@@ -5,46 +5,22 @@ import ./lookahead { Lookahead }
 import ./operator { Operator }
 import ./registers { Fault }
 import ./span { Width }
-import ./traces { Action, Guard, Link, Point, Traces }
+import ./traces { Action, Guard, Traces }
 
 // `linked_steps` adds up the instructions in the costs of the links that were followed.
 pub data Stop { point: u32, failed_action: Int?, linked_steps: Int }
 
 // Starts at an action, and stops at a failed guard that has no other trace, or once its linked
 // steps are over the budget. The core then has to be given the shape of the point where it stopped.
-pub fn replay(
-  edit traces: Traces,
+pub simd fn replay(
+  traces: Traces,
+  edit times_followed: [Int],
   first: Size,
   budget: Int,
   edit core: Core,
   edit memory: [u8],
 ) -> Stop {
-  follow(
-    traces.actions,
-    traces.guards,
-    traces.points,
-    traces.lookaheads,
-    edit traces.links,
-    first,
-    budget,
-    edit core,
-    edit memory,
-  )
-}
-
-simd fn follow(
-  actions: [Action],
-  guards: [Guard],
-  points: Map<Shape, Point>,
-  lookaheads: [Lookahead],
-  edit links: [Link],
-  first: Size,
-  budget: Int,
-  edit core: Core,
-  edit memory: [u8],
-) -> Stop {
-  require guards.size == actions.size
-
+  (actions, guards, points) = (traces.actions[..], traces.guards[..], traces.points)
   var at = first, linked_steps = 0
   loop {
     action = actions[at]
@@ -85,12 +61,12 @@ simd fn follow(
       :not_less => Int.wrap(left(action, core)) >= Int.wrap(right(action, core))
       :below => left(action, core) < right(action, core)
       :not_below => left(action, core) >= right(action, core)
-      :prefetch => prefetch(lookaheads[action.constant], right(action, core), memory)
+      :prefetch => prefetch(traces.lookaheads[action.constant], right(action, core), memory)
       :leave => false
       :link => {
-        edit link = links[guards[at].link]
-        link.times_followed += 1
-        linked_steps += link.costs.instructions()
+        link = guards[at].link
+        times_followed[link] += 1
+        linked_steps += traces.links[link].instructions()
         if linked_steps > budget {
           return Stop { point: guards[at].point, failed_action: none, linked_steps }
         }

@@ -1,12 +1,35 @@
 // Costs as a row of numbers, so that traces can add and subtract them.
 
 import ./pipeline { Costs, Recoveries }
+import ./plain/counts { Counts, counts_of }
 
 const counter_count = 11
 
 pub type Tally { counters: [Int; counter_count] }
 
+pub spec fn Tally.counts(self) -> Counts { counts_in(@counters) }
+
+spec fn counts_in(counters: [Int]) -> Counts {
+  require counters.size == counter_count
+
+  Counts {
+    instructions: counters[0],
+    cycles: counters[1],
+    stall_cycles: counters[2],
+    penalty_cycles: counters[3],
+    hidden_cycles: counters[4],
+    recovery_cycles: counters[5],
+    passed_checks: counters[6],
+    marked: counters[7],
+    overwritten: counters[8],
+    evicted: counters[9],
+    unwatched: counters[10],
+  }
+}
+
 pub fn Tally.new(costs: Costs = Costs {}) -> Tally {
+  claim result.counts() == counts_of(costs)
+
   Tally {
     counters: [
       costs.instructions,
@@ -27,6 +50,8 @@ pub fn Tally.new(costs: Costs = Costs {}) -> Tally {
 pub fn Tally.instructions(self) -> Int { @counters[0] }
 
 pub fn Tally.minus(self, other: Tally) -> Tally {
+  claim result.counts() == @counts().minus(other.counts())
+
   var counters = @counters
   for k in 0..counter_count { counters[k] -= other.counters[k] }
   Tally { counters }
@@ -35,13 +60,23 @@ pub fn Tally.minus(self, other: Tally) -> Tally {
 // A sum of tallies. Some are negative, so a partial sum can be far larger than the whole.
 pub type Total { counters: [i128; counter_count] = [0; counter_count] }
 
-pub fn Total.new() -> Total { Total {} }
+pub spec fn Total.counts(self) -> Counts { counts_in(@counters) }
+
+pub fn Total.new() -> Total {
+  claim result.counts() == Counts {}
+
+  Total {}
+}
 
 pub fn Total.add(edit self, tally: Tally, times: Int = 1) {
+  claim @counts() == (old self).counts().plus(tally.counts().times(times))
+
   for k in 0..counter_count { @counters[k] += i128(tally.counters[k]) * times }
 }
 
 pub fn Total.costs(self) -> Costs {
+  claim counts_of(result) == @counts()
+
   var counters = [0; counter_count]
   for k in 0..counter_count { counters[k] = Int(@counters[k]) }
   Costs {

@@ -3,13 +3,15 @@
 
 import ./core { Core, Ending, Shape }
 import ./liveness { Survey }
-import ./lookahead { plan_lookahead }
+import ./lookahead { Lookahead, plan_lookahead }
 import ./pipeline { Costs }
+import ./plain/history { Place, Setting }
+import ./plain/machine { Machine }
 import ./program { Program }
 import ./recorder { needs_point, record_step }
 import ./replay { replay }
 import ./tally { Tally, Total }
-import ./traces { Action, Guard, Traces }
+import ./traces { Traces }
 
 // Tests pass smaller numbers, so that short runs reach every case.
 pub data Policy {
@@ -43,14 +45,14 @@ type Tracer {
   policy: Policy,
   survey: Survey,
   max_steps: Int,
-  traces: Traces = Traces {},
-  // For each load that was recorded, its lookahead in the traces.
-  planned: Map<Size, i32?> = Map(),
-  credit: Int = 0,  // What's been earned toward recording.
+  traces: Traces,
+  planned: Map<Size, Lookahead?> = Map(),  // For each load that was recorded.
+  credit: Int = 0,                         // What's been earned toward recording.
 
   // The core counts none of what's replayed. The costs leave out the links that are still in use.
   replayed_steps: Int = 0,
   replayed_costs: Total = Total(),
+  times_followed: List<Int> = [],  // For each link, unless it was added since the latest replay.
 }
 
 // Gives the same ending and costs as `Core.run_for` on a new core, and leaves the same values.
@@ -65,7 +67,9 @@ pub fn run_traced(
   ending = core.run_for(program, edit memory, min(warm_up, max_steps))
   if ending != :out_of_steps or max_steps <= warm_up { return (ending, core.costs()) }
 
-  var tracer = Tracer { policy, survey: Survey(program), max_steps }
+  survey = Survey(program)
+  traces = Traces(proof_only(Setting { survey, options: core.cpu(core.progress).options }))
+  var tracer = Tracer { policy, survey, max_steps, traces }
 
   last_ending = tracer.run(edit core, edit memory)
   tracer.drop_traces()
@@ -100,16 +104,14 @@ fn Tracer.try_traces(edit self, edit core: Core, edit memory: [u8]) -> Ending {
   shape = core.shape(@survey)
   entry = @traces.points.position(shape) else {
     if not may_record { return :out_of_steps }
-    return @record(@traces.add_point(shape, Tally()), edit core, edit memory)
+    origin = Tally(core.costs())
+    point = @traces.start(shape, proof_only(core.machine(core.progress, memory, none)))
+    return @record(point, origin, edit core, edit memory)
   }
 
   failed = @replay_from(entry, edit core, edit memory) else return :out_of_steps
-  if not may_record { return :out_of_steps }
-
-  // A branch that didn't go one way went the other, so the new trace's test of it is skipped.
-  skipped = Int(@traces.actions[failed].kind.is_branch())
-  @traces.guards[failed].otherwise = u32(@traces.actions.size + skipped)
-  @record(@traces.guards[failed].point, edit core, edit memory)
+  if not may_record or @steps_left(core) == 0 { return :out_of_steps }
+  @record_detour(failed, edit core, edit memory)
 }
 
 // Returns the action whose guard failed, unless there were too few steps left to go on.
@@ -119,7 +121,8 @@ fn Tracer.replay_from(edit self, entry: Int, edit core: Core, edit memory: [u8])
   if budget < 0 { return none }
 
   start = @traces.points.value_at(entry)
-  stop = replay(edit @traces, start.action, budget, edit core, edit memory)
+  @times_followed.grow_to(@traces.links.size, 0)
+  stop = replay(@traces, edit @times_followed, start.action, budget, edit core, edit memory)
   core.reshape(@traces.points.key_at(stop.point))
 
   unlinked = @traces.points.value_at(stop.point).costs.minus(start.costs)
@@ -128,58 +131,83 @@ fn Tracer.replay_from(edit self, entry: Int, edit core: Core, edit memory: [u8])
   stop.failed_action
 }
 
-// Records a trace from a point that has the core's shape. If the run ends first, the trace is left
-// unfinished, as nothing will replay it.
-fn Tracer.record(edit self, start: u32, edit core: Core, edit memory: [u8]) -> Ending {
-  origin = Tally(core.costs()).minus(@traces.points.value_at(start).costs)
+// Records a trace from an action whose guard has just failed.
+fn Tracer.record_detour(edit self, failed: Size, edit core: Core, edit memory: [u8]) -> Ending {
+  point = @traces.guards[failed].point
+  origin = Tally(core.costs()).minus(@traces.points.value_at(point).costs)
+  is_branch = @traces.actions[failed].kind.is_branch()
+  @traces.start_detour(
+    failed,
+    proof_only(
+      Place { machine: core.machine(core.progress, memory, none), origin: origin.counts() }
+    ),
+  )
+
+  if not is_branch { return @record(point, origin, edit core, edit memory) }
+
+  // A branch that didn't go one way went the other, so the new trace needn't test it.
+  ending = core.run_for(@survey.program, edit memory, 1)
+  if ending != :out_of_steps or core.progress.at >= @survey.program.size { return ending }
+  latest = @note_place(point, 1, origin, core) else return :out_of_steps
+  @record(latest, origin, edit core, edit memory)
+}
+
+// Records to the end of a trace whose costs are counted from `origin`, and whose latest point is
+// `start`. If the run ends first, the trace is left unfinished, as nothing will replay it.
+fn Tracer.record(
+  edit self,
+  start: u32,
+  origin: Tally,
+  edit core: Core,
+  edit memory: [u8],
+) -> Ending {
   var point = start, length = 0
   while @steps_left(core) > 0 {
-    if memory.size > @policy.cached_size { @add_prefetch(point, core, memory) }
+    if memory.size > @policy.cached_size { @add_prefetch(core, memory) }
     ending = record_step(edit @traces, point, edit core, @survey.program, edit memory)
-    if ending != :out_of_steps or core.progress.at == @survey.program.size { return ending }
-    @credit -= @policy.price
+    if ending != :out_of_steps or core.progress.at >= @survey.program.size { return ending }
     length += 1
-
-    must_end = length >= @policy.max_trace_length or @is_full()
-    if not must_end and not @is_at_point(core) { continue }
-
-    (shape, costs) = (core.shape(@survey), Tally(core.costs()).minus(origin))
-    if @traces.points.position(shape) is some(known) {
-      @traces.add_link(u32(known), costs)
-      break
-    }
-
-    point = @traces.add_point(shape, costs)
-    if must_end {
-      @traces.add_action(Action { kind: :leave }, Guard { point })
-      break
-    }
+    point = @note_place(point, length, origin, core) else break
   }
 
   :out_of_steps
 }
 
-// Adds a prefetch to the trace, if the next instruction is a load that would gain from one.
-fn Tracer.add_prefetch(edit self, point: u32, core: Core, memory: [u8]) {
-  at = core.progress.at
-  next = @survey.program.instruction(at)
-  if next.op.form != :load { return }
-  if not @planned.has(at) {
-    plan = plan_lookahead(core, @survey.program, memory, @policy.cached_size)
-    @planned[at] = plan.map(_ => i32(@traces.lookaheads.size))
-    if plan is some(lookahead) { @traces.lookaheads.push(lookahead) }
+// Pays for an instruction that was recorded, and adds a point after it if one is needed. Returns
+// the latest point, unless the trace has ended.
+fn Tracer.note_place(edit self, latest: u32, length: Int, origin: Tally, core: Core) -> u32? {
+  @credit -= @policy.price
+  must_end = length >= @policy.max_trace_length or @is_full()
+  if not must_end and not @is_at_point(core) { return latest }
+
+  (shape, costs) = (core.shape(@survey), Tally(core.costs()).minus(origin))
+  if @traces.points.position(shape) is some(known) {
+    @traces.add_link(u32(known), costs)
+    return none
   }
 
-  index = @planned[at] else return
-  @traces.add_action(
-    Action { kind: :prefetch, right: next.right, constant: index },
-    Guard { point },
-  )
+  point = @traces.add_point(shape, costs)
+  if not must_end { return point }
+  @traces.add_exit(point)
+  none
+}
+
+// Adds a prefetch to the trace, if the next instruction is a load that would gain from one.
+fn Tracer.add_prefetch(edit self, core: Core, memory: [u8]) {
+  (program, at) = (@survey.program, core.progress.at)
+  next = program.instruction(at)
+  if next.op.form != :load { return }
+  if not @planned.has(at) {
+    @planned[at] = plan_lookahead(core, program, memory, @policy.cached_size)
+  }
+
+  if @planned[at] is some(lookahead) { @traces.add_prefetch(lookahead, next.right) }
 }
 
 fn Tracer.drop_traces(edit self) {
-  for link in @traces.links { @replayed_costs.add(link.costs, link.times_followed) }
-  @traces = Traces {}
+  for link, times in @times_followed { @replayed_costs.add(@traces.links[link], times) }
+  @times_followed.clear()
+  @traces = Traces(proof_only(@traces.history.setting))
   @planned.clear()
   @credit = 0
 }

@@ -7,9 +7,17 @@
 // Before each guard is a *point*, which has the processor's shape there. A replay can begin or end
 // at any point, and a trace that reaches the shape of an earlier point ends with a link to it.
 
+part proofs/traces
+
 import ./core { Shape }
 import ./instruction { Register }
 import ./lookahead { Lookahead }
+import ./liveness { Survey }
+import ./plain/history {
+  History, Place, Setting, coasts, coasts_nowhere, coasts_on, is_silent, part_ways, records,
+}
+import ./plain/machine { Machine }
+import ./program { Program }
 import ./register_set { RegisterSet }
 import ./tally { Tally }
 
@@ -79,36 +87,153 @@ pub data Guard {
 // The costs are counted from the start of the trace, or of the one that it branched from.
 pub data Point { action: u32, costs: Tally }
 
-// The costs are those at the end of its trace, less those at its point.
-pub data Link { times_followed: Int = 0, costs: Tally }
+// The most actions that a link's constant can reach.
+pub const action_limit = i32.max_value()
 
-pub data Traces {
-  actions: List<Action> = [],
-  guards: List<Guard> = [],  // There's one for each action.
-  points: Map<Shape, Point> = Map(),
-  links: List<Link> = [],
-  lookaheads: List<Lookahead> = [],
-  deepest: Int = 0,  // The most instructions in the costs at any point, or at the end of any trace.
+pub type Traces {
+  pub readonly actions: List<Action> = [],
+  pub readonly guards: List<Guard> = [],  // There's one for each action.
+  pub readonly points: Map<Shape, Point> = Map(),
+
+  // For each link, the costs at the end of its trace, less those at its point.
+  pub readonly links: List<Tally> = [],
+  pub readonly lookaheads: List<Lookahead> = [],
+
+  // The most instructions in the costs at any point, or at the end of any trace.
+  pub readonly deepest: Int = 0,
+  pub readonly history: ProofOnly<History>,
+} where guards.size == actions.size
+
+pub fn Traces.new(setting: ProofOnly<Setting>) -> Traces {
+  claim result.is_right() and result.is_closed() and result.history.setting == setting
+  claim result.links.size == 0
+
+  Traces { history: proof_only(History.new(setting)) }
 }
 
+// Starts a trace at a new point, and returns that.
+pub fn Traces.start(edit self, shape: Shape, machine: ProofOnly<Machine>) -> u32 {
+  spec before = old self
+  proved require before.is_right()
+  spec place = Place { machine, origin: machine.cpu.costs }
+  proved require before.is_closed() and not before.points.has(shape)
+  proved require before.history.setting.has_shape(machine, shape)
+  claim @extends(before, 0) and @history.end == place and @is_at(result, place)
+
+  @history = proof_only(History { ..@history, end: place })
+  proof still_right(before, self)
+  @add_point(shape, Tally())
+}
+
+// Starts a trace from a guard that failed. A branch that didn't go one way went the other, so its
+// new trace starts after it.
+pub fn Traces.start_detour(edit self, failed: Size, from: ProofOnly<Place>) {
+  spec before = old self
+  proved require before.is_right()
+  proved require before.is_closed() and before.fails_at(failed, from)
+  claim @extends(before, 0) and @history.end == before.after_failing(failed, from)
+  claim identical(@points, before.points) and @history.points == before.history.points
+
+  spec end = @after_failing(failed, from)
+  proof coasts_nowhere(end, @program())
+  @guards[failed].otherwise = u32(@actions.size)
+  @history =
+    proof_only(History { ..@history, detours: @history.detours.with_item_at(failed, from), end })
+}
+
+// Adds a point before the next action.
+pub fn Traces.add_point(edit self, shape: Shape, costs: Tally) -> u32 {
+  spec before = old self
+  proved require before.is_right()
+  spec end = before.history.end
+  proved require not before.points.has(shape)
+    and before.history.setting.has_shape(end.machine, shape)
+  proved require costs.counts() == end.costs() and costs.instructions() >= 0
+  claim @extends(before, 0) and @history.end == end and @is_at(result, end)
+
+  proof coasts_nowhere(end, @program())
+  @deepest = max(@deepest, costs.instructions())
+  point = @points.position_or_insert(shape, Point { action: u32(@actions.size), costs })
+  @history = proof_only(History { ..@history, points: @history.points + [end] })
+  proof still_right(before, self)
+  u32(point)
+}
+
+// Goes past an instruction that needs no action. Only proofs see any change.
+pub fn Traces.pass(edit self) {
+  spec before = old self
+  proved require before.is_right()
+  spec end = before.history.end
+  proved require is_silent(end.machine, before.program()) and end.machine.cpu.has_zero()
+  claim @extends(before, 0) and @history.end == end.step(before.program())
+
+  @history = proof_only(History { ..@history, end: end.step(@program()) })
+  proof still_right(before, self)
+}
+
+// Adds the next instruction's action.
 pub fn Traces.add_action(edit self, action: Action, guard: Guard) {
+  spec before = old self
+  proved require before.is_right()
+  spec end = before.history.end
+  proved require before.actions.size < action_limit
+    and guard.otherwise == 0
+    and action.kind.is_work()
+  proved require records(action, guard.watched, guard.overlapped, end.machine, before.survey())
+  proved require not action.kind.has_guard() or before.is_at(guard.point, end)
+  claim @extends(before, 1) and @history.end == end.step(before.program())
+
+  proof coasts_nowhere(end.step(@program()), @program())
   @actions.push(action)
   @guards.push(guard)
+  @history = proof_only(@history.with_action(end.step(before.program())))
+  proof still_right(before, self)
 }
 
-// Adds a point before the next action. The shape has to be new.
-pub fn Traces.add_point(edit self, shape: Shape, costs: Tally) -> u32 {
-  @deepest = max(@deepest, costs.instructions())
-  u32(@points.position_or_insert(shape, Point { action: u32(@actions.size), costs }))
+pub fn Traces.add_prefetch(edit self, lookahead: Lookahead, pointer: Register) {
+  spec before = old self
+  proved require before.is_right()
+  proved require before.actions.size < action_limit
+  claim @extends(before, 1) and @history.end == before.history.end
+  claim identical(@points, before.points)
+
+  proof coasts_nowhere(@history.end, @program())
+  @actions.push(Action { kind: :prefetch, right: pointer, constant: i32(@lookaheads.size) })
+  @guards.push(Guard { point: 0 })
+  @lookaheads.push(lookahead)
+  @history = proof_only(@history.with_action(@history.end))
+  proof still_right(before, self)
 }
 
 // Ends a trace that has reached a point's shape, at these costs.
 pub fn Traces.add_link(edit self, point: u32, costs: Tally) {
-  @deepest = max(@deepest, costs.instructions())
+  spec before = old self
+  proved require before.is_right()
+  spec end = before.history.end
+  proved require before.actions.size < action_limit and point < before.points.size
+  proved require before.history.setting.has_shape(end.machine, before.shape_at(point))
+  proved require costs.counts() == end.costs()
+  claim @extends(before, 1) and @is_closed()
+
+  proof look_at_point(before, point)
   target = @points.value_at(point)
-  @add_action(
-    Action { kind: :link, constant: i32(target.action) },
-    Guard { point, link: u32(@links.size) },
-  )
-  @links.push(Link { costs: costs.minus(target.costs) })
+  @deepest = max(@deepest, costs.instructions())
+  @actions.push(Action { kind: :link, constant: i32(target.action) })
+  @guards.push(Guard { point, link: u32(@links.size) })
+  @links.push(costs.minus(target.costs))
+  @history = proof_only(@history.with_action(end))
+  proof still_right(before, self)
+}
+
+// Ends a trace at its latest point.
+pub fn Traces.add_exit(edit self, point: u32) {
+  spec before = old self
+  proved require before.is_right()
+  proved require before.actions.size < action_limit and before.is_at(point, before.history.end)
+  claim @extends(before, 1) and @is_closed()
+
+  @actions.push(Action { kind: :leave })
+  @guards.push(Guard { point })
+  @history = proof_only(@history.with_action(@history.end))
+  proof still_right(before, self)
 }

@@ -1,0 +1,281 @@
+// What it means for traces to be right: each piece agrees with the machine that it was recorded
+// from.
+
+part of traces
+
+pub spec fn Traces.survey(self) -> Survey { @history.setting.survey }
+pub spec fn Traces.program(self) -> Program { @history.setting.survey.program }
+
+pub spec fn Traces.shape_at(self, point: Int) -> Shape {
+  require 0 <= point < @points.size
+
+  @points.entry_list()[point].key
+}
+
+pub spec fn Traces.point_at(self, point: Int) -> Point {
+  require 0 <= point < @points.size
+
+  @points.entry_list()[point].value
+}
+
+// Whether it stands for an instruction.
+pub spec fn Kind.is_work(self) -> Bool { self is not :prefetch | :link | :leave }
+
+// Whether a replay can stop at it.
+pub spec fn Kind.has_guard(self) -> Bool {
+  self is not :add | :subtract | :multiply | :bit_and | :bit_or | :bit_xor | :shift_left
+    | :shift_right | :shift_right_signed | :copy_mark | :prefetch | :link
+}
+
+// Whether a place has a point's shape and costs.
+pub spec fn Traces.is_at(self, point: Int, place: Place) -> Bool {
+  0 <= point < @points.size
+    and @history.setting.has_shape(place.machine, @shape_at(point))
+    and place.costs() == @point_at(point).costs.counts()
+}
+
+pub spec fn Traces.is_right(self) -> Bool {
+  opaque
+
+  claim not result or @has_right_sizes()
+
+  @has_right_sizes()
+    and (every point in 0..@points.size { @point_is_right(point) })
+    and every at in 0..@actions.size {
+      @action_is_right(at) and @guard_is_right(at) and @detour_is_right(at)
+    }
+}
+
+pub spec fn Traces.has_right_sizes(self) -> Bool {
+  @links.size + @lookaheads.size <= @actions.size <= action_limit
+    and @deepest >= 0
+    and @history.actions.size == @actions.size
+    and @history.detours.size == @actions.size
+    and @history.points.size == @points.size
+}
+
+pub spec fn Traces.point_is_right(self, point: Int) -> Bool {
+  opaque
+  place = @history.points.get(point) else return false
+  @is_at(point, place)
+    and 0 <= place.costs().instructions <= @deepest
+    and @point_at(point).action <= @actions.size
+    and coasts(place, @history.place(@point_at(point).action), @program())
+}
+
+pub spec fn Traces.action_is_right(self, at: Int) -> Bool {
+  opaque
+
+  require 0 <= at < @actions.size
+
+  (action, guard, place) = (@actions[at], @guards[at], @history.place(at))
+  match action.kind {
+    :leave => true
+    :link => {
+      guard.point < @points.size
+        and guard.link < @links.size
+        and action.constant == @point_at(guard.point).action
+        and @history.setting.has_shape(place.machine, @shape_at(guard.point))
+        and place.costs() == @point_at(guard.point).costs.counts().plus(@links[guard.link].counts())
+        and place.costs().instructions <= @deepest
+    }
+    :prefetch => {
+      0 <= action.constant < @lookaheads.size and coasts(place, @history.place(at + 1), @program())
+    }
+    else => {
+      records(action, guard.watched, guard.overlapped, place.machine, @survey())
+        and coasts(place.step(@program()), @history.place(at + 1), @program())
+    }
+  }
+}
+
+pub spec fn Traces.guard_is_right(self, at: Int) -> Bool {
+  opaque
+
+  require 0 <= at < @actions.size
+
+  not @actions[at].kind.has_guard() or @is_at(@guards[at].point, @history.place(at))
+}
+
+pub spec fn Traces.detour_is_right(self, at: Int) -> Bool {
+  opaque
+
+  require 0 <= at < @actions.size
+
+  otherwise = @guards[at].otherwise
+  from = @history.detours.get(at) else return false
+  otherwise == 0
+    or (otherwise <= @actions.size
+      and @fails_at(at, from)
+      and coasts(@after_failing(at, from), @history.place(otherwise), @program()))
+}
+
+// Whether a replay could be at this place when an action's guard fails.
+pub spec fn Traces.fails_at(self, at: Int, place: Place) -> Bool {
+  0 <= at < @actions.size
+    and @actions[at].kind.has_guard()
+    and @is_at(@guards[at].point, place)
+    and (not @actions[at].kind.is_branch()
+      or part_ways(@history.place(at).machine, place.machine, @program()))
+}
+
+pub spec fn Traces.after_failing(self, at: Int, place: Place) -> Place {
+  require 0 <= at < @actions.size
+
+  if @actions[at].kind.is_branch() { place.step(@program()) } else { place }
+}
+
+// Whether every trace has been ended, so that nothing leads past the last action.
+pub spec fn Traces.is_closed(self) -> Bool {
+  (@actions.size == 0 or @actions[@actions.size - 1].kind is :link | :leave)
+    and (every point in 0..@points.size { @point_at(point).action < @actions.size })
+    and every at in 0..@actions.size { @guards[at].otherwise < @actions.size }
+}
+
+// Whether these are right, and add at most this many actions to some earlier traces of the run.
+pub spec fn Traces.extends(self, earlier: Traces, actions: Int) -> Bool {
+  @is_right()
+    and @history.setting == earlier.history.setting
+    and @actions.size <= earlier.actions.size + actions
+    and earlier.links.is_prefix_of(@links)
+}
+
+pub proof fn look_at_point(traces: Traces, point: Int) {
+  require traces.is_right(), 0 <= point < traces.points.size
+
+  spec place = traces.history.points[point]
+  spec action = traces.point_at(point).action
+  claim traces.is_at(point, place) and 0 <= place.costs().instructions <= traces.deepest
+  claim action <= traces.actions.size
+    and coasts(place, traces.history.place(action), traces.program())
+
+  unfold traces.is_right()
+  unfold traces.point_is_right(point)
+}
+
+pub proof fn look_at_action(traces: Traces, at: Int) {
+  require traces.is_right(), 0 <= at < traces.actions.size
+  claim traces.action_is_right(at) and traces.guard_is_right(at) and traces.detour_is_right(at)
+
+  unfold traces.is_right()
+}
+
+// Whether these keep every piece of some earlier traces. Their end can only have moved if nothing
+// led to it, or past a silent instruction.
+spec fn Traces.builds_on(self, earlier: Traces) -> Bool {
+  (end, moved) = (earlier.history.end, @history.place(earlier.actions.size))
+  @history.setting == earlier.history.setting
+    and @has_right_sizes()
+    and earlier.has_right_sizes()
+    and earlier.actions.is_prefix_of(@actions)
+    and earlier.points.entry_list().is_prefix_of(@points.entry_list())
+    and earlier.links.is_prefix_of(@links)
+    and earlier.lookaheads.size <= @lookaheads.size
+    and earlier.deepest <= @deepest
+    and earlier.history.actions.is_prefix_of(@history.actions)
+    and earlier.history.points.is_prefix_of(@history.points)
+    and (every at, guard in earlier.guards {
+      Guard { ..@guards[at], otherwise: guard.otherwise } == guard
+    })
+    and (moved == end
+      or earlier.is_closed()
+      or (is_silent(end.machine, @program())
+        and end.machine.cpu.has_zero()
+        and moved == end.step(@program())))
+}
+
+spec fn Traces.keeps_detour(self, earlier: Traces, at: Int) -> Bool {
+  require 0 <= at < @actions.size
+
+  earlier.guards.get(at) == @guards[at]
+    and earlier.history.detours.get(at) == @history.detours.get(at)
+}
+
+// After a change, only the new pieces have to be looked at.
+proof fn still_right(before: Traces, after: Traces) {
+  require before.is_right(), after.builds_on(before)
+  require every point in before.points.size..after.points.size { after.point_is_right(point) }
+  require every at in before.actions.size..after.actions.size {
+    after.action_is_right(at) and after.guard_is_right(at)
+  }
+
+  require every at in 0..after.actions.size {
+    after.keeps_detour(before, at) or after.detour_is_right(at)
+  }
+
+  claim after.is_right()
+
+  unfold before.is_right()
+  prove every point in 0..before.points.size { after.point_is_right(point) } by {
+    point_stays(before, after, point)
+  }
+
+  prove every at in 0..before.actions.size {
+    after.action_is_right(at) and after.guard_is_right(at) and after.detour_is_right(at)
+  } by {
+    action_stays(before, after, at)
+    guard_stays(before, after, at)
+    if after.keeps_detour(before, at) { detour_stays(before, after, at) }
+  }
+
+  unfold after.is_right()
+}
+
+proof fn path_stays(before: Traces, after: Traces, from: Place, to: Int) {
+  require after.builds_on(before), coasts(from, before.history.place(to), before.program())
+  require 0 <= to < before.actions.size or (to == before.actions.size and not before.is_closed())
+  claim coasts(from, after.history.place(to), after.program())
+
+  if after.history.place(to) != before.history.place(to) {
+    coasts_on(from, before.history.end, before.program())
+  }
+}
+
+proof fn point_stays(before: Traces, after: Traces, point: Int) {
+  require after.builds_on(before), 0 <= point < before.points.size, before.point_is_right(point)
+  claim after.point_is_right(point)
+
+  unfold before.point_is_right(point)
+  prove after.points.entry_list()[point] == before.points.entry_list()[point]
+  path_stays(before, after, before.history.points[point], before.point_at(point).action)
+  unfold after.point_is_right(point)
+}
+
+proof fn action_stays(before: Traces, after: Traces, at: Int) {
+  require after.builds_on(before), 0 <= at < before.actions.size, before.action_is_right(at)
+  claim after.action_is_right(at)
+
+  unfold before.action_is_right(at)
+  (kind, place) = (before.actions[at].kind, before.history.place(at))
+  prove after.actions[at] == before.actions[at] and after.history.place(at) == place
+  if kind == :prefetch { path_stays(before, after, place, at + 1) }
+  if kind.is_work() {
+    path_stays(before, after, place.step(before.program()), at + 1)
+  }
+
+  unfold after.action_is_right(at)
+}
+
+proof fn guard_stays(before: Traces, after: Traces, at: Int) {
+  require after.builds_on(before), 0 <= at < before.actions.size, before.guard_is_right(at)
+  claim after.guard_is_right(at)
+
+  unfold before.guard_is_right(at)
+  unfold after.guard_is_right(at)
+}
+
+proof fn detour_stays(before: Traces, after: Traces, at: Int) {
+  require after.builds_on(before), 0 <= at < before.actions.size, before.detour_is_right(at)
+  require after.keeps_detour(before, at)
+  claim after.detour_is_right(at)
+
+  unfold before.detour_is_right(at)
+  (from, otherwise) = (before.history.detours[at], before.guards[at].otherwise)
+  prove after.actions[at] == before.actions[at]
+    and after.history.place(at) == before.history.place(at)
+  if otherwise != 0 {
+    path_stays(before, after, before.after_failing(at, from), otherwise)
+  }
+
+  unfold after.detour_is_right(at)
+}
