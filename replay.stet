@@ -1,88 +1,197 @@
 // Runs recorded traces.
 
-import ./core { Core, Shape }
+part proofs/replay
+
+import ./core { Core, Shape, operator_of, operators_agree }
+import ./instruction { Instruction, Register }
 import ./lookahead { Lookahead }
 import ./operator { Operator }
+import ./plain/counts { Counts }
+import ./plain/history {
+  Place, Setting, Turn, action_for, coasts, flag_of, is_silent, part_ways, records, steps_between,
+  takes_turn,
+}
+import ./plain/likeness {
+  has_same_data, is_like, likeness_is_mutual, stay_alike, surveyed, target, turn_alike,
+}
+import ./plain/machine { Machine, leaves_memory, step_basics, steps_add, width_of }
+import ./plain/shapes { like_has_same_shape, same_shape_is_like, shape_is_well_formed }
+import ./program { Program }
 import ./registers { Fault }
-import ./span { Width }
-import ./traces { Action, Guard, Traces }
+import ./span { Span, Width }
+import ./tally { Tally }
+import ./traces { Action, Guard, Point, Traces, look_at_action, look_at_point }
 
-// `linked_steps` adds up the instructions in the costs of the links that were followed.
-pub data Stop { point: u32, failed_action: Int?, linked_steps: Int }
+// `linked_steps` adds up the instructions in the costs of the links that were followed. `plain` is
+// the plain machine, after all the instructions that the replay stood for.
+pub data Stop { point: u32, failed_action: Size?, linked_steps: Int, plain: ProofOnly<Machine> }
 
-// Starts at an action, and stops at a failed guard that has no other trace, or once its linked
-// steps are over the budget. The core then has to be given the shape of the point where it stopped.
+// An action, and what proofs know of the instruction that it stands for.
+data Step { action: Action, cue: ProofOnly<Cue> }
+
+// Starts at a point, and stops at a failed guard that has no other trace, or once its linked steps
+// are over the budget. The core then has to be given the shape of the point where it stopped.
 pub simd fn replay(
   traces: Traces,
   edit times_followed: [Int],
-  first: Size,
+  entry: Size,
   budget: Int,
   edit core: Core,
   edit memory: [u8],
 ) -> Stop {
-  (actions, guards, points) = (traces.actions[..], traces.guards[..], traces.points)
-  var at = first, linked_steps = 0
-  loop {
-    action = actions[at]
-    holds = match action.kind {
-      :add => compute(action, :add, edit core)
-      :subtract => compute(action, :subtract, edit core)
-      :multiply => compute(action, :multiply, edit core)
-      :bit_and => compute(action, :bit_and, edit core)
-      :bit_or => compute(action, :bit_or, edit core)
-      :bit_xor => compute(action, :bit_xor, edit core)
-      :shift_left => compute(action, :shift_left, edit core)
-      :shift_right => compute(action, :shift_right, edit core)
-      :shift_right_signed => compute(action, :shift_right_signed, edit core)
-      :load1 => load(action, 1, edit core, memory)
-      :load2 => load(action, 2, edit core, memory)
-      :load4 => load(action, 4, edit core, memory)
-      :load8 => load(action, 8, edit core, memory)
-      :early1 => load_early(action, 1, edit core, memory)
-      :early2 => load_early(action, 2, edit core, memory)
-      :early4 => load_early(action, 4, edit core, memory)
-      :early8 => load_early(action, 8, edit core, memory)
-      :failed1 => fail_early(action, 1, points.key_at(guards[at].point), edit core, memory)
-      :failed2 => fail_early(action, 2, points.key_at(guards[at].point), edit core, memory)
-      :failed4 => fail_early(action, 4, points.key_at(guards[at].point), edit core, memory)
-      :failed8 => fail_early(action, 8, points.key_at(guards[at].point), edit core, memory)
-      :store1 => store(action, 1, core, edit memory)
-      :store2 => store(action, 2, core, edit memory)
-      :store4 => store(action, 4, core, edit memory)
-      :store8 => store(action, 8, core, edit memory)
-      :watched1 => store_watched(action, 1, guards[at], core, edit memory)
-      :watched2 => store_watched(action, 2, guards[at], core, edit memory)
-      :watched4 => store_watched(action, 4, guards[at], core, edit memory)
-      :watched8 => store_watched(action, 8, guards[at], core, edit memory)
-      :copy_mark => copy_mark(action, edit core)
-      :equal => left(action, core) == right(action, core)
-      :not_equal => left(action, core) != right(action, core)
-      :less => Int.wrap(left(action, core)) < Int.wrap(right(action, core))
-      :not_less => Int.wrap(left(action, core)) >= Int.wrap(right(action, core))
-      :below => left(action, core) < right(action, core)
-      :not_below => left(action, core) >= right(action, core)
-      :prefetch => prefetch(traces.lookaheads[action.constant], right(action, core), memory)
-      :leave => false
-      :link => {
-        link = guards[at].link
-        times_followed[link] += 1
-        linked_steps += traces.links[link].instructions()
-        if linked_steps > budget {
-          return Stop { point: guards[at].point, failed_action: none, linked_steps }
-        }
+  require entry < traces.points.size, times_followed.size == traces.links.size, budget >= 0
+  spec start = (old core).machine(old core.progress, old memory, none)
+  spec linked_before = link_costs(traces.links, old times_followed)
+  spec origin = start.cpu.costs.minus(traces.point_at(entry).costs.counts()).minus(linked_before)
+  proved require traces.is_right() and traces.is_closed()
+  proved require traces.history.setting.has_shape(start, traces.shape_at(entry))
 
-        at = action.constant
-        continue
+  claim is_on(
+    traces,
+    result.point,
+    result.plain,
+    origin.plus(link_costs(traces.links, times_followed)),
+    start,
+  )
+  claim has_values_of(core, result.plain) and memory == result.plain.memory
+  claim result.linked_steps
+    == link_costs(traces.links, times_followed).minus(linked_before).instructions
+  claim steps_between(start, result.plain) <= budget + traces.deepest
+  claim core.progress == old core.progress and core.cpu(core.progress).options == start.cpu.options
+  claim core.cpu(core.progress).costs == start.cpu.costs
+  claim if result.failed_action is some(failed) {
+    traces.fails_at(failed, Place {
+      machine: result.plain,
+      origin: origin.plus(link_costs(traces.links, times_followed)),
+    }) and traces.guards[failed].point == result.point
+  }
+
+  (actions, guards, points) = (traces.actions[..], traces.guards[..], traces.points)
+  proof unfold leads_to(start, start, traces.program())
+  proof look_at_point(traces, entry)
+  spec var base = origin.plus(linked_before)
+  spec var plain = enter(traces, entry, start, base, start)
+  var at: Size = points.value_at(entry).action, linked_steps = 0
+  loop {
+    invariant is_before(traces, at, plain, base, start)
+    invariant has_values_of(core, plain) and memory == plain.memory
+    invariant core.aliases.capacity == old core.aliases.capacity
+    invariant base == origin.plus(link_costs(traces.links, times_followed))
+    invariant linked_steps == base.minus(origin).minus(linked_before).instructions <= budget
+
+    proof reaches_point(traces, at, plain, base, start)
+    action = actions[at]
+    if action.kind == :link {
+      link = guards[at].link
+      proof followed_again(traces.links, times_followed, link)
+      spec base = base.plus(traces.links[link].counts())
+      times_followed[link] += 1
+      linked_steps += traces.links[link].instructions()
+      if linked_steps > budget {
+        return Stop {
+          point: guards[at].point,
+          failed_action: none,
+          linked_steps,
+          plain: proof_only(plain),
+        }
       }
+
+      spec plain = enter(traces, guards[at].point, plain, base, start)
+      at = action.constant
+      continue
     }
 
-    if holds {
+    proof if action.kind.is_work() { action_suits(traces, at, plain, base, start) }
+    step = Step { action, cue: proof_only(cue_for(traces, at, plain)) }
+    if perform(step, at, guards, points, traces.lookaheads, edit core, edit memory) {
+      spec plain = go_on(traces, at, plain, base, start)
       at += 1
     } else if guards[at].otherwise != 0 {
+      spec plain = turn_off(traces, at, plain, base, start)
       at = guards[at].otherwise
     } else {
-      return Stop { point: guards[at].point, failed_action: at, linked_steps }
+      proof guard_fails(traces, at, plain, base, start)
+      proof look_at_point(traces, guards[at].point)
+      return Stop {
+        point: guards[at].point,
+        failed_action: at,
+        linked_steps,
+        plain: proof_only(plain),
+      }
     }
+  }
+}
+
+// Returns whether the action's guard held. If it didn't, the action has no effect.
+inline fn perform(
+  step: Step,
+  at: Size,
+  guards: [Guard],
+  points: Map<Shape, Point>,
+  lookaheads: [Lookahead],
+  edit core: Core,
+  edit memory: [u8],
+) -> Bool {
+  require at < guards.size
+  spec kind = step.action.kind
+  spec plain = step.cue.machine
+  spec turn = step.cue.turn
+  proved require has_values_of(core, plain) and memory == plain.memory
+  proved require not kind.is_work() or step.is_due(core)
+  proved require turn.watched == guards[at].watched and turn.overlapped == guards[at].overlapped
+  proved require not kind.is_work() or step.cue.has_right_flag()
+  proved require not kind.has_guard()
+    or (points.entry_list().get(guards[at].point) is some(point) and point.key.at == plain.cpu.at)
+  proved require kind != :prefetch or 0 <= step.action.constant < lookaheads.size
+  claim core.aliases.capacity == old core.aliases.capacity
+  claim if kind.is_work() {
+    step.is_done(core, result) and memory == step.cue.after(result).memory
+  } else {
+    result == (kind == :prefetch) and has_values_of(core, plain) and memory == plain.memory
+  }
+
+  action = step.action
+  proof if step.cue.next.op.form is not :load | :store { leaves_memory(plain, step.cue.next) }
+  proof if kind.is_branch() { branch_is_done(step, core) }
+  match action.kind {
+    :add => compute(step, :add, edit core)
+    :subtract => compute(step, :subtract, edit core)
+    :multiply => compute(step, :multiply, edit core)
+    :bit_and => compute(step, :bit_and, edit core)
+    :bit_or => compute(step, :bit_or, edit core)
+    :bit_xor => compute(step, :bit_xor, edit core)
+    :shift_left => compute(step, :shift_left, edit core)
+    :shift_right => compute(step, :shift_right, edit core)
+    :shift_right_signed => compute(step, :shift_right_signed, edit core)
+    :load1 => load(step, 1, edit core, memory)
+    :load2 => load(step, 2, edit core, memory)
+    :load4 => load(step, 4, edit core, memory)
+    :load8 => load(step, 8, edit core, memory)
+    :early1 => load_early(step, 1, edit core, memory)
+    :early2 => load_early(step, 2, edit core, memory)
+    :early4 => load_early(step, 4, edit core, memory)
+    :early8 => load_early(step, 8, edit core, memory)
+    :failed1 => fail_early(step, 1, points.key_at(guards[at].point), edit core, memory)
+    :failed2 => fail_early(step, 2, points.key_at(guards[at].point), edit core, memory)
+    :failed4 => fail_early(step, 4, points.key_at(guards[at].point), edit core, memory)
+    :failed8 => fail_early(step, 8, points.key_at(guards[at].point), edit core, memory)
+    :store1 => store(step, 1, core, edit memory)
+    :store2 => store(step, 2, core, edit memory)
+    :store4 => store(step, 4, core, edit memory)
+    :store8 => store(step, 8, core, edit memory)
+    :watched1 => store_watched(step, 1, guards[at], core, edit memory)
+    :watched2 => store_watched(step, 2, guards[at], core, edit memory)
+    :watched4 => store_watched(step, 4, guards[at], core, edit memory)
+    :watched8 => store_watched(step, 8, guards[at], core, edit memory)
+    :copy_mark => copy_mark(step, edit core)
+    :equal => left(action, core) == right(action, core)
+    :not_equal => left(action, core) != right(action, core)
+    :less => Int.wrap(left(action, core)) < Int.wrap(right(action, core))
+    :not_less => Int.wrap(left(action, core)) >= Int.wrap(right(action, core))
+    :below => left(action, core) < right(action, core)
+    :not_below => left(action, core) >= right(action, core)
+    :prefetch => prefetch(lookaheads[action.constant], right(action, core), memory)
+    :link | :leave => false
   }
 }
 
@@ -95,62 +204,108 @@ inline fn operand(action: Action, core: Core) -> u64 {
 
 // Each of the rest returns whether the action's guard held.
 
-inline fn compute(action: Action, operator: Operator, edit core: Core) -> Bool {
+inline fn compute(step: Step, operator: Operator, edit core: Core) -> Bool {
+  spec plain = step.cue.machine
+  spec next = step.cue.next
+  proved require step.is_due(core) and step.reads_no_mark() and not step.cue.turn.flag
+  proved require next.op.form == :arithmetic and operator == operator_of(next.op)
+  claim step.is_done(core, result)
+
+  action = step.action
+  proof leaves_memory(plain, next)
+  proof unfold plain.cpu.execute(next)
+  proof operators_agree(next.op, left(action, core), operand(action, core))
   core.registers.set(action.dest, operator.apply(left(action, core), operand(action, core)))
   true
 }
 
-inline fn copy_mark(action: Action, edit core: Core) -> Bool {
-  core.registers.mark(action.dest, core.registers.fault(action.left))
+inline fn copy_mark(step: Step, edit core: Core) -> Bool {
+  proved require step.is_due(core) and not step.reads_no_mark()
+  claim step.is_done(core, result) and step.cue.after(result).memory == step.cue.machine.memory
+
+  proof unfold step.cue.machine.execute(step.cue.next)
+  proof unfold step.cue.machine.cpu.execute(step.cue.next)
+  core.registers.mark(step.action.dest, core.registers.fault(step.action.left))
   true
 }
 
 inline fn prefetch(lookahead: Lookahead, pointer: u64, memory: [u8]) -> Bool {
-  if lookahead.target(pointer, memory) is some(target) { memory.prefetch(target) }
+  if lookahead.target(pointer, memory) is some(offset) { memory.prefetch(offset) }
   true
 }
 
-inline fn load(action: Action, width: Width, edit core: Core, memory: [u8]) -> Bool {
-  span = core.locate(operand(action, core), width, memory) else return false
-  core.registers.set(action.dest, span.load(memory))
+inline fn load(step: Step, width: Width, edit core: Core, memory: [u8]) -> Bool {
+  proved require step.is_access(core, memory, width) and step.cue.next.op.is_ordinary_load()
+  claim step.is_done(core, result) and memory == step.cue.after(result).memory
+
+  proof unfold step.cue.machine.execute(step.cue.next)
+  span = locate(step, width, core, memory) else return false
+  core.registers.set(step.action.dest, span.load(memory))
   true
 }
 
-inline fn load_early(action: Action, width: Width, edit core: Core, memory: [u8]) -> Bool {
-  span = core.locate(operand(action, core), width, memory) else return false
-  core.registers.set(action.dest, span.load(memory))
-  core.aliases.set_span(action.dest, span)
+inline fn load_early(step: Step, width: Width, edit core: Core, memory: [u8]) -> Bool {
+  proved require step.is_access(core, memory, width)
+  proved require step.cue.next.op.is_early_load() and not step.cue.turn.flag
+  claim step.is_done(core, result) and memory == step.cue.after(result).memory
+
+  proof unfold step.cue.machine.execute(step.cue.next)
+  span = locate(step, width, core, memory) else return false
+  core.registers.set(step.action.dest, span.load(memory))
+  core.aliases.set_span(step.action.dest, span)
   true
 }
 
 inline fn fail_early(
-  action: Action,
+  step: Step,
   width: Width,
   shape: Shape,
   edit core: Core,
   memory: [u8],
 ) -> Bool {
-  address = operand(action, core)
-  if core.locate(address, width, memory) is not none { return false }
-  core.registers.mark(action.dest, Fault { at: shape.at, address })
+  proved require step.is_access(core, memory, width) and shape.at == step.cue.machine.cpu.at
+  proved require step.cue.next.op.is_early_load() and step.cue.turn.flag
+  claim step.is_done(core, result) and memory == step.cue.after(result).memory
+
+  proof unfold step.cue.machine.execute(step.cue.next)
+  if locate(step, width, core, memory) is not none { return false }
+  core.registers.mark(step.action.dest, Fault { at: shape.at, address: operand(step.action, core) })
   true
 }
 
-inline fn store(action: Action, width: Width, core: Core, edit memory: [u8]) -> Bool {
-  span = core.locate(operand(action, core), width, memory) else return false
-  span.store(edit memory, left(action, core))
+inline fn store(step: Step, width: Width, core: Core, edit memory: [u8]) -> Bool {
+  proved require step.is_access(core, memory, width) and step.cue.next.op.form == :store
+  proved require step.cue.turn.watched == 0
+  claim step.is_done(core, result) and memory == step.cue.after(result).memory
+
+  proof unfold step.cue.machine.execute(step.cue.next)
+  span = locate(step, width, core, memory) else return false
+  span.store(edit memory, left(step.action, core))
   true
 }
 
 inline fn store_watched(
-  action: Action,
+  step: Step,
   width: Width,
   guard: Guard,
   core: Core,
   edit memory: [u8],
 ) -> Bool {
-  span = core.locate(operand(action, core), width, memory) else return false
+  spec turn = step.cue.turn
+  proved require step.is_access(core, memory, width) and step.cue.next.op.form == :store
+  proved require turn.watched == guard.watched and turn.overlapped == guard.overlapped
+  claim step.is_done(core, result) and memory == step.cue.after(result).memory
+
+  proof unfold step.cue.machine.execute(step.cue.next)
+  span = locate(step, width, core, memory) else return false
   if core.aliases.overlapping(span, guard.watched) != guard.overlapped { return false }
-  span.store(edit memory, left(action, core))
+  span.store(edit memory, left(step.action, core))
   true
+}
+
+inline fn locate(step: Step, width: Width, core: Core, memory: [u8]) -> Span? {
+  proved require step.is_access(core, memory, width)
+  claim result == target(step.cue.machine, step.cue.next)
+
+  core.locate(operand(step.action, core), width, memory)
 }

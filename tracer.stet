@@ -115,14 +115,14 @@ fn Tracer.try_traces(edit self, edit core: Core, edit memory: [u8]) -> Ending {
 }
 
 // Returns the action whose guard failed, unless there were too few steps left to go on.
-fn Tracer.replay_from(edit self, entry: Int, edit core: Core, edit memory: [u8]) -> Int? {
+fn Tracer.replay_from(edit self, entry: Size, edit core: Core, edit memory: [u8]) -> Size? {
   // Steps are only counted at links, so enough are held back to get from one link to the next.
   budget = @steps_left(core) - @traces.deepest
   if budget < 0 { return none }
 
   start = @traces.points.value_at(entry)
   @times_followed.grow_to(@traces.links.size, 0)
-  stop = replay(@traces, edit @times_followed, start.action, budget, edit core, edit memory)
+  stop = replay(@traces, edit @times_followed, entry, budget, edit core, edit memory)
   core.reshape(@traces.points.key_at(stop.point))
 
   unlinked = @traces.points.value_at(stop.point).costs.minus(start.costs)

@@ -128,3 +128,11 @@ pub proof fn leaves_memory(before: Machine, next: Instruction) {
 
   unfold before.execute(next)
 }
+
+pub proof fn steps_add(start: Machine, program: Program, steps: Int, more: Int) {
+  require steps >= 0, more >= 0
+  claim start.after(program, steps).after(program, more) == start.after(program, steps + more)
+  decreases more
+
+  if more > 0 { steps_add(start, program, steps, more - 1) }
+}

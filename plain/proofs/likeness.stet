@@ -2,14 +2,14 @@
 
 part of likeness
 
-spec fn is_surveyed(next: Instruction, focus: Focus) -> Bool {
+pub spec fn is_surveyed(next: Instruction, focus: Focus) -> Bool {
   has(focus.live, next.left)
     and has(focus.live, next.right)
     and (not next.op.is_early_load() or has(focus.loaded_early, next.dest))
     and next.op.form.has_dest == (next.dest != 0)
 }
 
-proof fn surveyed(survey: Survey, at: Int, next: Instruction) {
+pub proof fn surveyed(survey: Survey, at: Int, next: Instruction) {
   require 0 <= at < survey.program.size, survey.program.instruction(at) == next
   claim is_surveyed(next, survey.focus(at))
   claim covers(survey.focus(at).live, next, survey.focus(at + 1).live, survey.live)
