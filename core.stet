@@ -9,7 +9,7 @@ import ./instruction { Instruction, Op, Register, register_count }
 import ./liveness { Survey }
 import ./operator { Operator }
 import ./pipeline { Cause, Costs, Pipeline, Progress }
-import ./plain/counts { Counts }
+import ./plain/counts { Counts, counts_of }
 import ./plain/cpu { Cpu, Slot, calculate, takes_branch }
 import ./plain/likeness { is_like }
 import ./plain/machine { Machine, leaves_memory, stays_ended, step_basics, width_of }
@@ -90,7 +90,11 @@ pub spec fn Core.machine(self, now: Progress, memory: [u8], ending: Ending?) -> 
   Machine { cpu: @cpu(now), memory, ending }
 }
 
-pub fn Core.costs(self) -> Costs { @pipeline.costs(@progress) }
+pub fn Core.costs(self) -> Costs {
+  claim counts_of(result) == @cpu(@progress).costs
+
+  @pipeline.costs(@progress)
+}
 
 // The processor's state, less its numbers, addresses and counters. Two runs that have the same
 // shape take the same path at the same cost, for as long as their branches, faults and overlaps
@@ -100,7 +104,7 @@ pub data Shape { at: Size, registers: RegisterShape, aliases: TableShape, is_rec
 pub fn Core.shape(self, survey: Survey) -> Shape {
   require @progress.at < survey.program.size
   proved require is_like(@cpu(@progress), @cpu(@progress), survey)
-  claim describes(result, @cpu(@progress), survey)
+  claim result.at == @progress.at and describes(result, @cpu(@progress), survey)
 
   proof unfold is_like(@cpu(@progress), @cpu(@progress), survey)
   live = survey.live[@progress.at]

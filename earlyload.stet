@@ -5,8 +5,10 @@ pub module
 
 import ./alias_table
 import ./core { Core }
-import ./instruction { register_count }
+import ./instruction { Register, is_program, register_count }
 import ./pipeline
+import ./plain/counts { counts_of }
+import ./plain/machine { Machine }
 import ./program { Program }
 import ./registers
 import ./tracer { run_traced }
@@ -38,12 +40,39 @@ pub fn run(
   max_steps: Size? = none,
 ) -> Outcome fails BadProgram {
   require arguments.size < register_count
+  claim succeeds == is_program(code)
+  claim if fails { memory == old memory }
+
+  // Every answer is the plain machine's, and proved.stet has the rules that it keeps.
+  claim if Program.new(code) returns accepted {
+    succeeds
+      and is_outcome_of(
+        result,
+        memory,
+        Machine.new(old memory, arguments, options).after(accepted, max_steps else Int.max_value()),
+      )
+  }
 
   program = Program(code)
   var processor = Core(arguments, options)
   (ending, costs) = run_traced(edit processor, program, edit memory, max_steps else Int.max_value())
 
   var values = [Value.number(0); register_count]
-  for index in 0..register_count { values[index] = processor.registers.value(u8(index)) }
+  for index in 0..register_count {
+    invariant every each: Register {
+      each >= index or values[each] == processor.registers.value(each)
+    }
+
+    values[index] = processor.registers.value(u8(index))
+  }
+
   Outcome { ending, at: processor.progress.at, registers: values, costs }
+}
+
+spec fn is_outcome_of(outcome: Outcome, memory: [u8], plain: Machine) -> Bool {
+  outcome.ending == (plain.ending else :out_of_steps)
+    and outcome.at == plain.cpu.at
+    and (every register: Register { outcome.registers[register] == plain.cpu.value(register) })
+    and counts_of(outcome.costs) == plain.cpu.costs
+    and memory == plain.memory
 }

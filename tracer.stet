@@ -1,17 +1,28 @@
 // Runs a program, and chooses when to interpret it, when to record traces and when to replay them.
 // None of those choices changes an answer.
 
-import ./core { Core, Ending, Shape }
+part proofs/tracer
+
+import ./core { Core, Ending, ended }
 import ./liveness { Survey }
 import ./lookahead { Lookahead, plan_lookahead }
 import ./pipeline { Costs }
-import ./plain/history { Place, Setting }
-import ./plain/machine { Machine }
+import ./plain/counts { Counts, counts_of }
+import ./plain/history { Place, Setting, part_ways, steps_between }
+import ./plain/likeness { are_twins, likeness_is_mutual }
+import ./plain/machine { Machine, stays_ended, step_basics }
+import ./plain/pace {
+  Run, counts_steps, ends_alike, has_results_of, is_new, keeps_pace_at_first, keeps_pace_for,
+  steps_taken, twin_keeps_pace,
+}
+import ./plain/shapes { like_has_same_shape, reshaped_is_like, shape_is_well_formed }
 import ./program { Program }
 import ./recorder { needs_point, record_step }
-import ./replay { replay }
+import ./replay { leads_to, link_costs, replay }
 import ./tally { Tally, Total }
-import ./traces { Traces }
+import ./traces { Traces, action_limit, look_at_point }
+
+type ActionCount = Int where 0 <= it <= action_limit
 
 // Tests pass smaller numbers, so that short runs reach every case.
 pub data Policy {
@@ -25,7 +36,7 @@ pub data Policy {
   // These keep the traces to about 1 MB. Once they're full, whatever they lack is interpreted, and
   // after `patience` instructions of that they're dropped, in case the program has moved on.
   max_points: Size = 2048,
-  max_actions: Size = 4096,
+  max_actions: ActionCount = 4096,
   patience: Size = 8_000_000,
 
   max_trace_length: Size = 1024,
@@ -53,9 +64,11 @@ type Tracer {
   replayed_steps: Int = 0,
   replayed_costs: Total = Total(),
   times_followed: List<Int> = [],  // For each link, unless it was added since the latest replay.
+
+  start: ProofOnly<Machine>,
 }
 
-// Gives the same ending and costs as `Core.run_for` on a new core, and leaves the same values.
+// Runs a new core, and gives the plain machine's answers whatever the policy is.
 pub fn run_traced(
   edit core: Core,
   program: Program,
@@ -63,24 +76,43 @@ pub fn run_traced(
   max_steps: Int,
   policy: Policy = Policy {},
 ) -> (Ending, Costs) {
+  spec start = running(old core, old memory)
+  spec plain = start.after(program, max_steps)
+  proved require is_new(start) and max_steps >= 0
+  claim has_results_of(stopped(core, memory, result.0), plain)
+    and counts_of(result.1) == plain.cpu.costs
+
   warm_up = policy.warm_up + policy.warm_up_passes * program.size
   ending = core.run_for(program, edit memory, min(warm_up, max_steps))
+  proof if ending != :out_of_steps {
+    stays_ended(start, program, min(warm_up, max_steps), max_steps)
+  }
+
   if ending != :out_of_steps or max_steps <= warm_up { return (ending, core.costs()) }
 
   survey = Survey(program)
-  traces = Traces(proof_only(Setting { survey, options: core.cpu(core.progress).options }))
-  var tracer = Tracer { policy, survey, max_steps, traces }
+  traces = Traces(proof_only(Setting { survey, options: start.cpu.options }))
+  var tracer = Tracer { policy, survey, max_steps, traces, start: proof_only(start) }
+  proof keeps_pace_at_first(tracer.plain_run())
+  proof keeps_pace_for(tracer.plain_run(), start, Counts {}, warm_up)
 
   last_ending = tracer.run(edit core, edit memory)
   tracer.drop_traces()
+  proof ends_alike(tracer.plain_run(), stopped(core, memory, last_ending), tracer.replayed())
   tracer.replayed_costs.add(Tally(core.costs()))
   (last_ending, tracer.replayed_costs.costs())
 }
 
 // Takes turns between the traces and the interpreter, whose turns grow while the traces don't pay.
 fn Tracer.run(edit self, edit core: Core, edit memory: [u8]) -> Ending {
+  proved require @is_between_turns(running(core, memory))
+  claim @keeps_pace(stopped(core, memory, result))
+  claim result != :out_of_steps or not @has_steps(running(core, memory))
+
   var pause = 1
   while @steps_left(core) > 0 {
+    invariant @is_between_turns(running(core, memory)) and 1 <= pause <= max_pause
+
     if @is_full() and @credit > @policy.patience { @drop_traces() }
 
     before = @replayed_steps
@@ -90,7 +122,10 @@ fn Tracer.run(edit self, edit core: Core, edit memory: [u8]) -> Ending {
     has_paid = @replayed_steps - before >= 2 * entry_cost
     pause = if has_paid { pause / 4 + 4 } else { min(pause + pause / 2 + 1, max_pause) }
     @credit += pause + entry_cost
-    interpreted = core.run_for(@survey.program, edit memory, min(pause, @steps_left(core)))
+    steps = min(pause, @steps_left(core))
+    proof keeps_pace_for(@plain_run(), running(core, memory), @replayed(), steps)
+    proof counts_steps(running(core, memory), @survey.program, steps)
+    interpreted = core.run_for(@survey.program, edit memory, steps)
     if interpreted != :out_of_steps { return interpreted }
   }
 
@@ -99,14 +134,17 @@ fn Tracer.run(edit self, edit core: Core, edit memory: [u8]) -> Ending {
 
 // Replays from the core's shape if it's known, and records what was missing if that's been earned.
 fn Tracer.try_traces(edit self, edit core: Core, edit memory: [u8]) -> Ending {
+  proved require @is_between_turns(running(core, memory)) and @has_steps(running(core, memory))
+  claim @is_between_turns(stopped(core, memory, result))
+
   if not @is_at_point(core) { return :out_of_steps }
   may_record = @credit >= 0 and not @is_full()
   shape = core.shape(@survey)
   entry = @traces.points.position(shape) else {
     if not may_record { return :out_of_steps }
-    origin = Tally(core.costs())
-    point = @traces.start(shape, proof_only(core.machine(core.progress, memory, none)))
-    return @record(point, origin, edit core, edit memory)
+    point = @traces.start(shape, proof_only(running(core, memory)))
+    proof same_replayed(old self, self)
+    return @record(point, Tally(core.costs()), edit core, edit memory)
   }
 
   failed = @replay_from(entry, edit core, edit memory) else return :out_of_steps
@@ -116,16 +154,37 @@ fn Tracer.try_traces(edit self, edit core: Core, edit memory: [u8]) -> Ending {
 
 // Returns the action whose guard failed, unless there were too few steps left to go on.
 fn Tracer.replay_from(edit self, entry: Size, edit core: Core, edit memory: [u8]) -> Size? {
+  require entry < @traces.points.size
+  proved require @keeps_pace(running(core, memory)) and @traces.is_closed()
+  proved require @traces.history.setting.has_shape(running(core, memory), @traces.shape_at(entry))
+  claim @keeps_pace(running(core, memory))
+  claim if result is some(failed) { @has_failed(failed, running(core, memory)) }
+
   // Steps are only counted at links, so enough are held back to get from one link to the next.
   budget = @steps_left(core) - @traces.deepest
   if budget < 0 { return none }
 
-  start = @traces.points.value_at(entry)
+  spec before = running(core, memory)
   @times_followed.grow_to(@traces.links.size, 0)
+  proof same_link_costs(@traces.links, old @times_followed, @traces.links, @times_followed)
   stop = replay(@traces, edit @times_followed, entry, budget, edit core, edit memory)
-  core.reshape(@traces.points.key_at(stop.point))
 
-  unlinked = @traces.points.value_at(stop.point).costs.minus(start.costs)
+  shape = @traces.points.key_at(stop.point)
+  spec unshaped = core.cpu(core.progress)
+  proof shape_is_well_formed(shape, stop.plain.cpu, @survey)
+  core.reshape(shape)
+  proof {
+    reshaped_is_like(shape, unshaped, core.cpu(core.progress), stop.plain.cpu, @survey)
+    prove are_twins(running(core, memory), stop.plain, @survey)
+    unfold leads_to(before, stop.plain, @survey.program)
+    keeps_pace_for(@plain_run(), before, (old self).replayed(), steps_between(before, stop.plain))
+    twin_keeps_pace(@plain_run(), stop.plain, (old self).replayed(), running(core, memory))
+    if stop.failed_action is some(failed) {
+      twin_has_failed(self, failed, stop.plain, running(core, memory))
+    }
+  }
+
+  unlinked = @traces.points.value_at(stop.point).costs.minus(@traces.points.value_at(entry).costs)
   @replayed_costs.add(unlinked)
   @replayed_steps += stop.linked_steps + unlinked.instructions()
   stop.failed_action
@@ -133,41 +192,56 @@ fn Tracer.replay_from(edit self, entry: Size, edit core: Core, edit memory: [u8]
 
 // Records a trace from an action whose guard has just failed.
 fn Tracer.record_detour(edit self, failed: Size, edit core: Core, edit memory: [u8]) -> Ending {
+  proved require @keeps_pace(running(core, memory)) and @has_steps(running(core, memory))
+  proved require @traces.is_closed()
+    and not @is_full()
+    and @has_failed(failed, running(core, memory))
+  claim @is_between_turns(stopped(core, memory, result))
+
   point = @traces.guards[failed].point
   origin = Tally(core.costs()).minus(@traces.points.value_at(point).costs)
   is_branch = @traces.actions[failed].kind.is_branch()
+  proof look_at_point(@traces, point)
+  proof shape_is_well_formed(@traces.shape_at(point), core.cpu(core.progress), @survey)
   @traces.start_detour(
     failed,
-    proof_only(
-      Place { machine: core.machine(core.progress, memory, none), origin: origin.counts() }
-    ),
+    proof_only(Place { machine: running(core, memory), origin: origin.counts() }),
   )
-
+  proof same_replayed(old self, self)
   if not is_branch { return @record(point, origin, edit core, edit memory) }
 
   // A branch that didn't go one way went the other, so the new trace needn't test it.
+  proof one_step(self, running(core, memory))
   ending = core.run_for(@survey.program, edit memory, 1)
   if ending != :out_of_steps or core.progress.at >= @survey.program.size { return ending }
-  latest = @note_place(point, 1, origin, core) else return :out_of_steps
+  latest = @note_place(point, 1, origin, core, memory) else return :out_of_steps
   @record(latest, origin, edit core, edit memory)
 }
 
 // Records to the end of a trace whose costs are counted from `origin`, and whose latest point is
-// `start`. If the run ends first, the trace is left unfinished, as nothing will replay it.
+// `latest`. If the run ends first, the trace is left unfinished, as nothing will replay it.
 fn Tracer.record(
   edit self,
-  start: u32,
+  latest: u32,
   origin: Tally,
   edit core: Core,
   edit memory: [u8],
 ) -> Ending {
-  var point = start, length = 0
+  proved require @can_record(running(core, memory), origin, latest)
+  claim @is_between_turns(stopped(core, memory, result))
+
+  var point = latest, length = 0
   while @steps_left(core) > 0 {
+    invariant @can_record(running(core, memory), origin, point)
+
+    spec before = self
+    proof one_step(self, running(core, memory))
     if memory.size > @policy.cached_size { @add_prefetch(core, memory) }
     ending = record_step(edit @traces, point, edit core, @survey.program, edit memory)
+    proof same_replayed(before, self)
     if ending != :out_of_steps or core.progress.at >= @survey.program.size { return ending }
     length += 1
-    point = @note_place(point, length, origin, core) else break
+    point = @note_place(point, length, origin, core, memory) else break
   }
 
   :out_of_steps
@@ -175,7 +249,23 @@ fn Tracer.record(
 
 // Pays for an instruction that was recorded, and adds a point after it if one is needed. Returns
 // the latest point, unless the trace has ended.
-fn Tracer.note_place(edit self, latest: u32, length: Int, origin: Tally, core: Core) -> u32? {
+fn Tracer.note_place(
+  edit self,
+  latest: u32,
+  length: Int,
+  origin: Tally,
+  core: Core,
+  memory: [u8],
+) -> u32? {
+  proved require @is_recording(running(core, memory), origin)
+    and @traces.actions.size < action_limit
+  claim @keeps_pace(running(core, memory))
+  claim if result is some(point) {
+    @can_record(running(core, memory), origin, point)
+  } else {
+    @traces.is_closed()
+  }
+
   @credit -= @policy.price
   must_end = length >= @policy.max_trace_length or @is_full()
   if not must_end and not @is_at_point(core) { return latest }
@@ -183,17 +273,23 @@ fn Tracer.note_place(edit self, latest: u32, length: Int, origin: Tally, core: C
   (shape, costs) = (core.shape(@survey), Tally(core.costs()).minus(origin))
   if @traces.points.position(shape) is some(known) {
     @traces.add_link(u32(known), costs)
+    proof same_replayed(old self, self)
     return none
   }
 
   point = @traces.add_point(shape, costs)
-  if not must_end { return point }
-  @traces.add_exit(point)
-  none
+  if must_end { @traces.add_exit(point) }
+  proof same_replayed(old self, self)
+  if must_end { none } else { point }
 }
 
 // Adds a prefetch to the trace, if the next instruction is a load that would gain from one.
 fn Tracer.add_prefetch(edit self, core: Core, memory: [u8]) {
+  require core.progress.at < @survey.program.size
+  proved require @traces.is_right() and @traces.actions.size < action_limit
+  claim @traces.extends(old @traces, 1) and @traces.history.end == old @traces.history.end
+  claim identical(@traces.points, old @traces.points)
+
   (program, at) = (@survey.program, core.progress.at)
   next = program.instruction(at)
   if next.op.form != :load { return }
@@ -205,7 +301,18 @@ fn Tracer.add_prefetch(edit self, core: Core, memory: [u8]) {
 }
 
 fn Tracer.drop_traces(edit self) {
-  for link, times in @times_followed { @replayed_costs.add(@traces.links[link], times) }
+  proved require @has_right_books()
+  claim @has_right_books() and @traces.is_closed()
+  claim @replayed() == (old self).replayed() and @replayed_costs.counts() == @replayed()
+
+  for link, times in @times_followed {
+    invariant @replayed_costs.counts()
+      == (old @replayed_costs).counts().plus(link_costs(@traces.links, @times_followed[..link]))
+
+    prove @times_followed[..link + 1][..link] == @times_followed[..link]
+    @replayed_costs.add(@traces.links[link], times)
+  }
+
   @times_followed.clear()
   @traces = Traces(proof_only(@traces.history.setting))
   @planned.clear()

@@ -132,7 +132,7 @@ pub fn Traces.start_detour(edit self, failed: Size, from: ProofOnly<Place>) {
   proved require before.is_right()
   proved require before.is_closed() and before.fails_at(failed, from)
   claim @extends(before, 0) and @history.end == before.after_failing(failed, from)
-  claim identical(@points, before.points) and @history.points == before.history.points
+  claim @is_at(before.guards[failed].point, from)
 
   spec end = @after_failing(failed, from)
   proof coasts_nowhere(end, @program())

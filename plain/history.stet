@@ -47,6 +47,7 @@ pub spec fn History.place(self, action: Int) -> Place { @actions.get(action) els
 
 pub spec fn Setting.has_shape(self, machine: Machine, shape: Shape) -> Bool {
   machine.ending is none
+    and shape.at < @survey.program.size
     and machine.cpu.options == @options
     and describes(shape, machine.cpu, @survey)
 }
