@@ -5,6 +5,7 @@ must only panic explicitly
 part proofs/core
 
 import ./alias_table { AliasTable, Capacity, TableShape }
+import ./counting { plus }
 import ./instruction { Instruction, Op, Register, register_count }
 import ./liveness { Survey }
 import ./operator { Operator }
@@ -139,7 +140,7 @@ pub simd fn Core.run_for(edit self, program: Program, edit memory: [u8], steps: 
 
   // The compiler keeps a local in machine registers, which it doesn't do for a field.
   var now = @progress, ending = Ending.out_of_steps
-  step_limit = now.instructions.checked_add(steps) else panic("the count of instructions fits")
+  step_limit = plus(now.instructions, steps)
   while now.instructions < step_limit {
     spec done = now.instructions - @progress.instructions
 

@@ -3,8 +3,11 @@
 
 pub module
 
+must only panic explicitly
+
 import ./alias_table
 import ./core { Core }
+import ./counting { count_overflowed }
 import ./instruction { Register, is_program, register_count }
 import ./pipeline
 import ./plain/counts { counts_of }
@@ -40,6 +43,7 @@ pub fn run(
   max_steps: Size? = none,
 ) -> Outcome fails BadProgram {
   require arguments.size < register_count
+  claim never panics except [count_overflowed]
   claim succeeds == is_program(code)
   claim if fails { memory == old memory }
 

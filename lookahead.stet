@@ -36,7 +36,7 @@ pub fn plan_lookahead(core: Core, program: Program, memory: [u8], min_spread: In
 
   first = u64.wrap(load.constant) -% core.memory_base
   pointer = core.registers.number(load.right)
-  var targets = List<Int>()
+  var targets = List<Size>()
   for pass in 0..32 {
     sample = Lookahead { distance: first +% stride *% u64(pass), formula }.target(pointer, memory)
     if sample is some(target) and 0 <= target < memory.size { targets.push(target) }
@@ -48,8 +48,12 @@ pub fn plan_lookahead(core: Core, program: Program, memory: [u8], min_spread: In
 
 // One pass of the innermost loop around an instruction, from there, as if no branch were taken.
 fn loop_from(at: Size, program: Program) -> List<Instruction>? {
+  claim if result is some(body) { 0 < body.size <= program.size }
+
   var top = 0, size = 0
   for last in at..min(at + max_loop_size, program.size) {
+    invariant size == 0 or (0 <= top <= at < top + size <= program.size)
+
     closing = program.instruction(last)
     target = Int(closing.constant)
     is_loop =
@@ -100,6 +104,8 @@ fn add_or_subtract(step: Instruction, left: u64?, right: u64?) -> u64? {
 
 // Follows the number that the first instruction loads, until it's used as an address.
 fn find_formula(body: [Instruction], strides: Strides, core: Core) -> Formula? {
+  require body.size > 0
+
   var formulas: [Formula?; register_count] = [none; register_count]
   formulas[body[0].dest] = Formula { mask: loaded_bits(body[0].op) }
   for step in body[1..] {

@@ -1,6 +1,7 @@
 // Counts cycles. Instructions issue in order, one in each cycle, and an instruction that reads a
 // loaded register stalls until the value arrives. Timing never changes a program's results.
 
+import ./counting { count_overflowed, minus, plus }
 import ./plain/counts { Counts, counts_of }
 import ./registers { Cycle }
 
@@ -13,7 +14,9 @@ pub data Recoveries {
   unwatched: Int = 0,
 }
 
-pub fn Recoveries.total(self) -> Int { @marked + @overwritten + @evicted + @unwatched }
+pub fn Recoveries.total(self) -> Int {
+  plus(plus(@marked, @overwritten), plus(@evicted, @unwatched))
+}
 
 pub data Costs {
   cycles: Int = 0,  // The sum of the next three.
@@ -42,8 +45,8 @@ pub data Progress {
 
 // Waits for an instruction's operands to arrive, and spends its cycle.
 pub inline fn Progress.issue(edit self, arrival: Cycle = 0) {
-  @cycles = max(@cycles, arrival) + 1
-  @instructions += 1
+  @cycles = plus(max(@cycles, arrival), 1)
+  @instructions = plus(@instructions, 1)
 }
 
 pub type Pipeline {
@@ -83,38 +86,40 @@ pub spec fn Pipeline.counts(self, now: Progress) -> Counts {
 pub fn Pipeline.costs(self, now: Progress) -> Costs {
   claim counts_of(result) == @counts(now)
 
-  penalty_cycles = @recoveries.total() * @recovery_penalty
+  penalty_cycles = @recoveries.total().checked_mul(@recovery_penalty) else count_overflowed()
   Costs {
     cycles: now.cycles,
     instructions: now.instructions,
-    stall_cycles: now.cycles - now.instructions - penalty_cycles,
+    stall_cycles: minus(minus(now.cycles, now.instructions), penalty_cycles),
     penalty_cycles,
     hidden_cycles: @hidden_cycles,
-    recovery_cycles: @recovery_cycles + (now.cycles - (@recovering_since else now.cycles)),
+    recovery_cycles: plus(@recovery_cycles, now.cycles - (@recovering_since else now.cycles)),
     passed_checks: @passed_checks,
     recoveries: @recoveries,
   }
 }
 
-pub inline fn Pipeline.load_arrival(self, issued_at: Cycle) -> Cycle { issued_at + @load_delay }
+pub inline fn Pipeline.load_arrival(self, issued_at: Cycle) -> Cycle {
+  plus(issued_at, @load_delay)
+}
 
 // Notes the first read of an early load's number.
 pub inline fn Pipeline.hide_delay(edit self, arrival: Cycle, wanted_at: Cycle) {
-  @hidden_cycles += @load_delay - max(arrival - wanted_at, 0)
+  @hidden_cycles = plus(@hidden_cycles, @load_delay - max(arrival - wanted_at, 0))
 }
 
-pub inline fn Pipeline.pass_check(edit self) { @passed_checks += 1 }
+pub inline fn Pipeline.pass_check(edit self) { @passed_checks = plus(@passed_checks, 1) }
 
 pub inline fn Pipeline.start_recovery(edit self, edit now: Progress, cause: Cause) {
   match cause {
-    :marked => @recoveries.marked += 1
-    :overwritten => @recoveries.overwritten += 1
-    :evicted => @recoveries.evicted += 1
-    :unwatched => @recoveries.unwatched += 1
+    :marked => @recoveries.marked = plus(@recoveries.marked, 1)
+    :overwritten => @recoveries.overwritten = plus(@recoveries.overwritten, 1)
+    :evicted => @recoveries.evicted = plus(@recoveries.evicted, 1)
+    :unwatched => @recoveries.unwatched = plus(@recoveries.unwatched, 1)
   }
 
   if @recovering_since is none { @recovering_since = now.cycles }
-  now.cycles += @recovery_penalty
+  now.cycles = plus(now.cycles, @recovery_penalty)
 }
 
 pub fn Pipeline.is_recovering(self) -> Bool { @recovering_since is not none }
@@ -125,5 +130,7 @@ pub fn Pipeline.set_recovering(edit self, is_recovering: Bool, now: Cycle) {
 }
 
 pub inline fn Pipeline.end_recovery(edit self, ended_at: Cycle) {
-  if @recovering_since.take() is some(since) { @recovery_cycles += ended_at - since }
+  if @recovering_since.take() is some(since) {
+    @recovery_cycles = plus(@recovery_cycles, ended_at - since)
+  }
 }

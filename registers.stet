@@ -3,6 +3,7 @@
 must only panic explicitly
 
 import masks { bitmask_x32 }
+import ./counting { plus }
 import ./instruction { Register, register_count }
 import ./plain/cpu { Slot }
 import ./plain/table { each_register }
@@ -154,7 +155,7 @@ pub simd fn Registers.shape(self, live: RegisterSet, now: Cycle) -> RegisterShap
     }
 
     register = lowest(waiting)
-    waits[register] = u16.of(@arrival(register) - now) else panic("no wait is above load_delay")
+    waits[register] = u16(@arrival(register) - now)
     waiting &= waiting - 1
   }
 
@@ -177,7 +178,7 @@ pub fn Registers.retime(edit self, shape: RegisterShape, now: Cycle) {
     }
 
     register = u8(index)
-    arrival = now.checked_add(shape.waits[register]) else panic("the count of cycles fits")
+    arrival = plus(now, shape.waits[register])
     if has(shape.unread, register) {
       @set_unread(register, arrival)
     } else if not @is_marked(register) {

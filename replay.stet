@@ -3,6 +3,7 @@
 part proofs/replay
 
 import ./core { Core, Shape, operator_of, operators_agree }
+import ./counting { plus }
 import ./instruction { Instruction, Register }
 import ./lookahead { Lookahead }
 import ./operator { Operator }
@@ -85,8 +86,8 @@ pub simd fn replay(
       link = guards[at].link
       proof followed_again(traces.links, times_followed, link)
       spec base = base.plus(traces.links[link].counts())
-      times_followed[link] += 1
-      linked_steps += traces.links[link].instructions()
+      times_followed[link] = plus(times_followed[link], 1)
+      linked_steps = plus(linked_steps, traces.links[link].instructions())
       if linked_steps > budget {
         return Stop {
           point: guards[at].point,

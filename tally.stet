@@ -1,5 +1,6 @@
 // Costs as a row of numbers, so that traces can add and subtract them.
 
+import ./counting { count_overflowed, minus }
 import ./pipeline { Costs, Recoveries }
 import ./plain/counts { Counts, counts_of }
 
@@ -53,7 +54,7 @@ pub fn Tally.minus(self, other: Tally) -> Tally {
   claim result.counts() == @counts().minus(other.counts())
 
   var counters = @counters
-  for k in 0..counter_count { counters[k] -= other.counters[k] }
+  for k in 0..counter_count { counters[k] = minus(counters[k], other.counters[k]) }
   Tally { counters }
 }
 
@@ -71,14 +72,16 @@ pub fn Total.new() -> Total {
 pub fn Total.add(edit self, tally: Tally, times: Int = 1) {
   claim @counts() == (old self).counts().plus(tally.counts().times(times))
 
-  for k in 0..counter_count { @counters[k] += i128(tally.counters[k]) * times }
+  for k in 0..counter_count {
+    @counters[k] = @counters[k].checked_add(i128(tally.counters[k]) * times) else count_overflowed()
+  }
 }
 
 pub fn Total.costs(self) -> Costs {
   claim counts_of(result) == @counts()
 
   var counters = [0; counter_count]
-  for k in 0..counter_count { counters[k] = Int(@counters[k]) }
+  for k in 0..counter_count { counters[k] = Int.of(@counters[k]) else count_overflowed() }
   Costs {
     instructions: counters[0],
     cycles: counters[1],

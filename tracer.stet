@@ -4,6 +4,7 @@
 part proofs/tracer
 
 import ./core { Core, Ending, ended }
+import ./counting { minus, plus }
 import ./liveness { Survey }
 import ./lookahead { Lookahead, plan_lookahead }
 import ./pipeline { Costs }
@@ -28,7 +29,7 @@ type ActionCount = Int where 0 <= it <= action_limit
 pub data Policy {
   // A run is interpreted for this many instructions, and for some more for each one in the program.
   warm_up: Size = 50_000,
-  warm_up_passes: Size = 16,
+  warm_up_passes: u8 = 16,
 
   // Recording an instruction has to be earned by interpreting this many, since it's far slower.
   price: Size = 64,
@@ -121,7 +122,7 @@ fn Tracer.run(edit self, edit core: Core, edit memory: [u8]) -> Ending {
 
     has_paid = @replayed_steps - before >= 2 * entry_cost
     pause = if has_paid { pause / 4 + 4 } else { min(pause + pause / 2 + 1, max_pause) }
-    @credit += pause + entry_cost
+    @credit = plus(@credit, pause + entry_cost)
     steps = min(pause, @steps_left(core))
     proof keeps_pace_for(@plain_run(), running(core, memory), @replayed(), steps)
     proof counts_steps(running(core, memory), @survey.program, steps)
@@ -240,7 +241,7 @@ fn Tracer.record(
     ending = record_step(edit @traces, point, edit core, @survey.program, edit memory)
     proof same_replayed(before, self)
     if ending != :out_of_steps or core.progress.at >= @survey.program.size { return ending }
-    length += 1
+    length = plus(length, 1)
     point = @note_place(point, length, origin, core, memory) else break
   }
 
@@ -266,7 +267,7 @@ fn Tracer.note_place(
     @traces.is_closed()
   }
 
-  @credit -= @policy.price
+  @credit = minus(@credit, @policy.price)
   must_end = length >= @policy.max_trace_length or @is_full()
   if not must_end and not @is_at_point(core) { return latest }
 
