@@ -129,6 +129,11 @@ spec fn coast(plain: Machine, base: Counts, from: Place, to: Place, setting: Set
 
 // Whether the plain machine, in a run that has come from `start`, is ready for an action.
 spec fn is_before(traces: Traces, at: Int, plain: Machine, base: Counts, start: Machine) -> Bool {
+  opaque
+
+  claim not result
+    or (0 <= at < traces.actions.size and plain.cpu.options == traces.history.setting.options)
+
   0 <= at < traces.actions.size
     and stands_in(plain, base, traces.history.place(at), traces.history.setting)
     and leads_to(start, plain, traces.program())
