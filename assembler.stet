@@ -7,7 +7,11 @@ pub module
 
 must not panic
 
-import ./instruction { Flaw, Instruction, Op, Register, encode }
+import ./instruction { Flaw, Instruction, Op, Register, encode, encoding }
+import ./plain/syntax {
+  Outline, address_of, constant_of, draft_of, mistake_stays, mnemonic_of, op_named_by, operands_in,
+  operands_of, outline_of, program_of, register_of, sum_of, target_name,
+}
 import ./quick_assembler { quick_assemble }
 
 pub type Mistake =
@@ -49,6 +53,15 @@ data Statement { line: Int, text: Str }
 // Each label has the index of the statement that follows it.
 data Listing { statements: List<Statement> = [], labels: Map<Text, Int> = Map() }
 
+spec fn Listing.outline(self) -> Outline {
+  entries = @labels.entry_list()
+  Outline {
+    statements: @statements.map(statement => statement.text.bytes),
+    names: entries.map(entry => entry.key.bytes),
+    targets: entries.map(entry => entry.value),
+  }
+}
+
 pub fn assemble(source: Str) -> List<u8> fails BadAssembly {
   tested claim same as plain_assemble
 
@@ -56,9 +69,14 @@ pub fn assemble(source: Str) -> List<u8> fails BadAssembly {
 }
 
 fn plain_assemble(source: Str) -> List<u8> fails BadAssembly {
+  claim if program_of(source) is some(meant) { succeeds and result == encoding(meant) }
+
+  proof unfold program_of(source)
   listing = split_source(source)
   var program = List<Instruction>()
-  for statement in listing.statements {
+  for _at, statement in listing.statements {
+    invariant if program_of(source) is some(meant) { program == meant[.._at] }
+
     instruction = parse_instruction(statement.text, listing) catch mistake {
       fail BadAssembly { line: statement.line, mistake }
     }
@@ -70,21 +88,42 @@ fn plain_assemble(source: Str) -> List<u8> fails BadAssembly {
 }
 
 fn split_source(source: Str) -> Listing fails BadAssembly {
+  spec lines = source.line_list()
+  spec is_correct = source.bytes.first() != 0xef and outline_of(lines) is not none
+  claim if is_correct { succeeds and outline_of(lines) == result.outline() }
+
   var listing = Listing {}
   for index, whole_line in source.lines() {
-    line = index + 1
-    var text = whole_line.cut(';').0.trim()
-    if text.cut(':') is (label, some(rest)) {
-      if not is_label(label) { fail BadAssembly { line, mistake: :bad_label(label) } }
-      if listing.labels.has(label) { fail BadAssembly { line, mistake: :repeated_label(label) } }
-      listing.labels[label] = listing.statements.size
-      text = rest.trim()
+    invariant if is_correct { outline_of(lines[..index]) == listing.outline() }
+
+    proof if is_correct {
+      mistake_stays(lines, index + 1)
+      prove lines[..index + 1][..index] == lines[..index]
+      prove outline_of(lines[..index + 1]) == listing.outline().with_line(whole_line)
     }
 
-    if not text.is_empty() { listing.statements.push(Statement { line, text }) }
+    listing.add_line(whole_line, index + 1)
   }
 
   listing
+}
+
+fn Listing.add_line(edit self, whole_line: Str, line: Int) fails BadAssembly {
+  from whole_line
+
+  spec before = (old self).outline()
+  claim if before.with_line(whole_line) is some(after) { succeeds and @outline() == after }
+
+  proof unfold before.with_line(whole_line)
+  var text = whole_line.cut(';').0.trim()
+  if text.cut(':') is (label, some(rest)) {
+    if not is_label(label) { fail BadAssembly { line, mistake: :bad_label(label) } }
+    if @labels.has(label) { fail BadAssembly { line, mistake: :repeated_label(label) } }
+    @labels[label] = @statements.size
+    text = rest.trim()
+  }
+
+  if not text.is_empty() { @statements.push(Statement { line, text }) }
 }
 
 fn is_label(word: Str) -> Bool {
@@ -92,11 +131,18 @@ fn is_label(word: Str) -> Bool {
 }
 
 fn parse_instruction(text: Str, listing: Listing) -> Instruction fails Mistake {
+  claim if listing.outline().instruction(text) is some(meant) { succeeds and result == meant }
+
+  proof unfold listing.outline().instruction(text)
+  proof unfold draft_of(text)
+  proof unfold target_name(text)
+  proof unfold op_named_by(mnemonic_of(text))
   mnemonic = text.cut(' ').0.cut('\t').0
   op = Op.all.first_where(each => each.mnemonic == mnemonic) else fail :unknown_mnemonic(mnemonic)
   rest = text.trim_prefix(mnemonic)
   operands: List<Str> = if rest.is_empty() { [] } else { rest.split(',').map(part => part.trim()) }
 
+  prove operands == operands_of(text) by { unfold operands_in(rest) }
   var instruction = Instruction { op }
   match (op.form, operands[..]) {
     (:bare, []) => {}
@@ -131,17 +177,25 @@ fn parse_instruction(text: Str, listing: Listing) -> Instruction fails Mistake {
 }
 
 fn Listing.target(self, label: Str) -> i32 fails Mistake {
+  claim if @outline().target(label) is some(meant) and i32.of(meant) is not none {
+    succeeds and result == meant
+  }
+
   index = @labels.get(label) else fail :unknown_label(label)
   i32.of(index) else fail :label_too_far(label)
 }
 
 fn parse_address(word: Str) -> (Register, i32) fails Mistake {
+  claim if address_of(word) is some(meant) { succeeds and result == meant }
+
   inside = word.strip_prefix("[")?.strip_suffix("]") else fail :bad_address(word)
   parse_sum(inside.trim())
 }
 
 // Reads a register, a constant or both, as in "r2", "-8" and "r2-8".
 fn parse_sum(word: Str) -> (Register, i32) fails Mistake {
+  claim if sum_of(word) is some(meant) { succeeds and result == meant }
+
   if not word.starts_with("r") { return (0, parse_constant(word)) }
 
   name = word.cut('+').0.cut('-').0
@@ -150,11 +204,15 @@ fn parse_sum(word: Str) -> (Register, i32) fails Mistake {
 }
 
 fn parse_register(word: Str) -> Register fails Mistake {
+  claim if register_of(word) is some(meant) { succeeds and result == meant }
+
   number = word.strip_prefix("r")?.to_u64() else fail :bad_register(word)
   Register.of(number) else fail :bad_register(word)
 }
 
 fn parse_constant(word: Str) -> i32 fails Mistake {
+  claim if constant_of(word) is some(meant) { succeeds and result == meant }
+
   digits = (word.strip_prefix("-") else word.trim_prefix("+")).trim()
   radix = if digits.starts_with("0x") { 16 } else { 10 }
   magnitude = digits.trim_prefix("0x").parse_digits(radix) else fail :bad_constant(word)

@@ -119,10 +119,41 @@ pub fn Instruction.flaw(self, count: Int) -> Flaw? {
 
 // Writes instructions as program bytes. Any flaw in them is reported when the bytes are decoded.
 pub fn encode(program: [Instruction]) -> List<u8> {
+  claim result == encoding(program)
+
   var code = List<u8>()
   code.reserve(program.size * instruction_size)
-  for instruction in program { code.put_le64(instruction.word()) }
+  for _at, instruction in program {
+    invariant code == encoding(program[.._at])
+
+    proof encoding_grows(program[.._at], instruction)
+    prove program[.._at + 1] == program[.._at] + [instruction]
+    code.put_le64(instruction.word())
+  }
+
   code
+}
+
+internal spec fn encoding(program: [Instruction]) -> List<u8> {
+  opaque
+
+  claim result.size == program.size * instruction_size
+
+  range_list(0, program.size * instruction_size)
+    .map(at => program[at / instruction_size].byte(at % instruction_size))
+}
+
+internal spec fn Instruction.byte(self, index: Int) -> u8 {
+  require 0 <= index < instruction_size
+
+  @word().le_bytes()[index]
+}
+
+internal proof fn encoding_grows(program: [Instruction], last: Instruction) {
+  claim encoding(program + [last]) == encoding(program) + last.word().le_bytes()
+
+  unfold encoding(program)
+  unfold encoding(program + [last])
 }
 
 // An instruction's bytes, as a little-endian number.
