@@ -63,7 +63,7 @@ spec fn Listing.outline(self) -> Outline {
 }
 
 pub fn assemble(source: Str) -> List<u8> fails BadAssembly {
-  tested claim same as plain_assemble
+  claim same as plain_assemble
 
   quick_assemble(source) else plain_assemble(source)
 }

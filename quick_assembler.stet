@@ -3,11 +3,13 @@
 
 must not panic
 
-part proofs/scanner
+part proofs/lines, proofs/output, proofs/scanner
 
-import ./instruction { Instruction, Op, Register, instruction_size }
+import ./instruction { Instruction, Op, Register, encoding, encoding_grows, instruction_size }
 import ./plain/syntax {
-  address_of, constant_of, draft_with, is_word_byte, magnitude_of, operands_in, register_of, sum_of,
+  Outline, address_of, constant_of, draft_of, draft_with, is_name, is_word_byte, magnitude_of,
+  mnemonic_of, op_named_by, operands_in, operands_of, outline_of, program_of, register_of, sum_of,
+  target_name,
 }
 
 const word_bytes = ascii_set_where(c => c.is_letter() or c.is_digit() or c is '_' | '.')
@@ -15,46 +17,82 @@ const word_bytes = ascii_set_where(c => c.is_letter() or c.is_digit() or c is '_
 // An instruction that names a label, by its offset in the code.
 data Reference { offset: Size, label: [u8] }
 
+// The code so far, in which each target is still 0. Proofs keep the outline that it was made from.
+data Output {
+  code: List<u8> = [],
+  labels: Map<[u8], Int> = Map(),
+  references: List<Reference> = [],
+  outline: ProofOnly<Outline> = proof_only(Outline { statements: [], names: [], targets: [] }),
+}
+
 pub simd fn quick_assemble(source: [u8]) -> List<u8>? {
-  var code = List<u8>(), labels = Map<[u8], Int>(), references = List<Reference>()
+  claim if result is some(code) {
+    program_of(source) is some(meant) and code == encoding(meant)
+  }
+
+  var output = Output {}
   line_count = source.count(byte => byte == '\n') + 1
-  code.reserve(line_count * instruction_size)
-  labels.reserve(line_count / 4)
-  references.reserve(line_count / 4)
+  output.code.reserve(line_count * instruction_size)
+  output.labels.reserve(line_count / 4)
+  output.references.reserve(line_count / 4)
 
   var scanner = Scanner { source }
+  proof unfold is_outline_before(source, 0, output.outline)
   while scanner.at < source.size {
-    var word = scanner.word()
-    if scanner.peek() == ':' {
-      if word.is_empty() or labels.put(word, code.size / instruction_size) is not none {
-        return none
-      }
+    invariant scanner.source == source
+    invariant output.is_right() and is_outline_before(source, scanner.at, output.outline)
+    decreases source.size - scanner.at
 
-      scanner.advance()
-      word = scanner.word()
-    }
-
-    if not word.is_empty() {
-      op = try op_named(word)
-      if op.form != :bare and not is_blank(scanner.peek()) { return none }
-      made = try scanner.operands(op)
-      if op.form.has_target {
-        references.push(Reference { offset: code.size, label: scanner.word() })
-      }
-
-      code.put_le64(made.word())
-    }
-
-    if not scanner.end_line() { return none }
+    if not scanner.line(edit output) { return none }
   }
 
-  for reference in references {
-    target = try i32.of(try labels.get(reference.label))
-    if target >= code.size / instruction_size { return none }
-    code.store_le32(reference.offset + 4, u32.wrap(target))
+  spec outline = output.outline
+  spec var program = drafts_in(outline)
+  proof starts_resolving(outline, output.references)
+  for _done, reference in output.references {
+    invariant output.code == encoding(program)
+      and is_resolved_but(program, outline, output.references[_done..])
+
+    target = try i32.of(try output.labels.get(reference.label))
+    if not (0 <= target < output.code.size / instruction_size) { return none }
+    proof resolves_one(program, outline, output.references[_done..], target)
+    proof patches_target(program, reference.offset / instruction_size, target)
+    spec program = with_target(program, reference.offset / instruction_size, target)
+    output.code.store_le32(reference.offset + 4, u32.wrap(target))
   }
 
-  code
+  proof all_resolved(source, outline, program)
+  take output.code
+}
+
+// Returns false if the name is taken.
+inline fn Output.add_label(edit self, name: [u8]) -> Bool {
+  from name
+
+  proved require @is_right() and is_name(name)
+  claim not result or (@is_right() and (old @outline).with_label(name) == @outline)
+
+  if @labels.put(name, @code.size / instruction_size) is not none { return false }
+  @outline = proof_only(@outline.with_label(name) else @outline)
+  true
+}
+
+inline fn Output.add_statement(
+  edit self,
+  made: Instruction,
+  label: [u8],
+  text: ProofOnly<List<u8>>,
+) {
+  from label
+
+  proved require @is_right() and is_statement(text, made, label)
+  claim @is_right() and @outline == (old @outline).with_statement(text)
+
+  proof encoding_grows(drafts_in(@outline), made)
+  prove drafts_in(@outline.with_statement(text)) == drafts_in(@outline) + [made]
+  if made.op.form.has_target { @references.push(Reference { offset: @code.size, label }) }
+  @code.put_le64(made.word())
+  @outline = proof_only(@outline.with_statement(text))
 }
 
 type Scanner { source: [u8], at: Size = 0 } where at <= source.size
@@ -114,13 +152,83 @@ inline fn Scanner.word(edit self) -> [u8] {
   @source[start..@at]
 }
 
+// Adds a line to the output, or else returns false.
+inline fn Scanner.line(edit self, edit output: Output) -> Bool {
+  proved require @at < @source.size and output.is_right()
+  proved require is_outline_before(@source, @at, output.outline)
+  claim if result {
+    old @at < @at and output.is_right() and is_outline_before(@source, @at, output.outline)
+  }
+
+  var word = @word()
+  spec label_end = @at
+  spec label_start = @at - word.size
+  has_label = @peek() == ':'
+  if has_label {
+    if word.is_empty() or not output.add_label(word) { return false }
+    @advance()
+    word = @word()
+  }
+
+  spec start = @at - word.size
+  if word.is_empty() {
+    proof trims_to(@source, start, start, start, start)
+  } else {
+    (made, label) = @statement(word) else return false
+    output.add_statement(made, label, proof_only(trimmed(@source, start, @at)))
+  }
+
+  spec end = @at
+  if not @end_line() { return false }
+  proof {
+    line_splits(@source, old @at, end, @at)
+    text = line_at(@source, old @at)
+    if has_label {
+      labeled_line(@source, old @at, label_start, label_end, start, end, text, old output.outline)
+    } else {
+      plain_line(@source, old @at, start, end, text, old output.outline)
+    }
+
+    one_more_line(@source, old @at, @at, old output.outline, output.outline)
+  }
+
+  true
+}
+
 inline fn Scanner.end_line(edit self) -> Bool {
+  claim not result or is_line_end(@source, old @at, @at)
+
   if @accept('\n') { return true }
-  if @peek() == ';' { @at += @source[@at..].find_or_end('\n') }
+  if @peek() == ';' {
+    proof cuts_at(@source, @at, next_of(@source, @at, '\n'), @source.size, '\n')
+    @at += @source[@at..].find_or_end('\n')
+  }
+
   if @peek() == '\r' { @advance() }
   is_at_end = @peek() == '\n'
   @advance()
   is_at_end
+}
+
+// Reads what follows a mnemonic. Returns the instruction, and the label of its target if it has
+// one.
+inline fn Scanner.statement(edit self, mnemonic: [u8]) -> (Instruction, [u8])? {
+  spec start = old @at - mnemonic.size
+  proved require is_name(mnemonic) and start >= 0 and mnemonic == @source[start..@at]
+  claim if result is some((made, label)) {
+    old @at <= @at
+      and is_code(@source, start, @at)
+      and is_statement(trimmed(@source, start, @at), made, label)
+  }
+
+  op = try op_named(mnemonic)
+  if op.form != :bare and not is_blank(@peek()) { return none }
+  made = try @operands(op)
+  spec end = @at
+  label = if op.form.has_target { @word() } else { @source[..0] }
+  if op.form.has_target and label.is_empty() { return none }
+  proof statement_read(@source, start, old @at, end, @at, made)
+  (made, label)
 }
 
 // Reads all but a label.
@@ -265,7 +373,16 @@ fn make_slots() -> [Slot; 256] {
 
 // No mnemonic has eight bytes, so a longer word can't match one by its start.
 inline fn op_named(word: [u8]) -> Op? {
+  proved require is_name(word)
+  claim result is none or result == op_named_by(word)
+
   name = word.load_le64_padded()
   slot = slots[slot_of(name)]
+  proof {
+    slots_are_right(slot_of(name))
+    name_is_whole(word, slot.op)
+    mnemonics_differ(slot.op)
+  }
+
   if slot.name == name { slot.op } else { none }
 }
