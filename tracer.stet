@@ -326,6 +326,9 @@ fn Tracer.is_full(self) -> Bool {
 }
 
 fn Tracer.steps_left(self, core: Core) -> Int {
+  proved require @replayed_steps >= 0
+    and 0 <= core.progress.instructions <= @max_steps - @replayed_steps
+
   @max_steps - @replayed_steps - core.progress.instructions
 }
 
