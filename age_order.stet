@@ -104,6 +104,7 @@ pub inline fn AgeOrder.take_oldest(edit self, among: RegisterSet) -> Register {
   loop {
     invariant @loads == before.loads
     invariant every each: Register { not has(among, each) or @holds(each) }
+    decreases @next_load() - @loaded_at(@ring.newer[anchor])
 
     oldest = @remove_oldest()
     if has(among, oldest) or oldest == anchor { return oldest }
@@ -113,7 +114,8 @@ pub inline fn AgeOrder.take_oldest(edit self, among: RegisterSet) -> Register {
 // Returns r0 if the ring is empty.
 inline fn AgeOrder.remove_oldest(edit self) -> Register {
   spec before = old self
-  claim @loads == before.loads
+  claim @loads == before.loads and result == before.ring.newer[anchor]
+  claim @ring.newer[anchor] == before.ring.newer[result]
   claim every other: Register {
     if before.holds(other) and other != result {
       result != anchor and @holds(other) and @loaded_at(result) < @loaded_at(other)

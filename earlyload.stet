@@ -44,6 +44,7 @@ pub fn run(
 ) -> Outcome fails BadProgram {
   require arguments.size < register_count
   claim never panics except [count_overflowed]
+  claim terminates
   claim succeeds == is_program(code)
   claim if fails { memory == old memory }
 

@@ -31,7 +31,7 @@ pub fn record_step(
   proved require not needs_point(program.instruction(machine.cpu.at), machine.cpu.at)
     or before.is_at(point, before.history.end)
   claim core.machine(core.progress, memory, ended(result)) == machine.step(program)
-  claim traces.extends(before, 1)
+  claim traces.extends(before, 1) and (result != :out_of_steps or traces.history.may_link)
   claim result != :out_of_steps or traces.history.end == before.history.end.step(program)
 
   at = core.progress.at

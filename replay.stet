@@ -79,6 +79,10 @@ pub simd fn replay(
     invariant core.aliases.capacity == old core.aliases.capacity
     invariant base == origin.plus(link_costs(traces.links, times_followed))
     invariant linked_steps == base.minus(origin).minus(linked_before).instructions <= budget
+    decreases (
+      max(budget + traces.deepest + 1 - steps_between(start, plain), 0),
+      distance_left(traces, at),
+    )
 
     proof reaches_point(traces, at, plain, base, start)
     action = actions[at]
@@ -99,6 +103,7 @@ pub simd fn replay(
 
       spec plain = enter(traces, guards[at].point, plain, base, start)
       at = action.constant
+      proof link_is_in_budget(traces, at, plain, base, start)
       continue
     }
 
@@ -120,6 +125,8 @@ pub simd fn replay(
         plain: proof_only(plain),
       }
     }
+
+    proof link_is_in_budget(traces, at, plain, base, start)
   }
 }
 

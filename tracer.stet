@@ -113,6 +113,7 @@ fn Tracer.run(edit self, edit core: Core, edit memory: [u8]) -> Ending {
   var pause = 1
   while @steps_left(core) > 0 {
     invariant @is_between_turns(running(core, memory)) and 1 <= pause <= max_pause
+    decreases @max_steps - @steps_taken(core)
 
     if @is_full() and @credit > @policy.patience { @drop_traces() }
 
@@ -137,6 +138,7 @@ fn Tracer.run(edit self, edit core: Core, edit memory: [u8]) -> Ending {
 fn Tracer.try_traces(edit self, edit core: Core, edit memory: [u8]) -> Ending {
   proved require @is_between_turns(running(core, memory)) and @has_steps(running(core, memory))
   claim @is_between_turns(stopped(core, memory, result))
+  claim result != :out_of_steps or @steps_taken(core) >= (old self).steps_taken(old core)
 
   if not @is_at_point(core) { return :out_of_steps }
   may_record = @credit >= 0 and not @is_full()
@@ -159,6 +161,7 @@ fn Tracer.replay_from(edit self, entry: Size, edit core: Core, edit memory: [u8]
   proved require @keeps_pace(running(core, memory)) and @traces.is_closed()
   proved require @traces.history.setting.has_shape(running(core, memory), @traces.shape_at(entry))
   claim @keeps_pace(running(core, memory))
+    and @steps_taken(core) >= (old self).steps_taken(old core)
   claim if result is some(failed) { @has_failed(failed, running(core, memory)) }
 
   // Steps are only counted at links, so enough are held back to get from one link to the next.
@@ -198,6 +201,7 @@ fn Tracer.record_detour(edit self, failed: Size, edit core: Core, edit memory: [
     and not @is_full()
     and @has_failed(failed, running(core, memory))
   claim @is_between_turns(stopped(core, memory, result))
+  claim result != :out_of_steps or @steps_taken(core) >= (old self).steps_taken(old core)
 
   point = @traces.guards[failed].point
   origin = Tally(core.costs()).minus(@traces.points.value_at(point).costs)
@@ -230,10 +234,13 @@ fn Tracer.record(
 ) -> Ending {
   proved require @can_record(running(core, memory), origin, latest)
   claim @is_between_turns(stopped(core, memory, result))
+  claim result != :out_of_steps or @steps_taken(core) >= (old self).steps_taken(old core)
 
   var point = latest, length = 0
   while @steps_left(core) > 0 {
     invariant @can_record(running(core, memory), origin, point)
+    invariant core.progress.instructions >= old core.progress.instructions
+    decreases @max_steps - @steps_taken(core)
 
     spec before = self
     proof one_step(self, running(core, memory))
@@ -258,6 +265,7 @@ fn Tracer.note_place(
   core: Core,
   memory: [u8],
 ) -> u32? {
+  proved require @traces.history.may_link
   proved require @is_recording(running(core, memory), origin)
     and @traces.actions.size < action_limit
   claim @keeps_pace(running(core, memory))

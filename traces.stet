@@ -15,6 +15,7 @@ import ./lookahead { Lookahead }
 import ./liveness { Survey }
 import ./plain/history {
   History, Place, Setting, coasts, coasts_nowhere, coasts_on, is_silent, part_ways, records,
+  steps_between,
 }
 import ./plain/machine { Machine }
 import ./program { Program }
@@ -120,7 +121,7 @@ pub fn Traces.start(edit self, shape: Shape, machine: ProofOnly<Machine>) -> u32
   proved require before.history.setting.has_shape(machine, shape)
   claim @extends(before, 0) and @history.end == place and @is_at(result, place)
 
-  @history = proof_only(History { ..@history, end: place })
+  @history = proof_only(History { ..@history, end: place, may_link: false })
   proof still_right(before, self)
   @add_point(shape, Tally())
 }
@@ -133,12 +134,20 @@ pub fn Traces.start_detour(edit self, failed: Size, from: ProofOnly<Place>) {
   proved require before.is_closed() and before.fails_at(failed, from)
   claim @extends(before, 0) and @history.end == before.after_failing(failed, from)
   claim @is_at(before.guards[failed].point, from)
+  claim @history.may_link == before.actions[failed].kind.is_branch()
 
   spec end = @after_failing(failed, from)
   proof coasts_nowhere(end, @program())
   @guards[failed].otherwise = u32(@actions.size)
-  @history =
-    proof_only(History { ..@history, detours: @history.detours.with_item_at(failed, from), end })
+  @history = proof_only(
+    History {
+      ..@history,
+      detours: @history.detours.with_item_at(failed, from),
+      end,
+      may_link: @actions[failed].kind.is_branch(),
+    }
+  )
+  proof still_right(before, self)
 }
 
 // Adds a point before the next action.
@@ -154,7 +163,7 @@ pub fn Traces.add_point(edit self, shape: Shape, costs: Tally) -> u32 {
   proof coasts_nowhere(end, @program())
   @deepest = max(@deepest, costs.instructions())
   point = @points.position_or_insert(shape, Point { action: u32(@actions.size), costs })
-  @history = proof_only(History { ..@history, points: @history.points + [end] })
+  @history = proof_only(History { ..@history, points: @history.points + [end], may_link: false })
   proof still_right(before, self)
   u32(point)
 }
@@ -165,9 +174,9 @@ pub fn Traces.pass(edit self) {
   proved require before.is_right()
   spec end = before.history.end
   proved require is_silent(end.machine, before.program()) and end.machine.cpu.has_zero()
-  claim @extends(before, 0) and @history.end == end.step(before.program())
+  claim @extends(before, 0) and @history.end == end.step(before.program()) and @history.may_link
 
-  @history = proof_only(History { ..@history, end: end.step(@program()) })
+  @history = proof_only(History { ..@history, end: end.step(@program()), may_link: true })
   proof still_right(before, self)
 }
 
@@ -181,12 +190,12 @@ pub fn Traces.add_action(edit self, action: Action, guard: Guard) {
     and action.kind.is_work()
   proved require records(action, guard.watched, guard.overlapped, end.machine, before.survey())
   proved require not action.kind.has_guard() or before.is_at(guard.point, end)
-  claim @extends(before, 1) and @history.end == end.step(before.program())
+  claim @extends(before, 1) and @history.end == end.step(before.program()) and @history.may_link
 
   proof coasts_nowhere(end.step(@program()), @program())
   @actions.push(action)
   @guards.push(guard)
-  @history = proof_only(@history.with_action(end.step(before.program())))
+  @history = proof_only(@history.with_action(end.step(before.program()), may_link: true))
   proof still_right(before, self)
 }
 
@@ -201,7 +210,7 @@ pub fn Traces.add_prefetch(edit self, lookahead: Lookahead, pointer: Register) {
   @actions.push(Action { kind: :prefetch, right: pointer, constant: i32(@lookaheads.size) })
   @guards.push(Guard { point: 0 })
   @lookaheads.push(lookahead)
-  @history = proof_only(@history.with_action(@history.end))
+  @history = proof_only(@history.with_action(@history.end, may_link: false))
   proof still_right(before, self)
 }
 
@@ -212,7 +221,7 @@ pub fn Traces.add_link(edit self, point: u32, costs: Tally) {
   spec end = before.history.end
   proved require before.actions.size < action_limit and point < before.points.size
   proved require before.history.setting.has_shape(end.machine, before.shape_at(point))
-  proved require costs.counts() == end.costs()
+  proved require costs.counts() == end.costs() and before.history.may_link
   claim @extends(before, 1) and @is_closed()
 
   proof look_at_point(before, point)
@@ -221,7 +230,7 @@ pub fn Traces.add_link(edit self, point: u32, costs: Tally) {
   @actions.push(Action { kind: :link, constant: i32(target.action) })
   @guards.push(Guard { point, link: u32(@links.size) })
   @links.push(costs.minus(target.costs))
-  @history = proof_only(@history.with_action(end))
+  @history = proof_only(@history.with_action(end, may_link: false))
   proof still_right(before, self)
 }
 
@@ -234,6 +243,6 @@ pub fn Traces.add_exit(edit self, point: u32) {
 
   @actions.push(Action { kind: :leave })
   @guards.push(Guard { point })
-  @history = proof_only(@history.with_action(@history.end))
+  @history = proof_only(@history.with_action(@history.end, may_link: false))
   proof still_right(before, self)
 }

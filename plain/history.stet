@@ -30,7 +30,8 @@ pub spec data History {
   points: List<Place>,
   // For each action, where its guard failed if another trace goes on from it.
   detours: List<Place>,
-  end: Place,  // Where the next action would go.
+  end: Place,              // Where the next action would go.
+  may_link: Bool = false,  // Whether every way to the end runs an instruction.
 }
 
 pub spec fn History.new(setting: Setting) -> History {
@@ -39,8 +40,8 @@ pub spec fn History.new(setting: Setting) -> History {
 }
 
 // Notes that an action was added at the end, and that the trace goes on from a new end.
-pub spec fn History.with_action(self, end: Place) -> History {
-  History { ..self, actions: @actions + [@end], detours: @detours + [@end], end }
+pub spec fn History.with_action(self, end: Place, may_link: Bool) -> History {
+  History { ..self, actions: @actions + [@end], detours: @detours + [@end], end, may_link }
 }
 
 pub spec fn History.place(self, action: Int) -> Place { @actions.get(action) else @end }
@@ -82,7 +83,10 @@ pub proof fn coasts_nowhere(place: Place, program: Program) {
 
 pub proof fn coasts_on(from: Place, to: Place, program: Program) {
   require is_silent(to.machine, program), to.machine.cpu.has_zero()
-  claim not coasts(from, to, program) or coasts(from, to.step(program), program)
+  claim if coasts(from, to, program) {
+    coasts(from, to.step(program), program)
+      and steps_between(from.machine, to.step(program).machine) >= 1
+  }
 
   unfold coasts(from, to, program)
   unfold coasts(from, to.step(program), program)

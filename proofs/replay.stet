@@ -119,6 +119,7 @@ spec fn coast(plain: Machine, base: Counts, from: Place, to: Place, setting: Set
   require stands_in(plain, base, from, setting), coasts(from, to, setting.survey.program)
   claim stands_in(result, base, to, setting) and has_same_data(result, plain)
   claim leads_to(plain, result, setting.survey.program)
+  claim steps_between(plain, result) == steps_between(from.machine, to.machine)
 
   (program, steps) = (setting.survey.program, steps_between(from.machine, to.machine))
   proof unfold coasts(from, to, program)
@@ -153,12 +154,31 @@ pub spec fn is_on(
 
 spec fn is_sound(traces: Traces) -> Bool { traces.is_right() and traces.is_closed() }
 
+// Whether the plain machine has run an instruction on its way to an action, if that's a link.
+spec fn moves_on(traces: Traces, at: Int, before: Machine, after: Machine) -> Bool {
+  steps_between(before, after) >= Int(traces.may_be_link(at))
+}
+
+// A replay only goes back at a link, and only gets to one by running an instruction.
+spec fn distance_left(traces: Traces, at: Int) -> Int {
+  if traces.may_be_link(at) { traces.actions.size + 1 } else { traces.actions.size - at }
+}
+
+proof fn link_is_in_budget(traces: Traces, at: Int, plain: Machine, base: Counts, start: Machine) {
+  require is_sound(traces), is_before(traces, at, plain, base, start)
+  claim not traces.may_be_link(at)
+    or plain.cpu.costs.instructions <= base.instructions + traces.deepest
+
+  reaches_point(traces, at, plain, base, start)
+}
+
 // From a point to its action.
 spec fn enter(traces: Traces, point: Int, plain: Machine, base: Counts, start: Machine) -> Machine {
   opaque
 
   require is_sound(traces), is_on(traces, point, plain, base, start)
   claim is_before(traces, traces.point_at(point).action, result, base, start)
+  claim moves_on(traces, traces.point_at(point).action, plain, result)
   claim has_same_data(result, plain) and result.cpu.options == plain.cpu.options
 
   proof look_at_point(traces, point)
@@ -269,6 +289,7 @@ proof fn step_together(
 
   claim stands_in(plain.step(program), base, place.step(program), setting)
   claim leads_to(plain, plain.step(program), program)
+    and steps_between(plain, plain.step(program)) == 1
 
   likeness_is_mutual(plain.cpu, place.machine.cpu, setting.survey)
   stay_alike(plain, place.machine, setting.survey, next)
@@ -289,7 +310,7 @@ spec fn go_on(traces: Traces, at: Int, plain: Machine, base: Counts, start: Mach
 
   require is_sound(traces), is_before(traces, at, plain, base, start)
   require is_holding(traces, at, plain)
-  claim is_before(traces, at + 1, result, base, start)
+  claim is_before(traces, at + 1, result, base, start) and moves_on(traces, at + 1, plain, result)
   claim has_same_data(result, cue_for(traces, at, plain).after(traces.actions[at].kind.is_work()))
     and result.cpu.options == plain.cpu.options
 
@@ -358,6 +379,8 @@ spec fn turn_off(traces: Traces, at: Int, plain: Machine, base: Counts, start: M
   require is_sound(traces), is_before(traces, at, plain, base, start), is_failing(traces, at, plain)
   require traces.guards.get(at) is some(guard) and guard.otherwise != 0
   claim is_before(traces, traces.guards[at].otherwise, result, base, start)
+  claim at < traces.guards[at].otherwise
+    and moves_on(traces, traces.guards[at].otherwise, plain, result)
   claim has_same_data(result, plain) and result.cpu.options == plain.cpu.options
 
   (from, setting, program) = (traces.history.detours[at], traces.history.setting, traces.program())

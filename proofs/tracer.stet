@@ -27,6 +27,8 @@ spec fn Tracer.keeps_pace(self, machine: Machine) -> Bool {
   @has_right_books() and @plain_run().is_kept_by(machine, @replayed())
 }
 
+spec fn Tracer.steps_taken(self, core: Core) -> Int { @replayed_steps + core.progress.instructions }
+
 spec fn Tracer.has_steps(self, machine: Machine) -> Bool {
   steps_taken(machine, @replayed()) < @max_steps
 }

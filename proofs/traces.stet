@@ -54,13 +54,23 @@ pub spec fn Traces.has_right_sizes(self) -> Bool {
     and @history.points.size == @points.size
 }
 
+pub spec fn Traces.may_be_link(self, at: Int) -> Bool {
+  if @actions.get(at) is some(action) { action.kind == :link } else { @history.may_link }
+}
+
+// Whether a place coasts to an action. No link is reached for free, or a replay could spin forever.
+pub spec fn Traces.enters(self, from: Place, at: Int) -> Bool {
+  coasts(from, @history.place(at), @program())
+    and (steps_between(from.machine, @history.place(at).machine) >= 1 or not @may_be_link(at))
+}
+
 pub spec fn Traces.point_is_right(self, point: Int) -> Bool {
   opaque
   place = @history.points.get(point) else return false
   @is_at(point, place)
     and 0 <= place.costs().instructions <= @deepest
     and @point_at(point).action <= @actions.size
-    and coasts(place, @history.place(@point_at(point).action), @program())
+    and @enters(place, @point_at(point).action)
 }
 
 pub spec fn Traces.action_is_right(self, at: Int) -> Bool {
@@ -80,7 +90,7 @@ pub spec fn Traces.action_is_right(self, at: Int) -> Bool {
         and place.costs().instructions <= @deepest
     }
     :prefetch => {
-      0 <= action.constant < @lookaheads.size and coasts(place, @history.place(at + 1), @program())
+      0 <= action.constant < @lookaheads.size and @enters(place, at + 1)
     }
     else => {
       records(action, guard.watched, guard.overlapped, place.machine, @survey())
@@ -105,9 +115,10 @@ pub spec fn Traces.detour_is_right(self, at: Int) -> Bool {
   otherwise = @guards[at].otherwise
   from = @history.detours.get(at) else return false
   otherwise == 0
-    or (otherwise <= @actions.size
+    or (at < otherwise <= @actions.size
       and @fails_at(at, from)
-      and coasts(@after_failing(at, from), @history.place(otherwise), @program()))
+      and coasts(@after_failing(at, from), @history.place(otherwise), @program())
+      and (@actions[at].kind.is_branch() or @enters(from, otherwise)))
 }
 
 // Whether a replay could be at this place when an action's guard fails.
@@ -146,8 +157,7 @@ pub proof fn look_at_point(traces: Traces, point: Int) {
   spec place = traces.history.points[point]
   spec action = traces.point_at(point).action
   claim traces.is_at(point, place) and 0 <= place.costs().instructions <= traces.deepest
-  claim action <= traces.actions.size
-    and coasts(place, traces.history.place(action), traces.program())
+  claim action <= traces.actions.size and traces.enters(place, action)
 
   unfold traces.is_right()
   unfold traces.point_is_right(point)
@@ -177,7 +187,7 @@ spec fn Traces.builds_on(self, earlier: Traces) -> Bool {
     and (every at, guard in earlier.guards {
       Guard { ..@guards[at], otherwise: guard.otherwise } == guard
     })
-    and (moved == end
+    and ((moved == end and (earlier.history.may_link or not @may_be_link(earlier.actions.size)))
       or earlier.is_closed()
       or (is_silent(end.machine, @program())
         and end.machine.cpu.has_zero()
@@ -225,8 +235,11 @@ proof fn path_stays(before: Traces, after: Traces, from: Place, to: Int) {
   require after.builds_on(before), coasts(from, before.history.place(to), before.program())
   require 0 <= to < before.actions.size or (to == before.actions.size and not before.is_closed())
   claim coasts(from, after.history.place(to), after.program())
+  claim not before.enters(from, to) or after.enters(from, to)
 
-  if after.history.place(to) != before.history.place(to) {
+  if to == before.actions.size
+      and is_silent(before.history.end.machine, before.program())
+      and before.history.end.machine.cpu.has_zero() {
     coasts_on(from, before.history.end, before.program())
   }
 }
