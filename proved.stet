@@ -4,13 +4,41 @@
 part proofs/proved
 
 import ./core { Options }
-import ./earlyload
+import ./earlyload { BadProgram, Outcome, run }
 import ./instruction { Instruction, Register, register_count }
 import ./plain/machine { Machine, step_basics, width_of }
 import ./plain/memory { loaded, other_bytes_stay, stored }
 import ./plain/table { Table, differ_at, fewer_entries, forgetting_frees }
 import ./program { Program }
 import ./span { Span }
+
+// What a caller sees of the rules in any run's outcome.
+pub fn whole_run(
+  code: [u8],
+  edit memory: [u8],
+  arguments: [u64],
+  options: Options,
+  max_steps: Size,
+) -> Outcome fails BadProgram {
+  require arguments.size < register_count
+  claim if succeeds { result.registers[0] == :number(0) }
+  claim if succeeds {
+    result.costs.instructions <= max_steps
+      and (result.ending != :out_of_steps or result.costs.instructions == max_steps)
+  }
+
+  claim if succeeds {
+    costs = result.costs
+    costs.cycles == costs.instructions + costs.stall_cycles + costs.penalty_cycles
+      and costs.stall_cycles >= 0
+      and costs.hidden_cycles >= 0
+      and 0 <= costs.penalty_cycles <= costs.recovery_cycles <= costs.cycles
+  }
+
+  _program = Program(code)
+  proof always(_program, memory, arguments, options, max_steps)
+  run(code, edit memory, arguments, options, max_steps)
+}
 
 // What holds before and after each instruction of every run.
 pub proof fn always(
@@ -23,6 +51,7 @@ pub proof fn always(
   spec now = Machine.new(memory, arguments, options).after(program, steps)
   claim is_sound(now)
   claim now.memory.size == memory.size and now.cpu.options == options
+  claim now.cpu.costs.instructions <= max(steps, 0) and now.ending != :out_of_steps
   claim if now.ending is none { now.cpu.costs.instructions == max(steps, 0) }
 
   decreases steps

@@ -199,7 +199,7 @@ inline fn perform(
     :below => left(action, core) < right(action, core)
     :not_below => left(action, core) >= right(action, core)
     :prefetch => prefetch(lookaheads[action.constant], right(action, core), memory)
-    :link | :leave => false
+    :leave | :link => false  // `replay` follows a link itself.
   }
 }
 

@@ -98,6 +98,7 @@ pub proof fn step_basics(before: Machine, program: Program) {
   claim after.cpu.has_zero() and after.cpu.options == before.cpu.options
   claim after.memory.size == before.memory.size
   claim if before.ending is not none { after == before } else { after.ending != :out_of_steps }
+  claim after.cpu.costs.instructions <= before.cpu.costs.instructions + 1
   claim if after.ending is none {
     after.cpu.costs.instructions == before.cpu.costs.instructions + 1
   }
