@@ -61,7 +61,6 @@ pub fn AgeOrder.new() -> AgeOrder {
   claim result.next_load() == register_count
   claim every each: Register { result.loaded_at(each) == each and not result.holds(each) }
 
-  prove every each: Register { unlinked[each] == each }
   AgeOrder {
     ring: Ring {},
     loads: proof_only(Loads { latest: range_list(0, register_count), next: register_count }),
@@ -102,7 +101,6 @@ pub inline fn AgeOrder.take_oldest(edit self, among: RegisterSet) -> Register {
   spec some_member = u8(among.trailing_zeros())
   prove has(among, some_member)
   loop {
-    invariant @loads == before.loads
     invariant every each: Register { not has(among, each) or @holds(each) }
     decreases @next_load() - @loaded_at(@ring.newer[anchor])
 

@@ -96,11 +96,7 @@ fn split_source(source: Str) -> Listing fails BadAssembly {
   for index, whole_line in source.lines() {
     invariant if is_correct { outline_of(lines[..index]) == listing.outline() }
 
-    proof if is_correct {
-      mistake_stays(lines, index + 1)
-      prove lines[..index + 1][..index] == lines[..index]
-      prove outline_of(lines[..index + 1]) == listing.outline().with_line(whole_line)
-    }
+    proof if is_correct { mistake_stays(lines, index + 1) }
 
     listing.add_line(whole_line, index + 1)
   }
@@ -114,7 +110,6 @@ fn Listing.add_line(edit self, whole_line: Str, line: Int) fails BadAssembly {
   spec before = (old self).outline()
   claim if before.with_line(whole_line) is some(after) { succeeds and @outline() == after }
 
-  proof unfold before.with_line(whole_line)
   var text = whole_line.cut(';').0.trim()
   if text.cut(':') is (label, some(rest)) {
     if not is_label(label) { fail BadAssembly { line, mistake: :bad_label(label) } }

@@ -16,7 +16,6 @@ import ./plain/likeness { is_like }
 import ./plain/machine { Machine, leaves_memory, stays_ended, step_basics, width_of }
 import ./plain/shapes { describes, is_reshaped }
 import ./program { Encoded, Program }
-import ./register_set { RegisterSet }
 import ./registers { Cycle, Fault, RegisterShape, Registers }
 import ./span { Span, Width }
 

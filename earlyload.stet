@@ -63,13 +63,7 @@ pub fn run(
   (ending, costs) = run_traced(edit processor, program, edit memory, max_steps else Int.max_value())
 
   var values = [Value.number(0); register_count]
-  for index in 0..register_count {
-    invariant every each: Register {
-      each >= index or values[each] == processor.registers.value(each)
-    }
-
-    values[index] = processor.registers.value(u8(index))
-  }
+  for index in 0..register_count { values[index] = processor.registers.value(u8(index)) }
 
   Outcome { ending, at: processor.progress.at, registers: values, costs }
 }

@@ -126,8 +126,6 @@ pub fn encode(program: [Instruction]) -> List<u8> {
   for _at, instruction in program {
     invariant code == encoding(program[.._at])
 
-    proof encoding_grows(program[.._at], instruction)
-    prove program[.._at + 1] == program[.._at] + [instruction]
     code.put_le64(instruction.word())
   }
 
@@ -151,9 +149,6 @@ internal spec fn Instruction.byte(self, index: Int) -> u8 {
 
 internal proof fn encoding_grows(program: [Instruction], last: Instruction) {
   claim encoding(program + [last]) == encoding(program) + last.word().le_bytes()
-
-  unfold encoding(program)
-  unfold encoding(program + [last])
 }
 
 // An instruction's bytes, as a little-endian number.
@@ -208,9 +203,7 @@ pub fn decode(code: [u8]) -> List<Instruction> fails BadProgram {
   var program = List<Instruction>()
   for at in 0..count {
     invariant program.size == at
-    invariant every k in 0..at { flawless_at(code, k) == program[k] }
 
-    proof unfold flawless_at(code, at)
     bytes = code[at * instruction_size..(at + 1) * instruction_size]
     op = op_by_code[bytes[0]] else fail BadProgram { at, flaw: :unknown_opcode }
     instruction = Instruction {

@@ -80,7 +80,6 @@ fn live_registers(program: Program) -> List<RegisterSet> {
       invariant has_grown
         or every later in at..program.size { misses_no_read(program, live, later) }
 
-      proof unfold misses_no_read(program, live, at)
       below = live_before(program.instruction(at), below, live)
       if below != live[at] { (live[at], has_grown) = (below, true) }
     }
@@ -89,9 +88,6 @@ fn live_registers(program: Program) -> List<RegisterSet> {
   }
 
   live.fill(u32.max_value())
-  prove every at in 0..program.size { misses_no_read(program, live, at) } by {
-    unfold misses_no_read(program, live, at)
-  }
 
   live
 }

@@ -41,7 +41,6 @@ pub inline fn Program.encoded(self, at: Size) -> Encoded {
   require at < @size
   claim flawless_at(@bytes(), at) is some(next) and result.spells(next)
 
-  proof unfold flawless_at(@code, at)
   Encoded { bytes: @code[at * instruction_size..(at + 1) * instruction_size] }
 }
 
@@ -91,7 +90,6 @@ simd fn is_flawless(code: [u8]) -> Bool {
   target_limit = u32(min(code.size / instruction_size, 1 << 31))
   var flaws = [u32(0); lanes], at: Size = 0
   while at + block_size <= code.size {
-    invariant at % instruction_size == 0
     invariant (every k in 0..lanes { flaws[k] == 0 }) == is_flawless_before(code, at)
 
     var heads = [u32(0); lanes], constants = [u32(0); lanes], rules = [u32(0); lanes]
@@ -119,7 +117,6 @@ simd fn is_flawless(code: [u8]) -> Bool {
   }
 
   prove at == code.size
-  prove is_flawless_before(code, at) == is_program(code)
   found == 0
 }
 

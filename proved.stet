@@ -61,8 +61,6 @@ pub proof fn always(
     before = Machine.new(memory, arguments, options).after(program, steps - 1)
     stays_sound(before, program)
     step_basics(before, program)
-  } else {
-    starts_sound(memory, arguments, options)
   }
 }
 
@@ -141,8 +139,6 @@ pub proof fn lost_entries(start: Machine, program: Program, register: Register, 
     stays_sound(before, program)
     if before.ending is none and before.next(program) is some(next) {
       entries(before, program, next, register)
-    } else {
-      unfold before.step(program)
     }
   }
 }
@@ -297,7 +293,6 @@ pub proof fn hidden_time(start: Machine, program: Program, load: Instruction, st
 
   claim now.cpu.hidden(load.dest) <= now.cpu.costs.cycles - loaded_at.cpu.costs.cycles
 
-  stays_sound(start, program)
   look_inside(start, program, load)
   keeps_arrival(loaded_at, program, load.dest, steps)
 }

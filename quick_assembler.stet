@@ -106,11 +106,7 @@ fn is_blank(byte: u8) -> Bool { byte is ' ' | '\t' }
 inline fn Scanner.skip_blanks(edit self) {
   claim is_blanks(@source, old @at, @at) and not is_blank(@peek())
 
-  while @at < @source.size and is_blank(@source[@at]) {
-    invariant is_blanks(@source, old @at, @at)
-
-    @at += 1
-  }
+  while @at < @source.size and is_blank(@source[@at]) { @at += 1 }
 }
 
 // Each of the rest skips any blanks before what it reads.
@@ -125,8 +121,6 @@ inline fn Scanner.accept(edit self, byte: u8) -> Bool {
   }
 
   while @at < @source.size {
-    invariant is_blanks(@source, old @at, @at)
-
     if @source[@at] == byte {
       @at += 1
       return true
@@ -147,8 +141,6 @@ inline fn Scanner.word(edit self) -> [u8] {
   @skip_blanks()
   start = @at
   @at = @source.skip(start, word_bytes)
-  prove every byte: u8 { word_bytes.has(byte) == is_word_byte(byte) }
-  proof trims_to(@source, old @at, start, @at, @at)
   @source[start..@at]
 }
 
@@ -171,9 +163,7 @@ inline fn Scanner.line(edit self, edit output: Output) -> Bool {
   }
 
   spec start = @at - word.size
-  if word.is_empty() {
-    proof trims_to(@source, start, start, start, start)
-  } else {
+  if not word.is_empty() {
     (made, label) = @statement(word) else return false
     output.add_statement(made, label, proof_only(trimmed(@source, start, @at)))
   }
@@ -188,8 +178,6 @@ inline fn Scanner.line(edit self, edit output: Output) -> Bool {
     } else {
       plain_line(@source, old @at, start, end, text, old output.outline)
     }
-
-    one_more_line(@source, old @at, @at, old output.outline, output.outline)
   }
 
   true
@@ -199,10 +187,7 @@ inline fn Scanner.end_line(edit self) -> Bool {
   claim not result or is_line_end(@source, old @at, @at)
 
   if @accept('\n') { return true }
-  if @peek() == ';' {
-    proof cuts_at(@source, @at, next_of(@source, @at, '\n'), @source.size, '\n')
-    @at += @source[@at..].find_or_end('\n')
-  }
+  if @peek() == ';' { @at += @source[@at..].find_or_end('\n') }
 
   if @peek() == '\r' { @advance() }
   is_at_end = @peek() == '\n'
@@ -281,9 +266,7 @@ inline fn Scanner.register_and_comma(edit self) -> Register? {
   }
 
   register = try @register()
-  spec end = @at
   if not @accept(',') { return none }
-  proof comma_follows(@source, old @at, end, @at)
   register
 }
 

@@ -6,9 +6,8 @@ part proofs/recorder
 import ./core { Core, Ending, ended }
 import ./instruction { Instruction, Op, Register }
 import ./liveness { Survey }
-import ./plain/history { Turn, action_for, flag_of, is_silent, records, takes_turn }
-import ./plain/likeness { target }
-import ./plain/machine { Machine, step_basics }
+import ./plain/history { Turn, flag_of, records, takes_turn }
+import ./plain/machine { Machine }
 import ./plain/shapes { shape_is_well_formed }
 import ./program { Program }
 import ./register_set { has }
@@ -43,7 +42,6 @@ pub fn record_step(
   prove core.machine(core.progress, memory, ended(ending)) == machine.step(program)
   if ending != :out_of_steps { return ending }
   if not needs_action(next, at) {
-    proof unfold is_silent(machine, program)
     traces.pass()
     return ending
   }

@@ -17,12 +17,10 @@ pub fn lowest(set: RegisterSet) -> Register {
 
 pub proof fn adding_counts(set: RegisterSet, register: Register) {
   require not has(set, register)
-  claim (set | only(register)).count_ones() == set.count_ones() + 1 by { cases register }
+  claim (set | only(register)).count_ones() == set.count_ones() + 1
 }
 
 pub proof fn same_members(a: RegisterSet, b: RegisterSet) {
   require every register: Register { has(a, register) == has(b, register) }
   claim a == b
-
-  if a != b { prove has(a, lowest(a ^ b)) != has(b, lowest(a ^ b)) }
 }

@@ -74,9 +74,9 @@ pub simd fn replay(
   spec var plain = enter(traces, entry, start, base, start)
   var at: Size = points.value_at(entry).action, linked_steps = 0
   loop {
+    // The plain machine runs alongside, and is like the one that this action was recorded from.
     invariant is_before(traces, at, plain, base, start)
     invariant has_values_of(core, plain) and memory == plain.memory
-    invariant core.aliases.capacity == old core.aliases.capacity
     invariant base == origin.plus(link_costs(traces.links, times_followed))
     invariant linked_steps == base.minus(origin).minus(linked_before).instructions <= budget
     decreases (
@@ -103,7 +103,6 @@ pub simd fn replay(
 
       spec plain = enter(traces, guards[at].point, plain, base, start)
       at = action.constant
-      proof link_is_in_budget(traces, at, plain, base, start)
       continue
     }
 
@@ -221,7 +220,6 @@ inline fn compute(step: Step, operator: Operator, edit core: Core) -> Bool {
 
   action = step.action
   proof leaves_memory(plain, next)
-  proof unfold plain.cpu.execute(next)
   proof operators_agree(next.op, left(action, core), operand(action, core))
   core.registers.set(action.dest, operator.apply(left(action, core), operand(action, core)))
   true

@@ -36,7 +36,6 @@ pub inline fn Span.load(self, memory: [u8]) -> u64 {
   require @end() <= memory.size
   claim result == loaded(memory, self)
 
-  proof unfold loaded(memory, self)
   match @width {
     1 => u64(memory[@start])
     2 => u64(memory.load_le16(@start))

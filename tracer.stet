@@ -146,7 +146,6 @@ fn Tracer.try_traces(edit self, edit core: Core, edit memory: [u8]) -> Ending {
   entry = @traces.points.position(shape) else {
     if not may_record { return :out_of_steps }
     point = @traces.start(shape, proof_only(running(core, memory)))
-    proof same_replayed(old self, self)
     return @record(point, Tally(core.costs()), edit core, edit memory)
   }
 
@@ -175,7 +174,6 @@ fn Tracer.replay_from(edit self, entry: Size, edit core: Core, edit memory: [u8]
 
   shape = @traces.points.key_at(stop.point)
   spec unshaped = core.cpu(core.progress)
-  proof shape_is_well_formed(shape, stop.plain.cpu, @survey)
   core.reshape(shape)
   proof {
     reshaped_is_like(shape, unshaped, core.cpu(core.progress), stop.plain.cpu, @survey)
@@ -212,7 +210,6 @@ fn Tracer.record_detour(edit self, failed: Size, edit core: Core, edit memory: [
     failed,
     proof_only(Place { machine: running(core, memory), origin: origin.counts() }),
   )
-  proof same_replayed(old self, self)
   if not is_branch { return @record(point, origin, edit core, edit memory) }
 
   // A branch that didn't go one way went the other, so the new trace needn't test it.
@@ -288,7 +285,6 @@ fn Tracer.note_place(
 
   point = @traces.add_point(shape, costs)
   if must_end { @traces.add_exit(point) }
-  proof same_replayed(old self, self)
   if must_end { none } else { point }
 }
 
@@ -318,7 +314,6 @@ fn Tracer.drop_traces(edit self) {
     invariant @replayed_costs.counts()
       == (old @replayed_costs).counts().plus(link_costs(@traces.links, @times_followed[..link]))
 
-    prove @times_followed[..link + 1][..link] == @times_followed[..link]
     @replayed_costs.add(@traces.links[link], times)
   }
 

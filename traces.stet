@@ -137,7 +137,6 @@ pub fn Traces.start_detour(edit self, failed: Size, from: ProofOnly<Place>) {
   claim @history.may_link == before.actions[failed].kind.is_branch()
 
   spec end = @after_failing(failed, from)
-  proof coasts_nowhere(end, @program())
   @guards[failed].otherwise = u32(@actions.size)
   @history = proof_only(
     History {
@@ -192,7 +191,6 @@ pub fn Traces.add_action(edit self, action: Action, guard: Guard) {
   proved require not action.kind.has_guard() or before.is_at(guard.point, end)
   claim @extends(before, 1) and @history.end == end.step(before.program()) and @history.may_link
 
-  proof coasts_nowhere(end.step(@program()), @program())
   @actions.push(action)
   @guards.push(guard)
   @history = proof_only(@history.with_action(end.step(before.program()), may_link: true))
@@ -206,12 +204,10 @@ pub fn Traces.add_prefetch(edit self, lookahead: Lookahead, pointer: Register) {
   claim @extends(before, 1) and @history.end == before.history.end
   claim identical(@points, before.points)
 
-  proof coasts_nowhere(@history.end, @program())
   @actions.push(Action { kind: :prefetch, right: pointer, constant: i32(@lookaheads.size) })
   @guards.push(Guard { point: 0 })
   @lookaheads.push(lookahead)
   @history = proof_only(@history.with_action(@history.end, may_link: false))
-  proof still_right(before, self)
 }
 
 // Ends a trace that has reached a point's shape, at these costs.

@@ -75,11 +75,7 @@ pub spec fn coasts(from: Place, to: Place, program: Program) -> Bool {
     and every step in 0..steps { is_silent(from.machine.after(program, step), program) }
 }
 
-pub proof fn coasts_nowhere(place: Place, program: Program) {
-  claim coasts(place, place, program)
-
-  unfold coasts(place, place, program)
-}
+pub proof fn coasts_nowhere(place: Place, program: Program) { claim coasts(place, place, program) }
 
 pub proof fn coasts_on(from: Place, to: Place, program: Program) {
   require is_silent(to.machine, program), to.machine.cpu.has_zero()
@@ -88,9 +84,6 @@ pub proof fn coasts_on(from: Place, to: Place, program: Program) {
       and steps_between(from.machine, to.step(program).machine) >= 1
   }
 
-  unfold coasts(from, to, program)
-  unfold coasts(from, to.step(program), program)
-  unfold is_silent(to.machine, program)
   step_basics(to.machine, program)
 }
 

@@ -7,12 +7,12 @@
 part proofs/likeness
 
 import ../instruction { Instruction, Register }
-import ../liveness { Survey, covers, misses_no_load, misses_no_read }
+import ../liveness { Survey, covers, misses_no_read }
 import ../register_set { has }
 import ../span { Span }
 import ./counts { Counts }
 import ./cpu { Cpu, Slot, takes_branch }
-import ./machine { Machine, leaves_memory, step_basics, width_of }
+import ./machine { Machine, leaves_memory, width_of }
 import ./memory { loaded }
 import ./table { Focus, Table, fewer_entries, within_set }
 
@@ -93,9 +93,6 @@ pub proof fn stay_alike(a: Machine, b: Machine, survey: Survey, next: Instructio
   claim (a_after.ending is none) == (b_after.ending is none)
   claim spent(a, a_after) == spent(b, b_after)
 
-  unfold is_like(a.cpu, b.cpu, survey)
-  unfold a.step(survey.program)
-  unfold b.step(survey.program)
   focus = survey.focus(a.cpu.at)
   surveyed(survey, a.cpu.at, next)
   if next.op.form is :load | :store {
@@ -104,7 +101,6 @@ pub proof fn stay_alike(a: Machine, b: Machine, survey: Survey, next: Instructio
     others_alike(a, b, next, focus)
   }
 
-  step_basics(a, survey.program)
   goes_to_successor(a, next)
   narrowing(
     a_after.cpu,
@@ -112,7 +108,6 @@ pub proof fn stay_alike(a: Machine, b: Machine, survey: Survey, next: Instructio
     known_after(a_after, next, focus),
     survey.focus(a_after.cpu.at),
   )
-  unfold is_like(a_after.cpu, b_after.cpu, survey)
 }
 
 pub proof fn stay_twins(a: Machine, b: Machine, survey: Survey, steps: Int) {
@@ -133,9 +128,6 @@ pub proof fn likeness_is_mutual(a: Cpu, b: Cpu, survey: Survey) {
   require is_like(a, b, survey)
   claim is_like(b, a, survey) and a.at == b.at and a.options == b.options
   claim a.has_zero() and b.has_zero()
-
-  unfold is_like(a, b, survey)
-  unfold is_like(b, a, survey)
 }
 
 pub proof fn likeness_passes_on(a: Cpu, b: Cpu, c: Cpu, survey: Survey) {

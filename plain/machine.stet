@@ -115,10 +115,7 @@ pub proof fn stays_ended(start: Machine, program: Program, steps: Int, more_step
   claim start.after(program, more_steps) == start.after(program, steps)
   decreases more_steps - steps
 
-  if steps < more_steps {
-    stays_ended(start, program, steps, more_steps - 1)
-    unfold start.after(program, steps).step(program)
-  }
+  if steps < more_steps { stays_ended(start, program, steps, more_steps - 1) }
 }
 
 pub proof fn leaves_memory(before: Machine, next: Instruction) {
@@ -126,8 +123,6 @@ pub proof fn leaves_memory(before: Machine, next: Instruction) {
 
   spec (cpu, ending) = (before.cpu.execute(next).0, before.cpu.execute(next).1)
   claim before.execute(next) == Machine { cpu, memory: before.memory, ending }
-
-  unfold before.execute(next)
 }
 
 pub proof fn steps_add(start: Machine, program: Program, steps: Int, more: Int) {

@@ -23,10 +23,4 @@ pub proof fn other_bytes_stay(memory: [u8], written: Span, number: u64, span: Sp
   require written.start + written.width <= memory.size, span.start + span.width <= memory.size
   require not span.overlaps(written)
   claim loaded(stored(memory, written, number), span) == loaded(memory, span)
-
-  after = stored(memory, written, number)
-  unfold stored(memory, written, number)
-  prove after[span.start..span.start + span.width] == memory[span.start..span.start + span.width]
-  unfold loaded(memory, span)
-  unfold loaded(after, span)
 }

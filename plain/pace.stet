@@ -50,9 +50,6 @@ pub spec fn has_results_of(machine: Machine, plain: Machine) -> Bool {
 pub proof fn keeps_pace_at_first(run: Run) {
   require run.max_steps >= 0, is_new(run.start)
   claim run.is_kept_by(run.start, Counts {})
-
-  unfold is_like(run.start.cpu, run.start.cpu, run.survey)
-  unfold run.is_kept_by(run.start, Counts {})
 }
 
 pub spec fn is_new(machine: Machine) -> Bool {
@@ -78,7 +75,6 @@ pub proof fn counts_steps(start: Machine, program: Program, steps: Int) {
   if steps > 0 {
     counts_steps(start, program, steps - 1)
     step_basics(start.after(program, steps - 1), program)
-    unfold start.after(program, steps - 1).step(program)
   }
 }
 
@@ -89,15 +85,12 @@ pub proof fn keeps_pace_for(run: Run, machine: Machine, replayed: Counts, steps:
 
   (program, taken) = (run.survey.program, steps_taken(machine, replayed))
   later = machine.after(program, steps)
-  unfold run.is_kept_by(machine, replayed)
   stay_twins(machine, run.after(taken), run.survey, steps)
   steps_add(run.start, program, taken, steps)
   counts_steps(machine, program, steps)
   if later.ending is not none {
     stays_ended(run.start, program, taken + steps, run.max_steps)
   }
-
-  unfold run.is_kept_by(later, replayed)
 }
 
 // A machine's twin can take its place, if what it hasn't paid is counted as replayed.
@@ -109,7 +102,6 @@ pub proof fn twin_keeps_pace(run: Run, machine: Machine, replayed: Counts, twin:
   spec more = replayed.plus(machine.cpu.costs).minus(twin.cpu.costs)
   claim run.is_kept_by(twin, more)
 
-  unfold run.is_kept_by(machine, replayed)
   likeness_is_mutual(twin.cpu, machine.cpu, run.survey)
   likeness_passes_on(
     twin.cpu,
@@ -117,7 +109,6 @@ pub proof fn twin_keeps_pace(run: Run, machine: Machine, replayed: Counts, twin:
     run.after(steps_taken(machine, replayed)).cpu,
     run.survey,
   )
-  unfold run.is_kept_by(twin, more)
 }
 
 pub proof fn ends_alike(run: Run, machine: Machine, replayed: Counts) {
@@ -126,7 +117,4 @@ pub proof fn ends_alike(run: Run, machine: Machine, replayed: Counts) {
 
   spec plain = run.after(run.max_steps)
   claim has_results_of(machine, plain) and plain.cpu.costs == machine.cpu.costs.plus(replayed)
-
-  unfold run.is_kept_by(machine, replayed)
-  likeness_is_mutual(machine.cpu, plain.cpu, run.survey)
 }

@@ -1,7 +1,7 @@
 // What it means for a processor to have a shape, and why that makes two of them alike.
 
 import ../core { Shape }
-import ../instruction { Register, register_count }
+import ../instruction { Register }
 import ../liveness { Survey }
 import ../register_set { has }
 import ./cpu { Cpu }
@@ -42,19 +42,13 @@ pub spec fn is_reshaped(before: Cpu, after: Cpu, shape: Shape) -> Bool {
 pub proof fn same_shape_is_like(shape: Shape, a: Cpu, b: Cpu, survey: Survey) {
   require describes(shape, a, survey), describes(shape, b, survey), a.options == b.options
   claim is_like(a, b, survey)
-
-  unfold describes(shape, a, survey)
-  unfold describes(shape, b, survey)
-  unfold is_like(a, b, survey)
 }
 
 pub proof fn like_has_same_shape(shape: Shape, a: Cpu, b: Cpu, survey: Survey) {
   require describes(shape, b, survey), is_like(a, b, survey)
   claim describes(shape, a, survey)
 
-  unfold describes(shape, a, survey)
   unfold describes(shape, b, survey)
-  unfold is_like(a, b, survey)
 }
 
 pub proof fn shape_is_well_formed(shape: Shape, cpu: Cpu, survey: Survey) {

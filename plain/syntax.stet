@@ -152,8 +152,5 @@ pub proof fn mistake_stays(lines: [[u8]], count: Int) {
   claim outline_of(lines[..count]) is not none
   decreases lines.size
 
-  if count < lines.size {
-    mistake_stays(lines[..lines.size - 1], count)
-    prove lines[..lines.size - 1][..count] == lines[..count]
-  }
+  if count < lines.size { mistake_stays(lines[..lines.size - 1], count) }
 }

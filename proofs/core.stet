@@ -22,8 +22,6 @@ pub spec fn operator_of(op: Op) -> Operator {
 
 pub proof fn operators_agree(op: Op, left: u64, right: u64) {
   claim operator_of(op).apply(left, right) == calculate(op, left, right)
-
-  unfold calculate(op, left, right)
 }
 
 proof fn only_issues(core: Core, now: Progress, next: Instruction) {
@@ -40,6 +38,4 @@ proof fn only_issues(core: Core, now: Progress, next: Instruction) {
 
   claim after == Cpu { ..before, at, costs: before.costs.plus(spent) }
   claim ending == if next.op == :halt { Ending.halted } else { none }
-
-  unfold before.execute(next)
 }

@@ -24,23 +24,14 @@ proof fn name_is_whole(word: [u8], op: Op) {
   claim word.load_le64_padded() != op.mnemonic.bytes.load_le64_padded() or word == op.mnemonic
 
   (name, mnemonic) = (word.load_le64_padded(), op.mnemonic.bytes)
-  prove u8.wrap(name >> (8 * 0)) == word[0]
-  prove mnemonic.size < 8 and (every byte in mnemonic { byte != 0 }) by { cases op }
   if name == mnemonic.load_le64_padded() {
-    prove every k in 0..8 { (word.get(k) else 0) == (mnemonic.get(k) else 0) } by {
-      prove u8.wrap(name >> (8 * k)) == (word.get(k) else 0)
-      prove u8.wrap(name >> (8 * k)) == (mnemonic.get(k) else 0)
-    }
-
-    prove (word.get(mnemonic.size) else 0) == 0
-    prove word.size == mnemonic.size
+    prove every k in 0..8 { (word.get(k) else 0) == (mnemonic.get(k) else 0) }
   }
 }
 
 proof fn mnemonics_differ(op: Op) {
   claim op_named_by(op.mnemonic) == op
 
-  unfold op_named_by(op.mnemonic)
   prove every other: Op { other == op or other.mnemonic != op.mnemonic }
   prove Op.all[Int(op)] == op
 }
@@ -53,13 +44,7 @@ proof fn trailing_spaces(s: [u8], a: Int, b: Int, c: Int) {
 
   comma = next_of(s, a, ',')
   splits_at(s, a, min(comma, b), b)
-  if comma < b {
-    splits_at(s, a, comma, c)
-    trailing_spaces(s, comma + 1, b, c)
-  } else {
-    splits_at(s, a, c, c)
-    padding_is_trimmed(s, a, a, b, c)
-  }
+  if comma < b { trailing_spaces(s, comma + 1, b, c) } else { splits_at(s, a, c, c) }
 }
 
 // A label from b to c takes the place of an empty last operand.
@@ -74,12 +59,7 @@ proof fn label_follows(s: [u8], a: Int, b: Int, c: Int) {
 
   comma = next_of(s, a, ',')
   splits_at(s, a, min(comma, b), b)
-  if a < b {
-    splits_at(s, a, comma, c)
-    label_follows(s, comma + 1, b, c)
-  } else {
-    splits_at(s, a, c, c)
-  }
+  if a < b { label_follows(s, comma + 1, b, c) }
 }
 
 // Whether a statement's text is an instruction with this label, if it needs one.
@@ -98,15 +78,11 @@ proof fn statement_splits(s: [u8], a: Int, b: Int, c: Int) {
   claim text.size > 0 and mnemonic_of(text) == s[a..b]
   claim operands_of(text) == if is_spaces(s, b, c) { [] } else { operands_between(s, b, c) }
 
-  prove every i in a..b { is_word_byte(s[a..b][i - a]) }
   end = solid_end(s, b, c)
   trims_to(s, a, a, end, c)
   space = min(next_of(s, a, ' '), end)
   cuts_at(s, a, space, end, ' ')
-  cuts_at(s, a, b, space, '\t')
-  prove s[a..end][b - a..] == s[b..end]
   trailing_spaces(s, b, end, c)
-  unfold operands_between(s, b, end)
 }
 
 // A mnemonic from a to b, its operands up to c, and any label up to d.
@@ -116,18 +92,12 @@ proof fn statement_read(s: [u8], a: Int, b: Int, c: Int, d: Int, made: Instructi
   require if made.op.form.has_target { is_wordy(s, c, d) } else { c == d }
   claim is_statement(trimmed(s, a, d), made, trimmed(s, c, d)) and is_code(s, a, d)
 
-  prove every i in a..b { is_word_byte(s[a..b][i - a]) }
-
   statement_splits(s, a, b, d)
   if made.op.form.has_target {
     label_follows(s, b, c, d)
-    prove not s[d - 1].is_space()
   } else if made.op.form != :bare and is_spaces(s, b, d) {
     splits_at(s, b, d, d)
   }
-
-  unfold draft_of(trimmed(s, a, d))
-  unfold target_name(trimmed(s, a, d))
 }
 
 // Whether only spaces and a comment lie between an offset and the line that starts at b.
@@ -157,14 +127,9 @@ proof fn line_splits(s: [u8], a: Int, b: Int, c: Int) {
 
   end = next_of(s, a, '\n')
   prove end == next_of(s, b, '\n')
-  cuts_at(s, a, end, s.size, '\n')
-  unfold s[a..].line_list()
-  if end < s.size { prove s[a..][end - a + 1..] == s[c..] }
   content_end = a + line_at(s, a).size
   comment = min(next_of(s, b, ';'), content_end)
   cuts_at(s, a, comment, content_end, ';')
-  padding_is_trimmed(s, a, a, b, comment)
-  unfold trimmed(s, a, comment)
 }
 
 // Blanks up to b, and any statement up to c.
@@ -177,7 +142,6 @@ proof fn plain_line(s: [u8], a: Int, b: Int, c: Int, line: [u8], outline: Outlin
   end = solid_end(s, start, c)
   trims_to(s, b, start, end, c)
   cuts_at(s, start, end, end, ':')
-  unfold outline.with_line(line)
 }
 
 // Blanks up to b, a label up to its colon at c, blanks up to d, and any statement up to e.
@@ -199,12 +163,8 @@ proof fn labeled_line(
   }
 
   end = solid_end(s, c + 1, e)
-  trims_to(s, a, b, end, e)
   cuts_at(s, b, c, end, ':')
   padding_is_trimmed(s, c + 1, c + 1, end, e)
-  padding_is_trimmed(s, c + 1, d, e, e)
-  unfold trimmed(s, c + 1, end)
-  unfold outline.with_line(line)
 }
 
 // Whether this is the outline of the lines before an offset.
@@ -214,19 +174,4 @@ spec fn is_outline_before(s: [u8], at: Int, outline: Outline) -> Bool {
   (lines, rest) = (s.line_list(), s[at..].line_list())
   count = lines.size - rest.size
   count >= 0 and lines[count..] == rest and outline_of(lines[..count]) == outline
-}
-
-proof fn one_more_line(s: [u8], a: Int, b: Int, before: Outline, after: Outline) {
-  require is_outline_before(s, a, before), 0 <= a < b <= s.size, s[a] != 0xef
-  require s[a..].line_list() == [line_at(s, a)] + s[b..].line_list()
-  require before.with_line(line_at(s, a)) == after
-  claim is_outline_before(s, b, after)
-
-  unfold is_outline_before(s, a, before)
-  lines = s.line_list()
-  count = lines.size - s[a..].line_list().size
-  prove lines[count..][0] == line_at(s, a) and lines[count..][1..] == s[b..].line_list()
-  prove lines[..count + 1][..count] == lines[..count]
-  prove outline_of(lines[..count + 1]) == after
-  unfold is_outline_before(s, b, after)
 }

@@ -49,16 +49,6 @@ spec fn is_resolved_but(program: [Instruction], outline: Outline, left: [Referen
 proof fn starts_resolving(outline: Outline, references: [Reference]) {
   require every index in 0..outline.statements.size { is_covered(outline, index, references) }
   claim is_resolved_but(drafts_in(outline), outline, references)
-
-  prove every text in outline.statements {
-    if draft_of(text) is some(draft)
-        and not draft.op.form.has_target
-        and (not draft.op.form.has_dest or draft.dest != 0) {
-      outline.instruction(text) == draft
-    }
-  } by {
-    unfold outline.instruction(text)
-  }
 }
 
 spec fn with_target(program: [Instruction], index: Int, target: i32) -> List<Instruction> {
@@ -73,19 +63,12 @@ proof fn resolves_one(program: [Instruction], outline: Outline, left: [Reference
 
   spec index = left[0].offset / instruction_size
   claim is_resolved_but(with_target(program, index, target), outline, left[1..])
-
-  unfold outline.instruction(outline.statements[index])
-  prove outline.instruction(outline.statements[index])
-    == Instruction { ..program[index], constant: target }
-  prove every i in 1..left.size { left[i] == left[1..][i - 1] }
 }
 
 proof fn target_is_last(made: Instruction, target: i32, index: Int) {
   require 0 <= index < instruction_size
   claim Instruction { ..made, constant: target }.byte(index)
-      == if index < 4 { made.byte(index) } else { u32.wrap(target).le_bytes()[index - 4] } by {
-    cases index
-  }
+    == if index < 4 { made.byte(index) } else { u32.wrap(target).le_bytes()[index - 4] }
 }
 
 proof fn patches_target(program: [Instruction], index: Int, target: i32) {
@@ -97,8 +80,6 @@ proof fn patches_target(program: [Instruction], index: Int, target: i32) {
     patched[i]
       == if at + 4 <= i < at + 8 { u32.wrap(target).le_bytes()[i - at - 4] } else { code[i] }
   } by {
-    unfold encoding(program)
-    unfold encoding(with_target(program, index, target))
     target_is_last(program[index], target, i % instruction_size)
   }
 }
@@ -106,8 +87,4 @@ proof fn patches_target(program: [Instruction], index: Int, target: i32) {
 proof fn all_resolved(s: [u8], outline: Outline, program: [Instruction]) {
   require is_outline_before(s, s.size, outline), is_resolved_but(program, outline, [])
   claim program_of(s) == program
-
-  unfold is_outline_before(s, s.size, outline)
-  prove s.line_list()[..s.line_list().size] == s.line_list()
-  unfold program_of(s)
 }

@@ -36,14 +36,11 @@ proof fn one_is_scanned(code: [u8], at: Int) {
   tables_agree(code[at])
   unfold flawless_at(code, at / instruction_size)
   bytes = code[at..at + instruction_size]
-  prove code.load_le32(at + 4) == bytes.load_le32(4)
   prove code.load_le32(at) == head_of(bytes[0], bytes[1], bytes[2], bytes[3])
   count = code.size / instruction_size
   if op_of(code[at]) is some(op) {
     rule_is_right(op, bytes[1], bytes[2], bytes[3], bytes.load_le32(4), count)
   }
-
-  prove passes_scan(code, at) == (flawless_at(code, at / instruction_size) is not none)
 }
 
 proof fn tables_agree(code: u8) {
@@ -61,11 +58,8 @@ spec fn head_of(opcode: u8, dest: u8, left: u8, right: u8) -> u32 {
 proof fn rule_is_right(op: Op, dest: u8, left: u8, right: u8, constant: u32, count: Size) {
   spec head = head_of(op.code, dest, left, right)
   claim (flawed_bits(head, constant, rule_for(op), u32(min(count, 1 << 31))) == 0)
-      == (dest < register_count
-        and left < register_count
-        and right < register_count
-        and Instruction { op, dest, left, right, constant: i32.wrap(constant) }.flaw(count)
-          is none) by {
-    cases op.form
-  }
+    == (dest < register_count
+      and left < register_count
+      and right < register_count
+      and Instruction { op, dest, left, right, constant: i32.wrap(constant) }.flaw(count) is none)
 }

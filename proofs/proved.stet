@@ -13,14 +13,6 @@ spec fn has_distinct_ages(table: Table) -> Bool {
 proof fn look_inside(before: Machine, program: Program, next: Instruction) {
   require before.ending is none, before.next(program) == next
   claim before.step(program) == before.execute(next) and next.flaw(program.size) is none
-
-  unfold before.step(program)
-}
-
-proof fn starts_sound(memory: [u8], arguments: [u64], options: Options) {
-  claim is_sound(Machine.new(memory, arguments, options))
-
-  unfold Table.new(options.table_entries).used()
 }
 
 proof fn stays_sound(before: Machine, program: Program) {
@@ -29,12 +21,9 @@ proof fn stays_sound(before: Machine, program: Program) {
 
   step_basics(before, program)
   if before.ending is none and before.next(program) is some(next) {
-    look_inside(before, program, next)
     stays_current(before, next)
     still_fits(before, next)
     still_adds_up(before, next)
-  } else {
-    unfold before.step(program)
   }
 }
 
@@ -59,9 +48,6 @@ proof fn stays_current(before: Machine, next: Instruction) {
 proof fn still_adds_up(before: Machine, next: Instruction) {
   require costs_add_up(before)
   claim costs_add_up(before.execute(next))
-
-  unfold before.execute(next)
-  unfold before.cpu.execute(next)
 }
 
 proof fn still_fits(before: Machine, next: Instruction) {
@@ -69,7 +55,6 @@ proof fn still_fits(before: Machine, next: Instruction) {
   claim fits(before.execute(next).cpu.table)
 
   unfold before.execute(next)
-  unfold before.cpu.execute(next)
   table = before.cpu.table
   forgetting_frees(table, next.dest)
   forgetting_frees(table, next.left)
@@ -89,11 +74,7 @@ proof fn watching_fits(table: Table, register: Register, span: Span) {
     if oldest_below(table, register_count) is some(oldest) {
       prove every each: Register { table.is_oldest(each) == (each == oldest) }
       differ_at(roomy, table, oldest)
-    } else {
-      unfold table.used()
     }
-  } else {
-    fewer_entries(roomy, table)
   }
 
   prove roomy.used() < table.capacity
@@ -129,7 +110,6 @@ proof fn keeps_arrival(start: Machine, program: Program, register: Register, ste
   if steps > 0 {
     keeps_arrival(start, program, register, steps - 1)
     last = start.after(program, steps - 1)
-    unfold last.step(program)
     if last.next(program) is some(next) {
       unfold last.execute(next)
       unfold last.cpu.execute(next)

@@ -19,8 +19,6 @@ proof fn records_mark(machine: Machine, survey: Survey, next: Instruction) {
 
   unfold records(action, 0, 0, machine, survey)
   unfold machine.step(survey.program)
-  unfold machine.execute(next)
-  unfold machine.cpu.execute(next)
 }
 
 proof fn records_work(machine: Machine, survey: Survey, next: Instruction, turn: Turn) {
@@ -52,11 +50,7 @@ proof fn records_work(machine: Machine, survey: Survey, next: Instruction, turn:
   claim records(action, turn.watched, turn.overlapped, machine, survey)
   claim kind.is_work() and kind.has_guard() == (next.op.form != :arithmetic)
 
-  unfold machine.step(survey.program)
   unfold machine.execute(next)
-  unfold machine.cpu.execute(next)
   prove turn.flag == flag_of(machine, next, turn.watched)
-  prove action_for(machine, next, turn.flag) == action
   prove takes_turn(machine, next, turn)
-  unfold records(action, turn.watched, turn.overlapped, machine, survey)
 }

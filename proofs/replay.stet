@@ -68,10 +68,7 @@ proof fn leads_on(a: Machine, b: Machine, c: Machine, program: Program) {
   require leads_to(a, b, program), leads_to(b, c, program)
   claim leads_to(a, c, program)
 
-  unfold leads_to(a, b, program)
-  unfold leads_to(b, c, program)
   steps_add(a, program, steps_between(a, b), steps_between(b, c))
-  unfold leads_to(a, c, program)
 }
 
 proof fn silent_step(plain: Machine, base: Counts, place: Place, setting: Setting) {
@@ -168,8 +165,6 @@ proof fn link_is_in_budget(traces: Traces, at: Int, plain: Machine, base: Counts
   require is_sound(traces), is_before(traces, at, plain, base, start)
   claim not traces.may_be_link(at)
     or plain.cpu.costs.instructions <= base.instructions + traces.deepest
-
-  reaches_point(traces, at, plain, base, start)
 }
 
 // From a point to its action.
@@ -211,8 +206,6 @@ proof fn reaches_point(traces: Traces, at: Int, plain: Machine, base: Counts, st
   claim guard.otherwise < traces.actions.size
 
   look_at_action(traces, at)
-  unfold traces.action_is_right(at)
-  unfold traces.guard_is_right(at)
   if kind.has_guard() or kind == :link {
     shape = traces.shape_at(guard.point)
     like_has_same_shape(shape, plain.cpu, traces.history.place(at).machine.cpu, traces.survey())
@@ -267,10 +260,6 @@ proof fn takes_step(plain: Machine, next: Instruction, turn: Turn, program: Prog
   require plain.ending is none, plain.next(program) == next, plain.cpu.has_zero()
   require action_for(plain, next, turn.flag) is not none, takes_turn(plain, next, turn)
   claim plain.step(program) == plain.execute(next) and plain.step(program).ending is none
-
-  unfold plain.step(program)
-  unfold plain.execute(next)
-  unfold plain.cpu.execute(next)
 }
 
 // From a place to the one after its instruction, which goes the same way on both machines.
@@ -291,11 +280,8 @@ proof fn step_together(
   claim leads_to(plain, plain.step(program), program)
     and steps_between(plain, plain.step(program)) == 1
 
-  likeness_is_mutual(plain.cpu, place.machine.cpu, setting.survey)
   stay_alike(plain, place.machine, setting.survey, next)
   step_basics(plain, program)
-  prove plain.after(program, 1) == plain.step(program)
-  unfold leads_to(plain, plain.step(program), program)
 }
 
 spec fn is_holding(traces: Traces, at: Int, plain: Machine) -> Bool {
@@ -357,19 +343,13 @@ proof fn guard_fails(traces: Traces, at: Int, plain: Machine, base: Counts, star
   }
 
   if traces.actions[at].kind.is_work() { action_suits(traces, at, plain, base, start) }
-  prove traces.actions[at].kind.has_guard()
   reaches_point(traces, at, plain, base, start)
-  unfold part_ways(traces.history.place(at).machine, plain, traces.program())
 }
 
 proof fn branch_keeps_data(plain: Machine, next: Instruction, program: Program) {
   require plain.ending is none, plain.next(program) == next, next.op.form == :branch
   require plain.cpu.fault(next.left, next.right) is none
   claim plain.step(program).ending is none and has_same_data(plain.step(program), plain)
-
-  unfold plain.step(program)
-  leaves_memory(plain, next)
-  unfold plain.cpu.execute(next)
 }
 
 // From an action whose guard has failed to the first action of its other trace.
@@ -429,7 +409,6 @@ proof fn branch_is_done(step: Step, core: Core) {
 
   prove step.cue.next.op.form == :branch and step.reads_no_mark()
   leaves_memory(step.cue.machine, step.cue.next)
-  unfold step.cue.machine.cpu.execute(step.cue.next)
 }
 
 // What following the links has cost.
@@ -446,10 +425,5 @@ proof fn followed_again(links: [Tally], times: [Int], link: Int) {
   decreases times.size
 
   (last, more) = (times.size - 1, times.with_item_at(link, times[link] + 1))
-  if link < last {
-    followed_again(links, times[..last], link)
-    prove more[..last] == times[..last].with_item_at(link, times[link] + 1)
-  } else {
-    prove more[..last] == times[..last]
-  }
+  if link < last { followed_again(links, times[..last], link) }
 }

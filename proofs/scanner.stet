@@ -64,18 +64,11 @@ proof fn trims_to(s: [u8], a: Int, b: Int, c: Int, d: Int) {
   require is_spaces(s, a, b), b <= c, is_spaces(s, c, d)
   require b == c or not (s[b].is_space() or s[c - 1].is_space())
   claim trimmed(s, a, d) == s[b..c] and s[a..d].trim() == s[b..c]
-
-  unfold trimmed(s, a, d)
 }
 
 proof fn padding_is_trimmed(s: [u8], a: Int, b: Int, c: Int, d: Int) {
   require is_spaces(s, a, b), b <= c, is_spaces(s, c, d)
   claim trimmed(s, a, d) == trimmed(s, b, c)
-
-  start = solid_start(s, b, c)
-  end = solid_end(s, start, c)
-  trims_to(s, b, start, end, c)
-  trims_to(s, a, start, end, d)
 }
 
 // What `cut` makes of a range whose first such byte is at b, or that has none if b is its end.
@@ -83,30 +76,12 @@ proof fn cuts_at(s: [u8], a: Int, b: Int, c: Int, byte: u8) {
   require is_range(s, a, c), a <= b <= c, b == c or s[b] == byte, every i in a..b { s[i] != byte }
   claim s[a..c].cut(byte).0 == s[a..b] and s[a..c].find_or_end(byte) == b - a
   claim if b == c { s[a..c].cut(byte).1 is none } else { s[a..c].cut(byte).1 == s[b + 1..c] }
-
-  prove every i in 0..b - a { s[a..c][i] != byte }
-
-  if b < c { prove s[a..c][b - a] == byte }
 }
 
 proof fn splits_at(s: [u8], a: Int, b: Int, c: Int) {
   require is_range(s, a, c), a <= b <= c, b == c or s[b] == ',', every i in a..b { s[i] != ',' }
   claim operands_between(s, a, c)
     == [trimmed(s, a, b)] + if b == c { [] } else { operands_between(s, b + 1, c) }
-
-  cuts_at(s, a, b, c, ',')
-  unfold operands_between(s, a, c)
-  unfold operands_in(s[a..c])
-  unfold trimmed(s, a, b)
-  prove s[a..c][..b - a] == s[a..b]
-  if b < c {
-    prove s[a..c][b - a + 1..] == s[b + 1..c]
-    prove s[a..c].parts(',') == [s[a..b]] + s[b + 1..c].parts(',')
-    unfold operands_between(s, b + 1, c)
-    unfold operands_in(s[b + 1..c])
-  } else {
-    prove s[a..c].parts(',') == [s[a..b]]
-  }
 }
 
 // Whether a range is an operand and its comma, so that any longer one starts with that operand.
@@ -119,13 +94,6 @@ spec fn is_listed(s: [u8], a: Int, b: Int) -> Bool {
 proof fn comma_follows(s: [u8], a: Int, b: Int, c: Int) {
   require is_operand(s, a, b), is_blanks(s, b, c - 1), c <= s.size, s[c - 1] == ','
   claim is_listed(s, a, c) and trimmed(s, a, c - 1) == trimmed(s, a, b)
-
-  padding_is_trimmed(s, a, a, b, c - 1)
-  prove every d in c..s.size + 1 {
-    operands_between(s, a, d) == [trimmed(s, a, c - 1)] + operands_between(s, c, d)
-  } by {
-    splits_at(s, a, c - 1, d)
-  }
 }
 
 proof fn register_read(s: [u8], a: Int, b: Int, c: Int, register: Register) {
@@ -133,23 +101,6 @@ proof fn register_read(s: [u8], a: Int, b: Int, c: Int, register: Register) {
   require s[b + 1].is_digit(), s[c - 1].is_digit()
   require register == s[c - 1] - '0' + if c == b + 3 { 10 * (s[b + 1] - '0') } else { 0 }
   claim register_of(trimmed(s, a, c)) == register and is_wordy(s, a, c)
-
-  trims_to(s, a, b, c, c)
-  digits = s[b + 1..c]
-  prove s[b..c].strip_prefix("r") == digits
-  prove digits.parse_digits(10) == register by { unfold value_of_digits(digits, 10) 3 }
-  unfold register_of(s[b..c])
-}
-
-// A constant from a to c, whose digits start at b or after blanks there.
-proof fn constant_read(s: [u8], a: Int, b: Int, c: Int, value: i32) {
-  require 0 <= a, is_wordy(s, b, c), a == b or (b == a + 1 and s[a] is '-' | '+')
-  require magnitude_of(trimmed(s, b, c)) == if s[a] == '-' { -value } else { value }
-  claim constant_of(s[a..c]) == value
-
-  unfold trimmed(s, b, c)
-  prove s[a..c][b - a..] == s[b..c]
-  unfold constant_of(s[a..c])
 }
 
 proof fn lone_register(s: [u8], a: Int, b: Int, c: Int, d: Int, register: Register) {
@@ -159,9 +110,6 @@ proof fn lone_register(s: [u8], a: Int, b: Int, c: Int, d: Int, register: Regist
 
   trims_to(s, a, b, c, d)
   cuts_at(s, b, c, c, '+')
-  cuts_at(s, b, c, c, '-')
-  unfold trimmed(s, b, c)
-  unfold sum_of(s[b..c])
 }
 
 // A register from b to c, and a constant from its sign at d to e.
@@ -176,11 +124,6 @@ proof fn register_and_constant(s: [u8], b: Int, c: Int, d: Int, e: Int, sum: (Re
 
   plus = if s[d] == '+' { d } else { e }
   cuts_at(s, b, plus, e, '+')
-  cuts_at(s, b, d, plus, '-')
-  padding_is_trimmed(s, b, b, c, d)
-  unfold trimmed(s, b, d)
-  prove s[b..e][d - b..] == s[d..e]
-  unfold sum_of(s[b..e])
 }
 
 // Blanks up to b, any register up to c, any sign just before d, and digits up to e.
@@ -199,7 +142,6 @@ proof fn sum_read(s: [u8], a: Int, b: Int, c: Int, d: Int, e: Int, sum: (Registe
   claim sum_of(trimmed(s, a, e)) == sum and is_operand(s, a, e)
 
   trims_to(s, a, b, e, e)
-  constant_read(s, max(d - 1, b), d, e, sum.1)
   if s[b] == 'r' { register_and_constant(s, b, c, d - 1, e, sum) } else { unfold sum_of(s[b..e]) }
 }
 
@@ -208,12 +150,6 @@ proof fn address_read(s: [u8], a: Int, b: Int, c: Int, d: Int) {
   require is_blanks(s, a, b - 1), is_operand(s, b, c), is_blanks(s, c, d - 1), d <= s.size
   require s[b - 1] == '[', s[d - 1] == ']'
   claim address_of(trimmed(s, a, d)) == sum_of(trimmed(s, b, c)) and is_operand(s, a, d)
-
-  trims_to(s, a, b - 1, d, d)
-  padding_is_trimmed(s, b, b, c, d - 1)
-  unfold trimmed(s, b, d - 1)
-  prove s[b - 1..d][1..d - b] == s[b..d - 1]
-  unfold address_of(s[b - 1..d])
 }
 
 // Whether a range has an instruction's operands. A label has yet to be read, so it's empty.

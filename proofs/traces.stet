@@ -158,16 +158,11 @@ pub proof fn look_at_point(traces: Traces, point: Int) {
   spec action = traces.point_at(point).action
   claim traces.is_at(point, place) and 0 <= place.costs().instructions <= traces.deepest
   claim action <= traces.actions.size and traces.enters(place, action)
-
-  unfold traces.is_right()
-  unfold traces.point_is_right(point)
 }
 
 pub proof fn look_at_action(traces: Traces, at: Int) {
   require traces.is_right(), 0 <= at < traces.actions.size
   claim traces.action_is_right(at) and traces.guard_is_right(at) and traces.detour_is_right(at)
-
-  unfold traces.is_right()
 }
 
 // Whether these keep every piece of some earlier traces. Their end can only have moved if nothing
@@ -215,7 +210,6 @@ proof fn still_right(before: Traces, after: Traces) {
 
   claim after.is_right()
 
-  unfold before.is_right()
   prove every point in 0..before.points.size { after.point_is_right(point) } by {
     point_stays(before, after, point)
   }
@@ -224,11 +218,8 @@ proof fn still_right(before: Traces, after: Traces) {
     after.action_is_right(at) and after.guard_is_right(at) and after.detour_is_right(at)
   } by {
     action_stays(before, after, at)
-    guard_stays(before, after, at)
     if after.keeps_detour(before, at) { detour_stays(before, after, at) }
   }
-
-  unfold after.is_right()
 }
 
 proof fn path_stays(before: Traces, after: Traces, from: Place, to: Int) {
@@ -248,33 +239,18 @@ proof fn point_stays(before: Traces, after: Traces, point: Int) {
   require after.builds_on(before), 0 <= point < before.points.size, before.point_is_right(point)
   claim after.point_is_right(point)
 
-  unfold before.point_is_right(point)
-  prove after.points.entry_list()[point] == before.points.entry_list()[point]
   path_stays(before, after, before.history.points[point], before.point_at(point).action)
-  unfold after.point_is_right(point)
 }
 
 proof fn action_stays(before: Traces, after: Traces, at: Int) {
   require after.builds_on(before), 0 <= at < before.actions.size, before.action_is_right(at)
   claim after.action_is_right(at)
 
-  unfold before.action_is_right(at)
   (kind, place) = (before.actions[at].kind, before.history.place(at))
-  prove after.actions[at] == before.actions[at] and after.history.place(at) == place
   if kind == :prefetch { path_stays(before, after, place, at + 1) }
   if kind.is_work() {
     path_stays(before, after, place.step(before.program()), at + 1)
   }
-
-  unfold after.action_is_right(at)
-}
-
-proof fn guard_stays(before: Traces, after: Traces, at: Int) {
-  require after.builds_on(before), 0 <= at < before.actions.size, before.guard_is_right(at)
-  claim after.guard_is_right(at)
-
-  unfold before.guard_is_right(at)
-  unfold after.guard_is_right(at)
 }
 
 proof fn detour_stays(before: Traces, after: Traces, at: Int) {
@@ -282,13 +258,8 @@ proof fn detour_stays(before: Traces, after: Traces, at: Int) {
   require after.keeps_detour(before, at)
   claim after.detour_is_right(at)
 
-  unfold before.detour_is_right(at)
   (from, otherwise) = (before.history.detours[at], before.guards[at].otherwise)
-  prove after.actions[at] == before.actions[at]
-    and after.history.place(at) == before.history.place(at)
   if otherwise != 0 {
     path_stays(before, after, before.after_failing(at, from), otherwise)
   }
-
-  unfold after.detour_is_right(at)
 }

@@ -15,7 +15,6 @@ pub proof fn surveyed(survey: Survey, at: Int, next: Instruction) {
   claim covers(survey.focus(at).live, next, survey.focus(at + 1).live, survey.live)
 
   unfold misses_no_read(survey.program, survey.live, at)
-  unfold misses_no_load(survey.program, survey.loaded_early, at)
 }
 
 // Two machines also agree on a register that they've both just written, and always on r0.
@@ -70,9 +69,6 @@ proof fn goes_to_successor(before: Machine, next: Instruction) {
   } else {
     at == before.cpu.at
   }
-
-  unfold before.execute(next)
-  unfold before.cpu.execute(next)
 }
 
 proof fn issue_alike(a: Cpu, b: Cpu, next: Instruction, focus: Focus) {
@@ -103,13 +99,9 @@ proof fn others_alike(a: Machine, b: Machine, next: Instruction, focus: Focus) {
   (x, y) = (a.cpu.issue(next.left, next.right), b.cpu.issue(next.left, next.right))
   leaves_memory(a, next)
   leaves_memory(b, next)
-  unfold a.cpu.execute(next)
-  unfold b.cpu.execute(next)
   (a_after, b_after) = (a.cpu.execute(next).0, b.cpu.execute(next).0)
   if next.op.form == :arithmetic {
     write_alike(x, y, next.dest, a_after.slots[next.dest], b_after.slots[next.dest], focus)
-    prove a_after == x.write(next.dest, a_after.slots[next.dest])
-    prove b_after == y.write(next.dest, b_after.slots[next.dest])
   } else {
     if next.op.form == :check { check_alike(x, y, next, focus) }
     prove agree(a_after, b_after, focus)
@@ -130,7 +122,6 @@ proof fn access_alike(a: Machine, b: Machine, next: Instruction, focus: Focus) {
   if is_done and next.op.form == :store {
     if target(a, next) is some(a_span) and target(b, next) is some(b_span) {
       store_alike(x, y, a_span, b_span, focus)
-      prove a_after == x.store(a_span) and b_after == y.store(b_span)
       narrowing(a_after, b_after, focus, widened(focus, 0))
     }
   } else if is_done and next.op.is_early_load() {
@@ -138,14 +129,11 @@ proof fn access_alike(a: Machine, b: Machine, next: Instruction, focus: Focus) {
       (a_number, b_number) = (loaded(a.memory, a_span), loaded(b.memory, b_span))
       early_load_alike(x, y, next.dest, (a_number, a_span), (b_number, b_span), focus)
       prove a_after == x.load_early(next.dest, a_number, a_span)
-      prove b_after == y.load_early(next.dest, b_number, b_span)
     }
   } else if is_done or next.op.is_early_load() {
     write_alike(x, y, next.dest, a_after.slots[next.dest], b_after.slots[next.dest], focus)
     prove a_after == x.write(next.dest, a_after.slots[next.dest])
     prove b_after == y.write(next.dest, b_after.slots[next.dest])
-  } else {
-    prove a_after == x and b_after == y
   }
 }
 
@@ -181,6 +169,7 @@ proof fn room_alike(a: Table, b: Table, dest: Register, focus: Focus) {
     fewer_entries(b, a)
     prove every each: Register { a.is_oldest(each) == b.is_oldest(each) }
   } else {
+    // Neither table can be full, so an entry that only one of them has evicts nothing.
     within_set(a, focus.loaded_early, dest)
     within_set(b, focus.loaded_early, dest)
     prove a.make_room() == a and b.make_room() == b
@@ -215,9 +204,4 @@ proof fn same_data_step(a: Machine, b: Machine, next: Instruction) {
     a.cpu.at == b.cpu.at
   claim has_same_data(a.execute(next), b.execute(next))
   claim a.execute(next).ending == b.execute(next).ending
-
-  unfold a.execute(next)
-  unfold b.execute(next)
-  unfold a.cpu.execute(next)
-  unfold b.cpu.execute(next)
 }

@@ -5,9 +5,6 @@ part of table
 pub proof fn fewer_entries(table: Table, other: Table) {
   require every register: Register { not table.is_watched(register) or other.is_watched(register) }
   claim table.used() <= other.used()
-
-  unfold table.used()
-  unfold other.used()
 }
 
 // Two tables that differ only in whether one register has an entry.
@@ -18,8 +15,6 @@ pub proof fn differ_at(table: Table, other: Table, at: Register) {
 
   claim table.used() - Int(table.is_watched(at)) == other.used() - Int(other.is_watched(at))
 
-  unfold table.used()
-  unfold other.used()
   count_differs_at(
     each_register(),
     at,
@@ -39,10 +34,7 @@ pub proof fn used_is_counted(table: Table, watched: RegisterSet) {
   require every register: Register { table.is_watched(register) == has(watched, register) }
   claim table.used() == watched.count_ones()
 
-  unfold table.used()
   counted_below(table, watched, register_count)
-  prove each_register()[..register_count] == each_register()
-  prove below(watched, register_count) == watched by bits
 }
 
 spec fn below(set: RegisterSet, end: Int) -> RegisterSet {
@@ -61,16 +53,12 @@ proof fn counted_below(table: Table, watched: RegisterSet, end: Int) {
   if end > 0 {
     counted_below(table, watched, end - 1)
     last = u8(end - 1)
-    prove each_register()[..end] == each_register()[..end - 1] + [last]
     one_more_bit(watched, last)
   }
 }
 
 proof fn one_more_bit(set: RegisterSet, last: Register) {
-  claim below(set, last + 1).count_ones()
-      == below(set, last).count_ones() + Int(has(set, last)) by {
-    cases last
-  }
+  claim below(set, last + 1).count_ones() == below(set, last).count_ones() + Int(has(set, last))
 }
 
 // A table that only watches some registers, and not all of those, has fewer entries than they.
