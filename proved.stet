@@ -51,6 +51,7 @@ pub proof fn always(
   spec now = Machine.new(memory, arguments, options).after(program, steps)
   claim is_sound(now)
   claim now.memory.size == memory.size and now.cpu.options == options
+  claim now.cpu.table.capacity == options.table_entries
   claim now.cpu.costs.instructions <= max(steps, 0) and now.ending != :out_of_steps
   claim if now.ending is none { now.cpu.costs.instructions == max(steps, 0) }
 
@@ -272,8 +273,8 @@ pub proof fn hiding(before: Machine, program: Program, next: Instruction) {
   }
 
   claim every register: Register {
-    if after.slots[register].is_unread and not cpu.slots[register].is_unread {
-      next.op.is_early_load() and next.dest == register
+    if after.slots[register].is_unread and not (next.op.is_early_load() and next.dest == register) {
+      cpu.slots[register].is_unread and register != next.left and register != next.right
     }
   }
 

@@ -97,6 +97,7 @@ pub proof fn step_basics(before: Machine, program: Program) {
   spec after = before.step(program)
   claim after.cpu.has_zero() and after.cpu.options == before.cpu.options
   claim after.memory.size == before.memory.size
+    and after.cpu.table.capacity == before.cpu.table.capacity
   claim if before.ending is not none { after == before } else { after.ending != :out_of_steps }
   claim after.cpu.costs.instructions <= before.cpu.costs.instructions + 1
   claim if after.ending is none {
