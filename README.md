@@ -123,27 +123,50 @@ short run allocates nothing. A long one takes four bytes for each of the program
 up to about 1 MB for its traces.
 
 ## What's proved
-These hold for each instruction that the interpreter runs, in every program and memory. Most of the
-claims are in proved.stet.
+plain/machine.stet defines a plain processor, which runs one instruction at a time and has no keys,
+traces or other shortcuts. **`run` is proved to give exactly that processor's ending, registers,
+memory and costs,** for every program, memory and option, however long the run and whichever parts
+of it are replayed. proved.stet then proves these of each of its instructions, and so of the whole
+of every run:
 - A store removes every entry that it overlaps, and only a new early load into a register gives it
   an entry again. `chk` and `chk.clr` always recover if the entry is gone, however it was lost.
-- If one of them passes in a run that has only been interpreted, the register holds what a load of
-  those bytes would read now.
-- A store with a marked value or address traps, and leaves memory as it was. The result of arithmetic
-  is marked exactly when an operand is.
+  Otherwise they pass, and the register holds what a load of those bytes would read now.
+- A store, a branch or an ordinary load that reads a mark traps, and leaves the registers and memory
+  as they were. The result of arithmetic is marked exactly when an operand is. r0 stays 0.
 - Early loads and arithmetic never trap, and a mark can only trap an instruction that reads it.
-- The table keeps every entry that a store doesn't overlap.
-- No access to the registers, the table or memory is out of bounds, and nothing is allocated.
+- An entry stays until its register is written, `chk.clr` frees it, a store overlaps it, or an early
+  load finds the table full and this is its oldest. The table never holds more than `table_entries`.
+- `cycles` is the sum of the instructions, stalls and penalties. No cost is negative, and
+  `recovery_cycles` is at least the penalties and at most `cycles`.
+- An early load hides delay at most once. What it hides is no more than the cycles between it and
+  its first read, and leaves out whatever that read still had to wait for it.
 
-It's also proved that no input makes the scan for flaws, the decoder or the assembler panic. The
-interpreter's cycles are the sum of their three parts, but only because the stalls are worked out as
-the remainder.
+These are proved too:
+- `run` accepts exactly the bytes that `decode` does, and runs the instructions that `decode`
+  returns. If it refuses them, memory is untouched.
+- A run with `max_steps` always ends, and if it runs out of steps, it has run exactly that many.
+- Nothing in a run is out of bounds, and the interpreter allocates nothing. Only two things can make
+  `run` panic, and both are checked at run time: more than 31 arguments, and a count that overflows,
+  which should take 2^46 instructions or more.
+- `assemble` gives the same bytes or the same mistake as the plain assembler that it falls back on.
+  No input makes the assembler or the decoder panic.
 
-**That a replay gives the interpreter's answers is only tested,** on random loops and the sweep's
-kernels. So the rules above are proved for the first 50,000 instructions of a run, and tested beyond.
+**Where the proofs stop.** They can't show that the plain processor is the one that this page
+describes. It shares the table of opcodes in instruction.stet with the real one, and spells out the
+arithmetic in the same way. So these are only tested, with examples and on random input:
+- the opcodes, the numbers that instructions compute and the exact timing, against a second model
+  that shares no code with either (tests/model.tests);
+- that `decode` refuses the right programs for the right reasons, and undoes `encode`;
+- that the plain assembler's syntax and messages are the intended ones.
 
-These are only tested too, with examples and against plain versions on random input: the encoding,
-the assembler, which programs are refused, the numbers that instructions compute, when and which entry
-is evicted, and the stalls, hidden delay and recovery costs. Three things are checked at run time, and
-would panic: more than 31 arguments, a counter that overflows, which takes about 2^46 instructions or
-more, and a number out of range inside the traces, which would be a bug.
+Speed and memory use are only measured. Nothing proves that a loop gets traced, or that a prefetch
+helps.
+
+| To change | Also change |
+|-|-|
+| What an instruction does or costs | plain/cpu.stet or plain/machine.stet, and tests/model.tests |
+| What a shape holds | plain/shapes.stet and plain/likeness.stet, which say why equal shapes act alike |
+| What a trace records | plain/history.stet and proofs/traces.stet, which say when a trace is right |
+| The assembler's syntax | plain/syntax.stet |
+
+Nothing in plain/ or proofs/ is compiled.
