@@ -39,3 +39,8 @@ test "the demo prints a row for each mix of pointers" {
   printed = stdout.out.utf8_lossy()
   expect code == 0 and printed.count("true\n") == 6
 }
+
+test "a loop that never ends is stopped" {
+  stuck = each(ordinary_source, early_source).replace("add  r1, r1, 8", "add  r1, r1, 0")
+  expect run_loop(stuck, make_pointers(15)).ending == :out_of_steps
+}
