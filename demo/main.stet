@@ -15,6 +15,9 @@ const first_pointer: u64 = 0x1010
 const seed: u64 = 2027
 const total_register = 5
 
+// The loops need under 20 steps for each of their 1,000 pointers, so this only stops a runaway.
+const max_steps = 1_000_000
+
 fn run_loop(source: Str, pointers: [u64]) -> Outcome {
   var memory = List<u8>()
   memory.put_le64(0)
@@ -22,7 +25,7 @@ fn run_loop(source: Str, pointers: [u64]) -> Outcome {
   for pointer in pointers { memory.put_le64(pointer) }
 
   end = first_pointer + u64(8 * pointers.size)
-  run(assemble(source), edit memory, [first_pointer, end, stored_word, seed])
+  run(assemble(source), edit memory, [first_pointer, end, stored_word, seed], max_steps: max_steps)
 }
 
 // Makes 1,000 pointers, a tenth of which are null.
@@ -39,6 +42,10 @@ fn main() {
     pointers = make_pointers(percent)
     ordinary = run_loop(ordinary_source, pointers)
     early = run_loop(early_source, pointers)
+    if ordinary.ending != :halted or early.ending != :halted {
+      panic("the loops should halt, but ended as {ordinary.ending} and {early.ending}")
+    }
+
     cycles = [
       ordinary.costs.cycles,
       early.costs.cycles,
