@@ -254,6 +254,24 @@ pub proof fn survival(before: Machine, program: Program, next: Instruction, regi
   }
 }
 
+// An entry's age follows the order of the early loads, so the oldest is the one loaded first.
+pub proof fn ages(before: Machine, program: Program, next: Instruction, a: Register, b: Register) {
+  require runs(before, program, next), a != b
+
+  spec after = before.step(program)
+
+  require entry(after, a) is not none, entry(after, b) is not none
+
+  claim after.cpu.table.is_older(a, b)
+    == if next.op.is_early_load() and (next.dest == a or next.dest == b) {
+      next.dest == b
+    } else {
+      before.cpu.table.is_older(a, b)
+    }
+
+  look_inside(before, program, next)
+}
+
 // An instruction hides the delay of the early loads that it's the first to read, and no other.
 pub proof fn hiding(before: Machine, program: Program, next: Instruction) {
   require runs(before, program, next)

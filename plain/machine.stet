@@ -1,5 +1,5 @@
 // What a program does, one instruction at a time. `run` is proved to give this machine's answers,
-// and rules.stet proves that this machine keeps the rules.
+// and proved.stet proves that this machine keeps the rules.
 
 import ../core { Ending, Options }
 import ../instruction { Instruction, Op }
