@@ -65,8 +65,10 @@ earlyload/instruction. `decode` reads them back.
 ## Instructions
 There are 32 registers of 64 bits. r0 is always 0, and can't be a destination. An instruction is
 eight bytes: the opcode, the registers `d`, `a` and `b`, and a signed, little-endian, 32-bit constant
-`c`. Unused fields have to be 0. A target is an instruction's index, in `c`. In assembly, `b+c` can
-be written as `r2`, `-8` or `r2+0x10`.
+`c`. Unused fields have to be 0. A target is an instruction's index, in `c`.
+
+In assembly, a target is always a label, and `b+c` can be written as `r2`, `-8` or `r2+0x10`. A
+comment runs from `;` to the end of its line, which is LF or CR LF.
 
 | Opcodes | Assembly | Effect | With a marked operand |
 |-|-|-|-|
@@ -89,6 +91,9 @@ Check the register that was loaded, since a value computed from it has no entry.
 computed value for the faults of several loads at once. It doesn't ask the table, so it isn't enough
 for a load that was moved past a store.
 
+A check vouches for the bytes that were loaded, and not for their address. If the address came from
+another early load, check that one first, and have its recovery code redo both.
+
 ## Timing
 Instructions issue in order, one a cycle. One that reads a loaded register, even a check, stalls
 until the value arrives.
@@ -100,6 +105,10 @@ until the value arrives.
 | `recovery_cycles` | The part of `cycles` after a failed check, up to and including the next `resume` |
 | `passed_checks` | How many `chk`, `chk.clr` and `bmark` instructions fell through |
 | `recoveries` | How many jumped, by cause: `marked`, `overwritten`, `evicted` or `unwatched` |
+
+`hidden_cycles` isn't the time saved. It's added up load by load, and a stall for one load hides the
+delay of the others in flight, so it can be more than `cycles`. To see what moving a load saved,
+compare the `cycles` of the two programs, as demo/ does.
 
 ## Speed
 `run` scans the bytes for flaws, and then interprets them where they lie (core.stet). A store compares
@@ -133,9 +142,11 @@ of every run:
   Otherwise they pass, and the register holds what a load of those bytes would read now.
 - A store, a branch or an ordinary load that reads a mark traps, and leaves the registers and memory
   as they were. The result of arithmetic is marked exactly when an operand is. r0 stays 0.
-- Early loads and arithmetic never trap, and a mark can only trap an instruction that reads it.
+- Early loads and arithmetic never trap. An early load from a bad or marked address marks its
+  register, and a mark can only trap an instruction that reads it.
 - An entry stays until its register is written, `chk.clr` frees it, a store overlaps it, or an early
-  load finds the table full and this is its oldest. The table never holds more than `table_entries`.
+  load finds the table full and this entry was loaded first. The table never holds more than
+  `table_entries`.
 - `cycles` is the sum of the instructions, stalls and penalties. No cost is negative, and
   `recovery_cycles` is at least the penalties and at most `cycles`.
 - An early load hides delay at most once. What it hides is no more than the cycles between it and
@@ -147,15 +158,16 @@ These are proved too:
 - A run with `max_steps` always ends, and if it runs out of steps, it has run exactly that many.
 - Nothing in a run is out of bounds, and the interpreter allocates nothing. Only two things can make
   `run` panic, and both are checked at run time: more than 31 arguments, and a count that overflows,
-  which should take 2^46 instructions or more.
+  which should take 2^46 instructions or more. That figure is worked out by hand, and isn't proved.
 - `assemble` gives the same bytes or the same mistake as the plain assembler that it falls back on.
   No input makes the assembler or the decoder panic.
 
 **Where the proofs stop.** They can't show that the plain processor is the one that this page
 describes. It shares the table of opcodes in instruction.stet with the real one, and spells out the
 arithmetic in the same way. So these are only tested, with examples and on random input:
-- the opcodes, the numbers that instructions compute and the exact timing, against a second model
-  that shares no code with either (tests/model.tests);
+- the opcodes, the numbers that instructions compute, which fault a mark carries, which cause a
+  recovery is counted under and the exact timing, against a second model that shares no code with
+  either (tests/model.tests);
 - that `decode` refuses the right programs for the right reasons, and undoes `encode`;
 - that the plain assembler's syntax and messages are the intended ones.
 
