@@ -9,6 +9,12 @@ the ones that the owner may want to change.
   register aren't uses.
 - **Is delay "hidden" if the load later needs recovery?** Yes. Recovery pays for the load again, and
   that is charged to recovery, so the two figures can be set against each other.
+- **Is one load's delay "hidden" while the processor stalls for another?** Yes, so rule 5 speaks only
+  of waiting for that same load. Counting only cycles that ran instructions would give a smaller
+  figure. REVIEWS.md has an example.
+- **Should a check fail if the load's address came from an early load that's now stale?** It
+  doesn't. Each load in a chain needs its own check, and rule 1 is about the bytes that were loaded.
+- **Should a lone CR end a line of assembly?** It doesn't, so a comment runs on past one.
 - **What does a check do on a value that was computed from an early load?** It recovers, since the
   table only vouches for the loaded register. Check that register, or use `bmark` if only faults
   matter.
