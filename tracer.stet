@@ -178,6 +178,8 @@ fn Tracer.replay_from(edit self, entry: Size, edit core: Core, edit memory: [u8]
   proof {
     reshaped_is_like(shape, unshaped, core.cpu(core.progress), stop.plain.cpu, @survey)
     prove are_twins(running(core, memory), stop.plain, @survey)
+
+    // The replay stood for some steps of the plain machine. Without this, the search is long.
     unfold leads_to(before, stop.plain, @survey.program)
     keeps_pace_for(@plain_run(), before, (old self).replayed(), steps_between(before, stop.plain))
     twin_keeps_pace(@plain_run(), stop.plain, (old self).replayed(), running(core, memory))

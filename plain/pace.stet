@@ -102,7 +102,6 @@ pub proof fn twin_keeps_pace(run: Run, machine: Machine, replayed: Counts, twin:
   spec more = replayed.plus(machine.cpu.costs).minus(twin.cpu.costs)
   claim run.is_kept_by(twin, more)
 
-  likeness_is_mutual(twin.cpu, machine.cpu, run.survey)
   likeness_passes_on(
     twin.cpu,
     machine.cpu,

@@ -32,7 +32,6 @@ proof fn name_is_whole(word: [u8], op: Op) {
 proof fn mnemonics_differ(op: Op) {
   claim op_named_by(op.mnemonic) == op
 
-  prove every other: Op { other == op or other.mnemonic != op.mnemonic }
   prove Op.all[Int(op)] == op
 }
 
@@ -80,8 +79,6 @@ proof fn statement_splits(s: [u8], a: Int, b: Int, c: Int) {
 
   end = solid_end(s, b, c)
   trims_to(s, a, a, end, c)
-  space = min(next_of(s, a, ' '), end)
-  cuts_at(s, a, space, end, ' ')
   trailing_spaces(s, b, end, c)
 }
 

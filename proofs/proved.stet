@@ -72,6 +72,7 @@ proof fn watching_fits(table: Table, register: Register, span: Span) {
   differ_at(roomy.add(register, span), roomy, register)
   if table.used() >= table.capacity {
     if oldest_below(table, register_count) is some(oldest) {
+      // No two entries have the same age, so only one is evicted.
       prove every each: Register { table.is_oldest(each) == (each == oldest) }
       differ_at(roomy, table, oldest)
     }

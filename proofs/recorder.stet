@@ -17,7 +17,6 @@ proof fn records_mark(machine: Machine, survey: Survey, next: Instruction) {
   spec action = Action { kind: :copy_mark, dest: next.dest, left }
   claim records(action, 0, 0, machine, survey)
 
-  unfold records(action, 0, 0, machine, survey)
   unfold machine.step(survey.program)
 }
 

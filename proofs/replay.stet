@@ -209,7 +209,6 @@ proof fn reaches_point(traces: Traces, at: Int, plain: Machine, base: Counts, st
   if kind.has_guard() or kind == :link {
     shape = traces.shape_at(guard.point)
     like_has_same_shape(shape, plain.cpu, traces.history.place(at).machine.cpu, traces.survey())
-    shape_is_well_formed(shape, plain.cpu, traces.survey())
   }
 }
 
