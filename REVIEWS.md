@@ -18,7 +18,9 @@ No wrong answer was found in the package.
 - The demo hung if an edit left one of its loops endless, as with `add r1, r1, 0`.
 - The eviction claim also allowed evicting the newest entry. The code was right.
 
-**For the owner.** These are left as they are, since SPEC.md doesn't settle them.
+**For the owner.** These were left as they are, since SPEC.md doesn't settle them. The owner has
+since ruled that all five stay, and NOTES.md has them as rules. On the first, the example takes 205
+cycles with each load just before its use, so its 101 hidden cycles were really saved.
 1. *Hidden delay can overstate the gain.* With a `load_delay` of 100, `lde8 r1` and `lde8 r2`, then
    a read of each, take 104 cycles and report 101 as hidden. Ordinary loads take the same 104. The
    stall for r1 counts as hiding r2's delay. The alternative is to leave stalls out.
