@@ -12,6 +12,8 @@ import ./instruction { Register, is_program, register_count }
 import ./pipeline
 import ./plain/counts { counts_of }
 import ./plain/machine { Machine }
+import ./profile
+import ./profiler { profile_run }
 import ./program { Program }
 import ./registers
 import ./tracer { run_traced }
@@ -21,7 +23,9 @@ pub type Capacity = alias_table.Capacity
 pub type Costs = pipeline.Costs
 pub type Ending = core.Ending
 pub type Fault = registers.Fault
+pub type LoadRow = profile.LoadRow
 pub type Options = core.Options
+pub type Profile = profile.Profile
 pub type Recoveries = pipeline.Recoveries
 pub type Trap = core.Trap
 pub type Value = registers.Value
@@ -61,7 +65,27 @@ pub fn run(
   program = Program(code)
   var processor = Core(arguments, options)
   (ending, costs) = run_traced(edit processor, program, edit memory, max_steps else Int.max_value())
+  outcome_of(processor, ending, costs)
+}
 
+// Does what `run` does, more slowly, and also says which instructions the costs came from.
+pub fn run_profiled(
+  code: [u8],
+  edit memory: [u8],
+  arguments: [u64] = [],
+  options: Options = Options {},
+  max_steps: Size? = none,
+) -> (Outcome, Profile) fails BadProgram {
+  require arguments.size < register_count
+
+  program = Program(code)
+  var processor = Core(arguments, options)
+  steps = max_steps else Int.max_value()
+  (ending, found) = profile_run(edit processor, program, edit memory, options, steps)
+  (outcome_of(processor, ending, processor.costs()), found)
+}
+
+inline fn outcome_of(processor: Core, ending: Ending, costs: Costs) -> Outcome {
   var values = [Value.number(0); register_count]
   for index in 0..register_count { values[index] = processor.registers.value(u8(index)) }
 
