@@ -20,6 +20,7 @@ import ./tracer { run_traced }
 
 pub type BadProgram = instruction.BadProgram
 pub type Capacity = alias_table.Capacity
+pub type CheckRow = profile.CheckRow
 pub type Costs = pipeline.Costs
 pub type Ending = core.Ending
 pub type Fault = registers.Fault

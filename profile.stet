@@ -3,7 +3,8 @@
 must only panic explicitly
 
 pub data Profile {
-  loads: List<LoadRow> = [],  // Each load that ran, in order of index.
+  loads: List<LoadRow> = [],    // Each load that ran, in order of index.
+  checks: List<CheckRow> = [],  // Each chk, chk.clr and bmark that ran, in order of index.
 }
 
 pub data LoadRow {
@@ -17,3 +18,5 @@ pub data LoadRow {
   unread: Int = 0,  // It succeeded, but nothing read its value.
   hidden_cycles: Int = 0,
 }
+
+pub data CheckRow { at: Size, passed: Int = 0, jumped: Int = 0 }

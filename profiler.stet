@@ -6,12 +6,16 @@ must only panic explicitly
 import ./core { Core, Ending, Options }
 import ./counting { minus, plus }
 import ./instruction { Instruction, Register, register_count }
-import ./profile { LoadRow, Profile }
+import ./pipeline { Cause }
+import ./profile { CheckRow, LoadRow, Profile }
 import ./program { Program }
 
 type Profiler {
   options: Options,
-  loads: List<LoadRow>,  // A row for every instruction, of which only the loads' are used.
+
+  // Each has a row for every instruction, so that finding one takes no search.
+  loads: List<LoadRow>,
+  checks: List<CheckRow>,
 
   // For each register, the latest load into it.
   loaded_by: [Size; register_count] = [0; register_count],
@@ -39,7 +43,7 @@ fn Profiler.new(program: Program, options: Options) -> Profiler {
     LoadRow { at, is_early: program.instruction(at).op.is_early_load() }
   })
 
-  Profiler { options, loads }
+  Profiler { options, loads, checks: List.filled_by(program.size, at => CheckRow { at }) }
 }
 
 fn Profiler.step(edit self, edit core: Core, program: Program, edit memory: [u8]) -> Ending {
@@ -47,6 +51,7 @@ fn Profiler.step(edit self, edit core: Core, program: Program, edit memory: [u8]
   if at >= program.size { return core.run_for(program, edit memory, 1) }
   next = program.instruction(at)
   @note_issue(core, next)
+  if next.op.form == :check { @note_check(core, at, next) }
   ending = core.run_for(program, edit memory, 1)
   if next.op.form == :load { @note_load(core, at, next) }
   ending
@@ -72,6 +77,28 @@ fn Profiler.note_read(edit self, core: Core, register: Register) {
   load.hidden_cycles = plus(load.hidden_cycles, @options.load_delay - wait(core, register))
 }
 
+// Counts a check that's about to run.
+fn Profiler.note_check(edit self, core: Core, at: Size, next: Instruction) {
+  edit check = @checks[at]
+  if cause_to_jump(core, next) is none {
+    check.passed = plus(check.passed, 1)
+  } else {
+    check.jumped = plus(check.jumped, 1)
+  }
+}
+
+// Returns none if the check will pass. Where it goes doesn't say, as it may jump to the next line.
+fn cause_to_jump(core: Core, check: Instruction) -> Cause? {
+  if core.registers.is_marked(check.left) { return :marked }
+  if check.op == :if_marked { return none }
+  match core.aliases.status(check.left) {
+    :overwritten => :overwritten
+    :evicted => :evicted
+    :unwatched => :unwatched
+    :watched => none
+  }
+}
+
 // Counts a load that has just run. An early load's value counts as unread until something reads it,
 // so there's nothing to do when its register is written again or the run ends.
 fn Profiler.note_load(edit self, core: Core, at: Size, next: Instruction) {
@@ -91,4 +118,9 @@ fn wait(core: Core, register: Register) -> Int {
   max(core.registers.arrival(register) - core.progress.cycles, 0)
 }
 
-fn Profiler.profile(self) -> Profile { Profile { loads: @loads.filter(load => load.runs > 0) } }
+fn Profiler.profile(self) -> Profile {
+  Profile {
+    loads: @loads.filter(load => load.runs > 0),
+    checks: @checks.filter(check => check.passed > 0 or check.jumped > 0),
+  }
+}

@@ -1,7 +1,7 @@
 // Profiles of small programs, whose rows were worked out by hand.
 
 import ../assembler { assemble }
-import ../earlyload { BadProgram, LoadRow, Options, Outcome, Profile, run, run_profiled }
+import ../earlyload { BadProgram, CheckRow, LoadRow, Options, Outcome, Profile, run, run_profiled }
 
 // Profiles a program on 32 zero bytes, and checks that an ordinary run ends the same way. A slash
 // separates its lines.
@@ -34,6 +34,8 @@ test "a load that's overwritten, and loaded again by its recovery" {
     LoadRow { ..early(0), stall_cycles: 3, hidden_cycles: 1 },
     LoadRow { ..ordinary(5), stall_cycles: 3 },
   ]
+
+  expect profile.checks == [CheckRow { at: 2, jumped: 1 }]
 }
 
 test "a run of no steps has no rows" {
@@ -63,6 +65,8 @@ test "a load fails on a marked address too, and the mark still names the first l
     LoadRow { ..early(1), failed: 1 },
     LoadRow { ..early(2), failed: 1 },
   ]
+
+  expect profile.checks == [CheckRow { at: 5, jumped: 1 }]
 }
 
 test "a stall goes to the load that arrives last, and a value that's replaced or left is unread" {
@@ -91,6 +95,20 @@ test "a value is read once by an instruction that names it twice, replaces it or
 test "a value stays unread if a load into its register traps" {
   (_, profile) = profile_of("lde8 r1, [0x1000] / ld8 r1, [0]")
   expect profile.loads == [LoadRow { ..early(0), unread: 1 }, ordinary(1)]
+}
+
+test "each kind of check is counted, even if it jumps to the next line for free" {
+  source = """
+    lde8 r1, [0x1000] / chk r1, a / a: chk.clr r1, b / b: bmark r1, c / c: chk.clr r1, d
+    d: halt / chk r1, d
+    """
+
+  expect profile_of(source, [], Options { recovery_penalty: 0 }).1.checks == [
+    CheckRow { at: 1, passed: 1 },
+    CheckRow { at: 2, passed: 1 },
+    CheckRow { at: 3, passed: 1 },
+    CheckRow { at: 4, jumped: 1 },
+  ]
 }
 
 test "a run that falls off the end has a profile" {
