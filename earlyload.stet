@@ -19,7 +19,9 @@ import ./registers
 import ./tracer { run_traced }
 
 pub type BadProgram = instruction.BadProgram
+pub type Blame = profile.Blame
 pub type Capacity = alias_table.Capacity
+pub type Cause = pipeline.Cause
 pub type CheckRow = profile.CheckRow
 pub type Costs = pipeline.Costs
 pub type Ending = core.Ending
@@ -28,6 +30,7 @@ pub type LoadRow = profile.LoadRow
 pub type Options = core.Options
 pub type Profile = profile.Profile
 pub type Recoveries = pipeline.Recoveries
+pub type RecoveryRow = profile.RecoveryRow
 pub type Trap = core.Trap
 pub type Value = registers.Value
 

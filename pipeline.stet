@@ -34,6 +34,7 @@ pub data Costs {
   recoveries: Recoveries = Recoveries {},
 }
 
+// A profile breaks ties in this order.
 pub type Cause = marked | overwritten | evicted | unwatched
 
 // The part of the processor that every instruction changes.

@@ -1,7 +1,9 @@
 // Profiles of small programs, whose rows were worked out by hand.
 
 import ../assembler { assemble }
-import ../earlyload { BadProgram, CheckRow, LoadRow, Options, Outcome, Profile, run, run_profiled }
+import ../earlyload {
+  BadProgram, Blame, CheckRow, LoadRow, Options, Outcome, Profile, RecoveryRow, run, run_profiled,
+}
 
 // Profiles a program on 32 zero bytes, and checks that an ordinary run ends the same way. A slash
 // separates its lines.
@@ -22,6 +24,19 @@ fn profile_of(
 fn early(at: Size) -> LoadRow { LoadRow { at, is_early: true, runs: 1 } }
 fn ordinary(at: Size) -> LoadRow { LoadRow { at, is_early: false, runs: 1 } }
 
+fn marked(check: Size, load: Int) -> Blame { Blame { check, cause: :marked, load } }
+fn unwatched(check: Size) -> Blame { Blame { check, cause: :unwatched } }
+
+fn overwritten(check: Size, load: Int, culprit: Int) -> Blame {
+  Blame { check, cause: :overwritten, load, culprit }
+}
+
+fn evicted(check: Size, load: Int, culprit: Int) -> Blame {
+  Blame { check, cause: :evicted, load, culprit }
+}
+
+fn once(blame: Blame, cycles: Int) -> RecoveryRow { RecoveryRow { blame, count: 1, cycles } }
+
 const reload = """
   lde8 r3, [r1] / st8 [r2], r0 / chk r3, f / b: add r4, r3, 1 / halt
   f: ld8 r3, [r1] / resume b
@@ -31,11 +46,12 @@ test "a load that's overwritten, and loaded again by its recovery" {
   (outcome, profile) = profile_of(reload, [0x1000, 0x1000])
   expect outcome.ending == :halted and outcome.costs.cycles == 23
   expect profile.loads == [
-    LoadRow { ..early(0), stall_cycles: 3, hidden_cycles: 1 },
+    LoadRow { ..early(0), stall_cycles: 3, hidden_cycles: 1, recovery_cycles: 12 },
     LoadRow { ..ordinary(5), stall_cycles: 3 },
   ]
 
   expect profile.checks == [CheckRow { at: 2, jumped: 1 }]
+  expect profile.recoveries == [once(overwritten(check: 2, load: 0, culprit: 1), 12)]
 }
 
 test "a run of no steps has no rows" {
@@ -47,10 +63,19 @@ test "a load is unread if the run stops before its check" {
   expect profile == Profile { loads: [LoadRow { ..early(0), unread: 1 }] }
 }
 
+test "a run that stops just after a jump has paid its penalty" {
+  expect profile_of(reload, [0x1000, 0x1000], max_steps: 3).1 == Profile {
+    loads: [LoadRow { ..early(0), stall_cycles: 3, hidden_cycles: 1, recovery_cycles: 10 }],
+    checks: [CheckRow { at: 2, jumped: 1 }],
+    recoveries: [once(overwritten(check: 2, load: 0, culprit: 1), 10)],
+  }
+}
+
 test "a load that traps has run" {
   (outcome, profile) = profile_of(reload, [0, 0x1000])
   expect outcome.ending == :trapped(:bad_load(0)) and outcome.at == 5
-  expect profile.loads == [LoadRow { ..early(0), failed: 1 }, ordinary(5)]
+  expect profile.loads == [LoadRow { ..early(0), failed: 1, recovery_cycles: 11 }, ordinary(5)]
+  expect profile.recoveries == [once(marked(check: 2, load: 0), 11)]
 }
 
 test "a load fails on a marked address too, and the mark still names the first load" {
@@ -61,12 +86,13 @@ test "a load fails on a marked address too, and the mark still names the first l
 
   expect outcome.ending == :halted and outcome.costs.cycles == 18
   expect profile.loads == [
-    LoadRow { ..early(0), failed: 1 },
+    LoadRow { ..early(0), failed: 1, recovery_cycles: 12 },
     LoadRow { ..early(1), failed: 1 },
     LoadRow { ..early(2), failed: 1 },
   ]
 
   expect profile.checks == [CheckRow { at: 5, jumped: 1 }]
+  expect profile.recoveries == [once(marked(check: 5, load: 0), 12)]
 }
 
 test "a stall goes to the load that arrives last, and a value that's replaced or left is unread" {
@@ -108,6 +134,102 @@ test "each kind of check is counted, even if it jumps to the next line for free"
     CheckRow { at: 2, passed: 1 },
     CheckRow { at: 3, passed: 1 },
     CheckRow { at: 4, jumped: 1 },
+  ]
+}
+
+test "whatever removed an entry stays the culprit" {
+  source = """
+    lde8 r1, [0x1000] / lde8 r2, [0x1008] / st1 [0x100f], r0 / st8 [0x1004], r0
+    chk r2, f / b: chk r1, g / c: halt / f: resume b / g: nop / resume c
+    """
+
+  (outcome, profile) = profile_of(source, [], Options { table_entries: 1 })
+  expect outcome.ending == :halted and outcome.costs.cycles == 32
+  expect profile.loads == [
+    LoadRow { ..early(0), hidden_cycles: 4, recovery_cycles: 12 },
+    LoadRow { ..early(1), stall_cycles: 2, hidden_cycles: 2, recovery_cycles: 11 },
+  ]
+
+  expect profile.recoveries == [
+    once(evicted(check: 5, load: 0, culprit: 1), 12),
+    once(overwritten(check: 4, load: 1, culprit: 2), 11),
+  ]
+}
+
+test "a check that jumps during a recovery takes over from its penalty on" {
+  (outcome, profile) = profile_of("""
+    lde8 r1, [0x1000] / lde8 r2, [0x1008] / chk.clr r1, f / st8 [0x1008], r0 / chk r1, f
+    b: halt / f: nop / chk r2, g / g: nop / resume b
+    """)
+
+  expect outcome.ending == :halted and outcome.costs.cycles == 33
+  expect profile == Profile {
+    loads: [
+      LoadRow { ..early(0), stall_cycles: 3, hidden_cycles: 1 },
+      LoadRow { ..early(1), hidden_cycles: 4, recovery_cycles: 12 },
+    ],
+    checks: [
+      CheckRow { at: 2, passed: 1 },
+      CheckRow { at: 4, jumped: 1 },
+      CheckRow { at: 7, jumped: 1 },
+    ],
+    recoveries: [
+      once(unwatched(check: 4), 12),
+      once(overwritten(check: 7, load: 1, culprit: 3), 12),
+    ],
+  }
+}
+
+test "two loads that share a register and a check are told apart in a long run" {
+  source = """
+    t: and r2, r1, 1 / beq r2, r0, e / lde8 r3, [0x1000] / jmp s / e: lde8 r3, [0x1008]
+    s: st8 [0x1000], r0 / st8 [0x1008], r0 / chk r3, f / b: sub r1, r1, 1 / bne r1, r0, t / halt
+    f: resume b
+    """
+
+  (outcome, profile) = profile_of(source, [200_001])
+  expect outcome.ending == :halted and outcome.costs.cycles == 4_200_022
+  expect profile.loads == [
+    LoadRow {
+      ..early(2),
+      runs: 100_001,
+      stall_cycles: 100_001,
+      hidden_cycles: 300_003,
+      recovery_cycles: 1_100_011,
+    },
+    LoadRow {
+      ..early(4),
+      runs: 100_000,
+      stall_cycles: 200_000,
+      hidden_cycles: 200_000,
+      recovery_cycles: 1_100_000,
+    },
+  ]
+
+  expect profile.checks == [CheckRow { at: 7, jumped: 200_001 }]
+  expect profile.recoveries == [
+    RecoveryRow { blame: overwritten(7, load: 2, culprit: 5), count: 100_001, cycles: 1_100_011 },
+    RecoveryRow { blame: overwritten(7, load: 4, culprit: 6), count: 100_000, cycles: 1_100_000 },
+  ]
+}
+
+test "one check's ties go by cause, load and culprit, whichever happened first" {
+  // r1 counts down from 6, and chooses which loads and stores come before the check at 15.
+  source = """
+    t: add r2, r0, 6 / beq r1, r2, c / add r2, r0, 2 / blt r2, r1, late
+    sub r2, r1, 2 / lde8 r3, [r2+0x1000] / jmp s
+    late: lde8 r3, [0x1000] / add r2, r0, 4 / blt r1, r2, first / beq r1, r2, s / lde8 r4, [0x1008]
+    first: st8 [0x1000], r0 / s: st8 [0x1000], r0 / nop
+    c: chk r3, f / b: sub r1, r1, 1 / bne r1, r0, t / halt / f: resume b
+    """
+
+  expect profile_of(source, [6], Options { table_entries: 1 }).1.recoveries == [
+    once(marked(check: 15, load: 5), 11),
+    once(overwritten(check: 15, load: 5, culprit: 13), 11),
+    once(overwritten(check: 15, load: 7, culprit: 12), 11),
+    once(overwritten(check: 15, load: 7, culprit: 13), 11),
+    once(evicted(check: 15, load: 7, culprit: 11), 11),
+    once(unwatched(check: 15), 11),
   ]
 }
 
