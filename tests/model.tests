@@ -1,15 +1,30 @@
 // A slow, plain processor, which shares only the types of its answer with the real one. It reads
 // the program's raw bytes, keeps its table as a list of addresses, and ticks one cycle at a time.
 
-import ../earlyload { Costs, Ending, Fault, Options, Outcome, Value }
+import ../earlyload {
+  Blame, Cause, CheckRow, Costs, Ending, Fault, LoadRow, Options, Outcome, Profile, RecoveryRow,
+  Value,
+}
 
 data Entry { register: Int, addresses: List<u64> }
-type Loss = overwritten | evicted
+data Loss { cause: Cause, culprit: Int }
+
+// Something that a profile counts. An Int is the index of a load or a check.
+type Event =
+  | ran(Int)
+  | failed(Int)
+  | went_unread(Int)
+  | stall_cycle(Int)
+  | hidden_cycle(Int)
+  | passed(Int)
+  | jumped(Blame)
+  | recovery_cycle(Blame)
 
 data Slot {
   value: Value = :number(0),
   cycles_to_wait: Int = 0,
   is_unread_early_load: Bool = false,
+  load: Int? = none,
   loss: Loss? = none,
 }
 
@@ -19,8 +34,9 @@ data Model {
   slots: List<Slot> = List.filled(32, Slot {}),
   entries: List<Entry> = [],  // The oldest is first.
   at: Int = 0,
-  is_recovering: Bool = false,
+  recovery: Blame? = none,
   costs: Costs = Costs {},
+  events: Map<Event, Int> = Map(),
 }
 
 pub fn run_model(
@@ -30,6 +46,16 @@ pub fn run_model(
   options: Options,
   max_steps: Int,
 ) -> Outcome {
+  profile_model(code, edit memory, arguments, options, max_steps).0
+}
+
+pub fn profile_model(
+  code: [u8],
+  edit memory: [u8],
+  arguments: [u64],
+  options: Options,
+  max_steps: Int,
+) -> (Outcome, Profile) {
   var model = Model { options }
   for offset, byte in memory { model.memory[options.memory_base +% u64(offset)] = byte }
   for index, argument in arguments { model.slots[index + 1].value = :number(argument) }
@@ -39,8 +65,66 @@ pub fn run_model(
 
   memory.copy_from(model.memory.values())
   var registers = [Value.number(0); 32]
-  for index, slot in model.slots { registers[index] = slot.value }
-  Outcome { ending: ending else :out_of_steps, at: model.at, registers, costs: model.costs }
+  for index in 0..32 {
+    registers[index] = model.slots[index].value
+    model.discard(index)
+  }
+
+  outcome = Outcome {
+    ending: ending else :out_of_steps,
+    at: model.at,
+    registers,
+    costs: model.costs,
+  }
+
+  (outcome, model.profile(code))
+}
+
+fn Model.times(self, event: Event) -> Int { @events.get(event) else 0 }
+
+fn Model.profile(self, code: [u8]) -> Profile {
+  var profile = Profile {}
+  for event, count in @events {
+    if event is :jumped(blame) {
+      profile.recoveries.push(RecoveryRow { blame, count, cycles: @times(:recovery_cycle(blame)) })
+    }
+  }
+
+  profile.recoveries.sort_with(comes_first)
+  for at in 0..code.size / 8 {
+    if not @events.has(:ran(at)) { continue }
+    load = LoadRow {
+      at,
+      is_early: code[at * 8] is 0x28..=0x2b,
+      runs: @times(:ran(at)),
+      stall_cycles: @times(:stall_cycle(at)),
+      failed: @times(:failed(at)),
+      unread: @times(:went_unread(at)),
+      hidden_cycles: @times(:hidden_cycle(at)),
+      recovery_cycles: profile.recoveries
+        .filter(row => row.blame.load == at)
+        .sum(row => row.cycles),
+    }
+
+    jumped = profile.recoveries.filter(row => row.blame.check == at).sum(row => row.count)
+    check = CheckRow { at, passed: @times(:passed(at)), jumped }
+    if code[at * 8] is 0x20..=0x2b { profile.loads.push(load) }
+    if code[at * 8] is 0x50..=0x52 { profile.checks.push(check) }
+  }
+
+  profile
+}
+
+fn comes_first(row: RecoveryRow, other: RecoveryRow) -> Bool {
+  (a, b) = (row.blame, other.blame)
+  if row.cycles != other.cycles { return row.cycles > other.cycles }
+  if a.check != b.check { return a.check < b.check }
+  for cause in [Cause.marked, :overwritten, :evicted, :unwatched] {
+    if (a.cause == cause) != (b.cause == cause) { return a.cause == cause }
+  }
+
+  (first, second) = if a.load != b.load { (a.load, b.load) } else { (a.culprit, b.culprit) }
+  first is some(low) and second is some(high) and low < high
 }
 
 fn Model.step(edit self, code: [u8]) -> Ending? {
@@ -48,12 +132,17 @@ fn Model.step(edit self, code: [u8]) -> Ending? {
   (opcode, dest, left, right) = (bytes[0], bytes[1], bytes[2], bytes[3])
   constant = i32.wrap(bytes.load_le32(4))
   @issue([left, right])
+  @events.increment(:ran(@at))
 
   mark = mark_of(@slots[left].value) else mark_of(@slots[right].value)
   (a, b) = (number_of(@slots[left].value), number_of(@slots[right].value))
   sum = u64.wrap(i128(b) + constant)
   addresses = List.filled_by(1 << (opcode % 4), index => sum +% u64(index))
   is_mapped = addresses.all(address => @memory.has(address))
+
+  if opcode is 0x28..=0x2b and (mark is not none or not is_mapped) {
+    @events.increment(:failed(@at))
+  }
 
   var next = @at + 1
   match opcode {
@@ -74,7 +163,7 @@ fn Model.step(edit self, code: [u8]) -> Ending? {
     0x42 => if a != b { next = constant }
     0x43 => if signed(a) < signed(b) { next = constant }
     0x44 => if a < b { next = constant }
-    0x53 => (next, @is_recovering) = (constant, false)
+    0x53 => (next, @recovery) = (constant, none)
     else => panic("the model doesn't know this opcode")
   }
 
@@ -108,7 +197,11 @@ fn calculate(opcode: u8, a: u64, b: u64) -> u64 {
 
 fn Model.tick(edit self) {
   @costs.cycles += 1
-  if @is_recovering { @costs.recovery_cycles += 1 }
+  if @recovery is some(blame) {
+    @costs.recovery_cycles += 1
+    @events.increment(:recovery_cycle(blame))
+  }
+
   for edit slot in @slots {
     if slot.cycles_to_wait > 0 { slot.cycles_to_wait -= 1 }
   }
@@ -118,13 +211,17 @@ fn Model.issue(edit self, operands: [u8]) {
   for operand in operands {
     edit slot = @slots[operand]
     if slot.is_unread_early_load {
-      @costs.hidden_cycles += @options.load_delay - slot.cycles_to_wait
+      hidden = @options.load_delay - slot.cycles_to_wait
+      @costs.hidden_cycles += hidden
+      @events.get_or_insert(:hidden_cycle(slot.loaded_by()), 0) += hidden
     }
 
     slot.is_unread_early_load = false
   }
 
   while operands.any(operand => @slots[operand].cycles_to_wait > 0) {
+    last = operands.max_by(operand => @slots[operand].cycles_to_wait) else panic("there are two")
+    @events.increment(:stall_cycle(@slots[last].loaded_by()))
     @costs.stall_cycles += 1
     @tick()
   }
@@ -133,7 +230,16 @@ fn Model.issue(edit self, operands: [u8]) {
   @tick()
 }
 
+fn Slot.loaded_by(self) -> Int { @load else panic("only a load's value has a delay") }
+
+// A register's value can no longer be read.
+fn Model.discard(edit self, register: Int) {
+  slot = @slots[register]
+  if slot.is_unread_early_load { @events.increment(:went_unread(slot.loaded_by())) }
+}
+
 fn Model.write(edit self, register: Int, value: Value) {
+  @discard(register)
   @slots[register] = Slot { value }
   @entries.retain(entry => entry.register != register)
 }
@@ -146,6 +252,7 @@ fn Model.load(edit self, register: Int, addresses: [u64]) {
 
   @write(register, :number(number))
   @slots[register].cycles_to_wait = @options.load_delay
+  @slots[register].load = @at
 }
 
 fn Model.load_early(edit self, register: Int, addresses: [u64]) {
@@ -154,7 +261,7 @@ fn Model.load_early(edit self, register: Int, addresses: [u64]) {
   @entries.push(Entry { register, addresses })
   if @entries.size > @options.table_entries {
     oldest = @entries.remove(0)
-    @slots[oldest.register].loss = :evicted
+    @slots[oldest.register].loss = Loss { cause: :evicted, culprit: @at }
   }
 }
 
@@ -162,7 +269,9 @@ fn Model.store(edit self, number: u64, addresses: [u64]) {
   for index, address in addresses {
     @memory[address] = number.le_bytes()[index]
     for entry in @entries {
-      if entry.addresses.has(address) { @slots[entry.register].loss = :overwritten }
+      if entry.addresses.has(address) {
+        @slots[entry.register].loss = Loss { cause: :overwritten, culprit: @at }
+      }
     }
 
     @entries.retain(entry => not entry.addresses.has(address))
@@ -171,21 +280,25 @@ fn Model.store(edit self, number: u64, addresses: [u64]) {
 
 fn Model.passes(edit self, opcode: u8, register: Int) -> Bool {
   slot = @slots[register]
-  if slot.value is :marked(_) {
+  var blame = Blame { check: @at, cause: :unwatched }
+  if slot.value is :marked(fault) {
     @costs.recoveries.marked += 1
+    blame = Blame { check: @at, cause: :marked, load: fault.at }
   } else if opcode == 0x52 or @entries.any(entry => entry.register == register) {
     if opcode == 0x51 { @entries.retain(entry => entry.register != register) }
     @costs.passed_checks += 1
+    @events.increment(:passed(@at))
     return true
-  } else if slot.loss == :overwritten {
-    @costs.recoveries.overwritten += 1
-  } else if slot.loss == :evicted {
-    @costs.recoveries.evicted += 1
+  } else if slot.loss is some(loss) {
+    if loss.cause == :overwritten { @costs.recoveries.overwritten += 1 }
+    if loss.cause == :evicted { @costs.recoveries.evicted += 1 }
+    blame = Blame { check: @at, cause: loss.cause, load: slot.load, culprit: loss.culprit }
   } else {
     @costs.recoveries.unwatched += 1
   }
 
-  @is_recovering = true
+  @events.increment(:jumped(blame))
+  @recovery = blame
   for _ in 0..@options.recovery_penalty {
     @costs.penalty_cycles += 1
     @tick()

@@ -2,11 +2,11 @@
 
 import random { Rng }
 import ../core { Core }
-import ../earlyload { Capacity, Costs, Options, run }
+import ../earlyload { Capacity, Costs, Options, run, run_profiled }
 import ../instruction { Instruction, Op, Register, encode }
 import ../liveness { Survey }
 import ../program { Program }
-import ./model { run_model }
+import ./model { profile_model, run_model }
 
 // r1 starts as a pointer to memory. There are few others, so that instructions often share them.
 const pointer: Register = 1
@@ -86,10 +86,11 @@ fn crowded_code(edit rng: Rng) -> List<u8> {
 fn expect_agreement(edit rng: Rng, code: [u8], options: Options) -> Costs {
   arguments = [options.memory_base, rng.next(), rng.next()]
   var memory = rng.bytes(far_area + area_size)
-  var model_memory = copy memory
-  expected = run_model(code, edit model_memory, arguments, options, 150)
+  var model_memory = copy memory, profiled_memory = copy memory
+  (expected, profile) = profile_model(code, edit model_memory, arguments, options, 150)
   expect run(code, edit memory, arguments, options, max_steps: 150) == expected
-  expect memory == model_memory
+  expect run_profiled(code, edit profiled_memory, arguments, options, 150) == (expected, profile)
+  expect memory == model_memory and profiled_memory == model_memory
   expected.costs
 }
 

@@ -4,11 +4,11 @@ import random { Rng }
 import ../assembler { assemble }
 import ../bench/kernels { Kernel, Recipe, Style }
 import ../core { Core }
-import ../earlyload { Options, Outcome, Value, run }
+import ../earlyload { Options, Outcome, Value, run, run_profiled }
 import ../instruction { Instruction, Op, Register, encode }
 import ../program { Program }
 import ../tracer { Policy, run_traced }
-import ./model { run_model }
+import ./model { profile_model, run_model }
 
 const never_trace = Policy { warm_up: 1 << 50 }
 const eager = Policy { warm_up: 0, warm_up_passes: 0, price: 0, cached_size: 0 }
@@ -194,12 +194,34 @@ test "a long run's checks recover for every cause, as the plain model's do" {
   set_time_limit(120s)
   (code, arguments, max_steps) = (assemble(checked_loop()), [u64(0x1000)], 70_000)
   var memory = List.filled_by(128, offset => u8(offset))
-  var model_memory = copy memory
-  expected = run_model(code, edit model_memory, arguments, Options {}, max_steps)
+  var model_memory = copy memory, profiled_memory = copy memory
+  (expected, profile) = profile_model(code, edit model_memory, arguments, Options {}, max_steps)
   expect run(code, edit memory, arguments, max_steps: max_steps) == expected
-  expect memory == model_memory
+  expect run_profiled(code, edit profiled_memory, arguments, max_steps: max_steps)
+    == (expected, profile)
+  expect memory == model_memory and profiled_memory == model_memory
 
   causes = expected.costs.recoveries
   expect expected.ending == :out_of_steps and max_steps > Policy {}.warm_up + 15_000
   expect [causes.marked, causes.overwritten, causes.evicted, causes.unwatched].all(n => n > 100)
+}
+
+test "a profiled random loop has a traced run's outcome, and the model's profile" (seed: u64) {
+  var rng = random.new(seed)
+  case = random_loop(edit rng)
+  var memory = copy case.memory
+  arguments = [case.options.memory_base]
+  (outcome, _) = run_profiled(case.code, edit memory, arguments, case.options, case.max_steps)
+  expect (outcome, memory) == case.run_with(eager)
+
+  // The model ticks through every cycle, so it gets short delays.
+  options = Options {
+    ..case.options,
+    load_delay: u16(rng.below(9)),
+    recovery_penalty: u16(rng.below(3)),
+  }
+
+  var model_memory = copy memory
+  expect run_profiled(case.code, edit memory, arguments, options, case.max_steps)
+    == profile_model(case.code, edit model_memory, arguments, options, case.max_steps)
 }
