@@ -2,6 +2,7 @@
 
 must only panic explicitly
 
+import unicode { Align }
 import ./pipeline { Cause }
 
 pub data Profile {
@@ -38,3 +39,47 @@ pub data Blame { check: Size, cause: Cause, load: Int? = none, culprit: Int? = n
 
 // All the jumps that had the same blame, and the recovery cycles that followed them.
 pub data RecoveryRow { blame: Blame, count: Int = 0, cycles: Int = 0 }
+
+Profile is Shown {
+  fn text(self) -> Text {
+    [
+      titled_table(
+        "Loads",
+        "at kind runs stall failed unread hidden recovery",
+        @loads.map(row => row.cells()),
+      ),
+      titled_table("Checks", "at passed jumped", @checks.map(row => row.cells())),
+      titled_table(
+        "Recoveries",
+        "check cause load culprit count cycles",
+        @recoveries.map(row => row.cells()),
+      ),
+    ].join("\n\n")
+  }
+}
+
+fn titled_table(title: Str, headings: Str, rows: [List<Text>]) -> Text {
+  if rows.is_empty() { return "{title}: none" }
+  header = headings.words().map(word => "{word}")
+  lines = unicode.format_table([header] + rows, List.filled(header.size, Align.right))
+  "{title}\n{lines.trim_end()}"
+}
+
+fn LoadRow.cells(self) -> List<Text> {
+  kind = if @is_early { "early" } else { "ordinary" }
+  early_only = [@failed, @unread, @hidden_cycles, @recovery_cycles]
+  [cell(@at), kind, cell(@runs), cell(@stall_cycles)]
+    + early_only.map(figure => cell(if @is_early { figure } else { none }))
+}
+
+fn CheckRow.cells(self) -> List<Text> { [cell(@at), cell(@passed), cell(@jumped)] }
+
+fn RecoveryRow.cells(self) -> List<Text> {
+  Blame { check, cause, load, culprit } = @blame
+  [cell(check), cause.name, cell(load), cell(culprit), cell(@count), cell(@cycles)]
+}
+
+// A dash stands for a figure that doesn't apply.
+fn cell(figure: Int?) -> Text {
+  if figure is some(number) { "{number}" } else { "-" }
+}

@@ -245,3 +245,41 @@ test "flawed bytes are refused before anything runs" {
   expect run_profiled(code, edit memory) fails BadProgram { at: 1, flaw: :unknown_opcode }
   expect memory == List.filled(8, u8(7))
 }
+
+test "a profile prints as three tables" {
+  profile = Profile {
+    loads: [
+      LoadRow {
+        ..early(2),
+        runs: Int.max_value(),
+        stall_cycles: 3,
+        failed: 4,
+        unread: 5,
+        hidden_cycles: 6,
+        recovery_cycles: 7,
+      },
+      LoadRow { ..ordinary(100), stall_cycles: 8 },
+    ],
+    checks: [CheckRow { at: 9, passed: 10, jumped: 11 }],
+    recoveries: [once(overwritten(9, 2, 3), 14), once(marked(9, 2), 13), once(unwatched(9), 12)],
+  }
+
+  expect "{profile}" == """
+    Loads
+     at      kind                 runs  stall  failed  unread  hidden  recovery
+      2     early  9223372036854775807      3       4       5       6         7
+    100  ordinary                    1      8       -       -       -         -
+
+    Checks
+    at  passed  jumped
+     9      10      11
+
+    Recoveries
+    check        cause  load  culprit  count  cycles
+        9  overwritten     2        3      1      14
+        9       marked     2        -      1      13
+        9    unwatched     -        -      1      12
+    """
+
+  expect "{Profile {}}" == "Loads: none\n\nChecks: none\n\nRecoveries: none"
+}
