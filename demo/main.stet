@@ -2,7 +2,7 @@
 // pointers refer to the word that it stores to.
 
 import ../assembler { assemble }
-import ../earlyload { Outcome, run }
+import ../earlyload { Outcome, Profile, run, run_profiled }
 
 const ordinary_source: Str = embed "ordinary.asm"
 const early_source: Str = embed "early.asm"
@@ -19,13 +19,25 @@ const total_register = 5
 const max_steps = 1_000_000
 
 fn run_loop(source: Str, pointers: [u64]) -> Outcome {
+  var memory = make_memory(pointers)
+  run(assemble(source), edit memory, make_arguments(pointers), max_steps: max_steps)
+}
+
+fn profile_loop(source: Str, pointers: [u64]) -> Profile {
+  var memory = make_memory(pointers)
+  run_profiled(assemble(source), edit memory, make_arguments(pointers), max_steps: max_steps).1
+}
+
+fn make_memory(pointers: [u64]) -> List<u8> {
   var memory = List<u8>()
   memory.put_le64(0)
   memory.put_le64(7)
   for pointer in pointers { memory.put_le64(pointer) }
+  memory
+}
 
-  end = first_pointer + u64(8 * pointers.size)
-  run(assemble(source), edit memory, [first_pointer, end, stored_word, seed], max_steps: max_steps)
+fn make_arguments(pointers: [u64]) -> [u64; 4] {
+  [first_pointer, first_pointer + u64(8 * pointers.size), stored_word, seed]
 }
 
 // Makes 1,000 pointers, a tenth of which are null.
@@ -58,4 +70,7 @@ fn main() {
     is_same = early.registers[total_register] == ordinary.registers[total_register]
     Console.print("{"{percent}%".pad_start(9)}{columns}  {is_same}")
   }
+
+  Console.print("\nThe profile of early.asm, with 15% aliased\n")
+  Console.print("{profile_loop(early_source, make_pointers(15))}")
 }

@@ -33,11 +33,13 @@ test "the cycles saved are the hidden delay, less the extra instructions and the
   expect ordinary.cycles - early.cycles == early.hidden_cycles - overhead
 }
 
-test "the demo prints a row for each mix of pointers" {
+test "the demo prints a row for each mix of pointers, and then a profile" {
   var stdout = FakeStdout.new()
   code = with Console = edit stdout, Log = FakeLog.new() { main() }
   printed = stdout.out.utf8_lossy()
   expect code == 0 and printed.count("true\n") == 6
+  expect printed.ends_with("\n{profile_loop(early_source, make_pointers(15))}\n")
+  expect printed.ends_with("\n   10  overwritten     5        8    150    2550\n")
 }
 
 test "a loop that never ends is stopped" {
