@@ -1,0 +1,85 @@
+// The rows of a profile, while its run is under way.
+
+must only panic explicitly
+
+import ./counting { minus, plus }
+import ./profile { Blame, CheckRow, LoadRow, Profile, RecoveryRow }
+import ./program { Program }
+
+pub type Ledger {
+  // Each has a row for every instruction, so that finding one takes no search.
+  loads: List<LoadRow>,
+  checks: List<CheckRow>,
+
+  recoveries: Map<Blame, RecoveryRow> = Map(),
+  recovering: Int? = none,  // The position of the latest jump's row, until a resume.
+}
+
+pub fn Ledger.new(program: Program) -> Ledger {
+  loads = List.filled_by(program.size, at => {
+    LoadRow { at, is_early: program.instruction(at).op.is_early_load() }
+  })
+
+  Ledger { loads, checks: List.filled_by(program.size, at => CheckRow { at }) }
+}
+
+// An early load's value counts as unread until something reads it, so there's nothing to do when
+// its register is written again or the run ends.
+pub fn Ledger.add_load(edit self, at: Size, is_marked: Bool) {
+  edit load = @loads[at]
+  load.runs = plus(load.runs, 1)
+  if not load.is_early { return }
+  if is_marked { load.failed = plus(load.failed, 1) } else { load.unread = plus(load.unread, 1) }
+}
+
+pub fn Ledger.add_first_read(edit self, load: Size, hidden_cycles: Int) {
+  @loads[load].unread = minus(@loads[load].unread, 1)
+  @loads[load].hidden_cycles = plus(@loads[load].hidden_cycles, hidden_cycles)
+}
+
+pub fn Ledger.add_stall(edit self, load: Size, cycles: Int) {
+  @loads[load].stall_cycles = plus(@loads[load].stall_cycles, cycles)
+}
+
+pub fn Ledger.add_pass(edit self, check: Size) {
+  @checks[check].passed = plus(@checks[check].passed, 1)
+}
+
+// Starts a recovery, in place of any that's under way.
+pub fn Ledger.add_jump(edit self, blame: Blame) {
+  @checks[blame.check].jumped = plus(@checks[blame.check].jumped, 1)
+  position = @recoveries.position_or_insert(blame, RecoveryRow { blame })
+  edit recovery = @recoveries.value_at(position)
+  recovery.count = plus(recovery.count, 1)
+  @recovering = position
+}
+
+// Charges cycles to the recovery that's under way, if there is one.
+pub fn Ledger.spend(edit self, cycles: Int) {
+  position = @recovering else return
+  edit recovery = @recoveries.value_at(position)
+  recovery.cycles = plus(recovery.cycles, cycles)
+}
+
+pub fn Ledger.end_recovery(edit self) { @recovering = none }
+
+pub fn Ledger.finish(take self) -> Profile {
+  var loads = take @loads
+  for blame, recovery in @recoveries {
+    if blame.load is some(at) {
+      loads[at].recovery_cycles = plus(loads[at].recovery_cycles, recovery.cycles)
+    }
+  }
+
+  Profile {
+    loads: loads.filter(load => load.runs > 0),
+    checks: @checks.filter(check => check.passed > 0 or check.jumped > 0),
+    recoveries: @recoveries.values().sorted_by(row => rank(row)),
+  }
+}
+
+// Rows with the same cause all have a load or all lack one, and likewise a culprit.
+fn rank(row: RecoveryRow) -> (Int, Int, Int, Int, Int) {
+  blame = row.blame
+  (minus(0, row.cycles), blame.check, Int(blame.cause), blame.load else 0, blame.culprit else 0)
+}
