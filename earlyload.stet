@@ -81,6 +81,20 @@ pub fn run_profiled(
   max_steps: Size? = none,
 ) -> (Outcome, Profile) fails BadProgram {
   require arguments.size < register_count
+  claim never panics except [count_overflowed]
+  claim terminates
+  claim succeeds == is_program(code)
+  claim if fails { memory == old memory }
+
+  // The outcome is the plain machine's, and so the same as an ordinary run's.
+  claim if Program.new(code) returns accepted {
+    succeeds
+      and is_outcome_of(
+        result.0,
+        memory,
+        Machine.new(old memory, arguments, options).after(accepted, max_steps else Int.max_value()),
+      )
+  }
 
   program = Program(code)
   var processor = Core(arguments, options)

@@ -14,8 +14,19 @@ pub type Ledger {
   recoveries: Map<Blame, RecoveryRow> = Map(),
   recovering: Int? = none,  // The position of the latest jump's row, until a resume.
 }
+  claim @loads.size == @checks.size
+  claim if @recovering is some(position) { 0 <= position < @recoveries.size }
+  claim every blame, row in @recoveries { row.blame == blame and is_within(blame, @loads.size) }
+
+pub spec fn Ledger.size(self) -> Int { @loads.size }
+
+pub spec fn is_within(blame: Blame, size: Int) -> Bool {
+  blame.check < size and if blame.load is some(load) { 0 <= load < size } else { true }
+}
 
 pub fn Ledger.new(program: Program) -> Ledger {
+  claim result.size() == program.size
+
   loads = List.filled_by(program.size, at => {
     LoadRow { at, is_early: program.instruction(at).op.is_early_load() }
   })
@@ -26,6 +37,8 @@ pub fn Ledger.new(program: Program) -> Ledger {
 // An early load's value counts as unread until something reads it, so there's nothing to do when
 // its register is written again or the run ends.
 pub fn Ledger.add_load(edit self, at: Size, is_marked: Bool) {
+  proved require at < @size()
+
   edit load = @loads[at]
   load.runs = plus(load.runs, 1)
   if not load.is_early { return }
@@ -33,20 +46,28 @@ pub fn Ledger.add_load(edit self, at: Size, is_marked: Bool) {
 }
 
 pub fn Ledger.add_first_read(edit self, load: Size, hidden_cycles: Int) {
+  proved require load < @size()
+
   @loads[load].unread = minus(@loads[load].unread, 1)
   @loads[load].hidden_cycles = plus(@loads[load].hidden_cycles, hidden_cycles)
 }
 
 pub fn Ledger.add_stall(edit self, load: Size, cycles: Int) {
+  proved require load < @size()
+
   @loads[load].stall_cycles = plus(@loads[load].stall_cycles, cycles)
 }
 
 pub fn Ledger.add_pass(edit self, check: Size) {
+  proved require check < @size()
+
   @checks[check].passed = plus(@checks[check].passed, 1)
 }
 
 // Starts a recovery, in place of any that's under way.
 pub fn Ledger.add_jump(edit self, blame: Blame) {
+  proved require is_within(blame, @size())
+
   @checks[blame.check].jumped = plus(@checks[blame.check].jumped, 1)
   position = @recoveries.position_or_insert(blame, RecoveryRow { blame })
   edit recovery = @recoveries.value_at(position)

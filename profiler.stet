@@ -3,10 +3,14 @@
 
 must only panic explicitly
 
-import ./core { Core, Ending, Options }
+part proofs/profiler
+
+import ./core { Core, Ending, Options, ended }
 import ./counting { plus }
 import ./instruction { Instruction, Register, register_count }
-import ./ledger { Ledger }
+import ./ledger { Ledger, is_within }
+import ./plain/cpu { Cpu }
+import ./plain/machine { Machine, stays_ended, step_basics }
 import ./profile { Blame, Profile }
 import ./program { Program }
 import ./register_set { RegisterSet, lowest }
@@ -28,16 +32,33 @@ pub fn profile_run(
   options: Options,
   max_steps: Int,
 ) -> (Ending, Profile) {
+  spec start = (old core).machine(old core.progress, old memory, none)
+  proved require is_unused(start.cpu) and start.cpu.options == options
+  claim core.machine(core.progress, memory, ended(result.0)) == start.after(program, max_steps)
+
   var profiler = Profiler { options, ledger: Ledger(program) }
-  for _ in 0..max_steps {
+  for _done in 0..max_steps {
+    invariant core.machine(core.progress, memory, none) == start.after(program, _done)
+    invariant profiler.follows(core.cpu(core.progress), program)
+
     ending = profiler.step(edit core, program, edit memory)
-    if ending != :out_of_steps { return (ending, profiler.ledger.finish()) }
+    if ending != :out_of_steps {
+      proof stays_ended(start, program, _done + 1, max_steps)
+      return (ending, profiler.ledger.finish())
+    }
   }
 
   (:out_of_steps, profiler.ledger.finish())
 }
 
 fn Profiler.step(edit self, edit core: Core, program: Program, edit memory: [u8]) -> Ending {
+  spec before = (old core).machine(old core.progress, old memory, none)
+  proved require @follows(before.cpu, program)
+  claim core.machine(core.progress, memory, ended(result)) == before.step(program)
+  claim @follows(before.step(program).cpu, program)
+
+  proof step_basics(before, program)
+  proof faults_stay_within(before, program)
   at = core.progress.at
   if at >= program.size { return core.run_for(program, edit memory, 1) }
   next = program.instruction(at)
@@ -58,6 +79,8 @@ fn Profiler.step(edit self, edit core: Core, program: Program, edit memory: [u8]
 
 // Charges the cycles that an instruction is about to spend or hide, even if it will then trap.
 fn Profiler.note_issue(edit self, core: Core, next: Instruction) {
+  proved require every each: Register { @loaded_by[each] < @ledger.size() }
+
   last = if wait(core, next.left) >= wait(core, next.right) { next.left } else { next.right }
   stall = wait(core, last)
   if stall > 0 { @ledger.add_stall(@loaded_by[last], stall) }
@@ -67,6 +90,8 @@ fn Profiler.note_issue(edit self, core: Core, next: Instruction) {
 }
 
 fn Profiler.note_read(edit self, core: Core, register: Register) {
+  proved require @loaded_by[register] < @ledger.size()
+
   if core.registers.is_unread(register) {
     @ledger.add_first_read(@loaded_by[register], @options.load_delay - wait(core, register))
   }
@@ -74,6 +99,9 @@ fn Profiler.note_read(edit self, core: Core, register: Register) {
 
 // Counts a check that's about to run. Its own stall and cycle have gone to any earlier recovery.
 fn Profiler.note_check(edit self, core: Core, at: Size, next: Instruction) {
+  proved require at < @ledger.size() and @loaded_by[next.left] < @ledger.size()
+  proved require has_faults_within(core.cpu(core.progress), @ledger.size())
+
   if @blame(core, at, next) is some(blame) {
     @ledger.add_jump(blame)
     @ledger.spend(@options.recovery_penalty)

@@ -4,8 +4,8 @@
 part proofs/proved
 
 import ./core { Options }
-import ./earlyload { BadProgram, Outcome, run }
-import ./instruction { Instruction, Register, register_count }
+import ./earlyload { BadProgram, Outcome, run, run_profiled }
+import ./instruction { Instruction, Register, is_program, register_count }
 import ./plain/machine { Machine, step_basics, width_of }
 import ./plain/memory { loaded, other_bytes_stay, stored }
 import ./plain/table { Table, differ_at, fewer_entries, forgetting_frees }
@@ -38,6 +38,24 @@ pub fn whole_run(
   _program = Program(code)
   proof always(_program, memory, arguments, options, max_steps)
   run(code, edit memory, arguments, options, max_steps)
+}
+
+// Profiling never changes a run.
+pub fn profiling_changes_nothing(
+  code: [u8],
+  memory: [u8],
+  arguments: [u64],
+  options: Options,
+  max_steps: Size?,
+) -> Bool fails BadProgram {
+  require arguments.size < register_count
+  claim if is_program(code) { succeeds and result }
+
+  var ordinary_memory = copy memory, profiled_memory = copy memory
+  _program = Program(code)
+  ordinary = run(code, edit ordinary_memory, arguments, options, max_steps)
+  (profiled, _) = run_profiled(code, edit profiled_memory, arguments, options, max_steps)
+  profiled == ordinary and profiled_memory == ordinary_memory
 }
 
 // What holds before and after each instruction of every run.
