@@ -12,6 +12,7 @@ import ./instruction { Register, is_program, register_count }
 import ./pipeline
 import ./plain/counts { counts_of }
 import ./plain/machine { Machine }
+import ./plain/sums { adds_up }
 import ./profile
 import ./profiler { profile_run }
 import ./program { Program }
@@ -85,6 +86,7 @@ pub fn run_profiled(
   claim terminates
   claim succeeds == is_program(code)
   claim if fails { memory == old memory }
+  claim if succeeds { adds_up(result.1, counts_of(result.0.costs)) }
 
   // The outcome is the plain machine's, and so the same as an ordinary run's.
   claim if Program.new(code) returns accepted {

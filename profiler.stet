@@ -9,8 +9,10 @@ import ./core { Core, Ending, Options, ended }
 import ./counting { plus }
 import ./instruction { Instruction, Register, register_count }
 import ./ledger { Ledger, is_within }
+import ./plain/counts { Counts }
 import ./plain/cpu { Cpu }
 import ./plain/machine { Machine, stays_ended, step_basics }
+import ./plain/sums { adds_up, itemized }
 import ./profile { Blame, Profile }
 import ./program { Program }
 import ./register_set { RegisterSet, lowest }
@@ -35,6 +37,7 @@ pub fn profile_run(
   spec start = (old core).machine(old core.progress, old memory, none)
   proved require is_unused(start.cpu) and start.cpu.options == options
   claim core.machine(core.progress, memory, ended(result.0)) == start.after(program, max_steps)
+  claim adds_up(result.1, start.after(program, max_steps).cpu.costs)
 
   var profiler = Profiler { options, ledger: Ledger(program) }
   for _done in 0..max_steps {
@@ -62,6 +65,8 @@ fn Profiler.step(edit self, edit core: Core, program: Program, edit memory: [u8]
   at = core.progress.at
   if at >= program.size { return core.run_for(program, edit memory, 1) }
   next = program.instruction(at)
+  proof only_checks_add_costs(before, program, next)
+  proof only_loads_load(before, program, next)
   @note_issue(core, next)
   if next.op.form == :check { @note_check(core, at, next) }
   if next.op == :resume { @ledger.end_recovery() }
@@ -79,7 +84,9 @@ fn Profiler.step(edit self, edit core: Core, program: Program, edit memory: [u8]
 
 // Charges the cycles that an instruction is about to spend or hide, even if it will then trap.
 fn Profiler.note_issue(edit self, core: Core, next: Instruction) {
-  proved require every each: Register { @loaded_by[each] < @ledger.size() }
+  spec cpu = core.cpu(core.progress)
+  proved require @knows_loads(cpu) and @has_costs_of(cpu)
+  claim @has_costs_of(cpu.issue(next.left, next.right)) and @ledger.keeps_loads(old @ledger)
 
   last = if wait(core, next.left) >= wait(core, next.right) { next.left } else { next.right }
   stall = wait(core, last)
@@ -90,7 +97,7 @@ fn Profiler.note_issue(edit self, core: Core, next: Instruction) {
 }
 
 fn Profiler.note_read(edit self, core: Core, register: Register) {
-  proved require @loaded_by[register] < @ledger.size()
+  proved require @knows_loads(core.cpu(core.progress))
 
   if core.registers.is_unread(register) {
     @ledger.add_first_read(@loaded_by[register], @options.load_delay - wait(core, register))
@@ -99,8 +106,11 @@ fn Profiler.note_read(edit self, core: Core, register: Register) {
 
 // Counts a check that's about to run. Its own stall and cycle have gone to any earlier recovery.
 fn Profiler.note_check(edit self, core: Core, at: Size, next: Instruction) {
-  proved require at < @ledger.size() and @loaded_by[next.left] < @ledger.size()
-  proved require has_faults_within(core.cpu(core.progress), @ledger.size())
+  spec cpu = core.cpu(core.progress)
+  spec issued = cpu.issue(next.left, next.right)
+  proved require at < @ledger.size() and has_faults_within(cpu, @ledger.size())
+  proved require @knows_loads(cpu) and @has_costs_of(issued)
+  claim @has_costs_of(issued.check(next))
 
   if @blame(core, at, next) is some(blame) {
     @ledger.add_jump(blame)
