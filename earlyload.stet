@@ -13,6 +13,7 @@ import ./pipeline
 import ./plain/counts { counts_of }
 import ./plain/machine { Machine }
 import ./plain/sums { adds_up }
+import ./plain/timeline { Timeline }
 import ./profile
 import ./profiler { profile_run }
 import ./program { Program }
@@ -96,6 +97,13 @@ pub fn run_profiled(
         memory,
         Machine.new(old memory, arguments, options).after(accepted, max_steps else Int.max_value()),
       )
+  }
+
+  // Each recovery row is what the plain machine's steps show, and proved.stet says what that means.
+  claim if Program.new(code) returns accepted {
+    start = Machine.new(old memory, arguments, options)
+    succeeds
+      and Timeline { start, program: accepted }.bears_out(result.1, max_steps else Int.max_value())
   }
 
   program = Program(code)

@@ -18,7 +18,9 @@ pub type Ledger {
 }
   claim @loads.size == @checks.size
   claim if @recovering is some(position) { 0 <= position < @recoveries.size }
-  claim every blame, row in @recoveries { row.blame == blame and is_within(blame, @loads.size) }
+  claim every blame, row in @recoveries {
+    row.blame == blame and row.count > 0 and is_within(blame, @loads.size)
+  }
   // Nothing is charged to a row that the profile will leave out.
   claim every row in @loads {
     row.runs > 0 or (row.runs == 0 and row.stall_cycles == 0 and row.hidden_cycles == 0)
@@ -31,6 +33,14 @@ pub spec fn Ledger.is_recovering(self) -> Bool { @recovering is not none }
 
 pub spec fn Ledger.has_run(self, load: Int) -> Bool {
   0 <= load < @size() and @loads[load].runs > 0
+}
+
+pub spec fn Ledger.jumps(self, blame: Blame) -> Int {
+  if @recoveries.get(blame) is some(row) { row.count } else { 0 }
+}
+
+pub spec fn Ledger.keeps_jumps(self, before: Ledger) -> Bool {
+  every blame: Blame { @jumps(blame) == before.jumps(blame) }
 }
 
 pub spec fn Ledger.keeps_loads(self, before: Ledger) -> Bool {
@@ -91,7 +101,8 @@ pub fn Ledger.add_pass(edit self, check: Size) {
 // Starts a recovery, in place of any that's under way.
 pub fn Ledger.add_jump(edit self, blame: Blame) {
   proved require is_within(blame, @size())
-  claim @sums() == (old self).sums().plus(one_recovery(blame.cause))
+  claim @sums() == (old self).sums().plus(one_recovery(blame.cause)) and @is_recovering()
+  claim every each: Blame { @jumps(each) == (old self).jumps(each) + Int(each == blame) }
 
   @checks[blame.check].jumped = plus(@checks[blame.check].jumped, 1)
   position = @recoveries.position_or_insert(blame, RecoveryRow { blame })
@@ -104,6 +115,7 @@ pub fn Ledger.add_jump(edit self, blame: Blame) {
 pub fn Ledger.spend(edit self, cycles: Int) {
   spec recovery_cycles = if (old self).is_recovering() { cycles } else { 0 }
   claim @sums() == (old self).sums().plus(Counts { recovery_cycles })
+  claim @keeps_jumps(old self)
 
   position = @recovering else return
   edit recovery = @recoveries.value_at(position)
@@ -114,6 +126,9 @@ pub fn Ledger.end_recovery(edit self) { @recovering = none }
 
 pub fn Ledger.finish(take self) -> Profile {
   claim sums_of(result.loads, result.checks, result.recoveries) == (old self).sums()
+  claim every row in result.recoveries {
+    row.count > 0 and row.count == (old self).jumps(row.blame)
+  }
 
   var loads = take @loads
   for blame, recovery in @recoveries {

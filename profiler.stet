@@ -13,9 +13,10 @@ import ./plain/counts { Counts }
 import ./plain/cpu { Cpu }
 import ./plain/machine { Machine, stays_ended, step_basics }
 import ./plain/sums { adds_up, itemized }
+import ./plain/timeline { Timeline, is_blame_for, no_jumps_once_ended, statuses_move_on }
 import ./profile { Blame, Profile }
 import ./program { Program }
-import ./register_set { RegisterSet, lowest }
+import ./register_set { RegisterSet, has, lowest }
 
 type Profiler {
   options: Options,
@@ -35,17 +36,23 @@ pub fn profile_run(
   max_steps: Int,
 ) -> (Ending, Profile) {
   spec start = (old core).machine(old core.progress, old memory, none)
+  spec timeline = Timeline { start, program }
   proved require is_unused(start.cpu) and start.cpu.options == options
   claim core.machine(core.progress, memory, ended(result.0)) == start.after(program, max_steps)
   claim adds_up(result.1, start.after(program, max_steps).cpu.costs)
+  claim timeline.bears_out(result.1, max_steps)
 
   var profiler = Profiler { options, ledger: Ledger(program) }
   for _done in 0..max_steps {
     invariant core.machine(core.progress, memory, none) == start.after(program, _done)
     invariant profiler.follows(core.cpu(core.progress), program)
+    invariant profiler.remembers(timeline, _done)
 
+    spec earlier = profiler
     ending = profiler.step(edit core, program, edit memory)
+    proof keeps_remembering(earlier, profiler, timeline, _done)
     if ending != :out_of_steps {
+      proof no_jumps_once_ended(timeline, _done + 1, max_steps)
       proof stays_ended(start, program, _done + 1, max_steps)
       return (ending, profiler.ledger.finish())
     }
@@ -59,6 +66,7 @@ fn Profiler.step(edit self, edit core: Core, program: Program, edit memory: [u8]
   proved require @follows(before.cpu, program)
   claim core.machine(core.progress, memory, ended(result)) == before.step(program)
   claim @follows(before.step(program).cpu, program)
+  claim @has_noted_step(old self, before, program)
 
   proof step_basics(before, program)
   proof faults_stay_within(before, program)
@@ -72,7 +80,13 @@ fn Profiler.step(edit self, edit core: Core, program: Program, edit memory: [u8]
   if next.op == :resume { @ledger.end_recovery() }
 
   watched = core.aliases.watched()
+  prove every each: Register { has(watched, each) == before.cpu.table.is_watched(each) }
   ending = core.run_for(program, edit memory, 1)
+  prove core.cpu(core.progress) == before.step(program).cpu
+  prove every each: Register {
+    has(core.aliases.watched(), each) == before.step(program).cpu.table.is_watched(each)
+  }
+
   @note_removals(at, watched & ~core.aliases.watched())
   if next.op.form == :load {
     @loaded_by[next.dest] = at
@@ -86,7 +100,8 @@ fn Profiler.step(edit self, edit core: Core, program: Program, edit memory: [u8]
 fn Profiler.note_issue(edit self, core: Core, next: Instruction) {
   spec cpu = core.cpu(core.progress)
   proved require @knows_loads(cpu) and @has_costs_of(cpu)
-  claim @has_costs_of(cpu.issue(next.left, next.right)) and @ledger.keeps_loads(old @ledger)
+  claim @has_costs_of(cpu.issue(next.left, next.right))
+  claim @ledger.keeps_loads(old @ledger) and @ledger.keeps_jumps(old @ledger)
 
   last = if wait(core, next.left) >= wait(core, next.right) { next.left } else { next.right }
   stall = wait(core, last)
@@ -108,9 +123,11 @@ fn Profiler.note_read(edit self, core: Core, register: Register) {
 fn Profiler.note_check(edit self, core: Core, at: Size, next: Instruction) {
   spec cpu = core.cpu(core.progress)
   spec issued = cpu.issue(next.left, next.right)
-  proved require at < @ledger.size() and has_faults_within(cpu, @ledger.size())
-  proved require @knows_loads(cpu) and @has_costs_of(issued)
-  claim @has_costs_of(issued.check(next))
+  proved require next.op.form == :check and at == cpu.at and at < @ledger.size()
+  proved require has_faults_within(cpu, @ledger.size())
+    and @knows_loads(cpu)
+    and @has_costs_of(issued)
+  claim @has_costs_of(issued.check(next)) and @has_noted_jump(old self, cpu, next)
 
   if @blame(core, at, next) is some(blame) {
     @ledger.add_jump(blame)
@@ -122,6 +139,12 @@ fn Profiler.note_check(edit self, core: Core, at: Size, next: Instruction) {
 
 // Returns none if the check will pass. Where it goes doesn't say, as it may jump to the next line.
 fn Profiler.blame(self, core: Core, check: Size, next: Instruction) -> Blame? {
+  spec cpu = core.cpu(core.progress)
+  proved require next.op.form == :check and check == cpu.at
+  claim every each: Blame {
+    (result == each) == is_blame_for(each, cpu, next, @loaded_by[next.left], @removed_by[next.left])
+  }
+
   if core.registers.value(next.left) is :marked(fault) {
     return Blame { check, cause: :marked, load: fault.at }
   }
@@ -137,8 +160,20 @@ fn Profiler.blame(self, core: Core, check: Size, next: Instruction) -> Blame? {
 }
 
 fn Profiler.note_removals(edit self, at: Size, removed: RegisterSet) {
+  claim every each: Register {
+    @removed_by[each] == if has(removed, each) { at } else { (old @removed_by)[each] }
+  }
+
   var rest = removed
   while rest != 0 {
+    invariant every each: Register {
+      if has(rest, each) {
+        has(removed, each)
+      } else {
+        @removed_by[each] == if has(removed, each) { at } else { (old @removed_by)[each] }
+      }
+    }
+
     @removed_by[lowest(rest)] = at
     rest &= rest - 1
   }

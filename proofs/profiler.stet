@@ -78,3 +78,57 @@ proof fn only_loads_load(before: Machine, program: Program, next: Instruction) {
   unfold before.execute(next)
   unfold before.cpu.execute(next)
 }
+
+// Whether the profiler knows what looking back from step `end` would find.
+spec fn Profiler.remembers(self, timeline: Timeline, end: Int) -> Bool {
+  table = timeline.before(end).cpu.table
+  (every blame: Blame { @ledger.jumps(blame) == timeline.jumps(blame, end) })
+    and (every each: Register {
+      table.entries[each].status == :unwatched
+        or @loaded_by[each] == timeline.at(timeline.last_write(each, end))
+    })
+    and every each: Register {
+      table.entries[each].status is :unwatched | :watched
+        or @removed_by[each] == timeline.at(timeline.last_removal(each, end))
+    }
+}
+
+spec fn Profiler.has_noted_step(
+  self,
+  earlier: Profiler,
+  before: Machine,
+  program: Program,
+) -> Bool {
+  next = before.next(program) else return identical(self, earlier)
+  (cpu, after) = (before.cpu, before.step(program).cpu)
+  @has_noted_jump(earlier, cpu, next) and every each: Register {
+    is_loaded = next.op.form == :load and next.dest == each
+    is_removed = cpu.table.is_watched(each) and not after.table.is_watched(each)
+    @loaded_by[each] == (if is_loaded { cpu.at } else { earlier.loaded_by[each] })
+      and @removed_by[each] == if is_removed { cpu.at } else { earlier.removed_by[each] }
+  }
+}
+
+spec fn Profiler.has_noted_jump(self, earlier: Profiler, cpu: Cpu, next: Instruction) -> Bool {
+  (writer, remover) = (earlier.loaded_by[next.left], earlier.removed_by[next.left])
+  every blame: Blame {
+    @ledger.jumps(blame)
+      == earlier.ledger.jumps(blame) + Int(is_blame_for(blame, cpu, next, writer, remover))
+  }
+}
+
+proof fn keeps_remembering(earlier: Profiler, later: Profiler, timeline: Timeline, step: Int) {
+  require step >= 0, timeline.before(step).ending is none, timeline.before(step).cpu.has_zero()
+  require earlier.remembers(timeline, step)
+  require later.has_noted_step(earlier, timeline.before(step), timeline.program)
+  claim every blame: Blame { later.ledger.jumps(blame) == timeline.jumps(blame, step + 1) }
+  claim if timeline.before(step + 1).ending is none { later.remembers(timeline, step + 1) }
+
+  before = timeline.before(step)
+  prove timeline.before(step + 1) == before.step(timeline.program)
+  if before.next(timeline.program) is some(next) {
+    statuses_move_on(before, timeline.program, next)
+  } else {
+    unfold before.step(timeline.program)
+  }
+}
