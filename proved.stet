@@ -9,6 +9,8 @@ import ./instruction { Instruction, Register, is_program, register_count }
 import ./plain/machine { Machine, step_basics, width_of }
 import ./plain/memory { loaded, other_bytes_stay, stored }
 import ./plain/table { Table, differ_at, fewer_entries, forgetting_frees }
+import ./plain/timeline { Timeline }
+import ./profile { Blame }
 import ./program { Program }
 import ./span { Span }
 
@@ -332,6 +334,71 @@ pub proof fn hidden_time(start: Machine, program: Program, load: Instruction, st
 
   look_inside(start, program, load)
   keeps_arrival(loaded_at, program, load.dest, steps)
+}
+
+// Nothing is blamed wrongly. In any run, a jump's load wrote the checked register, and its entry
+// lasted until the culprit ran, which was before the check.
+pub proof fn culprits(
+  program: Program,
+  memory: [u8],
+  arguments: [u64],
+  options: Options,
+  checked: Int,
+  check: Instruction,
+  blame: Blame,
+) {
+  spec timeline = Timeline { start: Machine.new(memory, arguments, options), program }
+
+  require checked >= 0, timeline.ran(checked) == check, timeline.jumps_for(checked, blame)
+  require blame.culprit is not none
+
+  spec made = timeline.last_write(check.left, checked)
+  spec removed = timeline.last_removal(check.left, checked)
+  spec span = timeline.before(checked).cpu.table.entries[check.left].span
+  claim 0 <= made < removed < checked
+  claim blame.check == timeline.at(checked)
+  claim blame.load is some(load) and load == timeline.at(made)
+  claim blame.culprit is some(culprit) and culprit == timeline.at(removed)
+  claim loads_early_at(timeline, made, check.left, span)
+  claim is_watched_between(timeline, check.left, made, removed)
+  claim if blame.cause == :overwritten {
+    overwrites_at(timeline, removed, span)
+  } else {
+    blame.cause == :evicted and evicts_at(timeline, removed, check.left)
+  }
+
+  always(program, memory, arguments, options, 0)
+  entry_has_history(timeline, check.left, checked)
+}
+
+spec fn loads_early_at(timeline: Timeline, step: Int, register: Register, span: Span) -> Bool {
+  timeline.ran(step) is some(load)
+    and load.op.is_early_load()
+    and load.dest == register
+    and offset(timeline.before(step), load) == span.start
+    and width_of(load.op) == span.width
+}
+
+spec fn is_watched_between(timeline: Timeline, register: Register, first: Int, last: Int) -> Bool {
+  every step in first + 1..last + 1 { timeline.before(step).cpu.table.is_watched(register) }
+}
+
+// Whether a step is a store that overlaps these bytes, and doesn't trap.
+spec fn overwrites_at(timeline: Timeline, step: Int, span: Span) -> Bool {
+  timeline.ran(step) is some(store)
+    and stores_over(timeline.before(step), store, span)
+    and timeline.before(step + 1).ending is none
+}
+
+// Whether a step is an early load that takes a new entry in a full table, whose oldest is this one.
+spec fn evicts_at(timeline: Timeline, step: Int, register: Register) -> Bool {
+  table = timeline.before(step).cpu.table
+  timeline.ran(step) is some(load)
+    and load.op.is_early_load()
+    and not table.is_watched(load.dest)
+    and timeline.before(step + 1).cpu.table.is_watched(load.dest)
+    and table.used() == table.capacity
+    and table.is_oldest(register)
 }
 
 // Whether this is a state of a run, and the instruction that it runs next.

@@ -117,3 +117,62 @@ proof fn keeps_arrival(start: Machine, program: Program, register: Register, ste
     }
   }
 }
+
+proof fn entry_has_history(timeline: Timeline, register: Register, end: Int) {
+  require is_sound(timeline.start), end >= 0, timeline.before(end).ending is none
+  require timeline.start.cpu.table.entries[register].status == :unwatched
+
+  spec now = timeline.before(end).cpu.table.entries[register]
+  spec (made, removed) = (timeline.last_write(register, end), timeline.last_removal(register, end))
+  claim is_sound(timeline.before(end))
+  claim if now.status != :unwatched {
+    0 <= made < end and loads_early_at(timeline, made, register, now.span)
+  }
+
+  claim if now.status == :watched { is_watched_between(timeline, register, made, end) }
+  claim if now.status is :overwritten | :evicted {
+    made < removed < end and is_watched_between(timeline, register, made, removed)
+  }
+
+  claim if now.status == :overwritten { overwrites_at(timeline, removed, now.span) }
+  claim if now.status == :evicted { evicts_at(timeline, removed, register) }
+
+  decreases end
+
+  if end > 0 {
+    unfold timeline.before(end - 1).step(timeline.program)
+    entry_has_history(timeline, register, end - 1)
+    stays_sound(timeline.before(end - 1), timeline.program)
+    entry_changes(timeline, register, end - 1)
+  }
+}
+
+proof fn entry_changes(timeline: Timeline, register: Register, step: Int) {
+  require is_sound(timeline.before(step)), step >= 0, timeline.before(step + 1).ending is none
+
+  spec was = timeline.before(step).cpu.table.entries[register]
+  spec now = timeline.before(step + 1).cpu.table.entries[register]
+  claim if timeline.writes(step, register) and now.status != :unwatched {
+    now.status == :watched and loads_early_at(timeline, step, register, now.span)
+  }
+
+  claim if not timeline.writes(step, register) and now.status != :unwatched {
+    now.span == was.span and (now.status == was.status or was.status == :watched)
+  }
+
+  claim if was.status == :watched and now.status == :overwritten {
+    overwrites_at(timeline, step, was.span)
+  }
+
+  claim if was.status == :watched and now.status == :evicted { evicts_at(timeline, step, register) }
+
+  before = timeline.before(step)
+  prove timeline.before(step + 1) == before.step(timeline.program)
+  unfold before.step(timeline.program)
+  if timeline.ran(step) is some(next) {
+    look_inside(before, timeline.program, next)
+    forgetting_frees(before.cpu.table, next.dest)
+    unfold before.execute(next)
+    unfold before.cpu.execute(next)
+  }
+}
