@@ -45,6 +45,8 @@ pub fn profile_run(
   var profiler = Profiler { options, ledger: Ledger(program) }
   for _done in 0..max_steps {
     invariant core.machine(core.progress, memory, none) == start.after(program, _done)
+
+    // The rows add up to the costs so far, and the jumps are blamed as the timeline blames them.
     invariant profiler.follows(core.cpu(core.progress), program)
     invariant profiler.remembers(timeline, _done)
 

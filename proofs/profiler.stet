@@ -46,11 +46,7 @@ proof fn faults_stay_within(before: Machine, program: Program) {
   require has_faults_within(before.cpu, program.size)
   claim has_faults_within(before.step(program).cpu, program.size)
 
-  unfold before.step(program)
-  if before.next(program) is some(next) {
-    unfold before.execute(next)
-    unfold before.cpu.execute(next)
-  }
+  if before.next(program) is some(next) { unfold before.execute(next) }
 }
 
 proof fn only_checks_add_costs(before: Machine, program: Program, next: Instruction) {
@@ -60,10 +56,6 @@ proof fn only_checks_add_costs(before: Machine, program: Program, next: Instruct
   spec checked = if next.op.form == :check { issued.check(next) } else { issued }
   claim after.costs == checked.costs
   claim after.is_recovering == (checked.is_recovering and next.op != :resume)
-
-  unfold before.step(program)
-  unfold before.execute(next)
-  unfold before.cpu.execute(next)
 }
 
 proof fn only_loads_load(before: Machine, program: Program, next: Instruction) {
@@ -74,9 +66,7 @@ proof fn only_loads_load(before: Machine, program: Program, next: Instruction) {
     }
   }
 
-  unfold before.step(program)
   unfold before.execute(next)
-  unfold before.cpu.execute(next)
 }
 
 // Whether the profiler knows what looking back from step `end` would find.
