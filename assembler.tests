@@ -120,3 +120,5 @@ test "whatever the quick pass makes of damaged source, the plain assembler makes
     }
   }
 }
+
+test "a lone CR doesn't end a comment" { expect assemble("nop ; c\rhalt") == assemble("nop") }

@@ -73,3 +73,10 @@ test "bmark looks only at the mark, so it suits a computed value" {
   expect not recovers(["lde1 r2, [0x1000]", "add r1, r2, 1"], "bmark")
   expect not recovers([load, "st1 [0x1008], r0"], "bmark")
 }
+
+test "a check passes on a load through a stale pointer, and only the pointer's own recovers" {
+  chain = ["st8 [r1], r2", "lde8 r3, [r1]", "lde8 r4, [r3]", "st8 [r1], r0"].join("\n")
+  (register, jumps) = each(("r4", 0), ("r3", 1))
+  outcome = run_lines([chain, "chk {register}, end", "end: halt"], [0x1000, 0x1008])
+  expect outcome.ending == :halted and outcome.costs.recoveries.total() == jumps
+}

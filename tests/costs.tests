@@ -30,6 +30,13 @@ test "two loads are waited for together" {
   expect counted.stall_cycles == 4 and counted.hidden_cycles == 1
 }
 
+test "a stall for one load hides another's delay, and those cycles are saved" {
+  (options, first, second) = (Options { load_delay: 100 }, "add r3, r1, 0", "add r4, r2, 0\nhalt")
+  moved = run_lines(["lde8 r1, [0x1000]", "lde8 r2, [0x1008]", first, second], [], options).costs
+  unmoved = run_lines(["ld8 r1, [0x1000]", first, "ld8 r2, [0x1008]", second], [], options).costs
+  expect (unmoved.cycles, moved.cycles, moved.hidden_cycles) == (205, 104, 101)
+}
+
 test "nothing waits for a load whose register was written since" {
   expect costs(["ld8 r1, [0x1000]", "add r1, r0, 1", "add r2, r1, 0"]).stall_cycles == 0
 }
@@ -59,6 +66,11 @@ test "recovery costs the penalty and all that runs until the resume" {
 test "a check that fails during recovery isn't charged twice, and a halt ends recovery" {
   counted = costs(["chk r1, first", "first: chk r1, second", "second: halt"])
   expect counted.cycles == 23 and counted.recovery_cycles == 22
+}
+
+test "a bmark with no resume charges the rest of the run to recovery" {
+  counted = costs(["lde8 r1, [0]", "bmark r1, rest", "rest:", "nop\n".repeat(100), "halt"])
+  expect counted.cycles == 113 and counted.recovery_cycles == 111
 }
 
 test "outside recovery, a resume is just a jump" {
