@@ -36,8 +36,8 @@ number(42), 0 cycles of recovery
 number(1), 12 cycles of recovery
 ```
 
-demo/ moves a load in a loop, and shows how much aliasing it takes before that stops paying:
-`stet build demo/main.stet -o tmp/demo && tmp/demo`.
+demo/ moves a load in a loop, and shows how much aliasing it takes before that stops paying. It
+then prints the loop's profile: `stet build demo/main.stet -o tmp/demo && tmp/demo`.
 
 ## Calls
 `run(code, edit memory, arguments, options, max_steps)` puts up to 31 arguments in r1, r2 and so on,
@@ -58,6 +58,8 @@ never end. Malformed bytes fail with `BadProgram` before anything runs. Otherwis
 | `table_entries` | 8 | The size of the alias table, from 1 to 31 |
 | `load_delay` | 4 | The stall, in cycles, for reading a value straight after its load |
 | `recovery_penalty` | 10 | The cycles that a check loses by jumping |
+
+`run_profiled` takes and refuses the same inputs, and returns `(Outcome, Profile)`. See Profiles.
 
 A compiler can skip the assembler, and pass `Instruction` records to `encode` in
 earlyload/instruction. `decode` reads them back.
@@ -106,9 +108,62 @@ until the value arrives.
 | `passed_checks` | How many `chk`, `chk.clr` and `bmark` instructions fell through |
 | `recoveries` | How many jumped, by cause: `marked`, `overwritten`, `evicted` or `unwatched` |
 
-`hidden_cycles` isn't the time saved. It's added up load by load, and a stall for one load hides the
-delay of the others in flight, so it can be more than `cycles`. To see what moving a load saved,
-compare the `cycles` of the two programs, as demo/ does.
+`hidden_cycles` is the stalling that's avoided, compared with having each load just before its use.
+It's added up load by load, and a stall for one load hides the delay of the others in flight, so it
+can be more than `cycles`. It leaves out what checks and recovery cost. For the net gain, compare the
+`cycles` of the two programs, as demo/ does.
+
+## Profiles
+A profile says which loads to put back, and what spoiled them. You get one however the run ends. For
+the `source` at the top of this page, with `run_profiled` imported:
+
+```stet
+var memory = List.filled(16, u8(0))
+(_, profile) = run_profiled(assemble(source), edit memory, [0x1000, 0x1000], max_steps: 1000)
+Console.print("{profile}")
+```
+```text
+Loads
+at      kind  runs  stall  failed  unread  hidden  recovery
+ 0     early     1      3       0       0       1        12
+ 5  ordinary     1      3       -       -       -         -
+
+Checks
+at  passed  jumped
+ 2       0       1
+
+Recoveries
+check        cause  load  culprit  count  cycles
+    2  overwritten     0        1      1      12
+```
+
+Instructions are named by index, from 0. Start with the first row of Recoveries, which is the
+dearest. Here check 2 jumped once, because store 1 overwrote what load 0 had read, and that cost 12
+cycles. Then find the load's own row. It hid 1 cycle and caused 12 of recovery, so it belongs back
+below the store. A load that often fails or goes unread is spending a cycle for nothing each time.
+
+A compiler reads the same rows as data:
+
+| In `profile` | A row for each | Fields |
+|-|-|-|
+| `loads` | load that ran, even if it trapped, in order of index | `at`, `is_early`, `runs` and `stall_cycles`. An early load also has `failed`, `unread`, `hidden_cycles` and `recovery_cycles`, which are otherwise 0 |
+| `checks` | `chk`, `chk.clr` and `bmark` that ran, in order of index | `at`, `passed` and `jumped` |
+| `recoveries` | blame that occurred, with the most cycles first | `count`, `cycles` and `blame`, which has `check`, `cause`, `load` and `culprit` |
+
+| `cause` | `load` | `culprit` |
+|-|-|-|
+| `:marked` | The one in the mark's fault, however far the mark traveled | none |
+| `:overwritten` | The one that made the entry | The store that removed it, and not any later one |
+| `:evicted` | The one that made the entry | The early load that pushed it out |
+| `:unwatched` | none | none |
+
+- Recovery rows that tie go by check, then by cause in that order, then by load and then by culprit.
+- An early load has *failed* if it left a mark, whether its address was bad or marked.
+- It's *unread* if it succeeded, but its register was written again, or the run ended, before
+  anything read it. A check is a read.
+- An instruction that waits for two loads charges its whole stall to the one that arrives last.
+- Each recovery cycle belongs to the latest jump to recovery. A stall in recovery code is in that
+  jump's `cycles`, and also in the `stall_cycles` of the load that it waited for.
 
 ## Speed
 `run` scans the bytes for flaws, and then interprets them where they lie (core.stet). A store compares
@@ -126,10 +181,14 @@ stores often hit any of 24 loads in flight, stays with the interpreter.
 | sweep.stet | 72 runs of 15 million instructions, over 1 to 16 MiB | 1.8 s, at 1 to 4 ns an instruction |
 | suite.stet | 10,000 programs, each assembled or encoded and run on 20 memories | 1.2 s, of which 0.2 s is assembling |
 | main.stet | Loops that stress one part each | 1.4 to 4.3 ns an instruction, but 28 ns for a store whose key is close to 30 entries' |
+| profiled.stet | Four profiled runs of 100 million instructions, over 4 MiB | 2 to 3 s each |
 
-The first two are the best times on a shared machine, where a run could take nearly twice as long. A
-short run allocates nothing. A long one takes four bytes for each of the program's instructions, and
-up to about 1 MB for its traces.
+All but main.stet's are the best times on a shared machine, where a run could take twice as long or
+more. A short run allocates nothing. A long one takes four bytes for each of the program's
+instructions, and up to about 1 MB for its traces.
+
+A profiled run is always interpreted, with profiler.stet looking on. However long it is, it takes
+about 90 bytes for each of the program's instructions, and the room for its rows.
 
 ## What's proved
 plain/machine.stet defines a plain processor, which runs one instruction at a time and has no keys,
@@ -152,6 +211,16 @@ of every run:
 - An early load hides delay at most once. What it hides is no more than the cycles between it and
   its first read, and leaves out whatever that read still had to wait for it.
 
+These are proved of `run_profiled`, however long the run and however it ends:
+- It accepts the same bytes as `run`, and gives the same outcome and memory. It ends if it has
+  `max_steps`, and can only panic as `run` can.
+- The rows' stalls, hidden cycles, passed checks and recoveries of each cause, and the recovery rows'
+  cycles, sum exactly to the run's costs.
+- Each recovery row's `count` is exactly how often its check jumped with that cause, load and culprit.
+- A culprit ran after the load that's named with it and before the check, and the load's entry lasted
+  until then. A store that's named overlapped the loaded bytes, and didn't trap. An early load that's
+  named found the table full, with that entry its oldest.
+
 These are proved too:
 - `run` accepts exactly the bytes that `decode` does, and runs the instructions that `decode`
   returns. If it refuses them, memory is untouched.
@@ -168,6 +237,9 @@ arithmetic in the same way. So these are only tested, with examples and on rando
 - the opcodes, the numbers that instructions compute, which fault a mark carries, which cause a
   recovery is counted under and the exact timing, against a second model that shares no code with
   either (tests/model.tests);
+- the rest of a profile, against that model: which row each cycle goes to, the counts in each load's
+  and check's own row, and the order of the rows;
+- how a profile prints;
 - that `decode` refuses the right programs for the right reasons, and undoes `encode`;
 - that the plain assembler's syntax and messages are the intended ones.
 
@@ -176,7 +248,8 @@ helps.
 
 | To change | Also change |
 |-|-|
-| What an instruction does or costs | plain/cpu.stet or plain/machine.stet, and tests/model.tests |
+| What an instruction does or costs | plain/cpu.stet or plain/machine.stet, profiler.stet and tests/model.tests |
+| What a recovery is blamed on | plain/timeline.stet and tests/model.tests |
 | What a shape holds | plain/shapes.stet and plain/likeness.stet, which say why equal shapes act alike |
 | What a trace records | plain/history.stet and proofs/traces.stet, which say when a trace is right |
 | The assembler's syntax | plain/syntax.stet |
