@@ -239,6 +239,12 @@ test "a run that falls off the end has a profile" {
   expect outcome.ending == :trapped(:ran_off_end) and profile == Profile { loads: [ordinary(0)] }
 }
 
+test "a check that jumps to itself forever is stopped by the limit, with each jump counted" {
+  (outcome, profile) = profile_of("d: chk r1, d", max_steps: 1000)
+  expect outcome.ending == :out_of_steps
+  expect profile.recoveries == [RecoveryRow { blame: unwatched(0), count: 1000, cycles: 10_999 }]
+}
+
 test "flawed bytes are refused before anything runs" {
   var memory = List.filled(8, u8(7))
   code = assemble("st8 [0x1000], r0") + List.filled(8, u8(0xff))
