@@ -1,7 +1,11 @@
 # Notes
 
 ## Open questions
-None.
+- **Should a clear wash off a mark?** The ticket says that a clear writes 0, and doesn't mention
+  marks. Rule 2 says that no arithmetic washes a mark off, and SPEC.md that a mark follows the value
+  through arithmetic. The rule is kept, so a clear of a marked register marks its destination. After
+  `lde8 r3, [0]` and `xor r3, r3, r3`, storing r3 traps, though the loaded value was thrown away.
+  `xor r3, r0, r0` always gives 0. The alternative is to make clears an exception to rule 2.
 
 ## Rules that must always hold
 1. My check always takes the recovery path if a store overlapped the early load, or if its table
@@ -21,8 +25,12 @@ None.
    recovery rows' cycles sum exactly to the run's costs.
 10. Nothing is blamed wrongly. A store named as culprit really overlapped the bytes of the load
     named with it, after that load and before that check.
+11. A clear never stalls, and never adds a hidden cycle. A clear is an `xor` or a `sub` whose two
+    sources are the same register, and whose constant is 0.
 
 ## Other rules
+- A clear isn't a read of its source, so an early load whose value reaches only clears goes unread.
+  It does carry its source's mark, with the same fault, and still takes one cycle.
 - A marked value is "used" by storing it, branching on it, or taking it as the address of a store or
   an ordinary load. Arithmetic, an early load through it, and halting with it in a register aren't
   uses.
