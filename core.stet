@@ -285,11 +285,19 @@ inline fn Core.compute(
   claim (@cpu(now), result) == before.execute(instruction)
 
   proof unfold before.execute(instruction)
+  if next.instruction().is_clear() { return @clear(edit now, next.dest(), next.left()) }
   (left, right) = (next.left(), next.right())
   if @issue(edit now, left, right) is some(fault) { return @mark(edit now, next.dest(), fault) }
   operand = @registers.number(right) +% next.constant()
   proof operators_agree(instruction.op, @registers.number(left), operand)
   @set(edit now, next.dest(), operator.apply(@registers.number(left), operand))
+}
+
+// A clear doesn't read its source's number, but like all arithmetic it carries a mark.
+inline fn Core.clear(edit self, edit now: Progress, dest: Register, source: Register) -> Ending? {
+  now.issue()
+  if @registers.is_marked(source) { return @mark(edit now, dest, @registers.fault(source)) }
+  @set(edit now, dest, 0)
 }
 
 inline fn Core.load(

@@ -77,6 +77,11 @@ pub data Instruction {
   constant: i32 = 0,
 }
 
+// A clear's answer is 0 whatever number its source holds, so it doesn't wait for that number.
+internal inline fn Instruction.is_clear(self) -> Bool {
+  @op is :bit_xor | :subtract and @left == @right and @constant == 0
+}
+
 pub table Flaw     | description: Str {
   truncated        | "is cut short"
   unknown_opcode   | "has an unknown opcode"

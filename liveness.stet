@@ -1,4 +1,5 @@
 // Finds the registers that a program may still read, so that traces needn't depend on the others.
+// A clear's source counts here, since a trace depends on whether it's marked.
 
 must not panic
 

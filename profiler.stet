@@ -102,8 +102,13 @@ fn Profiler.step(edit self, edit core: Core, program: Program, edit memory: [u8]
 fn Profiler.note_issue(edit self, core: Core, next: Instruction) {
   spec cpu = core.cpu(core.progress)
   proved require @knows_loads(cpu) and @has_costs_of(cpu)
-  claim @has_costs_of(cpu.issue(next.left, next.right))
+  claim @has_costs_of(cpu.start(next))
   claim @ledger.keeps_loads(old @ledger) and @ledger.keeps_jumps(old @ledger)
+
+  if next.is_clear() {
+    @ledger.spend(1)
+    return
+  }
 
   last = if wait(core, next.left) >= wait(core, next.right) { next.left } else { next.right }
   stall = wait(core, last)

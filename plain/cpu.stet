@@ -63,7 +63,7 @@ pub spec fn Cpu.operand(self, next: Instruction) -> u64 {
 // Runs an instruction that isn't a load or a store, and says whether that ends the program.
 pub spec fn Cpu.execute(self, next: Instruction) -> (Cpu, Ending?) {
   opaque
-  issued = @issue(next.left, next.right)
+  issued = @start(next)
   fault = @fault(next.left, next.right)
   (left, right) = (@number(next.left), @number(next.right))
   if next.op == :halt { return (issued, :halted) }
@@ -86,6 +86,13 @@ pub spec fn Cpu.execute(self, next: Instruction) -> (Cpu, Ending?) {
 // The delay that reading a register now would hide.
 pub spec fn Cpu.hidden(self, register: Register) -> Int {
   if @slots[register].is_unread { @options.load_delay - @wait(register) } else { 0 }
+}
+
+// Issues an instruction. A clear reads only r0, as a nop does.
+pub spec fn Cpu.start(self, next: Instruction) -> Cpu {
+  is_clear = next.op is :bit_xor | :subtract and next.left == next.right and next.constant == 0
+  (left, right) = if is_clear { (Register(0), Register(0)) } else { (next.left, next.right) }
+  @issue(left, right)
 }
 
 // Stalls until both registers have arrived, and spends an instruction's cycle.

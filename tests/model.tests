@@ -131,7 +131,8 @@ fn Model.step(edit self, code: [u8]) -> Ending? {
   bytes = code.slice(@at * 8, @at * 8 + 8) else return :trapped(:ran_off_end)
   (opcode, dest, left, right) = (bytes[0], bytes[1], bytes[2], bytes[3])
   constant = i32.wrap(bytes.load_le32(4))
-  @issue([left, right])
+  is_clear = opcode is 0x11 | 0x15 and left == right and constant == 0
+  if is_clear { @issue([]) } else { @issue([left, right]) }
   @events.increment(:ran(@at))
 
   mark = mark_of(@slots[left].value) else mark_of(@slots[right].value)
@@ -149,6 +150,7 @@ fn Model.step(edit self, code: [u8]) -> Ending? {
     0x01 => return :halted
     0x02 => {}
     0x10..=0x18 | 0x28..=0x2b if mark is some(fault) => @write(dest, :marked(fault))
+    _ if is_clear => @write(dest, :number(0))
     0x10..=0x18 => @write(dest, :number(calculate(opcode, a, sum)))
     0x28..=0x2b if is_mapped => @load_early(dest, addresses)
     0x28..=0x2b => @write(dest, :marked(Fault { at: @at, address: sum }))
