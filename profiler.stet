@@ -105,7 +105,11 @@ fn Profiler.note_issue(edit self, core: Core, next: Instruction) {
   claim @has_costs_of(cpu.start(next))
   claim @ledger.keeps_loads(old @ledger) and @ledger.keeps_jumps(old @ledger)
 
-  if next.is_clear() {
+  // Most instructions have nothing to charge to a load, so for speed that's tested first.
+  is_settled = core.registers.plain_arrival(next.left, next.right) is some(arrival)
+    and arrival <= core.progress.cycles
+
+  if is_settled or next.is_clear() {
     @ledger.spend(1)
     return
   }
