@@ -6,6 +6,7 @@ import ../earlyload { Capacity, Costs, Options, run, run_profiled }
 import ../instruction { Instruction, Op, Register, encode }
 import ../liveness { Survey }
 import ../program { Program }
+import ./helpers { likely_clear }
 import ./model { profile_model, run_model }
 
 // r1 starts as a pointer to memory. There are few others, so that instructions often share them.
@@ -34,6 +35,7 @@ fn random_instruction(edit rng: Rng, at: Int, count: Int) -> Instruction {
   if form.has_left { made.left = pick(edit rng, scratch) }
   if form.has_right { made.right = pick(edit rng, scratch) }
   if form == :arithmetic { made.constant = i32.wrap(rng.next()) }
+  if form == :arithmetic and rng.chance(0.3) { made = likely_clear(edit rng, made) }
 
   // Most targets are just ahead, so that a run isn't caught in its first loop.
   if form.has_target {

@@ -8,6 +8,7 @@ import ../earlyload { Options, Outcome, Value, run, run_profiled }
 import ../instruction { Instruction, Op, Register, encode }
 import ../program { Program }
 import ../tracer { Policy, run_traced }
+import ./helpers { likely_clear }
 import ./model { profile_model, run_model }
 
 const never_trace = Policy { warm_up: 1 << 50 }
@@ -66,6 +67,7 @@ fn random_instruction(edit rng: Rng, at: Int, count: Int) -> Instruction {
   if form.has_left { made.left = pick(edit rng, pool) }
   if form.has_right { made.right = pick(edit rng, [pool[0], pool[1], 2, 6]) }
   if form != :bare { made.constant = i32(rng.below(10)) }
+  if form == :arithmetic and rng.chance(0.3) { made = likely_clear(edit rng, made) }
   if form is :load | :store {
     made.right = pick(edit rng, if may_mark { [u8(5), 5, 16] } else { [u8(1), 3, 4] })
   }
@@ -147,6 +149,20 @@ test "a traced run stops at exactly its limit, with the marks that nothing would
     """)
 
   case = Case { code, memory: List.filled(28, u8(1)), max_steps: each(300..340) }
+  expect case.run_with(eager) == case.run_on_model()
+}
+
+test "a traced clear carries a mark on just the passes whose load failed" {
+  code = assemble("""
+    top:  add r2, r2, 8
+          and r2, r2, 31
+          lde8 r3, [r2+0x1000]
+          st1 [r1], r2
+          {each("xor r3, r3, r3", "sub r4, r3, r3")}
+          jmp top
+    """)
+
+  case = Case { code, memory: List.filled(28, u8(1)), max_steps: each(300..324) }
   expect case.run_with(eager) == case.run_on_model()
 }
 
