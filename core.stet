@@ -11,7 +11,7 @@ import ./liveness { Survey }
 import ./operator { Operator }
 import ./pipeline { Cause, Costs, Pipeline, Progress }
 import ./plain/counts { Counts, counts_of }
-import ./plain/cpu { Cpu, Slot, calculate, takes_branch }
+import ./plain/cpu { Cpu, Slot, calculate, cancels_itself, takes_branch }
 import ./plain/likeness { is_like }
 import ./plain/machine { Machine, leaves_memory, stays_ended, step_basics, width_of }
 import ./plain/shapes { describes, is_reshaped }
@@ -285,6 +285,7 @@ inline fn Core.compute(
   claim (@cpu(now), result) == before.execute(instruction)
 
   proof unfold before.execute(instruction)
+  proof cancels_itself(before.number(instruction.left))
   if next.instruction().is_clear() { return @clear(edit now, next.dest(), next.left()) }
   (left, right) = (next.left(), next.right())
   if @issue(edit now, left, right) is some(fault) { return @mark(edit now, next.dest(), fault) }
@@ -295,6 +296,14 @@ inline fn Core.compute(
 
 // A clear doesn't read its source's number, but like all arithmetic it carries a mark.
 inline fn Core.clear(edit self, edit now: Progress, dest: Register, source: Register) -> Ending? {
+  spec before = (old self).cpu(old now)
+  spec slot = Slot {
+    value: if before.is_marked(source) { before.value(source) } else { :number(0) },
+  }
+
+  proved require before.has_zero()
+  claim result is none and @cpu(now) == before.issue(0, 0).write(dest, slot)
+
   now.issue()
   if @registers.is_marked(source) { return @mark(edit now, dest, @registers.fault(source)) }
   @set(edit now, dest, 0)

@@ -101,7 +101,7 @@ fn Profiler.step(edit self, edit core: Core, program: Program, edit memory: [u8]
 // Charges the cycles that an instruction is about to spend or hide, even if it will then trap.
 fn Profiler.note_issue(edit self, core: Core, next: Instruction) {
   spec cpu = core.cpu(core.progress)
-  proved require @knows_loads(cpu) and @has_costs_of(cpu)
+  proved require cpu.has_zero() and @knows_loads(cpu) and @has_costs_of(cpu)
   claim @has_costs_of(cpu.start(next))
   claim @ledger.keeps_loads(old @ledger) and @ledger.keeps_jumps(old @ledger)
 

@@ -293,30 +293,59 @@ pub proof fn ages(before: Machine, program: Program, next: Instruction, a: Regis
 }
 
 // An instruction hides the delay of the early loads that it's the first to read, and no other.
+// A clear reads only r0, as a nop does.
 pub proof fn hiding(before: Machine, program: Program, next: Instruction) {
   require runs(before, program, next)
 
   spec (cpu, after) = (before.cpu, before.step(program).cpu)
   spec spent = after.costs.minus(cpu.costs)
-  claim spent.hidden_cycles
-    == cpu.hidden(next.left) + if next.right == next.left { 0 } else { cpu.hidden(next.right) }
+  spec left = if is_clear(next) { Register(0) } else { next.left }
+  spec right = if is_clear(next) { Register(0) } else { next.right }
+  claim spent.hidden_cycles == cpu.hidden(left) + if right == left { 0 } else { cpu.hidden(right) }
 
-  claim every operand in [next.left, next.right] {
+  claim every operand in [left, right] {
     spent.stall_cycles >= cpu.wait(operand) and (operand == next.dest or after.hidden(operand) == 0)
   }
 
   // What a load hides and what was waited for it never come to more than its delay.
-  claim every operand in [next.left, next.right] {
+  claim every operand in [left, right] {
     cpu.hidden(operand) + cpu.wait(operand) <= cpu.options.load_delay
   }
 
   claim every register: Register {
     if after.slots[register].is_unread and not (next.op.is_early_load() and next.dest == register) {
-      cpu.slots[register].is_unread and register != next.left and register != next.right
+      cpu.slots[register].is_unread and register != left and register != right
     }
   }
 
   look_inside(before, program, next)
+}
+
+// A clear takes one cycle, and writes 0 unless it has a mark to carry. It touches nothing else.
+pub proof fn clears(before: Machine, program: Program, next: Instruction) {
+  require runs(before, program, next), is_clear(next)
+
+  spec after = before.step(program)
+  spec spent = after.cpu.costs.minus(before.cpu.costs)
+  claim spent.cycles == 1 and spent.stall_cycles == 0 and spent.hidden_cycles == 0
+  claim after.cpu.value(next.dest)
+    == if reads_mark(before, next) { before.cpu.value(next.left) } else { :number(0) }
+
+  // Nor does a later read of its answer wait, or hide delay.
+  claim entry(after, next.dest) is none
+    and after.cpu.wait(next.dest) == 0
+    and not after.cpu.slots[next.dest].is_unread
+
+  claim every other: Register {
+    if other != next.dest {
+      after.cpu.slots[other] == before.cpu.slots[other]
+        and entry(after, other) == entry(before, other)
+    }
+  }
+
+  look_inside(before, program, next)
+  unfold before.execute(next)
+  unfold before.cpu.execute(next)
 }
 
 // What an early load hides is at most the cycles that were spent between it and its first read.
@@ -413,6 +442,10 @@ spec fn entry(machine: Machine, register: Register) -> Span? {
   } else {
     none
   }
+}
+
+spec fn is_clear(next: Instruction) -> Bool {
+  next.op is :bit_xor | :subtract and next.left == next.right and next.constant == 0
 }
 
 spec fn reads_mark(machine: Machine, next: Instruction) -> Bool {

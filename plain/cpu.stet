@@ -181,6 +181,10 @@ pub spec fn calculate(op: Op, left: u64, right: u64) -> u64 {
   }
 }
 
+pub proof fn cancels_itself(number: u64) {
+  claim calculate(:bit_xor, number, number) == 0 and calculate(:subtract, number, number) == 0
+}
+
 pub spec fn takes_branch(op: Op, left: u64, right: u64) -> Bool {
   match op {
     :if_equal => left == right

@@ -52,7 +52,7 @@ proof fn faults_stay_within(before: Machine, program: Program) {
 proof fn only_checks_add_costs(before: Machine, program: Program, next: Instruction) {
   require before.ending is none, before.next(program) == next
 
-  spec (issued, after) = (before.cpu.issue(next.left, next.right), before.step(program).cpu)
+  spec (issued, after) = (before.cpu.start(next), before.step(program).cpu)
   spec checked = if next.op.form == :check { issued.check(next) } else { issued }
   claim after.costs == checked.costs
   claim after.is_recovering == (checked.is_recovering and next.op != :resume)
