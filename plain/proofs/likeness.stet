@@ -104,7 +104,6 @@ proof fn others_alike(a: Machine, b: Machine, next: Instruction, focus: Focus) {
     write_alike(x, y, next.dest, a_after.slots[next.dest], b_after.slots[next.dest], focus)
   } else {
     if next.op.form == :check { check_alike(x, y, next, focus) }
-    prove agree(a_after, b_after, focus)
     narrowing(a_after, b_after, focus, widened(focus, 0))
   }
 }
