@@ -100,6 +100,15 @@ another early load, check that one first, and have its recovery code redo both.
 Instructions issue in order, one a cycle. One that reads a loaded register, even a check, stalls
 until the value arrives.
 
+A *clear* is an `xor` or a `sub` whose two sources are the same register, and whose constant is 0,
+such as `xor r3, r3, r3` or `sub r4, r3, r3`. It writes 0 in one cycle, and isn't a read of its
+source, so it never stalls or hides delay. If it writes another register, the source keeps its value
+and its entry, and its load arrives when it would have. Nothing else is a clear, not even `and` or
+`mul` with 0.
+
+Like all arithmetic, **a clear of a marked register marks its destination.** To zero a register whose
+early load may have failed, write `xor r3, r0, r0`, which doesn't wait either.
+
 | In `costs` | Meaning |
 |-|-|
 | `cycles` | `instructions + stall_cycles + penalty_cycles` |
@@ -160,7 +169,7 @@ A compiler reads the same rows as data:
 - Recovery rows that tie go by check, then by cause in that order, then by load and then by culprit.
 - An early load has *failed* if it left a mark, whether its address was bad or marked.
 - It's *unread* if it succeeded, but its register was written again, or the run ended, before
-  anything read it. A check is a read.
+  anything read it. A check is a read, and a clear isn't.
 - An instruction that waits for two loads charges its whole stall to the one that arrives last.
 - Each recovery cycle belongs to the latest jump to recovery. A stall in recovery code is in that
   jump's `cycles`, and also in the `stall_cycles` of the load that it waited for.
@@ -210,6 +219,9 @@ of every run:
   `recovery_cycles` is at least the penalties and at most `cycles`.
 - An early load hides delay at most once. What it hides is no more than the cycles between it and
   its first read, and leaves out whatever that read still had to wait for it.
+- A clear takes one cycle, with no stall and no hidden delay. It writes 0, or its source's mark if
+  there is one, and frees its destination's entry. Every other register keeps its value, its entry
+  and the cycle in which it arrives, and stays unread if it was.
 
 These are proved of `run_profiled`, however long the run and however it ends:
 - It accepts the same bytes as `run`, and gives the same outcome and memory. It ends if it has
