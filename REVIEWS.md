@@ -32,3 +32,41 @@ cycles with each load just before its use, so its 101 hidden cycles were really 
 4. *A `bmark` with no `resume` charges the rest of the run to recovery.* One that jumps to 100 `nop`s
    and a `halt` gives 111 recovery cycles of 113. The alternative is a plain branch on a mark.
 5. *A 32nd argument panics,* as README.md says. The alternative is a failure that a caller can catch.
+
+## 2027-01-08, review after profiles and clears
+No bug was found. There are two questions for the owner.
+
+**Tried,** from another project that adds the package, in an optimized build:
+- 24,000 random programs, ordinary and profiled, against a new model written for this review. It
+  compared the outcome, memory, every row of the profile, the rows' order and the printed tables.
+  They had clears and near misses, marks, checks during recovery, memories that are empty or wrap at
+  2^64, tables of 1 to 31 entries, the least and greatest delays, and each kind of ending. About
+  1,900 ran long enough to be traced. All agreed.
+- Against the same model, 60 step limits around where tracing starts, and six loops that follow good
+  and wild pointers over 2 MiB.
+- The ticket's six cases, README.md's two examples and the demo. Case 6 also ran 130 million
+  instructions at the longest delay, with no step limit, and its figures came out exact.
+- Profiles of 100 million instructions, which took 2 to 5.4 s. One with 400,000 recovery rows took
+  4 s for 30 million instructions, and 1.4 s to print. Memory didn't grow with the length of a run.
+- Some 60 odd pieces of assembly, and sources of up to 20 MB, which each took under a second.
+
+**For the owner.** README.md describes both of these, so they aren't counted as bugs.
+1. *A failed early load can trap after a clear has thrown its value away.* This is the open question
+   in NOTES.md, and it hits the ticket's own use. Take `x = if p is null then 0 else *p`, with the
+   argument 0. A slash separates lines.
+   - `bne r1, r0, l / xor r3, r3, r3 / jmp k / l: ld8 r3, [r1] / k: st8 [0x1008], r3 / halt` stores 0
+     and halts.
+   - With the load moved up, `lde8 r3, [r1] / bne r1, r0, k / xor r3, r3, r3 / k: st8 [0x1008], r3 /
+     halt` traps at 3 with `used_mark`. A check on the path that uses the load wouldn't help, since
+     the null path never reaches it.
+   - With `add r5, r5, r3` for the store, as in case 6, it halts with the sum marked.
+
+   The ticket says that a clear writes 0 and isn't a read, and SPEC.md that an unused value causes no
+   trap. But SPEC.md also says that a mark follows the value through arithmetic. The alternative is
+   for a clear always to write 0, which the reviewer would choose: nothing that was loaded can reach
+   its answer. Until then, a compiler has to write `xor r3, r0, r0`, which does halt here.
+2. *`bmark` passes a value that was overwritten.* With 41 at 0x1000, `lde8 r3, [0x1000] /
+   st8 [0x1000], r0 / bmark r3, k / st8 [0x1008], r3 / k: halt` stores the stale 41, and the costs
+   and the profile both show a check that passed. SPEC.md and rule 1 in NOTES.md say that a check
+   always recovers after an overlapping store, which is true only of `chk` and `chk.clr`. The
+   alternatives are to say so in the rule, or for `bmark` to jump on a lost entry too.
