@@ -207,11 +207,13 @@ of it are replayed. proved.stet then proves these of each of its instructions, a
 of every run:
 - A store removes every entry that it overlaps, and only a new early load into a register gives it
   an entry again. `chk` and `chk.clr` always recover if the entry is gone, however it was lost.
-  Otherwise they pass, and the register holds what a load of those bytes would read now.
+  Otherwise they pass, and the register holds what a load of those bytes would read now. `bmark`
+  only looks for a mark, so it can pass a value that was overwritten.
 - A store, a branch or an ordinary load that reads a mark traps, and leaves the registers and memory
   as they were. The result of arithmetic is marked exactly when an operand is. r0 stays 0.
 - Early loads and arithmetic never trap. An early load from a bad or marked address marks its
-  register, and a mark can only trap an instruction that reads it.
+  register, and a mark can only trap an instruction that reads it. But even a clear passes a mark on,
+  so a failed load can still lead to a trap after a clear has thrown its value away.
 - An entry stays until its register is written, `chk.clr` frees it, a store overlaps it, or an early
   load finds the table full and this entry was loaded first. The table never holds more than
   `table_entries`.
@@ -229,9 +231,9 @@ These are proved of `run_profiled`, however long the run and however it ends:
 - The rows' stalls, hidden cycles, passed checks and recoveries of each cause, and the recovery rows'
   cycles, sum exactly to the run's costs.
 - Each recovery row's `count` is exactly how often its check jumped with that cause, load and culprit.
-- A culprit ran after the load that's named with it and before the check, and the load's entry lasted
-  until then. A store that's named overlapped the loaded bytes, and didn't trap. An early load that's
-  named found the table full, with that entry its oldest.
+- A row's culprit ran after its load and before its check, and the load still had its entry when the
+  culprit ran. If the culprit is a store, it overlapped the loaded bytes, and didn't trap. If it's an
+  early load, it found the table full, and that entry was the oldest.
 
 These are proved too:
 - `run` accepts exactly the bytes that `decode` does, and runs the instructions that `decode`
@@ -245,12 +247,13 @@ These are proved too:
 
 **Where the proofs stop.** They can't show that the plain processor is the one that this page
 describes. It shares the table of opcodes in instruction.stet with the real one, and spells out the
-arithmetic in the same way. So these are only tested, with examples and on random input:
-- the opcodes, the numbers that instructions compute, which fault a mark carries, which cause a
-  recovery is counted under and the exact timing, against a second model that shares no code with
-  either (tests/model.tests);
-- the rest of a profile, against that model: which row each cycle goes to, the counts in each load's
-  and check's own row, and the order of the rows;
+arithmetic in the same way. These are only tested, with examples and on random input:
+- the opcodes, the numbers that instructions compute, which way a branch goes, which fault a mark
+  carries, which cause a recovery is counted under and the exact timing, against a second model that
+  shares no code with either (tests/model.tests);
+- the rest of a profile, against that model: which row each cycle goes to, which load a `:marked` row
+  names, the figures in each load's and check's own row, the order of the rows, and that no row is
+  missing or repeated;
 - how a profile prints;
 - that `decode` refuses the right programs for the right reasons, and undoes `encode`;
 - that the plain assembler's syntax and messages are the intended ones.
