@@ -70,3 +70,54 @@ No bug was found. There are two questions for the owner.
    and the profile both show a check that passed. SPEC.md and rule 1 in NOTES.md say that a check
    always recovers after an overlapping store, which is true only of `chk` and `chk.clr`. The
    alternatives are to say so in the rule, or for `bmark` to jump on a lost entry too.
+
+## 2027-01-08, second review after profiles and clears
+One bug was found, which is in the speed of `run`. No wrong answer was found.
+
+**Bug: `run` can take minutes where seconds would do, if stores often hit 8 to 10 early loads.**
+
+*Input.* Memory is 16 zero bytes, `table_entries` is 31 and `max_steps` is a billion. Write each line
+that has an `i` once for each i from 0 to N − 1, with the sums in braces worked out. A slash
+separates lines. Each load reads one of two words at random, and the store overwrites the first.
+
+```text
+t:    mul r1, r1, 1103515245 / add r1, r1, 12345
+      shr r2, r1, {40+i} / and r2, r2, 8 / lde8 r{10+i}, [r2+0x1000]
+      st8 [0x1000], r1
+      chk r{10+i}, f{i} / b{i}:
+      jmp t
+f{i}: ld8 r{10+i}, [0x1000] / resume b{i}
+```
+
+*The right answer* is about 4 s with N = 10, since the same loop with one more load takes that.
+README.md gives 1 to 4 ns an instruction, and 28 ns for its worst case, and says that a loop with
+too many states stays with the interpreter. `run_profiled` is meant to be the slower call.
+
+*What it did,* in a release. Both calls gave the same outcome and memory each time.
+
+| N | `run` | `run_profiled` |
+|-|-|-|
+| 8, with the default options | 32 s | 10 s |
+| 10 | **114 s** | 10 s |
+| 11 | 4.3 s | 9.3 s |
+
+It gets worse as the run goes on: with N = 10, the first 15 million instructions take 43 ns each, and
+a billion take 114 ns each.
+
+An ordinary histogram meets it too, if its keys have few values. Take a loop that's unrolled ten
+times, with a table of 31. It loads ten keys and early-loads their counts, and then for each does
+`chk.clr`, `add` and `st8`, with an `ld8` as recovery. A hundred million instructions take 0.4 s if
+the keys are drawn from 32 values, and 5.1 s if from two. Profiled, both take 1.1 s.
+
+**Also tried,** from other projects that add the package. Nothing here went wrong.
+- 400 random source loops, each worked out in Python with no model of the processor, and compiled
+  plainly and with its loads moved above stores and null tests, some through other early loads. All
+  1,200 runs, under random options, gave the source's total and memory. About 490 were long enough to
+  be traced.
+- The same runs in development, `--no-avx512`, `--min`, Wasm and JavaScript builds. Every outcome and
+  printed profile was the same as in the optimized one. JavaScript took about 100 times as long.
+- 200 runs on several threads that share their code, and endless runs under a caller's CPU limit.
+- Code and memory as slices of larger buffers at 64 alignments, one buffer as both, and a memory of
+  5 GiB with stores that are 2^31 and 2^32 bytes from an entry.
+- `encode` of each opcode with a stray field or a bad target. Sources with a byte order mark, with
+  labels that look like registers or numbers, and with 500,000 long labels that are nearly alike.
