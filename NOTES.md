@@ -1,16 +1,15 @@
 # Notes
 
 ## Open questions
-- **Should a clear wash off a mark?** The ticket says that a clear writes 0, and doesn't mention
-  marks. Rule 2 says that no arithmetic washes a mark off, and SPEC.md that a mark follows the value
-  through arithmetic. The rule is kept, so a clear of a marked register marks its destination. After
-  `lde8 r3, [0]` and `xor r3, r3, r3`, storing r3 traps, though the loaded value was thrown away.
-  `xor r3, r0, r0` always gives 0. The alternative is to make clears an exception to rule 2.
+None.
 
 ## Rules that must always hold
-1. My check always takes the recovery path if a store overlapped the early load, or if its table
-   entry was evicted. If it passes, the register holds what a load would read now.
-2. A marked value is never stored as ordinary data, and no arithmetic washes a mark off.
+1. My `chk` or `chk.clr` always takes the recovery path if a store overlapped the early load, or if
+   its table entry was evicted. If it passes, the register holds what a load would read now. My
+   `bmark` jumps exactly when its register is marked.
+2. A marked value is never stored as ordinary data, and no arithmetic washes a mark off, without
+   exception. A clear keeps its source's mark, and `xor r3, r0, r0` zeroes a register at the same
+   cost.
 3. My early load from a bad address causes no trap if its value goes unused.
 4. I don't pay for recovery without a cause: a store to other bytes leaves my entry alone, and
    nothing is evicted while the table has room.
@@ -27,6 +26,8 @@
     named with it, after that load and before that check.
 11. A clear never stalls, and never adds a hidden cycle. A clear is an `xor` or a `sub` whose two
     sources are the same register, and whose constant is 0.
+12. My long ordinary run is never slower than a profiled run of the same input.
+13. My loop doesn't get slower, instruction for instruction, the longer it runs.
 
 ## Other rules
 - A clear isn't a read of its source, so an early load whose value reaches only clears goes unread.
