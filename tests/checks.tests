@@ -1,7 +1,7 @@
 // When a check passes, and when it jumps to recovery code.
 
-import ../earlyload { Options }
-import ./helpers { run_lines }
+import ../earlyload { Options, run }
+import ./helpers { assemble_lines, run_lines }
 
 // Runs the lines, with a table of two entries, and then checks r1.
 fn recovers(lines: [Str], check: Str) -> Bool {
@@ -72,6 +72,23 @@ test "bmark looks only at the mark, so it suits a computed value" {
   expect recovers(["lde1 r2, [0]", "add r1, r2, 1"], "bmark")
   expect not recovers(["lde1 r2, [0x1000]", "add r1, r2, 1"], "bmark")
   expect not recovers([load, "st1 [0x1008], r0"], "bmark")
+}
+
+test "bmark lets an overwritten value be stored, and chk doesn't" {
+  (check, cycles, jumps, stored) = each(("bmark", 8, 0, 41), ("chk", 17, 1, 0))
+  code = assemble_lines([
+    "lde8 r3, [0x1000]",
+    "st8 [0x1000], r0",
+    "{check} r3, k",
+    "st8 [0x1008], r3",
+    "k: halt",
+  ])
+
+  var memory = [u8(41)] + List.filled(15, u8(0))
+  outcome = run(code, edit memory)
+  expect outcome.ending == :halted and outcome.costs.cycles == cycles
+  expect outcome.costs.passed_checks == 1 - jumps and outcome.costs.recoveries.total() == jumps
+  expect memory.load_le64(8) == u64(stored)
 }
 
 test "a check passes on a load through a stale pointer, and only the pointer's own recovers" {

@@ -105,3 +105,12 @@ test "a clear carries its source's mark, which still can't be stored" {
 test "a clear from r0 replaces its destination's mark" {
   expect run_both("lde8 r3, [0] / xor r3, r0, r0 / halt").0.registers[3] == :number(0)
 }
+
+test "a null pointer's path has to zero its early load from r0, and not from itself" {
+  source = "lde8 r3, [r1] / bne r1, r0, k / xor r3, r3, r3 / k: st8 [0x1008], r3 / halt"
+  (kept, _) = run_both(source, [0])
+  expect kept.ending == :trapped(:used_mark(Fault { at: 0, address: 0 })) and kept.at == 3
+
+  (zeroed, _) = run_both(source.replace("r3, r3, r3", "r3, r0, r0"), [0])
+  expect zeroed.ending == :halted and zeroed.costs.cycles == 5
+}
