@@ -1,0 +1,95 @@
+// Times loops whose stores often hit their early loads, and panics if one is too slow.
+// test/overlaps.sh runs it.
+
+import random
+import ../assembler { assemble }
+import ../earlyload { Capacity, Costs, Options, run }
+import ./kernels { Job }
+import ./overlapping { pointer_histogram, scattered_loads }
+
+// The cycles, passed checks and recoveries for an overwritten entry.
+type Answer = (Int, Int, Int)
+
+data Trial {
+  title: Text,
+  job: Job,
+  table_entries: Capacity = 31,
+  steps: Size = 100_000_000,
+  answer: Answer? = none,
+}
+
+fn answer_of(costs: Costs) -> Answer {
+  (costs.cycles, costs.passed_checks, costs.recoveries.overwritten)
+}
+
+// Returns the nanoseconds that an instruction took.
+fn Trial.time(self) -> F64 {
+  (code, options) = (assemble(@job.source), Options { table_entries: @table_entries })
+  var memory = copy @job.memory
+
+  start = Clock.monotonic()
+  outcome = run(code, edit memory, [], options, max_steps: @steps)
+  seconds = (Clock.monotonic() - start).float_seconds()
+
+  if outcome.ending != :out_of_steps { panic("the loop should never end") }
+  if @answer is some(answer) and answer != answer_of(outcome.costs) { panic("the costs are wrong") }
+
+  seconds * 1e9 / F64(@steps)
+}
+
+// A shared machine's speed comes and goes, so a trial that misses is timed again, beside the other.
+const max_rounds = 8
+
+// Panics unless an instruction takes at most `factor` times as long as in another trial.
+fn Trial.keep_up_with(self, other: Trial, factor: F64) {
+  for _ in 0..max_rounds {
+    (own_time, other_time) = (@time(), other.time())
+    times = "{own_time.to_fixed(1)} ns, against {other_time.to_fixed(1)} ns"
+    Console.print("{@title.pad_end(52)}{times} for {other.title}")
+    if own_time <= factor * other_time { return }
+  }
+
+  panic("the last loop above is too slow")
+}
+
+// This has far too many states to trace, so it shows the interpreter's speed on such loops.
+fn eleven_loads() -> Trial {
+  Trial { title: "11 loads", job: scattered_loads(11), steps: 10_000_000 }
+}
+
+fn time_examples() {
+  var rng = random.new(2027)
+  examples: List<Trial> = [
+    Trial {
+      title: "10 loads",
+      job: scattered_loads(10),
+      answer: (192_582_820, 9_260_678, 9_258_282),
+    },
+    Trial { title: "9 loads", job: scattered_loads(9) },
+    Trial {
+      title: "10 loads, for a billion steps",
+      job: scattered_loads(10),
+      steps: 1_000_000_000,
+      answer: (1_925_876_780, 92_599_739, 92_587_678),
+    },
+    Trial {
+      title: "8 loads and 8 entries",
+      job: scattered_loads(8),
+      table_entries: 8,
+      answer: (190_902_630, 9_091_841, 9_090_263),
+    },
+    Trial { title: "7 loads and 8 entries", job: scattered_loads(7), table_entries: 8 },
+    Trial {
+      title: "4 loads and 8 entries",
+      job: scattered_loads(4),
+      table_entries: 8,
+      answer: (183_342_430, 8_332_057, 8_334_243),
+    },
+    Trial { title: "a histogram of 2 values", job: pointer_histogram(10, 2, edit rng) },
+    Trial { title: "a histogram of 32 values", job: pointer_histogram(10, 32, edit rng) },
+  ]
+
+  for example in examples { example.keep_up_with(eleven_loads(), 1.5) }
+}
+
+fn main() { time_examples() }
