@@ -1,10 +1,10 @@
 // Times loops whose stores often hit their early loads, and panics if one is too slow.
 // test/overlaps.sh runs it.
 
-import random
+import random { Rng }
 import ../assembler { assemble }
-import ../earlyload { Capacity, Costs, Options, run }
-import ./kernels { Job }
+import ../earlyload { Capacity, Costs, Options, run, run_profiled }
+import ./kernels { Job, Kernel, Recipe }
 import ./overlapping { pointer_histogram, scattered_loads }
 
 // The cycles, passed checks and recoveries for an overwritten entry.
@@ -15,6 +15,8 @@ data Trial {
   job: Job,
   table_entries: Capacity = 31,
   steps: Size = 100_000_000,
+  runs: Size = 1,  // A short run is repeated, or a busy machine would be kinder to it.
+  is_profiled: Bool = false,
   answer: Answer? = none,
 }
 
@@ -24,17 +26,28 @@ fn answer_of(costs: Costs) -> Answer {
 
 // Returns the nanoseconds that an instruction took.
 fn Trial.time(self) -> F64 {
+  var seconds = 0.0
+  for _ in 0..@runs { seconds += @seconds_for_a_run() }
+  seconds * 1e9 / F64(@runs * @steps)
+}
+
+fn Trial.seconds_for_a_run(self) -> F64 {
   (code, options) = (assemble(@job.source), Options { table_entries: @table_entries })
   var memory = copy @job.memory
 
   start = Clock.monotonic()
-  outcome = run(code, edit memory, [], options, max_steps: @steps)
+  outcome = if @is_profiled {
+    run_profiled(code, edit memory, [], options, max_steps: @steps).0
+  } else {
+    run(code, edit memory, [], options, max_steps: @steps)
+  }
+
   seconds = (Clock.monotonic() - start).float_seconds()
 
   if outcome.ending != :out_of_steps { panic("the loop should never end") }
   if @answer is some(answer) and answer != answer_of(outcome.costs) { panic("the costs are wrong") }
 
-  seconds * 1e9 / F64(@steps)
+  seconds
 }
 
 // A shared machine's speed comes and goes, so a trial that misses is timed again, beside the other.
@@ -54,7 +67,7 @@ fn Trial.keep_up_with(self, other: Trial, factor: F64) {
 
 // This has far too many states to trace, so it shows the interpreter's speed on such loops.
 fn eleven_loads() -> Trial {
-  Trial { title: "11 loads", job: scattered_loads(11), steps: 10_000_000 }
+  Trial { title: "11 loads", job: scattered_loads(11), steps: 5_000_000 }
 }
 
 fn time_examples() {
@@ -92,4 +105,48 @@ fn time_examples() {
   for example in examples { example.keep_up_with(eleven_loads(), 1.5) }
 }
 
-fn main() { time_examples() }
+// Draws how often the stores hit, and the size of the table.
+fn draw_loops(edit rng: Rng) -> List<Trial> {
+  var loops = List<(Text, Job)>()
+  for loads in 1..=22 {
+    for bits in [rng.between(1, 2), rng.between(3, 6)] {
+      stores = if rng.chance(0.6) { 1 } else { rng.between(1, min(1 << bits, 8) - 1) }
+      title = "{loads} loads, {stores} in {1 << bits} hit"
+      loops.push((title, scattered_loads(loads, bits, stores)))
+    }
+  }
+
+  for loads in 2..=14 {
+    for values in [rng.between(2, 4), rng.between(5, 64)] {
+      loops.push(("{loads} counts of {values}", pointer_histogram(loads, values, edit rng)))
+    }
+  }
+
+  for kernel in Kernel.all {
+    for scale in 0..3 {
+      overlap = rng.float()
+      recipe = Recipe { kernel, style: :early, scale, memory_size: 1 << 20, overlap }
+      loops.push(("{kernel} at scale {scale}, {overlap.to_fixed(2)} hit", recipe.job(edit rng)))
+    }
+  }
+
+  loops.map(((title, job)) => {
+    table_entries = if rng.chance(0.5) { 31 } else { rng.between(1, 31) }
+    Trial { title: "{title}, {table_entries} entries", job, table_entries, steps: 8_000_000 }
+  })
+}
+
+fn time_drawn_loops() {
+  var rng = random.new(2027)
+  for trial in draw_loops(edit rng) {
+    profiled = Trial { ..trial, title: "a profiled run", steps: 2_000_000, is_profiled: true }
+    trial.keep_up_with(profiled, 1.0)
+    trial.keep_up_with(Trial { ..trial, title: "a short run", steps: 1_000_000, runs: 5 }, 1.3)
+    trial.keep_up_with(eleven_loads(), 2.0)
+  }
+}
+
+fn main() {
+  time_drawn_loops()
+  time_examples()
+}
