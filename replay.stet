@@ -18,10 +18,11 @@ import ./plain/likeness {
 import ./plain/machine { Machine, leaves_memory, step_basics, steps_add, width_of }
 import ./plain/shapes { like_has_same_shape, same_shape_is_like, shape_is_well_formed }
 import ./program { Program }
+import ./register_set { RegisterSet }
 import ./registers { Fault }
 import ./span { Span, Width }
 import ./tally { Tally }
-import ./traces { Action, Guard, Point, Traces, look_at_action, look_at_point }
+import ./traces { Action, Guard, Traces, look_at_action, look_at_point }
 
 // `linked_steps` adds up the instructions in the costs of the links that were followed. `plain` is
 // the plain machine, after all the instructions that the replay stood for.
@@ -67,12 +68,12 @@ pub simd fn replay(
     }) and traces.guards[failed].point == result.point
   }
 
-  (actions, guards, points) = (traces.actions[..], traces.guards[..], traces.points)
+  (actions, guards) = (traces.actions[..], traces.guards[..])
   proof unfold leads_to(start, start, traces.program())
   proof look_at_point(traces, entry)
   spec var base = origin.plus(linked_before)
   spec var plain = enter(traces, entry, start, base, start)
-  var at: Size = points.value_at(entry).action, linked_steps = 0
+  var at: Size = traces.points.value_at(entry).action, linked_steps = 0
   loop {
     // The plain machine runs alongside, and is like the one that this action was recorded from.
     invariant is_before(traces, at, plain, base, start)
@@ -108,7 +109,9 @@ pub simd fn replay(
 
     proof if action.kind.is_work() { action_suits(traces, at, plain, base, start) }
     step = Step { action, cue: proof_only(cue_for(traces, at, plain)) }
-    if perform(step, at, guards, points, traces.lookaheads, edit core, edit memory) {
+    spec due = at
+    if perform(step, edit at, traces, edit core, edit memory) {
+      proof if at != due { variant_is_due(traces, due, at, plain, base, start) }
       spec plain = go_on(traces, at, plain, base, start)
       at += 1
     } else if guards[at].otherwise != 0 {
@@ -129,30 +132,33 @@ pub simd fn replay(
   }
 }
 
-// Returns whether the action's guard held. If it didn't, the action has no effect.
+// Returns whether the action's guard held. If it didn't, the action has no effect. A watched store
+// may move `at` to a variant whose guard holds.
 inline fn perform(
   step: Step,
-  at: Size,
-  guards: [Guard],
-  points: Map<Shape, Point>,
-  lookaheads: [Lookahead],
+  edit at: Size,
+  traces: Traces,
   edit core: Core,
   edit memory: [u8],
 ) -> Bool {
-  require at < guards.size
+  require at < traces.guards.size
   spec kind = step.action.kind
   spec plain = step.cue.machine
   spec turn = step.cue.turn
   proved require has_values_of(core, plain) and memory == plain.memory
   proved require not kind.is_work() or step.is_due(core)
-  proved require turn.watched == guards[at].watched and turn.overlapped == guards[at].overlapped
+  proved require turn.watched == traces.guards[at].watched
+    and turn.overlapped == traces.guards[at].overlapped
   proved require not kind.is_work() or step.cue.has_right_flag()
   proved require not kind.has_guard()
-    or (points.entry_list().get(guards[at].point) is some(point) and point.key.at == plain.cpu.at)
-  proved require kind != :prefetch or 0 <= step.action.constant < lookaheads.size
+    or (traces.points.entry_list().get(traces.guards[at].point) is some(point)
+      and point.key.at == plain.cpu.at)
+  proved require kind != :prefetch or 0 <= step.action.constant < traces.lookaheads.size
   claim core.aliases.capacity == old core.aliases.capacity
+  claim at == old at or (result and kind.is_watched_store() and traces.is_variant(at, old at))
   claim if kind.is_work() {
-    step.is_done(core, result) and memory == step.cue.after(result).memory
+    step.expecting(traces.guards[at].overlapped).is_done(core, result)
+      and memory == step.cue.after(result).memory
   } else {
     result == (kind == :prefetch) and has_values_of(core, plain) and memory == plain.memory
   }
@@ -178,18 +184,22 @@ inline fn perform(
     :early2 => load_early(step, 2, edit core, memory)
     :early4 => load_early(step, 4, edit core, memory)
     :early8 => load_early(step, 8, edit core, memory)
-    :failed1 => fail_early(step, 1, points.key_at(guards[at].point), edit core, memory)
-    :failed2 => fail_early(step, 2, points.key_at(guards[at].point), edit core, memory)
-    :failed4 => fail_early(step, 4, points.key_at(guards[at].point), edit core, memory)
-    :failed8 => fail_early(step, 8, points.key_at(guards[at].point), edit core, memory)
+    :failed1 =>
+      fail_early(step, 1, traces.points.key_at(traces.guards[at].point), edit core, memory)
+    :failed2 =>
+      fail_early(step, 2, traces.points.key_at(traces.guards[at].point), edit core, memory)
+    :failed4 =>
+      fail_early(step, 4, traces.points.key_at(traces.guards[at].point), edit core, memory)
+    :failed8 =>
+      fail_early(step, 8, traces.points.key_at(traces.guards[at].point), edit core, memory)
     :store1 => store(step, 1, core, edit memory)
     :store2 => store(step, 2, core, edit memory)
     :store4 => store(step, 4, core, edit memory)
     :store8 => store(step, 8, core, edit memory)
-    :watched1 => store_watched(step, 1, guards[at], core, edit memory)
-    :watched2 => store_watched(step, 2, guards[at], core, edit memory)
-    :watched4 => store_watched(step, 4, guards[at], core, edit memory)
-    :watched8 => store_watched(step, 8, guards[at], core, edit memory)
+    :watched1 => store_watched(step, 1, edit at, traces, core, edit memory)
+    :watched2 => store_watched(step, 2, edit at, traces, core, edit memory)
+    :watched4 => store_watched(step, 4, edit at, traces, core, edit memory)
+    :watched8 => store_watched(step, 8, edit at, traces, core, edit memory)
     :copy_mark => copy_mark(step, edit core)
     :equal => left(action, core) == right(action, core)
     :not_equal => left(action, core) != right(action, core)
@@ -197,7 +207,7 @@ inline fn perform(
     :not_less => Int.wrap(left(action, core)) >= Int.wrap(right(action, core))
     :below => left(action, core) < right(action, core)
     :not_below => left(action, core) >= right(action, core)
-    :prefetch => prefetch(lookaheads[action.constant], right(action, core), memory)
+    :prefetch => prefetch(traces.lookaheads[action.constant], right(action, core), memory)
     :leave | :link => false  // `replay` follows a link itself.
   }
 }
@@ -293,18 +303,27 @@ inline fn store(step: Step, width: Width, core: Core, edit memory: [u8]) -> Bool
 inline fn store_watched(
   step: Step,
   width: Width,
-  guard: Guard,
+  edit at: Size,
+  traces: Traces,
   core: Core,
   edit memory: [u8],
 ) -> Bool {
+  require at < traces.guards.size
   spec turn = step.cue.turn
   proved require step.is_access(core, memory, width) and step.cue.next.op.form == :store
-  proved require turn.watched == guard.watched and turn.overlapped == guard.overlapped
-  claim step.is_done(core, result) and memory == step.cue.after(result).memory
+  proved require turn.watched == traces.guards[at].watched
+    and turn.overlapped == traces.guards[at].overlapped
+  claim at == old at or (result and traces.is_variant(at, old at))
+  claim step.expecting(traces.guards[at].overlapped).is_done(core, result)
+    and memory == step.cue.after(result).memory
 
   proof unfold step.cue.machine.execute(step.cue.next)
   span = locate(step, width, core, memory) else return false
-  if core.aliases.overlapping(span, guard.watched) != guard.overlapped { return false }
+  overlapped = core.aliases.overlapping(span, traces.guards[at].watched)
+  if overlapped != traces.guards[at].overlapped {
+    at = traces.find_variant(at, overlapped) else return false
+  }
+
   span.store(edit memory, left(step.action, core))
   true
 }

@@ -205,14 +205,23 @@ fn Tracer.record_detour(edit self, failed: Size, edit core: Core, edit memory: [
 
   point = @traces.guards[failed].point
   origin = Tally(core.costs()).minus(@traces.points.value_at(point).costs)
-  is_branch = @traces.actions[failed].kind.is_branch()
+  (kind, first) = (@traces.actions[failed].kind, @traces.actions.size)
   proof look_at_point(@traces, point)
   proof shape_is_well_formed(@traces.shape_at(point), core.cpu(core.progress), @survey)
   @traces.start_detour(
     failed,
     proof_only(Place { machine: running(core, memory), origin: origin.counts() }),
   )
-  if not is_branch { return @record(point, origin, edit core, edit memory) }
+  if not kind.is_branch() {
+    recorded = @record(point, origin, edit core, edit memory)
+
+    // A store that trapped has added no action.
+    if kind.is_watched_store() and first < @traces.actions.size {
+      @traces.add_variant(failed, first)
+    }
+
+    return recorded
+  }
 
   // A branch that didn't go one way went the other, so the new trace needn't test it.
   proof one_step(self, running(core, memory))

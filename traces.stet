@@ -6,9 +6,14 @@
 //
 // Before each guard is a *point*, which has the processor's shape there. A replay can begin or end
 // at any point, and a trace that reaches the shape of an earlier point ends with a link to it.
+//
+// Most guards can fail in only one way, and lead to one other trace. But a store can overlap any of
+// the 2^n sets of n entries. Each set that's been seen has a *variant* of the store, which starts a
+// trace, and a replay finds it in a tree whose root is the store's first recording.
 
 part proofs/traces
 
+import hint
 import ./core { Shape }
 import ./instruction { Register }
 import ./lookahead { Lookahead }
@@ -67,6 +72,8 @@ pub fn Kind.is_branch(self) -> Bool {
   self is :equal | :not_equal | :less | :not_less | :below | :not_below
 }
 
+pub fn Kind.is_watched_store(self) -> Bool { self is :watched1 | :watched2 | :watched4 | :watched8 }
+
 // The fields mean what an instruction's do.
 pub data Action {
   kind: Kind,
@@ -79,17 +86,18 @@ pub data Action {
 // What an action expects, and where to go if that doesn't hold. The action then has no effect.
 pub data Guard {
   point: u32,
-  otherwise: u32 = 0,  // The first action of another trace from that point, or 0 if there's none.
+  otherwise: u16 = 0,  // The first action of another trace from that point, or 0 if there's none.
   watched: RegisterSet = 0,
   overlapped: RegisterSet = 0,  // Those of the watched entries that a store removes.
-  link: u32 = 0,                // For a link, its index.
+  variants: [u16; 2] = [0, 0],  // A watched store has these children in place of `otherwise`.
+  link: u16 = 0,                // For a link, its index.
 }
 
 // The costs are counted from the start of the trace, or of the one that it branched from.
 pub data Point { action: u32, costs: Tally }
 
-// The most actions that a link's constant can reach.
-pub const action_limit = i32.max_value()
+// The most actions that a guard can reach.
+pub const action_limit = u16.max_value()
 
 pub type Traces {
   pub readonly actions: List<Action> = [],
@@ -127,7 +135,7 @@ pub fn Traces.start(edit self, shape: Shape, machine: ProofOnly<Machine>) -> u32
 }
 
 // Starts a trace from a guard that failed. A branch that didn't go one way went the other, so its
-// new trace starts after it.
+// new trace starts after it. Nothing leads to a watched store's until `add_variant`.
 pub fn Traces.start_detour(edit self, failed: Size, from: ProofOnly<Place>) {
   spec before = old self
   proved require before.is_right()
@@ -137,16 +145,68 @@ pub fn Traces.start_detour(edit self, failed: Size, from: ProofOnly<Place>) {
   claim @history.may_link == before.actions[failed].kind.is_branch()
 
   spec end = @after_failing(failed, from)
-  @guards[failed].otherwise = u32(@actions.size)
-  @history = proof_only(
-    History {
-      ..@history,
-      detours: @history.detours.with_item_at(failed, from),
-      end,
-      may_link: @actions[failed].kind.is_branch(),
-    }
-  )
+  if not @actions[failed].kind.is_watched_store() {
+    @guards[failed].otherwise = u16(@actions.size)
+    @history =
+      proof_only(History { ..@history, detours: @history.detours.with_item_at(failed, from) })
+  }
+
+  @history = proof_only(History { ..@history, end, may_link: @actions[failed].kind.is_branch() })
   proof still_right(before, self)
+}
+
+// Puts the first action of a watched store's new trace in that store's tree.
+pub fn Traces.add_variant(edit self, store: Size, variant: Size) {
+  spec before = old self
+  proved require before.is_right() and store < variant < before.actions.size
+  claim @extends(before, 0) and @is_closed() == before.is_closed()
+
+  (parent, side) = place_in_tree(@guards, store, @guards[variant].overlapped)
+  @guards[parent].variants[side] = u16(variant)
+  proof still_right(before, self)
+}
+
+// Finds the variant of a watched store that removes these entries, if it's been recorded.
+pub fn Traces.find_variant(self, store: Size, overlapped: RegisterSet) -> Size? {
+  require store < @actions.size
+  claim if result is some(found) {
+    @is_variant(found, store) and @guards[found].overlapped == overlapped
+  }
+
+  // Inlined, this would take machine registers from the rest of a replay.
+  hint.no_inline()
+  (parent, side) = place_in_tree(@guards, store, overlapped)
+  found = Int(@guards[parent].variants[side])
+
+  // Nothing is proved of the tree, so what it holds is tested here.
+  if @is_variant(found, store) and @guards[found].overlapped == overlapped { found } else { none }
+}
+
+// Whether an action is a later recording of a store, from the same point.
+pub fn Traces.is_variant(self, action: Size, store: Size) -> Bool {
+  store < action < @actions.size
+    and @actions[action].kind == @actions[store].kind
+    and @guards[action].point == @guards[store].point
+    and @guards[action].watched == @guards[store].watched
+}
+
+// Returns the parent and the side where a store's variant is, or else belongs. Each level goes by
+// the next bit of a hash that no two sets share. So a search passes at most 32 variants, and
+// usually about the logarithm of their number.
+inline fn place_in_tree(guards: [Guard], store: Size, overlapped: RegisterSet) -> (Size, Size) {
+  require store < guards.size
+  claim result.0 < guards.size and result.1 < 2
+
+  var parent = store, hash = overlapped *% 0x9e37_79b1
+  loop {
+    decreases guards.size - parent
+
+    side = Int(hash >> 31)
+    child = Int(guards[parent].variants[side])
+    has_child = parent < child < guards.size
+    if not has_child or guards[child].overlapped == overlapped { return (parent, side) }
+    (parent, hash) = (child, hash <<% 1)
+  }
 }
 
 // Adds a point before the next action.
@@ -224,7 +284,7 @@ pub fn Traces.add_link(edit self, point: u32, costs: Tally) {
   target = @points.value_at(point)
   @deepest = max(@deepest, costs.instructions())
   @actions.push(Action { kind: :link, constant: i32(target.action) })
-  @guards.push(Guard { point, link: u32(@links.size) })
+  @guards.push(Guard { point, link: u16(@links.size) })
   @links.push(costs.minus(target.costs))
   @history = proof_only(@history.with_action(end, may_link: false))
   proof still_right(before, self)

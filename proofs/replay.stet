@@ -31,6 +31,11 @@ spec fn Step.is_done(self, core: Core, has_held: Bool) -> Bool {
     and has_values_of(core, @cue.after(has_held))
 }
 
+// The step as it is for a variant of its store.
+spec fn Step.expecting(self, overlapped: RegisterSet) -> Step {
+  Step { ..self, cue: proof_only(Cue { ..@cue, turn: Turn { ..@cue.turn, overlapped } }) }
+}
+
 spec fn Cue.after(self, has_held: Bool) -> Machine {
   if has_held { @machine.execute(@next) } else { @machine }
 }
@@ -253,6 +258,33 @@ proof fn action_suits(traces: Traces, at: Int, plain: Machine, base: Counts, sta
   surveyed(traces.survey(), plain.cpu.at, cue.next)
   prove plain.cpu.is_marked(cue.next.left) == recorded.cpu.is_marked(cue.next.left)
   prove plain.cpu.is_marked(cue.next.right) == recorded.cpu.is_marked(cue.next.right)
+}
+
+// A variant has its store's point, so the plain machine is just as ready for it.
+proof fn variant_is_due(
+  traces: Traces,
+  store: Size,
+  variant: Size,
+  plain: Machine,
+  base: Counts,
+  start: Machine,
+) {
+  require is_sound(traces), is_before(traces, store, plain, base, start)
+  require traces.actions[store].kind.is_watched_store(), traces.is_variant(variant, store)
+
+  spec cue = cue_for(traces, store, plain)
+  claim is_before(traces, variant, plain, base, start)
+  claim cue_for(traces, variant, plain)
+    == Cue { ..cue, turn: Turn { ..cue.turn, overlapped: traces.guards[variant].overlapped } }
+
+  reaches_point(traces, store, plain, base, start)
+  look_at_action(traces, variant)
+  unfold traces.guard_is_right(variant)
+  shape = traces.shape_at(traces.guards[store].point)
+  same_shape_is_like(shape, plain.cpu, traces.history.place(variant).machine.cpu, traces.survey())
+  unfold is_before(traces, variant, plain, base, start)
+  action_suits(traces, store, plain, base, start)
+  action_suits(traces, variant, plain, base, start)
 }
 
 proof fn takes_step(plain: Machine, next: Instruction, turn: Turn, program: Program) {

@@ -180,7 +180,7 @@ spec fn Traces.builds_on(self, earlier: Traces) -> Bool {
     and earlier.history.actions.is_prefix_of(@history.actions)
     and earlier.history.points.is_prefix_of(@history.points)
     and (every at, guard in earlier.guards {
-      Guard { ..@guards[at], otherwise: guard.otherwise } == guard
+      Guard { ..@guards[at], otherwise: guard.otherwise, variants: guard.variants } == guard
     })
     and ((moved == end and (earlier.history.may_link or not @may_be_link(earlier.actions.size)))
       or earlier.is_closed()
@@ -192,7 +192,7 @@ spec fn Traces.builds_on(self, earlier: Traces) -> Bool {
 spec fn Traces.keeps_detour(self, earlier: Traces, at: Int) -> Bool {
   require 0 <= at < @actions.size
 
-  earlier.guards.get(at) == @guards[at]
+  earlier.guards.get(at)?.otherwise == @guards[at].otherwise
     and earlier.history.detours.get(at) == @history.detours.get(at)
 }
 

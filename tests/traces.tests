@@ -2,7 +2,8 @@
 
 import random { Rng }
 import ../assembler { assemble }
-import ../bench/kernels { Kernel, Recipe, Style }
+import ../bench/kernels { Job, Kernel, Recipe, Style }
+import ../bench/overlapping { pointer_histogram, scattered_loads }
 import ../core { Core }
 import ../earlyload { Options, Outcome, Value, run, run_profiled }
 import ../instruction { Instruction, Op, Register, encode }
@@ -133,6 +134,49 @@ test "the benchmark's kernels agree with the plain model" {
   }
 
   expect case.run_with(eager) == case.run_on_model()
+}
+
+test "traces change nothing about a loop whose stores hit many sets of entries" (seed: u64) {
+  var rng = random.new(seed)
+  (loads, bits) = (rng.between(1, 14), rng.between(1, 3))
+  job = if rng.chance(0.5) {
+    scattered_loads(loads, bits, stores: rng.between(1, 2))
+  } else {
+    pointer_histogram(loads, 1 << bits, edit rng, passes: 50)
+  }
+
+  case = Case {
+    code: assemble(job.source),
+    memory: job.memory,
+    options: Options { table_entries: pick(edit rng, [3, 8, 31]) },
+    max_steps: rng.below(10_000),
+  }
+
+  expected = case.run_with(never_trace)
+  expect case.run_with(eager) == expected
+  expect case.run_with(Policy { ..eager, max_trace_length: 1 + rng.below(40) }) == expected
+}
+
+// The core counts only the instructions that weren't replayed.
+fn count_interpreted(job: Job, max_steps: Size) -> Int {
+  var memory = job.memory, processor = Core([], Options {})
+  _ = run_traced(edit processor, Program(assemble(job.source)), edit memory, max_steps, eager)
+  processor.progress.instructions
+}
+
+test "once each set of entries that a store hits has a trace, the loop is only replayed" {
+  job = scattered_loads(each(1..=6))
+
+  // Six loads' sets are all met within a million steps. A run also interprets its last few passes.
+  expect count_interpreted(job, 1_500_000) < count_interpreted(job, 1_000_000) + 500
+}
+
+test "a traced store that has hit many sets of entries still traps on a bad address" {
+  source =
+    scattered_loads(4).source.replace("st8 [4096]", "add r3, r3, 1\nshr r4, r3, 7\nst8 [r4+4096]")
+  case = Case { code: assemble(source), memory: List.filled(16, u8(0)), max_steps: 100_000 }
+  expected = case.run_on_model()
+  expect expected.0.ending == :trapped(:bad_store(0x1009)) and case.run_with(eager) == expected
 }
 
 test "a traced run stops at exactly its limit, with the marks that nothing would have read" {
