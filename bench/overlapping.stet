@@ -55,3 +55,30 @@ pub fn pointer_histogram(loads: Size, values: Size, edit rng: Rng, passes: Size 
 
   Job { source, memory }
 }
+
+// Addresses that are this far apart have nearly the same key in the alias table.
+const key_period = 65_504
+
+// An early load moves slowly past 15 stores, so each is first recorded with a hit that never comes
+// again. Every store's key is also close to 28 other entries', so comparing its bytes is dear.
+pub fn passing_load() -> Job {
+  var loads = "", checks = "", stores = ""
+  for register in 3..31 {
+    loads.add("lde8 r{register}, [{base + 4}]\n")
+    checks.add("chk r{register}, fix\n")
+  }
+
+  for index in 0..15 { stores.add("st4 [{base + index * key_period}], r1\n") }
+  source = """
+    {loads}next: add r1, r1, 1
+    shr r2, r1, 11
+    mul r2, r2, {key_period}
+    lde8 r31, [r2+{base}]
+    {stores}chk r31, fix
+    back: bne r1, r0, next
+    {checks}halt
+    fix: resume back
+    """
+
+  Job { source, memory: List.filled(256 * key_period, u8(0)) }
+}

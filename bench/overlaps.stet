@@ -5,7 +5,7 @@ import random { Rng }
 import ../assembler { assemble }
 import ../earlyload { Capacity, Costs, Options, run, run_profiled }
 import ./kernels { Job, Kernel, Recipe }
-import ./overlapping { pointer_histogram, scattered_loads }
+import ./overlapping { passing_load, pointer_histogram, scattered_loads }
 
 // The cycles, passed checks and recoveries for an overwritten entry.
 type Answer = (Int, Int, Int)
@@ -63,6 +63,10 @@ fn Trial.keep_up_with(self, other: Trial, factor: F64) {
   }
 
   panic("the last loop above is too slow")
+}
+
+fn Trial.profiled(self) -> Trial {
+  Trial { ..self, title: "a profiled run", steps: @steps / 4, is_profiled: true }
 }
 
 // This has far too many states to trace, so it shows the interpreter's speed on such loops.
@@ -139,8 +143,7 @@ fn draw_loops(edit rng: Rng) -> List<Trial> {
 fn time_drawn_loops() {
   var rng = random.new(2027)
   for trial in draw_loops(edit rng) {
-    profiled = Trial { ..trial, title: "a profiled run", steps: 2_000_000, is_profiled: true }
-    trial.keep_up_with(profiled, 1.0)
+    trial.keep_up_with(trial.profiled(), 1.0)
     trial.keep_up_with(Trial { ..trial, title: "a short run", steps: 1_000_000, runs: 5 }, 1.3)
     trial.keep_up_with(eleven_loads(), 2.0)
   }
@@ -149,4 +152,7 @@ fn time_drawn_loops() {
 fn main() {
   time_drawn_loops()
   time_examples()
+
+  close_keys = Trial { title: "close keys", job: passing_load(), steps: 8_000_000 }
+  close_keys.keep_up_with(close_keys.profiled(), 1.0)
 }
