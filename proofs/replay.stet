@@ -282,9 +282,7 @@ proof fn variant_is_due(
   unfold traces.guard_is_right(variant)
   shape = traces.shape_at(traces.guards[store].point)
   same_shape_is_like(shape, plain.cpu, traces.history.place(variant).machine.cpu, traces.survey())
-  unfold is_before(traces, variant, plain, base, start)
   action_suits(traces, store, plain, base, start)
-  action_suits(traces, variant, plain, base, start)
 }
 
 proof fn takes_step(plain: Machine, next: Instruction, turn: Turn, program: Program) {
