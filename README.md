@@ -182,19 +182,28 @@ After about 50,000 instructions, it starts to record the paths through the progr
 *traces*, and to replay them (start with traces.stet and tracer.stet). A replay does only the
 arithmetic and the accesses, and tests that each branch, fault and overlap goes as recorded, so its
 checks and timing are free. It also prefetches what an array of pointers or indexes is about to
-reach. The answers are the same either way. A loop with too many different states to record, as when
-stores often hit any of 24 loads in flight, stays with the interpreter.
+reach. The answers are the same either way.
+
+A store has a trace for each set of entries that it has hit, and finds the right one in a small
+tree. If a loop has too many states to record, as when a store often hits any of 11 or more loads in
+flight, most of it stays with the interpreter. So whatever the number of loads, the size of the
+table or how often the stores hit, a long run takes at worst about what interpreting it would. It's
+faster than a profiled run, and doesn't slow down as it goes on.
+
+Frequent hits do cost time, since the host can't predict them. A loop whose stores hit at random can
+take about three times as long for each instruction as one whose stores seldom hit.
 
 | `stet build bench/…` | What it runs | Time |
 |-|-|-|
 | sweep.stet | 72 runs of 15 million instructions, over 1 to 16 MiB | 1.8 s, at 1 to 4 ns an instruction |
 | suite.stet | 10,000 programs, each assembled or encoded and run on 20 memories | 1.2 s, of which 0.2 s is assembling |
 | main.stet | Loops that stress one part each | 1.4 to 4.3 ns an instruction, but 28 ns for a store whose key is close to 30 entries' |
+| overlaps.stet | Loops whose stores often hit up to 24 early loads | 5 to 7 ns an instruction if one store hits 4 to 10 loads at random, 9 ns if it hits more, and up to about 15 ns for many such stores |
 | profiled.stet | Four profiled runs of 100 million instructions, over 4 MiB | 2 to 3 s each |
 
-All but main.stet's are the best times on a shared machine, where a run could take twice as long or
-more. A short run allocates nothing. A long one takes four bytes for each of the program's
-instructions, and up to about 1 MB for its traces.
+The times are from a shared machine. main.stet's and overlaps.stet's are typical ones. The rest are
+the best, and a run could take twice as long or more. A short run allocates nothing. A long one
+takes four bytes for each of the program's instructions, and up to about 1 MB for its traces.
 
 A profiled run is always interpreted, with profiler.stet looking on. However long it is, it takes
 about 90 bytes for each of the program's instructions, and the room for its rows.
@@ -208,7 +217,7 @@ of every run:
 - A store removes every entry that it overlaps, and only a new early load into a register gives it
   an entry again. `chk` and `chk.clr` always recover if the entry is gone, however it was lost.
   Otherwise they pass, and the register holds what a load of those bytes would read now. `bmark`
-  only looks for a mark, so it can pass a value that was overwritten.
+  jumps exactly when its register is marked, so it can pass a value that was overwritten.
 - A store, a branch or an ordinary load that reads a mark traps, and leaves the registers and memory
   as they were. The result of arithmetic is marked exactly when an operand is. r0 stays 0.
 - Early loads and arithmetic never trap. An early load from a bad or marked address marks its
@@ -259,7 +268,9 @@ arithmetic in the same way. These are only tested, with examples and on random i
 - that the plain assembler's syntax and messages are the intended ones.
 
 Speed and memory use are only measured. Nothing proves that a loop gets traced, or that a prefetch
-helps.
+helps. That a store finds its trace in a few steps is only tested (traces.tests). test/overlaps.sh
+fails if one of some 80 drawn loops is slower than its profiled run, gets slower as it runs, or
+takes over twice as long as a loop that's interpreted.
 
 | To change | Also change |
 |-|-|

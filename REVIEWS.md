@@ -121,3 +121,6 @@ the keys are drawn from 32 values, and 5.1 s if from two. Profiled, both take 1.
   5 GiB with stores that are 2^31 and 2^32 bytes from an entry.
 - `encode` of each opcode with a stray field or a bad target. Sources with a byte order mark, with
   labels that look like registers or numbers, and with 500,000 long labels that are nearly alike.
+
+**Since then,** the bug has been fixed, and test/overlaps.sh times these loops. The owner has ruled
+that clears and `bmark` stay as they are, and NOTES.md has both as rules.
