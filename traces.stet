@@ -13,7 +13,6 @@
 
 part proofs/traces
 
-import hint
 import ./core { Shape }
 import ./instruction { Register }
 import ./lookahead { Lookahead }
@@ -173,8 +172,6 @@ pub fn Traces.find_variant(self, store: Size, overlapped: RegisterSet) -> Size? 
     @is_variant(found, store) and @guards[found].overlapped == overlapped
   }
 
-  // Inlined, this would take machine registers from the rest of a replay.
-  hint.no_inline()
   (parent, side) = place_in_tree(@guards, store, overlapped)
   found = Int(@guards[parent].variants[side])
 
