@@ -85,7 +85,7 @@ test "bmark lets an overwritten value be stored, and chk doesn't" {
   ])
 
   var memory = [u8(41)] + List.filled(15, u8(0))
-  outcome = run(code, edit memory)
+  outcome = run(code, edit memory, max_steps: 1000)
   expect outcome.ending == :halted and outcome.costs.cycles == cycles
   expect outcome.costs.passed_checks == 1 - jumps and outcome.costs.recoveries.total() == jumps
   expect memory.load_le64(8) == u64(stored)
