@@ -1,21 +1,7 @@
 // Clears: an xor or a sub of a register with itself, which doesn't wait for that register.
 
-import ../assembler { assemble }
-import ../earlyload {
-  Blame, CheckRow, Costs, Fault, LoadRow, Outcome, Profile, RecoveryRow, run, run_profiled,
-}
-
-// Profiles a program on 32 bytes that start with 41, and checks that an ordinary run ends the same
-// way. A slash separates its lines.
-fn run_both(source: Str, arguments: [u64] = []) -> (Outcome, Profile) {
-  code = assemble(source.replace("/", "\n"))
-  var memory = [u8(41)] + List.filled(31, u8(0))
-  var ordinary_memory = copy memory
-  (outcome, profile) = run_profiled(code, edit memory, arguments, max_steps: 2_000_000)
-  expect outcome == run(code, edit ordinary_memory, arguments, max_steps: 2_000_000)
-  expect memory == ordinary_memory
-  (outcome, profile)
-}
+import ../earlyload { Blame, CheckRow, Costs, Fault, LoadRow, RecoveryRow }
+import ./helpers { run_both }
 
 const first_load = LoadRow { at: 0, is_early: true, runs: 1 }
 

@@ -1,12 +1,12 @@
 // The instructions that any processor has.
 
 import ../earlyload { BadProgram, Options, run }
-import ./helpers { assemble_lines, counting_memory, run_lines }
+import ./helpers { code_of, counting_memory, outcome_of }
 
 const all_ones = u64.max_value()
 
 fn computes(mnemonic: Str, left: u64, right: u64, expected: u64) -> Bool {
-  run_lines(["{mnemonic} r3, r1, r2", "halt"], [left, right]).registers[3] == :number(expected)
+  outcome_of("{mnemonic} r3, r1, r2 / halt", [left, right]).registers[3] == :number(expected)
 }
 
 test "arithmetic wraps, and a shift uses the low six bits of its count" {
@@ -22,7 +22,7 @@ test "arithmetic wraps, and a shift uses the low six bits of its count" {
 }
 
 fn is_taken(mnemonic: Str, left: u64, right: u64) -> Bool {
-  run_lines(["{mnemonic} r1, r2, taken", "halt", "taken: halt"], [left, right]).at == 2
+  outcome_of("{mnemonic} r1, r2, taken / halt / taken: halt", [left, right]).at == 2
 }
 
 test is_taken {
@@ -42,7 +42,7 @@ test "loads and stores are little-endian, and needn't be aligned" {
   var memory = counting_memory(), expected = counting_memory()
   for index in 0..width { expected[3 + index] = u8(33 + index) }
 
-  code = assemble_lines(["ld{width} r2, [r1+1]", "st{width} [r1-29], r2", "halt"])
+  code = code_of("ld{width} r2, [r1+1] / st{width} [r1-29], r2 / halt")
   outcome = run(code, edit memory, [0x1020])
   expect outcome.registers[2] == :number(0x2827_2625_2423_2221 & (all_ones >> (64 - 8 * width)))
   expect outcome.ending == :halted and memory == expected
@@ -50,43 +50,43 @@ test "loads and stores are little-endian, and needn't be aligned" {
 
 test "an access traps if any of its bytes is outside memory, and changes nothing" {
   address: u64 = each(0, 0xfff, 0x1039, 0x1040, all_ones)
-  expect run_lines(["ld8 r2, [r1]"], [address]).ending == :trapped(:bad_load(address))
+  expect outcome_of("ld8 r2, [r1]", [address]).ending == :trapped(:bad_load(address))
 
   var memory = counting_memory()
-  outcome = run(assemble_lines(["nop", "st8 [r1], r1"]), edit memory, [address])
+  outcome = run(code_of("nop / st8 [r1], r1"), edit memory, [address])
   expect outcome.ending == :trapped(:bad_store(address))
   expect outcome.at == 1 and memory == counting_memory()
 }
 
 test "memory can be mapped anywhere, up to its last byte" {
   base: u64 = each(0, 0x7fff_0000_0001, all_ones - 63)
-  outcome = run_lines(["ld1 r2, [r1+63]", "halt"], [base], Options { memory_base: base })
+  outcome = outcome_of("ld1 r2, [r1+63] / halt", [base], Options { memory_base: base })
   expect outcome.registers[2] == :number(63)
 }
 
 test "a program that doesn't halt runs off its end, or out of steps" {
-  expect run_lines([]).ending == :trapped(:ran_off_end)
-  expect run_lines(["nop"]).ending == :trapped(:ran_off_end)
+  expect outcome_of("").ending == :trapped(:ran_off_end)
+  expect outcome_of("nop").ending == :trapped(:ran_off_end)
 
-  outcome = run_lines(["again: add r1, r1, 1", "jmp again"])
+  outcome = outcome_of("again: add r1, r1, 1 / jmp again")
   expect outcome.ending == :out_of_steps
   expect outcome.registers[1] == :number(500)
 }
 
 test "a flawed program is refused before any of it runs" {
   var memory = counting_memory()
-  code = assemble_lines(["st8 [0x1000], r0", "halt"]) + [0x01]
+  code = code_of("st8 [0x1000], r0 / halt") + [0x01]
   expect run(code, edit memory) fails BadProgram { at: 2, flaw: :truncated }
   expect memory == counting_memory()
 }
 
 test "with no memory, every address is bad" {
   var memory = List<u8>()
-  outcome = run(assemble_lines(["lde1 r1, [0x1000]", "ld1 r2, [0x1000]"]), edit memory)
+  outcome = run(code_of("lde1 r1, [0x1000] / ld1 r2, [0x1000]"), edit memory)
   expect outcome.ending == :trapped(:bad_load(0x1000)) and outcome.at == 1
 }
 
 test "the arguments can fill every register but r0" {
-  outcome = run_lines(["halt"], List.filled(31, all_ones))
+  outcome = outcome_of("halt", List.filled(31, all_ones))
   expect outcome.registers[0] == :number(0) and outcome.registers[31] == :number(all_ones)
 }

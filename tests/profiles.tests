@@ -1,25 +1,9 @@
 // Profiles of small programs, whose rows were worked out by hand.
 
-import ../assembler { assemble }
 import ../earlyload {
-  BadProgram, Blame, CheckRow, LoadRow, Options, Outcome, Profile, RecoveryRow, run, run_profiled,
+  BadProgram, Blame, CheckRow, LoadRow, Options, Profile, RecoveryRow, run_profiled,
 }
-
-// Profiles a program on 32 zero bytes, and checks that an ordinary run ends the same way. A slash
-// separates its lines.
-fn profile_of(
-  source: Str,
-  arguments: [u64] = [],
-  options: Options = Options {},
-  max_steps: Size? = none,
-) -> (Outcome, Profile) {
-  code = assemble(source.replace("/", "\n"))
-  var memory = List.filled(32, u8(0)), ordinary_memory = List.filled(32, u8(0))
-  (outcome, profile) = run_profiled(code, edit memory, arguments, options, max_steps)
-  expect outcome == run(code, edit ordinary_memory, arguments, options, max_steps)
-  expect memory == ordinary_memory
-  (outcome, profile)
-}
+import ./helpers { code_of, run_both }
 
 fn early(at: Size) -> LoadRow { LoadRow { at, is_early: true, runs: 1 } }
 fn ordinary(at: Size) -> LoadRow { LoadRow { at, is_early: false, runs: 1 } }
@@ -43,7 +27,7 @@ const reload = """
   """
 
 test "a load that's overwritten, and loaded again by its recovery" {
-  (outcome, profile) = profile_of(reload, [0x1000, 0x1000])
+  (outcome, profile) = run_both(reload, [0x1000, 0x1000])
   expect outcome.ending == :halted and outcome.costs.cycles == 23
   expect profile.loads == [
     LoadRow { ..early(0), stall_cycles: 3, hidden_cycles: 1, recovery_cycles: 12 },
@@ -55,16 +39,16 @@ test "a load that's overwritten, and loaded again by its recovery" {
 }
 
 test "a run of no steps has no rows" {
-  expect profile_of(reload, [0x1000, 0x1000], max_steps: 0).1 == Profile {}
+  expect run_both(reload, [0x1000, 0x1000], max_steps: 0).1 == Profile {}
 }
 
 test "a load is unread if the run stops before its check" {
-  (_, profile) = profile_of(reload, [0x1000, 0x1000], max_steps: 2)
+  (_, profile) = run_both(reload, [0x1000, 0x1000], max_steps: 2)
   expect profile == Profile { loads: [LoadRow { ..early(0), unread: 1 }] }
 }
 
 test "a run that stops just after a jump has paid its penalty" {
-  expect profile_of(reload, [0x1000, 0x1000], max_steps: 3).1 == Profile {
+  expect run_both(reload, [0x1000, 0x1000], max_steps: 3).1 == Profile {
     loads: [LoadRow { ..early(0), stall_cycles: 3, hidden_cycles: 1, recovery_cycles: 10 }],
     checks: [CheckRow { at: 2, jumped: 1 }],
     recoveries: [once(overwritten(check: 2, load: 0, culprit: 1), 10)],
@@ -72,14 +56,14 @@ test "a run that stops just after a jump has paid its penalty" {
 }
 
 test "a load that traps has run" {
-  (outcome, profile) = profile_of(reload, [0, 0x1000])
+  (outcome, profile) = run_both(reload, [0, 0x1000])
   expect outcome.ending == :trapped(:bad_load(0)) and outcome.at == 5
   expect profile.loads == [LoadRow { ..early(0), failed: 1, recovery_cycles: 11 }, ordinary(5)]
   expect profile.recoveries == [once(marked(check: 2, load: 0), 11)]
 }
 
 test "a load fails on a marked address too, and the mark still names the first load" {
-  (outcome, profile) = profile_of("""
+  (outcome, profile) = run_both("""
     lde8 r1, [0] / lde8 r2, [r1] / lde8 r3, [8] / add r4, r2, r3 / add r1, r0, 0
     bmark r4, f / halt / f: nop / halt
     """)
@@ -96,7 +80,7 @@ test "a load fails on a marked address too, and the mark still names the first l
 }
 
 test "a stall goes to the load that arrives last, and a value that's replaced or left is unread" {
-  (outcome, profile) = profile_of("""
+  (outcome, profile) = run_both("""
     lde8 r1, [0x1000] / lde8 r1, [0x1008] / ld8 r2, [0x1010] / add r3, {each("r1, r2", "r2, r1")}
     lde8 r4, [0x1000] / halt
     """)
@@ -114,12 +98,12 @@ test "a stall goes to the load that arrives last, and a value that's replaced or
 
 test "a value is read once by an instruction that names it twice, replaces it or traps" {
   reader = each("add r2, r1, r1", "add r1, r1, 1", "lde8 r1, [r1]", "ld8 r1, [r1]", "st8 [r1], r1")
-  (_, profile) = profile_of("lde8 r1, [0x1000] / nop / {reader} / halt")
+  (_, profile) = run_both("lde8 r1, [0x1000] / nop / {reader} / halt")
   expect profile.loads[0] == LoadRow { ..early(0), stall_cycles: 3, hidden_cycles: 1 }
 }
 
 test "a value stays unread if a load into its register traps" {
-  (_, profile) = profile_of("lde8 r1, [0x1000] / ld8 r1, [0]")
+  (_, profile) = run_both("lde8 r1, [0x1000] / ld8 r1, [0]")
   expect profile.loads == [LoadRow { ..early(0), unread: 1 }, ordinary(1)]
 }
 
@@ -129,7 +113,7 @@ test "each kind of check is counted, even if it jumps to the next line for free"
     d: halt / chk r1, d
     """
 
-  expect profile_of(source, [], Options { recovery_penalty: 0 }).1.checks == [
+  expect run_both(source, [], Options { recovery_penalty: 0 }).1.checks == [
     CheckRow { at: 1, passed: 1 },
     CheckRow { at: 2, passed: 1 },
     CheckRow { at: 3, passed: 1 },
@@ -143,7 +127,7 @@ test "whatever removed an entry stays the culprit" {
     chk r2, f / b: chk r1, g / c: halt / f: resume b / g: nop / resume c
     """
 
-  (outcome, profile) = profile_of(source, [], Options { table_entries: 1 })
+  (outcome, profile) = run_both(source, [], Options { table_entries: 1 })
   expect outcome.ending == :halted and outcome.costs.cycles == 32
   expect profile.loads == [
     LoadRow { ..early(0), hidden_cycles: 4, recovery_cycles: 12 },
@@ -157,7 +141,7 @@ test "whatever removed an entry stays the culprit" {
 }
 
 test "a check that jumps during a recovery takes over from its penalty on" {
-  (outcome, profile) = profile_of("""
+  (outcome, profile) = run_both("""
     lde8 r1, [0x1000] / lde8 r2, [0x1008] / chk.clr r1, f / st8 [0x1008], r0 / chk r1, f
     b: halt / f: nop / chk r2, g / g: nop / resume b
     """)
@@ -187,7 +171,7 @@ test "two loads that share a register and a check are told apart in a long run" 
     f: resume b
     """
 
-  (outcome, profile) = profile_of(source, [200_001])
+  (outcome, profile) = run_both(source, [200_001], max_steps: none)
   expect outcome.ending == :halted and outcome.costs.cycles == 4_200_022
   expect profile.loads == [
     LoadRow {
@@ -223,7 +207,7 @@ test "one check's ties go by cause, load and culprit, whichever happened first" 
     c: chk r3, f / b: sub r1, r1, 1 / bne r1, r0, t / halt / f: resume b
     """
 
-  expect profile_of(source, [6], Options { table_entries: 1 }).1.recoveries == [
+  expect run_both(source, [6], Options { table_entries: 1 }).1.recoveries == [
     once(marked(check: 15, load: 5), 11),
     once(overwritten(check: 15, load: 5, culprit: 13), 11),
     once(overwritten(check: 15, load: 7, culprit: 12), 11),
@@ -234,20 +218,20 @@ test "one check's ties go by cause, load and culprit, whichever happened first" 
 }
 
 test "a run that falls off the end has a profile" {
-  expect profile_of("").1 == Profile {}
-  (outcome, profile) = profile_of("ld1 r1, [0x1000]")
+  expect run_both("").1 == Profile {}
+  (outcome, profile) = run_both("ld1 r1, [0x1000]")
   expect outcome.ending == :trapped(:ran_off_end) and profile == Profile { loads: [ordinary(0)] }
 }
 
 test "a check that jumps to itself forever is stopped by the limit, with each jump counted" {
-  (outcome, profile) = profile_of("d: chk r1, d", max_steps: 1000)
+  (outcome, profile) = run_both("d: chk r1, d", max_steps: 1000)
   expect outcome.ending == :out_of_steps
   expect profile.recoveries == [RecoveryRow { blame: unwatched(0), count: 1000, cycles: 10_999 }]
 }
 
 test "flawed bytes are refused before anything runs" {
   var memory = List.filled(8, u8(7))
-  code = assemble("st8 [0x1000], r0") + List.filled(8, u8(0xff))
+  code = code_of("st8 [0x1000], r0") + List.filled(8, u8(0xff))
   expect run_profiled(code, edit memory) fails BadProgram { at: 1, flaw: :unknown_opcode }
   expect memory == List.filled(8, u8(7))
 }

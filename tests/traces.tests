@@ -9,7 +9,7 @@ import ../earlyload { Options, Outcome, Value, run, run_profiled }
 import ../instruction { Instruction, Op, Register, encode }
 import ../program { Program }
 import ../tracer { Policy, run_traced }
-import ./helpers { likely_clear }
+import ./helpers { code_of, likely_clear }
 import ./model { profile_model, run_model }
 
 const never_trace = Policy { warm_up: 1 << 50 }
@@ -212,14 +212,14 @@ test "a traced clear carries a mark on just the passes whose load failed" {
 
 test "a long loop ends as the plain model's does" {
   last = each(
-    "ld8 r3, [r1]\njmp top",
-    "st2 [r1], r1\njmp top",
-    "lde4 r3, [r1]\nst4 [0x1000], r3\njmp top",
+    "ld8 r3, [r1] / jmp top",
+    "st2 [r1], r1 / jmp top",
+    "lde4 r3, [r1] / st4 [0x1000], r3 / jmp top",
     "bltu r1, r2, top",
-    "bltu r1, r2, top\nhalt",
+    "bltu r1, r2, top / halt",
   )
 
-  code = assemble("top: add r1, r1, 1\n{"nop\n".repeat(50)}{last}")
+  code = code_of("top: add r1, r1, 1 / {"nop / ".repeat(50)} {last}")
   arguments = [u64(0x1000), 0x1400]
   var memory = List.filled(1024, u8(7)), model_memory = List.filled(1024, u8(7))
   expected = run_model(code, edit model_memory, arguments, Options {}, 1 << 20)
