@@ -1,5 +1,6 @@
 import random { Rng }
 import ./instruction { Form, decode }
+import ./tests/drawing { pick }
 
 test "each form is assembled, with labels before and after their use" {
   code = assemble("""
@@ -46,8 +47,6 @@ test complaint {
   "jmp end\nend:"          => "line 1: the instruction jumps outside the program"
   "add r0, r1, 1"          => "line 1: the instruction writes to r0"
 }
-
-fn pick(edit rng: Rng, choices: [Str]) -> Text { choices[rng.below(choices.size)] }
 
 // Each ~ stands for any blanks, R for a register, S for a sum and L for a label.
 table operand_pattern(form: Form) -> Str {

@@ -1,9 +1,7 @@
 // What the tests share. They write a small program as one text, in which a slash also ends a line.
 
-import random { Rng }
 import ../assembler { assemble }
 import ../earlyload { Options, Outcome, Profile, run, run_profiled }
-import ../instruction { Instruction }
 
 // Each byte holds its own offset.
 pub fn counting_memory(size: Size = 64) -> List<u8> { List.filled_by(size, offset => u8(offset)) }
@@ -32,14 +30,4 @@ pub fn run_both(
   expect outcome == run(code, edit ordinary_memory, arguments, options, max_steps)
   expect profiled_memory == ordinary_memory
   (outcome, profile)
-}
-
-// Turns arithmetic into a clear, or sometimes into what only its constant keeps from being one.
-pub fn likely_clear(edit rng: Rng, arithmetic: Instruction) -> Instruction {
-  Instruction {
-    ..arithmetic,
-    op: if rng.chance(0.5) { :bit_xor } else { :subtract },
-    right: arithmetic.left,
-    constant: if rng.chance(0.8) { 0 } else { i32.wrap(1 << rng.below(32)) },
-  }
 }

@@ -6,55 +6,39 @@ import ../earlyload { Capacity, Costs, Options, run, run_profiled }
 import ../instruction { Instruction, Op, Register, encode }
 import ../liveness { Survey }
 import ../program { Program }
-import ./helpers { likely_clear }
+import ./drawing { Operands, pick, random_instruction, random_op }
 import ./model { profile_model, run_model }
 
 // r1 starts as a pointer to memory. There are few others, so that instructions often share them.
 const pointer: Register = 1
-const scratch: [Register; 5] = [2, 3, 4, 16, 31]
+const scratch: List<Register> = [2, 3, 4, 16, 31]
 
 // Accesses go to two small areas, so that they often overlap. The second ends memory.
 const far_area = 2048
 const area_size = 24
 
-fn pick<T: Copy>(edit rng: Rng, choices: [T]) -> T { choices[rng.below(choices.size)] }
-
-fn random_op(edit rng: Rng) -> Op {
-  match rng.below(8) {
-    0 | 1 => pick(edit rng, [Op.early1, :early2, :early4, :early8])
-    2 | 3 => pick(edit rng, [Op.check, :check_and_clear])
-    4 => pick(edit rng, [Op.store1, :store2, :store4, :store8])
-    else => pick(edit rng, Op.all)
-  }
-}
-
-fn random_instruction(edit rng: Rng, at: Int, count: Int) -> Instruction {
-  var made = Instruction { op: random_op(edit rng) }
-  form = made.op.form
-  if form.has_dest { made.dest = pick(edit rng, scratch) }
-  if form.has_left { made.left = pick(edit rng, scratch) }
-  if form.has_right { made.right = pick(edit rng, scratch) }
-  if form == :arithmetic { made.constant = i32.wrap(rng.next()) }
-  if form == :arithmetic and rng.chance(0.3) { made = likely_clear(edit rng, made) }
-
-  // Most targets are just ahead, so that a run isn't caught in its first loop.
-  if form.has_target {
-    made.constant = i32((at + 1 + rng.below(if rng.chance(0.05) { count } else { 3 })) % count)
+fn program_instruction(edit rng: Rng, at: Int, count: Int) -> Instruction {
+  op = random_op(edit rng, checks: 2, others: Op.all)
+  var operands = Operands {
+    registers: scratch,
+    right_registers: scratch,
+    constant: if op.form == :arithmetic { i32.wrap(rng.next()) } else { 0 },
+    far_target_chance: 0.05,
   }
 
   // Most addresses are good, and the bad ones are mostly given to early loads.
-  if form is :load | :store and rng.chance(if made.op.is_early_load() { 0.95 } else { 0.99 }) {
-    made.right = pointer
-    made.constant = i32(pick(edit rng, [0, far_area]) + rng.below(area_size - 6))
+  if op.form is :load | :store and rng.chance(if op.is_early_load() { 0.95 } else { 0.99 }) {
+    operands.right_registers = [pointer]
+    operands.constant = i32(pick(edit rng, [0, far_area]) + rng.below(area_size - 6))
   }
 
-  made
+  random_instruction(edit rng, op, operands, at, count)
 }
 
 fn random_code(edit rng: Rng) -> List<u8> {
   count = 1 + rng.below(60)
   var program = List<Instruction>()
-  for at in 0..count { program.push(random_instruction(edit rng, at, count)) }
+  for at in 0..count { program.push(program_instruction(edit rng, at, count)) }
   encode(program)
 }
 

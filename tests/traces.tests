@@ -9,7 +9,8 @@ import ../earlyload { Options, Outcome, Value, run, run_profiled }
 import ../instruction { Instruction, Op, Register, encode }
 import ../program { Program }
 import ../tracer { Policy, run_traced }
-import ./helpers { code_of, likely_clear }
+import ./drawing { Operands, pick, random_instruction, random_op }
+import ./helpers { code_of }
 import ./model { profile_model, run_model }
 
 const never_trace = Policy { warm_up: 1 << 50 }
@@ -32,8 +33,6 @@ fn Case.run_on_model(self) -> (Outcome, List<u8>) {
   (outcome, memory)
 }
 
-fn pick<T: Copy>(edit rng: Rng, choices: [T]) -> T { choices[rng.below(choices.size)] }
-
 // Each pass of a random loop puts a new number in r2, and new pointers in r3 and r4. r5 is a
 // pointer that's often bad.
 const loop_head = """
@@ -52,38 +51,26 @@ const loop_memory_size = 48
 
 // Marks go mostly to r16 and above, and only checks and arithmetic read those, so that most loops
 // last for many passes.
-fn random_instruction(edit rng: Rng, at: Int, count: Int) -> Instruction {
-  op = match rng.below(8) {
-    0 | 1 => pick(edit rng, [Op.early1, :early2, :early4, :early8])
-    2 => pick(edit rng, [Op.check, :check_and_clear])
-    3 => pick(edit rng, [Op.store1, :store2, :store4, :store8])
-    else => pick(edit rng, Op.all[1..])
+fn loop_instruction(edit rng: Rng, at: Int, count: Int) -> Instruction {
+  op = random_op(edit rng, checks: 1, others: Op.all[1..])
+  takes_marks = op.form is :arithmetic | :check or op.is_early_load()
+  may_mark = rng.chance(if takes_marks { 0.4 } else { 0.02 })
+  registers: List<Register> = if may_mark { [16, 17, 31] } else { [6, 7, 8] }
+  pointers: List<Register> = if may_mark { [5, 5, 16] } else { [1, 3, 4] }
+  operands = Operands {
+    registers,
+    right_registers: if op.form is :load | :store { pointers } else { registers[..2] + [2, 6] },
+    constant: i32(rng.below(10)),
+    far_target_chance: 0.1,
   }
 
-  form = op.form
-  may_mark = rng.chance(if form is :arithmetic | :check or op.is_early_load() { 0.4 } else { 0.02 })
-  pool: [Register; 3] = if may_mark { [16, 17, 31] } else { [6, 7, 8] }
-  var made = Instruction { op }
-  if form.has_dest { made.dest = pick(edit rng, pool) }
-  if form.has_left { made.left = pick(edit rng, pool) }
-  if form.has_right { made.right = pick(edit rng, [pool[0], pool[1], 2, 6]) }
-  if form != :bare { made.constant = i32(rng.below(10)) }
-  if form == :arithmetic and rng.chance(0.3) { made = likely_clear(edit rng, made) }
-  if form is :load | :store {
-    made.right = pick(edit rng, if may_mark { [u8(5), 5, 16] } else { [u8(1), 3, 4] })
-  }
-
-  if form.has_target {
-    made.constant = i32((at + 1 + rng.below(if rng.chance(0.1) { count } else { 3 })) % count)
-  }
-
-  made
+  random_instruction(edit rng, op, operands, at, count)
 }
 
 fn random_loop(edit rng: Rng) -> Case {
   var code = assemble(loop_head)
   count = code.size / 8 + 2 + rng.below(30)
-  for at in code.size / 8..count - 1 { code += encode([random_instruction(edit rng, at, count)]) }
+  for at in code.size / 8..count - 1 { code += encode([loop_instruction(edit rng, at, count)]) }
 
   // A branch here may fall off the end, after many passes.
   code += assemble(pick(edit rng, ["top: jmp top", "top: bne r4, r0, top", "top: bne r3, r5, top"]))
