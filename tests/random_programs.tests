@@ -2,12 +2,13 @@
 
 import random { Rng }
 import ../core { Core }
-import ../earlyload { Capacity, Costs, Options, run, run_profiled }
+import ../earlyload { Capacity, Options }
 import ../instruction { Instruction, Op, Register, encode }
 import ../liveness { Survey }
 import ../program { Program }
+import ./cases { Case }
 import ./drawing { Operands, pick, random_instruction, random_op }
-import ./model { profile_model, run_model }
+import ./model { run_model }
 
 // r1 starts as a pointer to memory. There are few others, so that instructions often share them.
 const pointer: Register = 1
@@ -69,15 +70,9 @@ fn crowded_code(edit rng: Rng) -> List<u8> {
   encode(program + [Instruction { op: :halt }])
 }
 
-fn expect_agreement(edit rng: Rng, code: [u8], options: Options) -> Costs {
-  arguments = [options.memory_base, rng.next(), rng.next()]
-  var memory = rng.bytes(far_area + area_size)
-  var model_memory = copy memory, profiled_memory = copy memory
-  (expected, profile) = profile_model(code, edit model_memory, arguments, options, 150)
-  expect run(code, edit memory, arguments, options, max_steps: 150) == expected
-  expect run_profiled(code, edit profiled_memory, arguments, options, 150) == (expected, profile)
-  expect memory == model_memory and profiled_memory == model_memory
-  expected.costs
+fn random_case(edit rng: Rng, code: [u8], options: Options) -> Case {
+  more_arguments = [rng.next(), rng.next()]
+  Case { code, memory: rng.bytes(far_area + area_size), options, max_steps: 150, more_arguments }
 }
 
 test "the processor agrees with the plain model" (seed: u64, memory_base: u64) {
@@ -92,7 +87,7 @@ test "the processor agrees with the plain model" (seed: u64, memory_base: u64) {
 
     for _ in 0..3 {
       code = random_code(edit rng)
-      _ = expect_agreement(edit rng, code, options)
+      _ = random_case(edit rng, code, options).expect_agreement()
     }
   }
 }
@@ -100,8 +95,8 @@ test "the processor agrees with the plain model" (seed: u64, memory_base: u64) {
 test "programs that fill the table agree with the plain model" (seed: u64, size: Capacity) {
   var rng = random.new(seed)
   code = crowded_code(edit rng)
-  expect expect_agreement(edit rng, code, Options {}).recoveries.evicted > 0
-  _ = expect_agreement(edit rng, code, Options { table_entries: size })
+  expect random_case(edit rng, code, Options {}).expect_agreement().costs.recoveries.evicted > 0
+  _ = random_case(edit rng, code, Options { table_entries: size }).expect_agreement()
 }
 
 test "a processor that keeps only its shape after each step has the same costs" (seed: u64) {
