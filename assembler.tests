@@ -45,6 +45,8 @@ test complaint {
   "a: nop\na: halt"        => "line 2: the label 'a' is defined twice"
   "jmp away"               => "line 1: the label 'away' isn't defined"
   "jmp end\nend:"          => "line 1: the instruction jumps outside the program"
+  "jmp 0"                  => "line 1: the label '0' isn't defined"
+  "fly r1\na b: halt"      => "line 2: 'a b' can't be a label"
   "add r0, r1, 1"          => "line 1: the instruction writes to r0"
 }
 
@@ -121,3 +123,10 @@ test "whatever the quick pass makes of damaged source, the plain assembler makes
 }
 
 test "a lone CR doesn't end a comment" { expect assemble("nop ; c\rhalt") == assemble("nop") }
+
+test "a label can look like a register or a number" {
+  expect decode(assemble("r1: jmp 7\n7: jmp r1"))
+    == [Instruction { op: :jump, constant: 1 }, Instruction { op: :jump, constant: 0 }]
+}
+
+test "a byte order mark is skipped" { expect assemble("\u{feff}nop") == assemble("nop") }

@@ -1,6 +1,7 @@
 // The instructions that any processor has.
 
-import ../earlyload { BadProgram, Options, run }
+import ../earlyload { BadProgram, Options, run, run_profiled }
+import ../instruction { Instruction, encode }
 import ./helpers { code_of, counting_memory, outcome_of }
 
 const all_ones = u64.max_value()
@@ -78,6 +79,23 @@ test "a flawed program is refused before any of it runs" {
   code = code_of("st8 [0x1000], r0 / halt") + [0x01]
   expect run(code, edit memory) fails BadProgram { at: 2, flaw: :truncated }
   expect memory == counting_memory()
+}
+
+fn expect_refusal(code: [u8], refusal: BadProgram) {
+  var memory = counting_memory(16)
+  expect run(code, edit memory) fails found and found == refusal
+  expect run_profiled(code, edit memory) fails found and found == refusal
+}
+
+test "bytes that are cut short are refused for that, before any earlier flaw" {
+  code = List.filled(8, u8(0xff)) + code_of("nop") + [0, 0, 0]
+  expect_refusal(code, BadProgram { at: 2, flaw: :truncated })
+}
+
+test "of two flawed instructions, the first is reported" {
+  flawed = [Instruction { op: :jump, constant: 11 }, Instruction { op: :add, dest: 0 }]
+  code = code_of("nop / ".repeat(9)) + encode(flawed)
+  expect_refusal(code, BadProgram { at: 9, flaw: :bad_target })
 }
 
 test "with no memory, every address is bad" {
