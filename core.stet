@@ -35,6 +35,8 @@ pub data Options {
 
 pub type Trap = bad_load(u64) | bad_store(u64) | used_mark(Fault) | ran_off_end
 
+// Inside the package, an `Ending?` is none while the program can go on. Only a finished run's
+// `Outcome` calls that :out_of_steps.
 pub type Ending = halted | trapped(Trap) | out_of_steps
 
 pub type Core {
@@ -126,24 +128,20 @@ pub fn Core.reshape(edit self, shape: Shape) {
   @pipeline.set_recovering(shape.is_recovering, @progress.cycles)
 }
 
-pub spec fn ended(ending: Ending) -> Ending? {
-  if ending == :out_of_steps { none } else { ending }
-}
-
-// Runs until the program ends, or for this many instructions.
-pub simd fn Core.run_for(edit self, program: Program, edit memory: [u8], steps: Int) -> Ending {
+// Runs for this many instructions, or until the program ends. Returns none if the program goes on.
+pub simd fn Core.run_for(edit self, program: Program, edit memory: [u8], steps: Int) -> Ending? {
   spec before = (old self).machine(old @progress, old memory, none)
   proved require before.cpu.has_zero()
-  claim @machine(@progress, memory, ended(result)) == before.after(program, steps)
+  claim @machine(@progress, memory, result) == before.after(program, steps)
   claim never allocates
 
   // The compiler keeps a local in machine registers, which it doesn't do for a field.
-  var now = @progress, ending = Ending.out_of_steps
+  var now = @progress, ending: Ending? = none
   step_limit = plus(now.instructions, steps)
   while now.instructions < step_limit {
     spec done = now.instructions - @progress.instructions
 
-    invariant ending == :out_of_steps and 0 <= done <= max(steps, 0)
+    invariant ending is none and 0 <= done <= max(steps, 0)
     invariant @machine(now, memory, none) == before.after(program, done) and @cpu(now).has_zero()
 
     proof step_basics(@machine(now, memory, none), program)

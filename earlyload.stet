@@ -113,11 +113,12 @@ pub fn run_profiled(
   (outcome_of(processor, ending, processor.costs()), found)
 }
 
-inline fn outcome_of(processor: Core, ending: Ending, costs: Costs) -> Outcome {
+// A program that could have gone on has run out of steps.
+inline fn outcome_of(processor: Core, ending: Ending?, costs: Costs) -> Outcome {
   var values = [Value.number(0); register_count]
   for index in 0..register_count { values[index] = processor.registers.value(u8(index)) }
 
-  Outcome { ending, at: processor.progress.at, registers: values, costs }
+  Outcome { ending: ending else :out_of_steps, at: processor.progress.at, registers: values, costs }
 }
 
 spec fn is_outcome_of(outcome: Outcome, memory: [u8], plain: Machine) -> Bool {

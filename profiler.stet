@@ -5,7 +5,7 @@ must only panic explicitly
 
 part proofs/profiler
 
-import ./core { Core, Ending, Options, ended }
+import ./core { Core, Ending, Options }
 import ./counting { plus }
 import ./instruction { Instruction, Register, register_count }
 import ./ledger { Ledger, is_within }
@@ -34,11 +34,11 @@ pub fn profile_run(
   edit memory: [u8],
   options: Options,
   max_steps: Int,
-) -> (Ending, Profile) {
+) -> (Ending?, Profile) {
   spec start = (old core).machine(old core.progress, old memory, none)
   spec timeline = Timeline { start, program }
   proved require is_unused(start.cpu) and start.cpu.options == options
-  claim core.machine(core.progress, memory, ended(result.0)) == start.after(program, max_steps)
+  claim core.machine(core.progress, memory, result.0) == start.after(program, max_steps)
   claim adds_up(result.1, start.after(program, max_steps).cpu.costs)
   claim timeline.bears_out(result.1, max_steps)
 
@@ -53,20 +53,20 @@ pub fn profile_run(
     spec earlier = profiler
     ending = profiler.step(edit core, program, edit memory)
     proof keeps_remembering(earlier, profiler, timeline, _done)
-    if ending != :out_of_steps {
+    if ending is not none {
       proof no_jumps_once_ended(timeline, _done + 1, max_steps)
       proof stays_ended(start, program, _done + 1, max_steps)
       return (ending, profiler.ledger.finish())
     }
   }
 
-  (:out_of_steps, profiler.ledger.finish())
+  (none, profiler.ledger.finish())
 }
 
-fn Profiler.step(edit self, edit core: Core, program: Program, edit memory: [u8]) -> Ending {
+fn Profiler.step(edit self, edit core: Core, program: Program, edit memory: [u8]) -> Ending? {
   spec before = (old core).machine(old core.progress, old memory, none)
   proved require @follows(before.cpu, program)
-  claim core.machine(core.progress, memory, ended(result)) == before.step(program)
+  claim core.machine(core.progress, memory, result) == before.step(program)
   claim @follows(before.step(program).cpu, program)
   claim @has_noted_step(old self, before, program)
 

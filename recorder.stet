@@ -3,7 +3,7 @@
 
 part proofs/recorder
 
-import ./core { Core, Ending, ended }
+import ./core { Core, Ending }
 import ./instruction { Instruction, Op, Register }
 import ./liveness { Survey }
 import ./plain/history { Turn, flag_of, records, takes_turn }
@@ -13,14 +13,15 @@ import ./program { Program }
 import ./register_set { has }
 import ./traces { Action, Guard, Kind, Traces, action_limit }
 
-// Runs the next instruction, and adds its action if it needs one. `point` is the latest point.
+// Runs the next instruction, and adds its action if it needs one. Returns none if the program goes
+// on. `point` is the latest point.
 pub fn record_step(
   edit traces: Traces,
   point: u32,
   edit core: Core,
   program: Program,
   edit memory: [u8],
-) -> Ending {
+) -> Ending? {
   spec before = old traces
   spec machine = (old core).machine(old core.progress, old memory, none)
   require core.progress.at < program.size
@@ -29,9 +30,9 @@ pub fn record_step(
   proved require machine.cpu.has_zero() and before.actions.size < action_limit
   proved require not needs_point(program.instruction(machine.cpu.at), machine.cpu.at)
     or before.is_at(point, before.history.end)
-  claim core.machine(core.progress, memory, ended(result)) == machine.step(program)
-  claim traces.extends(before, 1) and (result != :out_of_steps or traces.history.may_link)
-  claim result != :out_of_steps or traces.history.end == before.history.end.step(program)
+  claim core.machine(core.progress, memory, result) == machine.step(program)
+  claim traces.extends(before, 1) and (result is not none or traces.history.may_link)
+  claim result is not none or traces.history.end == before.history.end.step(program)
 
   at = core.progress.at
   next = program.instruction(at)
@@ -39,17 +40,17 @@ pub fn record_step(
   reads_mark = core.registers.is_marked(marked)
 
   ending = core.run_for(program, edit memory, 1)
-  prove core.machine(core.progress, memory, ended(ending)) == machine.step(program)
-  if ending != :out_of_steps { return ending }
+  prove core.machine(core.progress, memory, ending) == machine.step(program)
+  if ending is not none { return ending }
   if not needs_action(next, at) {
     traces.pass()
-    return ending
+    return none
   }
 
   if reads_mark {
     proof records_mark(machine, traces.survey(), next)
     traces.add_action(Action { kind: :copy_mark, dest: next.dest, left: marked }, Guard { point })
-    return ending
+    return none
   }
 
   watched = if next.op.form == :store { traces.points.key_at(point).aliases.watched } else { 0 }
@@ -75,7 +76,7 @@ pub fn record_step(
     Guard { point, watched, overlapped },
   )
 
-  ending
+  none
 }
 
 // Each instruction that has a guard needs a point, and so does the jump that closes a loop.

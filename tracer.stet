@@ -1,9 +1,10 @@
 // Runs a program, and chooses when to interpret it, when to record traces and when to replay them.
-// None of those choices changes an answer.
+// None of those choices changes an answer. Each function that gives an `Ending?` gives none if the
+// program can go on.
 
 part proofs/tracer
 
-import ./core { Core, Ending, ended }
+import ./core { Core, Ending }
 import ./counting { minus, plus }
 import ./liveness { Survey }
 import ./lookahead { Lookahead, plan_lookahead }
@@ -76,7 +77,7 @@ pub fn run_traced(
   edit memory: [u8],
   max_steps: Int,
   policy: Policy = Policy {},
-) -> (Ending, Costs) {
+) -> (Ending?, Costs) {
   spec start = running(old core, old memory)
   spec plain = start.after(program, max_steps)
   proved require is_new(start) and max_steps >= 0
@@ -85,11 +86,11 @@ pub fn run_traced(
 
   warm_up = policy.warm_up + policy.warm_up_passes * program.size
   ending = core.run_for(program, edit memory, min(warm_up, max_steps))
-  proof if ending != :out_of_steps {
+  proof if ending is not none {
     stays_ended(start, program, min(warm_up, max_steps), max_steps)
   }
 
-  if ending != :out_of_steps or max_steps <= warm_up { return (ending, core.costs()) }
+  if ending is not none or max_steps <= warm_up { return (ending, core.costs()) }
 
   survey = Survey(program)
   traces = Traces(proof_only(Setting { survey, options: start.cpu.options }))
@@ -105,10 +106,10 @@ pub fn run_traced(
 }
 
 // Takes turns between the traces and the interpreter, whose turns grow while the traces don't pay.
-fn Tracer.run(edit self, edit core: Core, edit memory: [u8]) -> Ending {
+fn Tracer.run(edit self, edit core: Core, edit memory: [u8]) -> Ending? {
   proved require @is_between_turns(running(core, memory))
   claim @keeps_pace(stopped(core, memory, result))
-  claim result != :out_of_steps or not @has_steps(running(core, memory))
+  claim result is not none or not @has_steps(running(core, memory))
 
   var pause = 1
   while @steps_left(core) > 0 {
@@ -118,8 +119,7 @@ fn Tracer.run(edit self, edit core: Core, edit memory: [u8]) -> Ending {
     if @is_full() and @credit > @policy.patience { @drop_traces() }
 
     before = @replayed_steps
-    traced = @try_traces(edit core, edit memory)
-    if traced != :out_of_steps { return traced }
+    if @try_traces(edit core, edit memory) is some(ending) { return ending }
 
     has_paid = @replayed_steps - before >= 2 * entry_cost
     pause = if has_paid { pause / 4 + 4 } else { min(pause + pause / 2 + 1, max_pause) }
@@ -127,30 +127,29 @@ fn Tracer.run(edit self, edit core: Core, edit memory: [u8]) -> Ending {
     steps = min(pause, @steps_left(core))
     proof keeps_pace_for(@plain_run(), running(core, memory), @replayed(), steps)
     proof counts_steps(running(core, memory), @survey.program, steps)
-    interpreted = core.run_for(@survey.program, edit memory, steps)
-    if interpreted != :out_of_steps { return interpreted }
+    if core.run_for(@survey.program, edit memory, steps) is some(ending) { return ending }
   }
 
-  :out_of_steps
+  none
 }
 
 // Replays from the core's shape if it's known, and records what was missing if that's been earned.
-fn Tracer.try_traces(edit self, edit core: Core, edit memory: [u8]) -> Ending {
+fn Tracer.try_traces(edit self, edit core: Core, edit memory: [u8]) -> Ending? {
   proved require @is_between_turns(running(core, memory)) and @has_steps(running(core, memory))
   claim @is_between_turns(stopped(core, memory, result))
-  claim result != :out_of_steps or @steps_taken(core) >= (old self).steps_taken(old core)
+  claim result is not none or @steps_taken(core) >= (old self).steps_taken(old core)
 
-  if not @is_at_point(core) { return :out_of_steps }
+  if not @is_at_point(core) { return none }
   may_record = @credit >= 0 and not @is_full()
   shape = core.shape(@survey)
   entry = @traces.points.position(shape) else {
-    if not may_record { return :out_of_steps }
+    if not may_record { return none }
     point = @traces.start(shape, proof_only(running(core, memory)))
     return @record(point, Tally(core.costs()), edit core, edit memory)
   }
 
-  failed = @replay_from(entry, edit core, edit memory) else return :out_of_steps
-  if not may_record or @steps_left(core) == 0 { return :out_of_steps }
+  failed = @replay_from(entry, edit core, edit memory) else return none
+  if not may_record or @steps_left(core) == 0 { return none }
   @record_detour(failed, edit core, edit memory)
 }
 
@@ -195,13 +194,13 @@ fn Tracer.replay_from(edit self, entry: Size, edit core: Core, edit memory: [u8]
 }
 
 // Records a trace from an action whose guard has just failed.
-fn Tracer.record_detour(edit self, failed: Size, edit core: Core, edit memory: [u8]) -> Ending {
+fn Tracer.record_detour(edit self, failed: Size, edit core: Core, edit memory: [u8]) -> Ending? {
   proved require @keeps_pace(running(core, memory)) and @has_steps(running(core, memory))
   proved require @traces.is_closed()
     and not @is_full()
     and @has_failed(failed, running(core, memory))
   claim @is_between_turns(stopped(core, memory, result))
-  claim result != :out_of_steps or @steps_taken(core) >= (old self).steps_taken(old core)
+  claim result is not none or @steps_taken(core) >= (old self).steps_taken(old core)
 
   point = @traces.guards[failed].point
   origin = Tally(core.costs()).minus(@traces.points.value_at(point).costs)
@@ -226,8 +225,8 @@ fn Tracer.record_detour(edit self, failed: Size, edit core: Core, edit memory: [
   // A branch that didn't go one way went the other, so the new trace needn't test it.
   proof one_step(self, running(core, memory))
   ending = core.run_for(@survey.program, edit memory, 1)
-  if ending != :out_of_steps or core.progress.at >= @survey.program.size { return ending }
-  latest = @note_place(point, 1, origin, core, memory) else return :out_of_steps
+  if ending is not none or core.progress.at >= @survey.program.size { return ending }
+  latest = @note_place(point, 1, origin, core, memory) else return none
   @record(latest, origin, edit core, edit memory)
 }
 
@@ -239,10 +238,10 @@ fn Tracer.record(
   origin: Tally,
   edit core: Core,
   edit memory: [u8],
-) -> Ending {
+) -> Ending? {
   proved require @can_record(running(core, memory), origin, latest)
   claim @is_between_turns(stopped(core, memory, result))
-  claim result != :out_of_steps or @steps_taken(core) >= (old self).steps_taken(old core)
+  claim result is not none or @steps_taken(core) >= (old self).steps_taken(old core)
 
   var point = latest, length = 0
   while @steps_left(core) > 0 {
@@ -255,12 +254,12 @@ fn Tracer.record(
     if memory.size > @policy.cached_size { @add_prefetch(core, memory) }
     ending = record_step(edit @traces, point, edit core, @survey.program, edit memory)
     proof same_replayed(before, self)
-    if ending != :out_of_steps or core.progress.at >= @survey.program.size { return ending }
+    if ending is not none or core.progress.at >= @survey.program.size { return ending }
     length = plus(length, 1)
     point = @note_place(point, length, origin, core, memory) else break
   }
 
-  :out_of_steps
+  none
 }
 
 // Pays for an instruction that was recorded, and adds a point after it if one is needed. Returns

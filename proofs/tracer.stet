@@ -4,8 +4,8 @@ part of tracer
 
 spec fn running(core: Core, memory: [u8]) -> Machine { core.machine(core.progress, memory, none) }
 
-spec fn stopped(core: Core, memory: [u8], ending: Ending) -> Machine {
-  core.machine(core.progress, memory, ended(ending))
+spec fn stopped(core: Core, memory: [u8], ending: Ending?) -> Machine {
+  core.machine(core.progress, memory, ending)
 }
 
 spec fn Tracer.replayed(self) -> Counts {

@@ -34,7 +34,8 @@ pub fn Case.run_with(self, policy: Policy) -> (Outcome, List<u8>) {
 
   var registers = [Value.number(0); 32]
   for index in 0..32 { registers[index] = processor.registers.value(u8(index)) }
-  (Outcome { ending, at: processor.progress.at, registers, costs }, memory)
+  at = processor.progress.at
+  (Outcome { ending: ending else :out_of_steps, at, registers, costs }, memory)
 }
 
 pub fn Case.run_on_model(self) -> (Outcome, List<u8>) {

@@ -111,7 +111,7 @@ test "a processor that keeps only its shape after each step has the same costs" 
   survey = Survey(program)
   var processor = Core([options.memory_base], options)
   for _ in 0..150 {
-    if processor.run_for(program, edit memory, 1) != :out_of_steps { break }
+    if processor.run_for(program, edit memory, 1) is not none { break }
     if processor.progress.at == program.size { break }
     processor.reshape(processor.shape(survey))
   }
