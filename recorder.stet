@@ -6,12 +6,20 @@ part proofs/recorder
 import ./core { Core, Ending }
 import ./instruction { Instruction, Op, Register }
 import ./liveness { Survey }
-import ./plain/history { Turn, flag_of, records, takes_turn }
+import ./plain/history { records, takes_turn, turn_of }
 import ./plain/machine { Machine }
 import ./plain/shapes { shape_is_well_formed }
 import ./program { Program }
-import ./register_set { has }
+import ./register_set { RegisterSet, has }
 import ./traces { Action, Guard, Kind, Traces, action_limit }
+
+// How an instruction went, of the ways that depend on its numbers.
+pub data Turn {
+  is_taken: Bool = false,       // For a branch.
+  has_failed: Bool = false,     // For a load, whether its address was bad.
+  watched: RegisterSet = 0,     // For a store, the entries that it had to test.
+  overlapped: RegisterSet = 0,  // Those of them that it removed.
+}
 
 // Runs the next instruction, and adds its action if it needs one. Returns none if the program goes
 // on. `point` is the latest point.
@@ -36,8 +44,7 @@ pub fn record_step(
 
   at = core.progress.at
   next = program.instruction(at)
-  marked = if core.registers.is_marked(next.left) { next.left } else { next.right }
-  reads_mark = core.registers.is_marked(marked)
+  marked_operand = first_marked_operand(core, next)
 
   ending = core.run_for(program, edit memory, 1)
   prove core.machine(core.progress, memory, ending) == machine.step(program)
@@ -47,20 +54,22 @@ pub fn record_step(
     return none
   }
 
-  if reads_mark {
+  if marked_operand is some(marked) {
     proof records_mark(machine, traces.survey(), next)
     traces.add_action(Action { kind: :copy_mark, dest: next.dest, left: marked }, Guard { point })
     return none
   }
 
-  watched = if next.op.form == :store { traces.points.key_at(point).aliases.watched } else { 0 }
-  flag = match next.op.form {
-    :branch => core.progress.at != at + 1
-    :store => watched != 0
-    else => core.registers.is_marked(next.dest)
+  turn = match next.op.form {
+    :branch => Turn { is_taken: core.progress.at != at + 1 }
+    :load => Turn { has_failed: core.registers.is_marked(next.dest) }
+    :store => {
+      watched = traces.points.key_at(point).aliases.watched
+      Turn { watched, overlapped: watched & ~core.aliases.watched() }
+    }
+    else => Turn {}
   }
 
-  overlapped = watched & ~core.aliases.watched()
   proof if next.op.form == :store {
     shape_is_well_formed(traces.shape_at(point), machine.cpu, traces.survey())
   }
@@ -69,14 +78,19 @@ pub fn record_step(
     has(core.aliases.watched(), each) == machine.step(program).cpu.table.is_watched(each)
   }
 
-  proof records_work(machine, traces.survey(), next, Turn { flag, watched, overlapped })
+  proof records_work(machine, traces.survey(), next, turn)
   (dest, left, right) = (next.dest, next.left, next.right)
   traces.add_action(
-    Action { kind: kind_of(next.op, flag), dest, left, right, constant: next.constant },
-    Guard { point, watched, overlapped },
+    Action { kind: kind_of(next.op, turn), dest, left, right, constant: next.constant },
+    Guard { point, watched: turn.watched, overlapped: turn.overlapped },
   )
 
   none
+}
+
+fn first_marked_operand(core: Core, next: Instruction) -> Register? {
+  if core.registers.is_marked(next.left) { return next.left }
+  if core.registers.is_marked(next.right) { next.right } else { none }
 }
 
 // Each instruction that has a guard needs a point, and so does the jump that closes a loop.
@@ -96,8 +110,7 @@ pub fn needs_action(next: Instruction, at: Size) -> Bool {
   }
 }
 
-// The flag says that an early load failed, a store had entries to test, or a branch was taken.
-pub fn kind_of(op: Op, flag: Bool) -> Kind {
+pub fn kind_of(op: Op, turn: Turn) -> Kind {
   require op.form is :arithmetic | :load | :store | :branch
 
   match op {
@@ -114,18 +127,18 @@ pub fn kind_of(op: Op, flag: Bool) -> Kind {
     :load2 => :load2
     :load4 => :load4
     :load8 => :load8
-    :early1 => if flag { :failed1 } else { :early1 }
-    :early2 => if flag { :failed2 } else { :early2 }
-    :early4 => if flag { :failed4 } else { :early4 }
-    :early8 => if flag { :failed8 } else { :early8 }
-    :store1 => if flag { :watched1 } else { :store1 }
-    :store2 => if flag { :watched2 } else { :store2 }
-    :store4 => if flag { :watched4 } else { :store4 }
-    :store8 => if flag { :watched8 } else { :store8 }
-    :if_equal => if flag { :equal } else { :not_equal }
-    :if_not_equal => if flag { :not_equal } else { :equal }
-    :if_less => if flag { :less } else { :not_less }
-    :if_less_unsigned => if flag { :below } else { :not_below }
+    :early1 => if turn.has_failed { :failed1 } else { :early1 }
+    :early2 => if turn.has_failed { :failed2 } else { :early2 }
+    :early4 => if turn.has_failed { :failed4 } else { :early4 }
+    :early8 => if turn.has_failed { :failed8 } else { :early8 }
+    :store1 => if turn.watched != 0 { :watched1 } else { :store1 }
+    :store2 => if turn.watched != 0 { :watched2 } else { :store2 }
+    :store4 => if turn.watched != 0 { :watched4 } else { :store4 }
+    :store8 => if turn.watched != 0 { :watched8 } else { :store8 }
+    :if_equal => if turn.is_taken { :equal } else { :not_equal }
+    :if_not_equal => if turn.is_taken { :not_equal } else { :equal }
+    :if_less => if turn.is_taken { :less } else { :not_less }
+    :if_less_unsigned => if turn.is_taken { :below } else { :not_below }
     else => panic("this instruction has no action")
   }
 }

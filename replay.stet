@@ -9,8 +9,8 @@ import ./lookahead { Lookahead }
 import ./operator { Operator }
 import ./plain/counts { Counts }
 import ./plain/history {
-  Place, Setting, Turn, action_for, coasts, flag_of, is_silent, part_ways, records, steps_between,
-  takes_turn,
+  Place, Setting, action_for, coasts, is_silent, part_ways, records, steps_between, takes_turn,
+  turn_of,
 }
 import ./plain/likeness {
   has_same_data, is_like, likeness_is_mutual, stay_alike, surveyed, target, turn_alike,
@@ -18,6 +18,7 @@ import ./plain/likeness {
 import ./plain/machine { Machine, leaves_memory, step_basics, steps_add, width_of }
 import ./plain/shapes { like_has_same_shape, same_shape_is_like, shape_is_well_formed }
 import ./program { Program }
+import ./recorder { Turn }
 import ./register_set { RegisterSet }
 import ./registers { Fault }
 import ./span { Span, Width }
@@ -149,7 +150,6 @@ inline fn perform(
   proved require not kind.is_work() or step.is_due(core)
   proved require turn.watched == traces.guards[at].watched
     and turn.overlapped == traces.guards[at].overlapped
-  proved require not kind.is_work() or step.cue.has_right_flag()
   proved require not kind.has_guard()
     or (traces.points.entry_list().get(traces.guards[at].point) is some(point)
       and point.key.at == plain.cpu.at)
@@ -224,7 +224,7 @@ inline fn operand(action: Action, core: Core) -> u64 {
 inline fn compute(step: Step, operator: Operator, edit core: Core) -> Bool {
   spec plain = step.cue.machine
   spec next = step.cue.next
-  proved require step.is_due(core) and step.reads_no_mark() and not step.cue.turn.flag
+  proved require step.is_due(core) and step.reads_no_mark()
   proved require next.op.form == :arithmetic and operator == operator_of(next.op)
   claim step.is_done(core, result)
 
@@ -262,7 +262,7 @@ inline fn load(step: Step, width: Width, edit core: Core, memory: [u8]) -> Bool 
 
 inline fn load_early(step: Step, width: Width, edit core: Core, memory: [u8]) -> Bool {
   proved require step.is_access(core, memory, width)
-  proved require step.cue.next.op.is_early_load() and not step.cue.turn.flag
+  proved require step.cue.next.op.is_early_load() and not step.cue.turn.has_failed
   claim step.is_done(core, result) and memory == step.cue.after(result).memory
 
   proof unfold step.cue.machine.execute(step.cue.next)
@@ -280,7 +280,7 @@ inline fn fail_early(
   memory: [u8],
 ) -> Bool {
   proved require step.is_access(core, memory, width) and shape.at == step.cue.machine.cpu.at
-  proved require step.cue.next.op.is_early_load() and step.cue.turn.flag
+  proved require step.cue.next.op.is_early_load() and step.cue.turn.has_failed
   claim step.is_done(core, result) and memory == step.cue.after(result).memory
 
   proof unfold step.cue.machine.execute(step.cue.next)

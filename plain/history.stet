@@ -4,7 +4,7 @@ import ../core { Options, Shape }
 import ../instruction { Instruction, Register }
 import ../liveness { Survey }
 import ../program { Program }
-import ../recorder { kind_of, needs_action }
+import ../recorder { Turn, kind_of, needs_action }
 import ../register_set { RegisterSet, has }
 import ../traces { Action }
 import ./counts { Counts }
@@ -87,22 +87,27 @@ pub proof fn coasts_on(from: Place, to: Place, program: Program) {
   step_basics(to.machine, program)
 }
 
-// How an instruction went. The flag is the one that `kind_of` takes, and the sets are a store's.
-pub spec data Turn { flag: Bool, watched: RegisterSet, overlapped: RegisterSet }
-
-pub spec fn flag_of(machine: Machine, next: Instruction, watched: RegisterSet) -> Bool {
-  match next.op.form {
-    :branch => branches(machine.cpu, next)
-    :store => watched != 0
-    :load => target(machine, next) is none
-    else => false
+// How the next instruction goes on a machine. A store's sets are given, since its guard has them.
+pub spec fn turn_of(
+  machine: Machine,
+  next: Instruction,
+  watched: RegisterSet,
+  overlapped: RegisterSet,
+) -> Turn {
+  Turn {
+    is_taken: next.op.form == :branch and branches(machine.cpu, next),
+    has_failed: next.op.form == :load and target(machine, next) is none,
+    watched,
+    overlapped,
   }
 }
 
 // Whether the next instruction goes this way on a machine.
 pub spec fn takes_turn(machine: Machine, next: Instruction, turn: Turn) -> Bool {
   if machine.cpu.fault(next.left, next.right) is not none { return true }
-  if next.op.form != :store { return flag_of(machine, next, turn.watched) == turn.flag }
+  if next.op.form == :branch { return branches(machine.cpu, next) == turn.is_taken }
+  if next.op.form == :load { return (target(machine, next) is none) == turn.has_failed }
+  if next.op.form != :store { return true }
   target(machine, next) is some(span) and every each: Register {
     if machine.cpu.table.is_watched(each) and has(turn.watched, each) {
       machine.cpu.table.is_hit(each, span) == has(turn.overlapped, each)
@@ -111,11 +116,12 @@ pub spec fn takes_turn(machine: Machine, next: Instruction, turn: Turn) -> Bool 
 }
 
 // The action for an instruction that goes this way, unless it would trap or need none.
-pub spec fn action_for(machine: Machine, next: Instruction, flag: Bool) -> Action? {
-  if next.op.form is :bare | :jump | :check or (next.op.is_ordinary_load() and flag) { return none }
+pub spec fn action_for(machine: Machine, next: Instruction, turn: Turn) -> Action? {
+  if next.op.form is :bare | :jump | :check { return none }
+  if next.op.is_ordinary_load() and turn.has_failed { return none }
   if machine.cpu.fault(next.left, next.right) is none {
     (dest, left, right) = (next.dest, next.left, next.right)
-    return Action { kind: kind_of(next.op, flag), dest, left, right, constant: next.constant }
+    return Action { kind: kind_of(next.op, turn), dest, left, right, constant: next.constant }
   }
 
   if next.op.form != :arithmetic and not next.op.is_early_load() { return none }
@@ -133,10 +139,10 @@ pub spec fn records(
 ) -> Bool {
   opaque
   next = machine.next(survey.program) else return false
-  flag = flag_of(machine, next, watched)
+  turn = turn_of(machine, next, watched, overlapped)
   machine.ending is none
-    and action_for(machine, next, flag) == action
-    and takes_turn(machine, next, Turn { flag, watched, overlapped })
+    and action_for(machine, next, turn) == action
+    and takes_turn(machine, next, turn)
     and (next.op.form != :store or every each: Register {
       if machine.cpu.table.matters(each, survey.focus(machine.cpu.at)) {
         has(watched, each) or not machine.cpu.table.is_watched(each)

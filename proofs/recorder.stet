@@ -25,19 +25,15 @@ proof fn records_work(machine: Machine, survey: Survey, next: Instruction, turn:
 
   spec (cpu, after) = (machine.cpu, machine.step(survey.program).cpu)
 
-  require turn.flag == match next.op.form {
-    :branch => after.at != cpu.at + 1
-    :store => turn.watched != 0
-    else => after.is_marked(next.dest)
-  }
-
+  require turn.is_taken == (next.op.form == :branch and after.at != cpu.at + 1)
+  require turn.has_failed == (next.op.form == :load and after.is_marked(next.dest))
   require next.op.form != :store or every each: Register {
     has(turn.overlapped, each) == (has(turn.watched, each) and not after.table.is_watched(each))
       and (has(turn.watched, each)
         or not (cpu.table.matters(each, survey.focus(cpu.at)) and cpu.table.is_watched(each)))
   }
 
-  spec kind = kind_of(next.op, turn.flag)
+  spec kind = kind_of(next.op, turn)
   spec action = Action {
     kind,
     dest: next.dest,
@@ -50,6 +46,6 @@ proof fn records_work(machine: Machine, survey: Survey, next: Instruction, turn:
   claim kind.is_work() and kind.has_guard() == (next.op.form != :arithmetic)
 
   unfold machine.execute(next)
-  prove turn.flag == flag_of(machine, next, turn.watched)
+  prove turn == turn_of(machine, next, turn.watched, turn.overlapped)
   prove takes_turn(machine, next, turn)
 }

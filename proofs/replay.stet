@@ -14,13 +14,8 @@ pub spec fn has_values_of(core: Core, plain: Machine) -> Bool {
 // The plain machine, the instruction that it's about to run, and how that went in the recording.
 spec data Cue { machine: Machine, next: Instruction, turn: Turn }
 
-spec fn Cue.has_right_flag(self) -> Bool {
-  @next.op.form is :branch | :load or @turn.flag == flag_of(@machine, @next, @turn.watched)
-}
-
 spec fn Step.is_due(self, core: Core) -> Bool {
-  has_values_of(core, @cue.machine)
-    and action_for(@cue.machine, @cue.next, @cue.turn.flag) == @action
+  has_values_of(core, @cue.machine) and action_for(@cue.machine, @cue.next, @cue.turn) == @action
 }
 
 // Whether the action has done the instruction's work, or else has found that it goes another way. A
@@ -222,12 +217,7 @@ spec fn cue_for(traces: Traces, at: Int, plain: Machine) -> Cue {
 
   (recorded, guard) = (traces.history.place(at).machine, traces.guards[at])
   next = recorded.next(traces.program()) else Instruction { op: :nop }
-  flag = flag_of(recorded, next, guard.watched)
-  Cue {
-    machine: plain,
-    next,
-    turn: Turn { flag, watched: guard.watched, overlapped: guard.overlapped },
-  }
+  Cue { machine: plain, next, turn: turn_of(recorded, next, guard.watched, guard.overlapped) }
 }
 
 // The action that was recorded is the right one for the plain machine too. So no action reads the
@@ -239,8 +229,7 @@ proof fn action_suits(traces: Traces, at: Int, plain: Machine, base: Counts, sta
 
   spec (cue, recorded) = (cue_for(traces, at, plain), traces.history.place(at).machine)
   claim plain.next(traces.program()) == cue.next and recorded.next(traces.program()) == cue.next
-  claim action_for(plain, cue.next, cue.turn.flag) == traces.actions[at]
-  claim cue.has_right_flag()
+  claim action_for(plain, cue.next, cue.turn) == traces.actions[at]
   claim if takes_turn(plain, cue.next, cue.turn) {
     turn_alike(plain, recorded, cue.next, traces.survey().focus(plain.cpu.at))
   }
@@ -287,7 +276,7 @@ proof fn variant_is_due(
 
 proof fn takes_step(plain: Machine, next: Instruction, turn: Turn, program: Program) {
   require plain.ending is none, plain.next(program) == next, plain.cpu.has_zero()
-  require action_for(plain, next, turn.flag) is not none, takes_turn(plain, next, turn)
+  require action_for(plain, next, turn) is not none, takes_turn(plain, next, turn)
   claim plain.step(program) == plain.execute(next) and plain.step(program).ending is none
 }
 
