@@ -56,7 +56,7 @@ pub fn record_step(
 
   if marked_operand is some(marked) {
     proof records_mark(machine, traces.survey(), next)
-    traces.add_action(Action { kind: :copy_mark, dest: next.dest, left: marked }, Guard { point })
+    traces.add_action(Action { kind: :copy_mark, dest: next.dest, left: marked }, Guard {})
     return none
   }
 

@@ -22,8 +22,7 @@ import ./recorder { Turn }
 import ./register_set { RegisterSet }
 import ./registers { Fault }
 import ./span { Span, Width }
-import ./tally { Tally }
-import ./traces { Action, Guard, Traces, look_at_action, look_at_point }
+import ./traces { Action, Link, Traces, look_at_action, look_at_point }
 
 // `linked_steps` adds up the instructions in the costs of the links that were followed. `plain` is
 // the plain machine, after all the instructions that the replay stood for.
@@ -69,7 +68,7 @@ pub simd fn replay(
     }) and traces.guards[failed].point == result.point
   }
 
-  (actions, guards) = (traces.actions[..], traces.guards[..])
+  (actions, guards, link_indexes) = (traces.actions[..], traces.guards[..], traces.link_indexes[..])
   proof unfold leads_to(start, start, traces.program())
   proof look_at_point(traces, entry)
   spec var base = origin.plus(linked_before)
@@ -89,21 +88,22 @@ pub simd fn replay(
     proof reaches_point(traces, at, plain, base, start)
     action = actions[at]
     if action.kind == :link {
-      link = guards[at].link
-      proof followed_again(traces.links, times_followed, link)
-      spec base = base.plus(traces.links[link].counts())
-      times_followed[link] = plus(times_followed[link], 1)
-      linked_steps = plus(linked_steps, traces.links[link].instructions())
+      index = link_indexes[at]
+      link = traces.links[index]
+      proof followed_again(traces.links, times_followed, index)
+      spec base = base.plus(link.costs.counts())
+      times_followed[index] = plus(times_followed[index], 1)
+      linked_steps = plus(linked_steps, link.costs.instructions())
       if linked_steps > budget {
         return Stop {
-          point: guards[at].point,
+          point: link.point,
           failed_action: none,
           linked_steps,
           plain: proof_only(plain),
         }
       }
 
-      spec plain = enter(traces, guards[at].point, plain, base, start)
+      spec plain = enter(traces, link.point, plain, base, start)
       at = action.constant
       continue
     }

@@ -22,7 +22,7 @@ import ./program { Program }
 import ./recorder { needs_point, record_step }
 import ./replay { leads_to, link_costs, replay }
 import ./tally { Tally, Total }
-import ./traces { Traces, action_limit, look_at_point }
+import ./traces { Link, Traces, action_limit, look_at_point }
 
 type ActionCount = Int where 0 <= it <= action_limit
 
@@ -324,7 +324,7 @@ fn Tracer.drop_traces(edit self) {
     invariant @replayed_costs.counts()
       == (old @replayed_costs).counts().plus(link_costs(@traces.links, @times_followed[..link]))
 
-    @replayed_costs.add(@traces.links[link], times)
+    @replayed_costs.add(@traces.links[link].costs, times)
   }
 
   @times_followed.clear()

@@ -84,33 +84,39 @@ pub data Action {
 
 // What an action expects, and where to go if that doesn't hold. The action then has no effect.
 pub data Guard {
-  point: u32,
+  point: u32 = 0,
   otherwise: u16 = 0,  // The first action of another trace from that point, or 0 if there's none.
   watched: RegisterSet = 0,
   overlapped: RegisterSet = 0,  // Those of the watched entries that a store removes.
   variants: [u16; 2] = [0, 0],  // A watched store has these children in place of `otherwise`.
-  link: u16 = 0,                // For a link, its index.
 }
 
 // The costs are counted from the start of the trace, or of the one that it branched from.
 pub data Point { action: u32, costs: Tally }
+
+// Leads from the end of a trace to a point. The costs are those at the end of the trace, less those
+// at the point.
+pub data Link { point: u32, costs: Tally }
 
 // The most actions that a guard can reach.
 pub const action_limit = u16.max_value()
 
 pub type Traces {
   pub readonly actions: List<Action> = [],
-  pub readonly guards: List<Guard> = [],  // There's one for each action.
-  pub readonly points: Map<Shape, Point> = Map(),
 
-  // For each link, the costs at the end of its trace, less those at its point.
-  pub readonly links: List<Tally> = [],
+  // These two have a place for every action, which is blank if the action has no guard or isn't a
+  // link. An index in the action would take longer to follow, and slow a tight loop.
+  pub readonly guards: List<Guard> = [],
+  pub readonly link_indexes: List<u16> = [],
+
+  pub readonly points: Map<Shape, Point> = Map(),
+  pub readonly links: List<Link> = [],
   pub readonly lookaheads: List<Lookahead> = [],
 
   // The most instructions in the costs at any point, or at the end of any trace.
   pub readonly deepest: Int = 0,
   pub readonly history: ProofOnly<History>,
-} where guards.size == actions.size
+} where guards.size == actions.size and link_indexes.size == actions.size
 
 pub fn Traces.new(setting: ProofOnly<Setting>) -> Traces {
   claim result.is_right() and result.is_closed() and result.history.setting == setting
@@ -248,8 +254,7 @@ pub fn Traces.add_action(edit self, action: Action, guard: Guard) {
   proved require not action.kind.has_guard() or before.is_at(guard.point, end)
   claim @extends(before, 1) and @history.end == end.step(before.program()) and @history.may_link
 
-  @actions.push(action)
-  @guards.push(guard)
+  @push(action, guard)
   @history = proof_only(@history.with_action(end.step(before.program()), may_link: true))
   proof still_right(before, self)
 }
@@ -261,8 +266,7 @@ pub fn Traces.add_prefetch(edit self, lookahead: Lookahead, pointer: Register) {
   claim @extends(before, 1) and @history.end == before.history.end
   claim identical(@points, before.points)
 
-  @actions.push(Action { kind: :prefetch, right: pointer, constant: i32(@lookaheads.size) })
-  @guards.push(Guard { point: 0 })
+  @push(Action { kind: :prefetch, right: pointer, constant: i32(@lookaheads.size) })
   @lookaheads.push(lookahead)
   @history = proof_only(@history.with_action(@history.end, may_link: false))
 }
@@ -280,9 +284,8 @@ pub fn Traces.add_link(edit self, point: u32, costs: Tally) {
   proof look_at_point(before, point)
   target = @points.value_at(point)
   @deepest = max(@deepest, costs.instructions())
-  @actions.push(Action { kind: :link, constant: i32(target.action) })
-  @guards.push(Guard { point, link: u16(@links.size) })
-  @links.push(costs.minus(target.costs))
+  @push(Action { kind: :link, constant: i32(target.action) }, link_index: u16(@links.size))
+  @links.push(Link { point, costs: costs.minus(target.costs) })
   @history = proof_only(@history.with_action(end, may_link: false))
   proof still_right(before, self)
 }
@@ -294,8 +297,13 @@ pub fn Traces.add_exit(edit self, point: u32) {
   proved require before.actions.size < action_limit and before.is_at(point, before.history.end)
   claim @extends(before, 1) and @is_closed()
 
-  @actions.push(Action { kind: :leave })
-  @guards.push(Guard { point })
+  @push(Action { kind: :leave }, Guard { point })
   @history = proof_only(@history.with_action(@history.end, may_link: false))
   proof still_right(before, self)
+}
+
+fn Traces.push(edit self, action: Action, guard: Guard = Guard {}, link_index: u16 = 0) {
+  @actions.push(action)
+  @guards.push(guard)
+  @link_indexes.push(link_index)
 }

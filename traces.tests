@@ -1,6 +1,6 @@
 // Builds a store's tree from these sets, and returns how far below the root the deepest one is.
 fn depth_of_tree(sets: [RegisterSet]) -> Int {
-  var guards = sets.map(overlapped => Guard { point: 0, overlapped })
+  var guards = sets.map(overlapped => Guard { overlapped })
   var depths = List.filled(sets.size, 0)
   for variant in 1..sets.size {
     (parent, side) = place_in_tree(guards, 0, sets[variant])

@@ -189,25 +189,27 @@ spec fn enter(traces: Traces, point: Int, plain: Machine, base: Counts, start: M
 proof fn reaches_point(traces: Traces, at: Int, plain: Machine, base: Counts, start: Machine) {
   require is_sound(traces), is_before(traces, at, plain, base, start)
 
-  spec (kind, guard) = (traces.actions[at].kind, traces.guards[at])
+  spec (action, guard) = (traces.actions[at], traces.guards[at])
+  spec kind = action.kind
   claim if kind.has_guard() {
     is_on(traces, guard.point, plain, base, start)
       and traces.shape_at(guard.point).at == plain.cpu.at
   }
 
   claim if kind == :link {
-    guard.link < traces.links.size
-      and is_on(traces, guard.point, plain, base.plus(traces.links[guard.link].counts()), start)
-      and traces.actions[at].constant == traces.point_at(guard.point).action
+    traces.links.get(traces.link_indexes[at]) is some(link)
+      and is_on(traces, link.point, plain, base.plus(link.costs.counts()), start)
+      and action.constant == traces.point_at(link.point).action
       and plain.cpu.costs.instructions <= base.instructions + traces.deepest
   }
 
-  claim kind != :prefetch or 0 <= traces.actions[at].constant < traces.lookaheads.size
+  claim kind != :prefetch or 0 <= action.constant < traces.lookaheads.size
   claim guard.otherwise < traces.actions.size
 
   look_at_action(traces, at)
   if kind.has_guard() or kind == :link {
-    shape = traces.shape_at(guard.point)
+    point = if kind == :link { traces.links[traces.link_indexes[at]].point } else { guard.point }
+    shape = traces.shape_at(point)
     like_has_same_shape(shape, plain.cpu, traces.history.place(at).machine.cpu, traces.survey())
   }
 }
@@ -430,16 +432,16 @@ proof fn branch_is_done(step: Step, core: Core) {
 }
 
 // What following the links has cost.
-pub spec fn link_costs(links: [Tally], times: [Int]) -> Counts {
+pub spec fn link_costs(links: [Link], times: [Int]) -> Counts {
   if times.size == 0 or times.size > links.size { return Counts {} }
   last = times.size - 1
-  link_costs(links, times[..last]).plus(links[last].counts().times(times[last]))
+  link_costs(links, times[..last]).plus(links[last].costs.counts().times(times[last]))
 }
 
-proof fn followed_again(links: [Tally], times: [Int], link: Int) {
+proof fn followed_again(links: [Link], times: [Int], link: Int) {
   require 0 <= link < times.size <= links.size
   claim link_costs(links, times.with_item_at(link, times[link] + 1))
-    == link_costs(links, times).plus(links[link].counts())
+    == link_costs(links, times).plus(links[link].costs.counts())
   decreases times.size
 
   (last, more) = (times.size - 1, times.with_item_at(link, times[link] + 1))

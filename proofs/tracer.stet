@@ -86,7 +86,7 @@ proof fn twin_has_failed(tracer: Tracer, failed: Int, machine: Machine, twin: Ma
 }
 
 // Links that haven't been followed cost nothing.
-proof fn same_link_costs(links: [Tally], times: [Int], more_links: [Tally], more_times: [Int]) {
+proof fn same_link_costs(links: [Link], times: [Int], more_links: [Link], more_times: [Int]) {
   require times.size <= links.size, more_times.size <= more_links.size
   require links.is_prefix_of(more_links), times.is_prefix_of(more_times)
   require every link in times.size..more_times.size { more_times[link] == 0 }

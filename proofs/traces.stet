@@ -82,11 +82,11 @@ pub spec fn Traces.action_is_right(self, at: Int) -> Bool {
   match action.kind {
     :leave => true
     :link => {
-      guard.point < @points.size
-        and guard.link < @links.size
-        and action.constant == @point_at(guard.point).action
-        and @history.setting.has_shape(place.machine, @shape_at(guard.point))
-        and place.costs() == @point_at(guard.point).costs.counts().plus(@links[guard.link].counts())
+      @links.get(@link_indexes[at]) is some(link)
+        and link.point < @points.size
+        and action.constant == @point_at(link.point).action
+        and @history.setting.has_shape(place.machine, @shape_at(link.point))
+        and place.costs() == @point_at(link.point).costs.counts().plus(link.costs.counts())
         and place.costs().instructions <= @deepest
     }
     :prefetch => {
@@ -175,6 +175,7 @@ spec fn Traces.builds_on(self, earlier: Traces) -> Bool {
     and earlier.actions.is_prefix_of(@actions)
     and earlier.points.entry_list().is_prefix_of(@points.entry_list())
     and earlier.links.is_prefix_of(@links)
+    and earlier.link_indexes.is_prefix_of(@link_indexes)
     and earlier.lookaheads.size <= @lookaheads.size
     and earlier.deepest <= @deepest
     and earlier.history.actions.is_prefix_of(@history.actions)
