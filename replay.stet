@@ -2,7 +2,7 @@
 
 part proofs/replay
 
-import ./core { Core, Shape, operator_of, operators_agree }
+import ./core { Core, operator_of, operators_agree }
 import ./counting { plus }
 import ./instruction { Instruction, Register }
 import ./lookahead { Lookahead }
@@ -22,16 +22,21 @@ import ./recorder { Turn }
 import ./register_set { RegisterSet }
 import ./registers { Fault }
 import ./span { Span, Width }
-import ./traces { Action, Link, Traces, look_at_action, look_at_point }
+import ./traces { Action, Guard, Link, Miss, Traces, look_at_action, look_at_point }
 
 // `linked_steps` adds up the instructions in the costs of the links that were followed. `plain` is
 // the plain machine, after all the instructions that the replay stood for.
-pub data Stop { point: u32, failed_action: Size?, linked_steps: Int, plain: ProofOnly<Machine> }
+pub data Stop { point: u32, miss: Miss?, linked_steps: Int, plain: ProofOnly<Machine> }
 
-// An action, and what proofs know of the instruction that it stands for.
-data Step { action: Action, cue: ProofOnly<Cue> }
+// An action, its index, and what proofs know of the instruction that it stands for.
+data Step { action: Action, at: Size, cue: ProofOnly<Cue> }
 
-// Starts at a point, and stops at a failed guard that has no other trace, or once its linked steps
+// Whether an action's guard held. A watched store that fails only by hitting another set of entries
+// says what it found.
+type Verdict = held | failed | hit_others(Hit)
+data Hit { span: Span, overlapped: RegisterSet }
+
+// Starts at a point, and stops at a failed guard that has no detour, or once its linked steps
 // are over the budget. The core then has to be given the shape of the point where it stopped.
 pub simd fn replay(
   traces: Traces,
@@ -61,14 +66,14 @@ pub simd fn replay(
   claim steps_between(start, result.plain) <= budget + traces.deepest
   claim core.progress == old core.progress and core.cpu(core.progress).options == start.cpu.options
   claim core.cpu(core.progress).costs == start.cpu.costs
-  claim if result.failed_action is some(failed) {
-    traces.fails_at(failed, Place {
+  claim if result.miss is some(miss) {
+    traces.fails_at(miss.action, Place {
       machine: result.plain,
       origin: origin.plus(link_costs(traces.links, times_followed)),
-    }) and traces.guards[failed].point == result.point
+    }) and traces.guards[miss.action].point == result.point
   }
 
-  (actions, guards, link_indexes) = (traces.actions[..], traces.guards[..], traces.link_indexes[..])
+  (actions, jumps) = (traces.actions[..], traces.jumps[..])
   proof unfold leads_to(start, start, traces.program())
   proof look_at_point(traces, entry)
   spec var base = origin.plus(linked_before)
@@ -88,44 +93,51 @@ pub simd fn replay(
     proof reaches_point(traces, at, plain, base, start)
     action = actions[at]
     if action.kind == :link {
-      index = link_indexes[at]
-      link = traces.links[index]
-      proof followed_again(traces.links, times_followed, index)
+      jump = jumps[at]
+      link = traces.links[jump.link]
+      proof followed_again(traces.links, times_followed, jump.link)
       spec base = base.plus(link.costs.counts())
-      times_followed[index] = plus(times_followed[index], 1)
+      times_followed[jump.link] = plus(times_followed[jump.link], 1)
       linked_steps = plus(linked_steps, link.costs.instructions())
       if linked_steps > budget {
-        return Stop {
-          point: link.point,
-          failed_action: none,
-          linked_steps,
-          plain: proof_only(plain),
-        }
+        return Stop { point: link.point, miss: none, linked_steps, plain: proof_only(plain) }
       }
 
       spec plain = enter(traces, link.point, plain, base, start)
-      at = action.constant
+      at = jump.target
       continue
     }
 
     proof if action.kind.is_work() { action_suits(traces, at, plain, base, start) }
-    step = Step { action, cue: proof_only(cue_for(traces, at, plain)) }
-    spec due = at
-    if perform(step, edit at, traces, edit core, edit memory) {
-      proof if at != due { variant_is_due(traces, due, at, plain, base, start) }
-      spec plain = go_on(traces, at, plain, base, start)
-      at += 1
-    } else if guards[at].otherwise != 0 {
-      spec plain = turn_off(traces, at, plain, base, start)
-      at = guards[at].otherwise
-    } else {
-      proof guard_fails(traces, at, plain, base, start)
-      proof look_at_point(traces, guards[at].point)
-      return Stop {
-        point: guards[at].point,
-        failed_action: at,
-        linked_steps,
-        plain: proof_only(plain),
+    step = Step { action, at, cue: proof_only(cue_for(traces, at, plain)) }
+    match perform(step, traces, edit core, edit memory) {
+      :held => {
+        spec plain = go_on(traces, at, plain, base, start)
+        prove has_values_of(core, plain)
+        at += 1
+      }
+      :failed => {
+        proof guard_fails(traces, at, plain, base, start)
+        miss = Miss { action: at }
+        at = traces.find_detour(miss)
+          else return stop_at(miss, traces, linked_steps, proof_only(plain))
+
+        spec plain = turn_off(traces, miss, at, plain, base, start)
+        prove has_values_of(core, plain)
+      }
+      :hit_others(hit) => {
+        proof guard_fails(traces, at, plain, base, start)
+        miss = Miss { action: at, overlapped: hit.overlapped }
+        at = traces.find_detour(miss)
+          else return stop_at(miss, traces, linked_steps, proof_only(plain))
+
+        // The detour starts with the same store, whose guard is now known to hold. Comparing its
+        // bytes again could make a replay slower than a profiled run.
+        proof variant_is_due(traces, miss, at, plain, base, start)
+        write(step, hit.span, core, edit memory)
+        spec plain = go_on(traces, at, plain, base, start)
+        prove has_values_of(core, plain)
+        at += 1
       }
     }
 
@@ -133,40 +145,42 @@ pub simd fn replay(
   }
 }
 
-// Returns whether the action's guard held. If it didn't, the action has no effect. A watched store
-// may move `at` to a variant whose guard holds.
-inline fn perform(
-  step: Step,
-  edit at: Size,
+inline fn stop_at(
+  miss: Miss,
   traces: Traces,
-  edit core: Core,
-  edit memory: [u8],
-) -> Bool {
-  require at < traces.guards.size
+  linked_steps: Int,
+  plain: ProofOnly<Machine>,
+) -> Stop {
+  require miss.action < traces.guards.size
+
+  Stop { point: traces.guards[miss.action].point, miss, linked_steps, plain }
+}
+
+// Does an action's work if its guard holds, and otherwise has no effect.
+inline fn perform(step: Step, traces: Traces, edit core: Core, edit memory: [u8]) -> Verdict {
+  require step.at < traces.guards.size
   spec kind = step.action.kind
   spec plain = step.cue.machine
-  spec turn = step.cue.turn
+  spec guard = traces.guards[step.at]
   proved require has_values_of(core, plain) and memory == plain.memory
   proved require not kind.is_work() or step.is_due(core)
-  proved require turn.watched == traces.guards[at].watched
-    and turn.overlapped == traces.guards[at].overlapped
-  proved require not kind.has_guard()
-    or (traces.points.entry_list().get(traces.guards[at].point) is some(point)
-      and point.key.at == plain.cpu.at)
+  proved require step.has_sets_of(guard)
+  proved require not kind.has_guard() or step.has_point_in(traces)
   proved require kind != :prefetch or 0 <= step.action.constant < traces.lookaheads.size
   claim core.aliases.capacity == old core.aliases.capacity
-  claim at == old at or (result and kind.is_watched_store() and traces.is_variant(at, old at))
+  claim if result is :hit_others(hit) { kind.is_watched_store() and step.finds(hit) }
   claim if kind.is_work() {
-    step.expecting(traces.guards[at].overlapped).is_done(core, result)
-      and memory == step.cue.after(result).memory
+    step.is_done(core, result == :held) and memory == step.cue.after(result == :held).memory
   } else {
-    result == (kind == :prefetch) and has_values_of(core, plain) and memory == plain.memory
+    (result == :held) == (kind == :prefetch)
+      and has_values_of(core, plain)
+      and memory == plain.memory
   }
 
   action = step.action
   proof if step.cue.next.op.form is not :load | :store { leaves_memory(plain, step.cue.next) }
   proof if kind.is_branch() { branch_is_done(step, core) }
-  match action.kind {
+  has_held = match action.kind {
     :add => compute(step, :add, edit core)
     :subtract => compute(step, :subtract, edit core)
     :multiply => compute(step, :multiply, edit core)
@@ -184,22 +198,18 @@ inline fn perform(
     :early2 => load_early(step, 2, edit core, memory)
     :early4 => load_early(step, 4, edit core, memory)
     :early8 => load_early(step, 8, edit core, memory)
-    :failed1 =>
-      fail_early(step, 1, traces.points.key_at(traces.guards[at].point), edit core, memory)
-    :failed2 =>
-      fail_early(step, 2, traces.points.key_at(traces.guards[at].point), edit core, memory)
-    :failed4 =>
-      fail_early(step, 4, traces.points.key_at(traces.guards[at].point), edit core, memory)
-    :failed8 =>
-      fail_early(step, 8, traces.points.key_at(traces.guards[at].point), edit core, memory)
+    :failed1 => fail_early(step, 1, traces, edit core, memory)
+    :failed2 => fail_early(step, 2, traces, edit core, memory)
+    :failed4 => fail_early(step, 4, traces, edit core, memory)
+    :failed8 => fail_early(step, 8, traces, edit core, memory)
     :store1 => store(step, 1, core, edit memory)
     :store2 => store(step, 2, core, edit memory)
     :store4 => store(step, 4, core, edit memory)
     :store8 => store(step, 8, core, edit memory)
-    :watched1 => store_watched(step, 1, edit at, traces, core, edit memory)
-    :watched2 => store_watched(step, 2, edit at, traces, core, edit memory)
-    :watched4 => store_watched(step, 4, edit at, traces, core, edit memory)
-    :watched8 => store_watched(step, 8, edit at, traces, core, edit memory)
+    :watched1 => return store_watched(step, 1, traces, core, edit memory)
+    :watched2 => return store_watched(step, 2, traces, core, edit memory)
+    :watched4 => return store_watched(step, 4, traces, core, edit memory)
+    :watched8 => return store_watched(step, 8, traces, core, edit memory)
     :copy_mark => copy_mark(step, edit core)
     :equal => left(action, core) == right(action, core)
     :not_equal => left(action, core) != right(action, core)
@@ -210,6 +220,8 @@ inline fn perform(
     :prefetch => prefetch(traces.lookaheads[action.constant], right(action, core), memory)
     :leave | :link => false  // `replay` follows a link itself.
   }
+
+  if has_held { :held } else { :failed }
 }
 
 inline fn left(action: Action, core: Core) -> u64 { core.registers.number(action.left) }
@@ -219,7 +231,7 @@ inline fn operand(action: Action, core: Core) -> u64 {
   right(action, core) +% u64.wrap(action.constant)
 }
 
-// Each of the rest returns whether the action's guard held.
+// Each function that `perform` calls says whether the action's guard held.
 
 inline fn compute(step: Step, operator: Operator, edit core: Core) -> Bool {
   spec plain = step.cue.machine
@@ -275,16 +287,17 @@ inline fn load_early(step: Step, width: Width, edit core: Core, memory: [u8]) ->
 inline fn fail_early(
   step: Step,
   width: Width,
-  shape: Shape,
+  traces: Traces,
   edit core: Core,
   memory: [u8],
 ) -> Bool {
-  proved require step.is_access(core, memory, width) and shape.at == step.cue.machine.cpu.at
+  proved require step.is_access(core, memory, width) and step.has_point_in(traces)
   proved require step.cue.next.op.is_early_load() and step.cue.turn.has_failed
   claim step.is_done(core, result) and memory == step.cue.after(result).memory
 
   proof unfold step.cue.machine.execute(step.cue.next)
   if locate(step, width, core, memory) is not none { return false }
+  shape = traces.points.key_at(traces.guards[step.at].point)
   core.registers.mark(step.action.dest, Fault { at: shape.at, address: operand(step.action, core) })
   true
 }
@@ -294,38 +307,40 @@ inline fn store(step: Step, width: Width, core: Core, edit memory: [u8]) -> Bool
   proved require step.cue.turn.watched == 0
   claim step.is_done(core, result) and memory == step.cue.after(result).memory
 
-  proof unfold step.cue.machine.execute(step.cue.next)
   span = locate(step, width, core, memory) else return false
-  span.store(edit memory, left(step.action, core))
+  write(step, span, core, edit memory)
   true
 }
 
 inline fn store_watched(
   step: Step,
   width: Width,
-  edit at: Size,
   traces: Traces,
   core: Core,
   edit memory: [u8],
-) -> Bool {
-  require at < traces.guards.size
-  spec turn = step.cue.turn
+) -> Verdict {
+  require step.at < traces.guards.size
   proved require step.is_access(core, memory, width) and step.cue.next.op.form == :store
-  proved require turn.watched == traces.guards[at].watched
-    and turn.overlapped == traces.guards[at].overlapped
-  claim at == old at or (result and traces.is_variant(at, old at))
-  claim step.expecting(traces.guards[at].overlapped).is_done(core, result)
-    and memory == step.cue.after(result).memory
+  proved require step.has_sets_of(traces.guards[step.at])
+  claim step.is_done(core, result == :held) and memory == step.cue.after(result == :held).memory
+  claim if result is :hit_others(hit) { step.finds(hit) }
+
+  span = locate(step, width, core, memory) else return :failed
+  guard = traces.guards[step.at]
+  overlapped = core.aliases.overlapping(span, guard.watched)
+  if overlapped != guard.overlapped { return :hit_others(Hit { span, overlapped }) }
+  write(step, span, core, edit memory)
+  :held
+}
+
+// Does a store's work, once its guard has held.
+inline fn write(step: Step, span: Span, core: Core, edit memory: [u8]) {
+  proved require step.is_access(core, memory, span.width) and step.cue.next.op.form == :store
+  proved require target(step.cue.machine, step.cue.next) == span
+  claim has_values_of(core, step.cue.after(true)) and memory == step.cue.after(true).memory
 
   proof unfold step.cue.machine.execute(step.cue.next)
-  span = locate(step, width, core, memory) else return false
-  overlapped = core.aliases.overlapping(span, traces.guards[at].watched)
-  if overlapped != traces.guards[at].overlapped {
-    at = traces.find_variant(at, overlapped) else return false
-  }
-
   span.store(edit memory, left(step.action, core))
-  true
 }
 
 inline fn locate(step: Step, width: Width, core: Core, memory: [u8]) -> Span? {

@@ -22,7 +22,7 @@ import ./program { Program }
 import ./recorder { needs_point, record_step }
 import ./replay { leads_to, link_costs, replay }
 import ./tally { Tally, Total }
-import ./traces { Link, Traces, action_limit, look_at_point }
+import ./traces { Link, Miss, Traces, action_limit, look_at_point }
 
 type ActionCount = Int where 0 <= it <= action_limit
 
@@ -148,19 +148,19 @@ fn Tracer.try_traces(edit self, edit core: Core, edit memory: [u8]) -> Ending? {
     return @record(point, Tally(core.costs()), edit core, edit memory)
   }
 
-  failed = @replay_from(entry, edit core, edit memory) else return none
+  miss = @replay_from(entry, edit core, edit memory) else return none
   if not may_record or @steps_left(core) == 0 { return none }
-  @record_detour(failed, edit core, edit memory)
+  @record_detour(miss, edit core, edit memory)
 }
 
-// Returns the action whose guard failed, unless there were too few steps left to go on.
-fn Tracer.replay_from(edit self, entry: Size, edit core: Core, edit memory: [u8]) -> Size? {
+// Returns the miss that stopped the replay, unless there were too few steps left to go on.
+fn Tracer.replay_from(edit self, entry: Size, edit core: Core, edit memory: [u8]) -> Miss? {
   require entry < @traces.points.size
   proved require @keeps_pace(running(core, memory)) and @traces.is_closed()
   proved require @traces.history.setting.has_shape(running(core, memory), @traces.shape_at(entry))
   claim @keeps_pace(running(core, memory))
     and @steps_taken(core) >= (old self).steps_taken(old core)
-  claim if result is some(failed) { @has_failed(failed, running(core, memory)) }
+  claim if result is some(miss) { @has_failed(miss.action, running(core, memory)) }
 
   // Steps are only counted at links, so enough are held back to get from one link to the next.
   budget = @steps_left(core) - @traces.deepest
@@ -182,45 +182,36 @@ fn Tracer.replay_from(edit self, entry: Size, edit core: Core, edit memory: [u8]
     unfold leads_to(before, stop.plain, @survey.program)
     keeps_pace_for(@plain_run(), before, (old self).replayed(), steps_between(before, stop.plain))
     twin_keeps_pace(@plain_run(), stop.plain, (old self).replayed(), running(core, memory))
-    if stop.failed_action is some(failed) {
-      twin_has_failed(self, failed, stop.plain, running(core, memory))
+    if stop.miss is some(miss) {
+      twin_has_failed(self, miss.action, stop.plain, running(core, memory))
     }
   }
 
   unlinked = @traces.points.value_at(stop.point).costs.minus(@traces.points.value_at(entry).costs)
   @replayed_costs.add(unlinked)
   @replayed_steps += stop.linked_steps + unlinked.instructions()
-  stop.failed_action
+  stop.miss
 }
 
 // Records a trace from an action whose guard has just failed.
-fn Tracer.record_detour(edit self, failed: Size, edit core: Core, edit memory: [u8]) -> Ending? {
+fn Tracer.record_detour(edit self, miss: Miss, edit core: Core, edit memory: [u8]) -> Ending? {
   proved require @keeps_pace(running(core, memory)) and @has_steps(running(core, memory))
   proved require @traces.is_closed()
     and not @is_full()
-    and @has_failed(failed, running(core, memory))
+    and @has_failed(miss.action, running(core, memory))
   claim @is_between_turns(stopped(core, memory, result))
   claim result is not none or @steps_taken(core) >= (old self).steps_taken(old core)
 
-  point = @traces.guards[failed].point
+  point = @traces.guards[miss.action].point
   origin = Tally(core.costs()).minus(@traces.points.value_at(point).costs)
-  (kind, first) = (@traces.actions[failed].kind, @traces.actions.size)
+  is_branch = @traces.actions[miss.action].kind.is_branch()
   proof look_at_point(@traces, point)
   proof shape_is_well_formed(@traces.shape_at(point), core.cpu(core.progress), @survey)
   @traces.start_detour(
-    failed,
+    miss,
     proof_only(Place { machine: running(core, memory), origin: origin.counts() }),
   )
-  if not kind.is_branch() {
-    recorded = @record(point, origin, edit core, edit memory)
-
-    // A store that trapped has added no action.
-    if kind.is_watched_store() and first < @traces.actions.size {
-      @traces.add_variant(failed, first)
-    }
-
-    return recorded
-  }
+  if not is_branch { return @record(point, origin, edit core, edit memory) }
 
   // A branch that didn't go one way went the other, so the new trace needn't test it.
   proof one_step(self, running(core, memory))

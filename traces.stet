@@ -7,9 +7,10 @@
 // Before each guard is a *point*, which has the processor's shape there. A replay can begin or end
 // at any point, and a trace that reaches the shape of an earlier point ends with a link to it.
 //
-// Most guards can fail in only one way, and lead to one other trace. But a store can overlap any of
-// the 2^n sets of n entries. Each set that's been seen has a *variant* of the store, which starts a
-// trace, and a replay finds it in a tree whose root is the store's first recording.
+// Each way that a guard has failed has a *detour*, which is another trace from the same point. Most
+// guards can fail in only one way, but a store can overlap any of the 2^n sets of n entries. So a
+// guard keeps its detours in a tree. A store's detour starts with a *variant*, which is the same
+// store with a guard that expects another set, and the variants are the tree's nodes.
 
 part proofs/traces
 
@@ -64,14 +65,12 @@ pub type Kind =
   | below
   | not_below
   | prefetch  // Uses the lookahead whose index is the constant, from the pointer in right.
-  | link      // Goes to the action whose index is the constant.
+  | link      // Goes where its jump says.
   | leave     // A guard that always fails, at the end of a trace that was cut short.
 
 pub fn Kind.is_branch(self) -> Bool {
   self is :equal | :not_equal | :less | :not_less | :below | :not_below
 }
-
-pub fn Kind.is_watched_store(self) -> Bool { self is :watched1 | :watched2 | :watched4 | :watched8 }
 
 // The fields mean what an instruction's do.
 pub data Action {
@@ -82,14 +81,23 @@ pub data Action {
   constant: i32 = 0,
 }
 
+// Each level of a tree goes by this many bits of a hash. With one, the longer search makes a loop
+// whose store often hits eight loads about 9% slower.
+const level_bits = 2
+const child_count = 1 << level_bits
+
 // What an action expects, and where to go if that doesn't hold. The action then has no effect.
 pub data Guard {
   point: u32 = 0,
-  otherwise: u16 = 0,  // The first action of another trace from that point, or 0 if there's none.
-  watched: RegisterSet = 0,
-  overlapped: RegisterSet = 0,  // Those of the watched entries that a store removes.
-  variants: [u16; 2] = [0, 0],  // A watched store has these children in place of `otherwise`.
+  watched: RegisterSet = 0,     // The entries that a store has to test.
+  overlapped: RegisterSet = 0,  // Those of them that it removes.
+
+  // Its children in the tree. Each is the first action of a trace, or 0 if there's none.
+  detours: [u16; child_count] = [0; child_count],
 }
+
+// An action whose guard failed, and the entries that it overlapped if it's a watched store.
+pub data Miss { action: Size, overlapped: RegisterSet = 0 }
 
 // The costs are counted from the start of the trace, or of the one that it branched from.
 pub data Point { action: u32, costs: Tally }
@@ -97,6 +105,9 @@ pub data Point { action: u32, costs: Tally }
 // Leads from the end of a trace to a point. The costs are those at the end of the trace, less those
 // at the point.
 pub data Link { point: u32, costs: Tally }
+
+// What a replay needs at a link: the action to go to, and the index of the `Link`.
+pub data Jump { target: u16 = 0, link: u16 = 0 }
 
 // The most actions that a guard can reach.
 pub const action_limit = u16.max_value()
@@ -107,7 +118,7 @@ pub type Traces {
   // These two have a place for every action, which is blank if the action has no guard or isn't a
   // link. An index in the action would take longer to follow, and slow a tight loop.
   pub readonly guards: List<Guard> = [],
-  pub readonly link_indexes: List<u16> = [],
+  pub readonly jumps: List<Jump> = [],
 
   pub readonly points: Map<Shape, Point> = Map(),
   pub readonly links: List<Link> = [],
@@ -116,7 +127,7 @@ pub type Traces {
   // The most instructions in the costs at any point, or at the end of any trace.
   pub readonly deepest: Int = 0,
   pub readonly history: ProofOnly<History>,
-} where guards.size == actions.size and link_indexes.size == actions.size
+} where guards.size == actions.size and jumps.size == actions.size
 
 pub fn Traces.new(setting: ProofOnly<Setting>) -> Traces {
   claim result.is_right() and result.is_closed() and result.history.setting == setting
@@ -139,76 +150,82 @@ pub fn Traces.start(edit self, shape: Shape, machine: ProofOnly<Machine>) -> u32
   @add_point(shape, Tally())
 }
 
-// Starts a trace from a guard that failed. A branch that didn't go one way went the other, so its
-// new trace starts after it. Nothing leads to a watched store's until `add_variant`.
-pub fn Traces.start_detour(edit self, failed: Size, from: ProofOnly<Place>) {
+// Starts a trace from a guard that failed, and puts it in that guard's tree. A branch that didn't
+// go one way went the other, so its new trace starts after it.
+pub fn Traces.start_detour(edit self, miss: Miss, from: ProofOnly<Place>) {
   spec before = old self
+  spec failed = miss.action
   proved require before.is_right()
   proved require before.is_closed() and before.fails_at(failed, from)
   claim @extends(before, 0) and @history.end == before.after_failing(failed, from)
   claim @is_at(before.guards[failed].point, from)
   claim @history.may_link == before.actions[failed].kind.is_branch()
 
-  spec end = @after_failing(failed, from)
-  if not @actions[failed].kind.is_watched_store() {
-    @guards[failed].otherwise = u16(@actions.size)
-    @history =
-      proof_only(History { ..@history, detours: @history.detours.with_item_at(failed, from) })
-  }
+  (parent, side) = place_in_tree(@guards, miss)
+  @guards[parent].detours[side] = u16(@actions.size)
+  @history = proof_only(
+    History {
+      ..@history,
+      detours: @history.detours.with_item_at(parent, from),
+      end: before.after_failing(failed, from),
+      may_link: @actions[failed].kind.is_branch(),
+    }
+  )
 
-  @history = proof_only(History { ..@history, end, may_link: @actions[failed].kind.is_branch() })
   proof still_right(before, self)
 }
 
-// Puts the first action of a watched store's new trace in that store's tree.
-pub fn Traces.add_variant(edit self, store: Size, variant: Size) {
-  spec before = old self
-  proved require before.is_right() and store < variant < before.actions.size
-  claim @extends(before, 0) and @is_closed() == before.is_closed()
+// Returns the first action of the detour for a miss, if that's been recorded.
+pub inline fn Traces.find_detour(self, miss: Miss) -> Size? {
+  require miss.action < @actions.size
+  claim if result is some(found) { @starts_detour(found, miss) }
 
-  (parent, side) = place_in_tree(@guards, store, @guards[variant].overlapped)
-  @guards[parent].variants[side] = u16(variant)
-  proof still_right(before, self)
+  (parent, side) = place_in_tree(@guards, miss)
+  found = Int(@guards[parent].detours[side])
+  if @starts_detour(found, miss) { found } else { none }
 }
 
-// Finds the variant of a watched store that removes these entries, if it's been recorded.
-pub fn Traces.find_variant(self, store: Size, overlapped: RegisterSet) -> Size? {
-  require store < @actions.size
-  claim if result is some(found) {
-    @is_variant(found, store) and @guards[found].overlapped == overlapped
-  }
+// Nothing is proved of a store's tree, so the variant that a search finds is tested here.
+pub inline fn Traces.starts_detour(self, action: Size, miss: Miss) -> Bool {
+  require miss.action < @actions.size
 
-  (parent, side) = place_in_tree(@guards, store, overlapped)
-  found = Int(@guards[parent].variants[side])
-
-  // Nothing is proved of the tree, so what it holds is tested here.
-  if @is_variant(found, store) and @guards[found].overlapped == overlapped { found } else { none }
+  guard = @guards[miss.action]
+  if guard.watched == 0 { return action != 0 and action == guard.detours[0] }
+  miss.action < action < @actions.size
+    and @actions[action].kind == @actions[miss.action].kind
+    and @guards[action].point == guard.point
+    and @guards[action].watched == guard.watched
+    and @guards[action].overlapped == miss.overlapped
 }
 
-// Whether an action is a later recording of a store, from the same point.
-pub fn Traces.is_variant(self, action: Size, store: Size) -> Bool {
-  store < action < @actions.size
-    and @actions[action].kind == @actions[store].kind
-    and @guards[action].point == @guards[store].point
-    and @guards[action].watched == @guards[store].watched
-}
-
-// Returns the parent and the side where a store's variant is, or else belongs. Each level goes by
-// the next bit of a hash that no two sets share. So a search passes at most 32 variants, and
+// Returns the parent and the side where the detour for a miss is, or else belongs. Each level goes
+// by the next bits of a hash that no two sets share. So a search passes at most 16 variants, and
 // usually about the logarithm of their number.
-inline fn place_in_tree(guards: [Guard], store: Size, overlapped: RegisterSet) -> (Size, Size) {
-  require store < guards.size
-  claim result.0 < guards.size and result.1 < 2
+inline fn place_in_tree(guards: [Guard], miss: Miss) -> (Size, Size) {
+  require miss.action < guards.size
+  claim result.0 < guards.size and result.1 < child_count
+  claim if guards[miss.action].watched == 0 {
+    result == (miss.action, 0)
+  } else {
+    guards[result.0].watched != 0
+  }
 
-  var parent = store, hash = overlapped *% 0x9e37_79b1
+  // A guard that watches no entries has only one way to fail.
+  if guards[miss.action].watched == 0 { return (miss.action, 0) }
+
+  var parent = miss.action, hash = miss.overlapped *% 0x9e37_79b1
   loop {
+    invariant parent < guards.size and guards[parent].watched != 0
     decreases guards.size - parent
 
-    side = Int(hash >> 31)
-    child = Int(guards[parent].variants[side])
-    has_child = parent < child < guards.size
-    if not has_child or guards[child].overlapped == overlapped { return (parent, side) }
-    (parent, hash) = (child, hash <<% 1)
+    side = Int(hash >> (32 - level_bits))
+    child = Int(guards[parent].detours[side])
+    is_other_variant = parent < child < guards.size
+      and guards[child].overlapped != miss.overlapped
+      and guards[child].watched != 0
+
+    if not is_other_variant { return (parent, side) }
+    (parent, hash) = (child, hash <<% level_bits)
   }
 }
 
@@ -248,8 +265,9 @@ pub fn Traces.add_action(edit self, action: Action, guard: Guard) {
   proved require before.is_right()
   spec end = before.history.end
   proved require before.actions.size < action_limit
-    and guard.otherwise == 0
+    and guard.detours == [0; child_count]
     and action.kind.is_work()
+  proved require (guard.watched != 0) == action.kind.is_watched_store()
   proved require records(action, guard.watched, guard.overlapped, end.machine, before.survey())
   proved require not action.kind.has_guard() or before.is_at(guard.point, end)
   claim @extends(before, 1) and @history.end == end.step(before.program()) and @history.may_link
@@ -284,7 +302,7 @@ pub fn Traces.add_link(edit self, point: u32, costs: Tally) {
   proof look_at_point(before, point)
   target = @points.value_at(point)
   @deepest = max(@deepest, costs.instructions())
-  @push(Action { kind: :link, constant: i32(target.action) }, link_index: u16(@links.size))
+  @push(Action { kind: :link }, jump: Jump { target: u16(target.action), link: u16(@links.size) })
   @links.push(Link { point, costs: costs.minus(target.costs) })
   @history = proof_only(@history.with_action(end, may_link: false))
   proof still_right(before, self)
@@ -302,8 +320,8 @@ pub fn Traces.add_exit(edit self, point: u32) {
   proof still_right(before, self)
 }
 
-fn Traces.push(edit self, action: Action, guard: Guard = Guard {}, link_index: u16 = 0) {
+fn Traces.push(edit self, action: Action, guard: Guard = Guard {}, jump: Jump = Jump {}) {
   @actions.push(action)
   @guards.push(guard)
-  @link_indexes.push(link_index)
+  @jumps.push(jump)
 }

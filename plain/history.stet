@@ -28,7 +28,7 @@ pub spec data History {
   setting: Setting,
   actions: List<Place>,
   points: List<Place>,
-  // For each action, where its guard failed if another trace goes on from it.
+  // For each action, where its guard failed if it has a detour.
   detours: List<Place>,
   end: Place,              // Where the next action would go.
   may_link: Bool = false,  // Whether every way to the end runs an instruction.

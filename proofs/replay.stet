@@ -26,9 +26,21 @@ spec fn Step.is_done(self, core: Core, has_held: Bool) -> Bool {
     and has_values_of(core, @cue.after(has_held))
 }
 
-// The step as it is for a variant of its store.
-spec fn Step.expecting(self, overlapped: RegisterSet) -> Step {
-  Step { ..self, cue: proof_only(Cue { ..@cue, turn: Turn { ..@cue.turn, overlapped } }) }
+spec fn Step.has_sets_of(self, guard: Guard) -> Bool {
+  @cue.turn.watched == guard.watched and @cue.turn.overlapped == guard.overlapped
+}
+
+// Whether the action's guard has a point at the instruction that it stands for.
+spec fn Step.has_point_in(self, traces: Traces) -> Bool {
+  traces.guards.get(@at) is some(guard)
+    and traces.points.entry_list().get(guard.point) is some(point)
+    and point.key.at == @cue.machine.cpu.at
+}
+
+// Whether the store goes to these bytes, and overlaps just these of its watched entries.
+spec fn Step.finds(self, hit: Hit) -> Bool {
+  target(@cue.machine, @cue.next) == hit.span
+    and takes_turn(@cue.machine, @cue.next, Turn { ..@cue.turn, overlapped: hit.overlapped })
 }
 
 spec fn Cue.after(self, has_held: Bool) -> Machine {
@@ -197,18 +209,19 @@ proof fn reaches_point(traces: Traces, at: Int, plain: Machine, base: Counts, st
   }
 
   claim if kind == :link {
-    traces.links.get(traces.link_indexes[at]) is some(link)
+    traces.links.get(traces.jumps[at].link) is some(link)
       and is_on(traces, link.point, plain, base.plus(link.costs.counts()), start)
-      and action.constant == traces.point_at(link.point).action
+      and traces.jumps[at].target == traces.point_at(link.point).action
       and plain.cpu.costs.instructions <= base.instructions + traces.deepest
   }
 
   claim kind != :prefetch or 0 <= action.constant < traces.lookaheads.size
-  claim guard.otherwise < traces.actions.size
+  claim (guard.watched != 0) == kind.is_watched_store()
+  claim guard.sole_detour() < traces.actions.size
 
   look_at_action(traces, at)
   if kind.has_guard() or kind == :link {
-    point = if kind == :link { traces.links[traces.link_indexes[at]].point } else { guard.point }
+    point = if kind == :link { traces.links[traces.jumps[at].link].point } else { guard.point }
     shape = traces.shape_at(point)
     like_has_same_shape(shape, plain.cpu, traces.history.place(at).machine.cpu, traces.survey())
   }
@@ -254,21 +267,26 @@ proof fn action_suits(traces: Traces, at: Int, plain: Machine, base: Counts, sta
 // A variant has its store's point, so the plain machine is just as ready for it.
 proof fn variant_is_due(
   traces: Traces,
-  store: Size,
+  miss: Miss,
   variant: Size,
   plain: Machine,
   base: Counts,
   start: Machine,
 ) {
+  spec store = miss.action
+
   require is_sound(traces), is_before(traces, store, plain, base, start)
-  require traces.actions[store].kind.is_watched_store(), traces.is_variant(variant, store)
+  require traces.guards[store].watched != 0, traces.starts_detour(variant, miss)
 
   spec cue = cue_for(traces, store, plain)
   claim is_before(traces, variant, plain, base, start)
+  claim traces.actions[variant].kind.is_watched_store()
   claim cue_for(traces, variant, plain)
-    == Cue { ..cue, turn: Turn { ..cue.turn, overlapped: traces.guards[variant].overlapped } }
+    == Cue { ..cue, turn: Turn { ..cue.turn, overlapped: miss.overlapped } }
 
   reaches_point(traces, store, plain, base, start)
+  look_at_action(traces, store)
+  unfold traces.guard_is_right(store)
   look_at_action(traces, variant)
   unfold traces.guard_is_right(variant)
   shape = traces.shape_at(traces.guards[store].point)
@@ -356,6 +374,7 @@ spec fn is_failing(traces: Traces, at: Int, plain: Machine) -> Bool {
 proof fn guard_fails(traces: Traces, at: Int, plain: Machine, base: Counts, start: Machine) {
   require is_sound(traces), is_before(traces, at, plain, base, start), is_failing(traces, at, plain)
   claim traces.fails_at(at, Place { machine: plain, origin: base })
+  claim traces.point_at(traces.guards[at].point).costs.instructions() <= traces.deepest
   claim if traces.actions[at].kind.is_branch() {
     plain.next(traces.program()) is some(next)
       and next.op.form == :branch
@@ -364,6 +383,7 @@ proof fn guard_fails(traces: Traces, at: Int, plain: Machine, base: Counts, star
 
   if traces.actions[at].kind.is_work() { action_suits(traces, at, plain, base, start) }
   reaches_point(traces, at, plain, base, start)
+  look_at_point(traces, traces.guards[at].point)
 }
 
 proof fn branch_keeps_data(plain: Machine, next: Instruction, program: Program) {
@@ -372,20 +392,33 @@ proof fn branch_keeps_data(plain: Machine, next: Instruction, program: Program) 
   claim plain.step(program).ending is none and has_same_data(plain.step(program), plain)
 }
 
-// From an action whose guard has failed to the first action of its other trace.
-spec fn turn_off(traces: Traces, at: Int, plain: Machine, base: Counts, start: Machine) -> Machine {
+// From an action whose guard has failed to the first action of its detour.
+spec fn turn_off(
+  traces: Traces,
+  miss: Miss,
+  detour: Size,
+  plain: Machine,
+  base: Counts,
+  start: Machine,
+) -> Machine {
   opaque
 
-  require is_sound(traces), is_before(traces, at, plain, base, start), is_failing(traces, at, plain)
-  require traces.guards.get(at) is some(guard) and guard.otherwise != 0
-  claim is_before(traces, traces.guards[at].otherwise, result, base, start)
-  claim at < traces.guards[at].otherwise
-    and moves_on(traces, traces.guards[at].otherwise, plain, result)
+  require is_sound(traces), is_before(traces, miss.action, plain, base, start)
+  require is_failing(traces, miss.action, plain)
+  require miss.action < traces.actions.size and traces.starts_detour(detour, miss)
+  claim is_before(traces, detour, result, base, start)
+  claim miss.action < detour and moves_on(traces, detour, plain, result)
   claim has_same_data(result, plain) and result.cpu.options == plain.cpu.options
 
-  (from, setting, program) = (traces.history.detours[at], traces.history.setting, traces.program())
+  at = miss.action
   guard = traces.guards[at]
-  to = traces.history.place(guard.otherwise)
+  if guard.watched != 0 {
+    proof variant_is_due(traces, miss, detour, plain, base, start)
+    return plain
+  }
+
+  (from, setting, program) = (traces.history.detours[at], traces.history.setting, traces.program())
+  to = traces.history.place(detour)
   proof {
     look_at_action(traces, at)
     unfold traces.detour_is_right(at)

@@ -27,6 +27,16 @@ pub spec fn Kind.has_guard(self) -> Bool {
     | :shift_right | :shift_right_signed | :copy_mark | :prefetch | :link
 }
 
+pub spec fn Kind.is_watched_store(self) -> Bool {
+  self is :watched1 | :watched2 | :watched4 | :watched8
+}
+
+// The detour of a guard that has only one way to fail, or else 0. It's the only one that has to be
+// proved right, since `starts_detour` tests the others.
+pub spec fn Guard.sole_detour(self) -> Int {
+  if @watched == 0 { @detours[0] } else { 0 }
+}
+
 // Whether a place has a point's shape and costs.
 pub spec fn Traces.is_at(self, point: Int, place: Place) -> Bool {
   0 <= point < @points.size
@@ -82,9 +92,9 @@ pub spec fn Traces.action_is_right(self, at: Int) -> Bool {
   match action.kind {
     :leave => true
     :link => {
-      @links.get(@link_indexes[at]) is some(link)
+      @links.get(@jumps[at].link) is some(link)
         and link.point < @points.size
-        and action.constant == @point_at(link.point).action
+        and @jumps[at].target == @point_at(link.point).action
         and @history.setting.has_shape(place.machine, @shape_at(link.point))
         and place.costs() == @point_at(link.point).costs.counts().plus(link.costs.counts())
         and place.costs().instructions <= @deepest
@@ -104,7 +114,9 @@ pub spec fn Traces.guard_is_right(self, at: Int) -> Bool {
 
   require 0 <= at < @actions.size
 
-  not @actions[at].kind.has_guard() or @is_at(@guards[at].point, @history.place(at))
+  (kind, guard) = (@actions[at].kind, @guards[at])
+  (guard.watched != 0) == kind.is_watched_store()
+    and (not kind.has_guard() or @is_at(guard.point, @history.place(at)))
 }
 
 pub spec fn Traces.detour_is_right(self, at: Int) -> Bool {
@@ -112,13 +124,13 @@ pub spec fn Traces.detour_is_right(self, at: Int) -> Bool {
 
   require 0 <= at < @actions.size
 
-  otherwise = @guards[at].otherwise
+  detour = @guards[at].sole_detour()
   from = @history.detours.get(at) else return false
-  otherwise == 0
-    or (at < otherwise <= @actions.size
+  detour == 0
+    or (at < detour <= @actions.size
       and @fails_at(at, from)
-      and coasts(@after_failing(at, from), @history.place(otherwise), @program())
-      and (@actions[at].kind.is_branch() or @enters(from, otherwise)))
+      and coasts(@after_failing(at, from), @history.place(detour), @program())
+      and (@actions[at].kind.is_branch() or @enters(from, detour)))
 }
 
 // Whether a replay could be at this place when an action's guard fails.
@@ -140,7 +152,7 @@ pub spec fn Traces.after_failing(self, at: Int, place: Place) -> Place {
 pub spec fn Traces.is_closed(self) -> Bool {
   (@actions.size == 0 or @actions[@actions.size - 1].kind is :link | :leave)
     and (every point in 0..@points.size { @point_at(point).action < @actions.size })
-    and every at in 0..@actions.size { @guards[at].otherwise < @actions.size }
+    and every at in 0..@actions.size { @guards[at].sole_detour() < @actions.size }
 }
 
 // Whether these are right, and add at most this many actions to some earlier traces of the run.
@@ -175,13 +187,13 @@ spec fn Traces.builds_on(self, earlier: Traces) -> Bool {
     and earlier.actions.is_prefix_of(@actions)
     and earlier.points.entry_list().is_prefix_of(@points.entry_list())
     and earlier.links.is_prefix_of(@links)
-    and earlier.link_indexes.is_prefix_of(@link_indexes)
+    and earlier.jumps.is_prefix_of(@jumps)
     and earlier.lookaheads.size <= @lookaheads.size
     and earlier.deepest <= @deepest
     and earlier.history.actions.is_prefix_of(@history.actions)
     and earlier.history.points.is_prefix_of(@history.points)
     and (every at, guard in earlier.guards {
-      Guard { ..@guards[at], otherwise: guard.otherwise, variants: guard.variants } == guard
+      Guard { ..@guards[at], detours: guard.detours } == guard
     })
     and ((moved == end and (earlier.history.may_link or not @may_be_link(earlier.actions.size)))
       or earlier.is_closed()
@@ -193,7 +205,7 @@ spec fn Traces.builds_on(self, earlier: Traces) -> Bool {
 spec fn Traces.keeps_detour(self, earlier: Traces, at: Int) -> Bool {
   require 0 <= at < @actions.size
 
-  earlier.guards.get(at)?.otherwise == @guards[at].otherwise
+  earlier.guards.get(at)?.sole_detour() == @guards[at].sole_detour()
     and earlier.history.detours.get(at) == @history.detours.get(at)
 }
 
@@ -259,8 +271,8 @@ proof fn detour_stays(before: Traces, after: Traces, at: Int) {
   require after.keeps_detour(before, at)
   claim after.detour_is_right(at)
 
-  (from, otherwise) = (before.history.detours[at], before.guards[at].otherwise)
-  if otherwise != 0 {
-    path_stays(before, after, before.after_failing(at, from), otherwise)
+  (from, detour) = (before.history.detours[at], before.guards[at].sole_detour())
+  if detour != 0 {
+    path_stays(before, after, before.after_failing(at, from), detour)
   }
 }
