@@ -9,7 +9,7 @@ import ./counting { plus }
 import ./instruction { Instruction, Op, Register, register_count }
 import ./liveness { Survey }
 import ./operator { Operator }
-import ./pipeline { Cause, Costs, Pipeline, Progress }
+import ./pipeline { Cause, Costs, Pipeline, Progress, wait_for }
 import ./plain/counts { Counts, counts_of }
 import ./plain/cpu { Cpu, Slot, calculate, cancels_itself, takes_branch }
 import ./plain/likeness { is_like }
@@ -96,6 +96,17 @@ pub fn Core.costs(self) -> Costs {
   claim counts_of(result) == @cpu(@progress).costs
 
   @pipeline.costs(@progress)
+}
+
+// How many cycles a register's number is still away.
+pub fn Core.wait(self, register: Register) -> Int {
+  wait_for(@registers.arrival(register), @progress.cycles)
+}
+
+// The delay that an early load would have hidden, if the next instruction were the first to read
+// it.
+pub fn Core.hidden_delay(self, register: Register) -> Int {
+  @pipeline.hidden_delay(@registers.arrival(register), @progress.cycles)
 }
 
 // The processor's state, less its numbers, addresses and counters. Two runs that have the same
@@ -206,9 +217,9 @@ pub inline fn Core.execute(
     0x42 => @branch(edit now, next, (left, right) => left != right)
     0x43 => @branch(edit now, next, (left, right) => Int.wrap(left) < Int.wrap(right))
     0x44 => @branch(edit now, next, (left, right) => left < right)
-    0x50 => @check(edit now, next, frees_entry: false)
-    0x51 => @check(edit now, next, frees_entry: true)
-    0x52 => @branch_if_marked(edit now, next)
+    0x50 => @check(edit now, next, :check)
+    0x51 => @check(edit now, next, :check_and_clear)
+    0x52 => @check(edit now, next, :if_marked)
     0x53 => @resume(edit now, next)
     else => halt(edit now)  // A Program has no unknown opcodes.
   }
@@ -409,41 +420,34 @@ inline fn Core.branch(
   go_to_target(edit now, next)
 }
 
-// A check passes only if the table vouches for the register, so any doubt leads to recovery.
-inline fn Core.check(edit self, edit now: Progress, next: Encoded, frees_entry: Bool) -> Ending? {
+inline fn Core.check(edit self, edit now: Progress, next: Encoded, op: Op) -> Ending? {
   spec instruction = next.instruction()
   spec before = (old self).cpu(old now)
-  proved require is_ready(before, next)
-    and instruction.op == if frees_entry { :check_and_clear } else { :check }
+  proved require is_ready(before, next) and instruction.op == op and op.form == :check
   claim (@cpu(now), result) == before.execute(instruction)
 
   proof unfold before.execute(instruction)
-  if @issue_one(edit now, next.left()) is not none { return @recover(edit now, next, :marked) }
-  match @aliases.status(next.left()) {
-    :overwritten => @recover(edit now, next, :overwritten)
-    :evicted => @recover(edit now, next, :evicted)
-    :unwatched => @recover(edit now, next, :unwatched)
-    :watched => {
-      if frees_entry { @aliases.forget(next.left()) }
-      @pass_check(edit now)
-    }
+  is_marked = @issue_one(edit now, next.left()) is not none
+  if @recovery_cause(op, next.left(), is_marked) is some(cause) {
+    return @recover(edit now, next, cause)
   }
-}
 
-inline fn Core.branch_if_marked(edit self, edit now: Progress, next: Encoded) -> Ending? {
-  spec instruction = next.instruction()
-  spec before = (old self).cpu(old now)
-  proved require is_ready(before, next) and instruction.op == :if_marked
-  claim (@cpu(now), result) == before.execute(instruction)
-
-  proof unfold before.execute(instruction)
-  if @issue_one(edit now, next.left()) is not none { return @recover(edit now, next, :marked) }
-  @pass_check(edit now)
-}
-
-inline fn Core.pass_check(edit self, edit now: Progress) -> Ending? {
+  if op == :check_and_clear { @aliases.forget(next.left()) }
   @pipeline.pass_check()
   advance(edit now)
+}
+
+// Returns why a check jumps, or none if it passes. `bmark` asks only about the mark. The others
+// pass only if the table vouches for the register, so any doubt leads to recovery.
+pub inline fn Core.recovery_cause(self, check: Op, register: Register, is_marked: Bool) -> Cause? {
+  if is_marked { return :marked }
+  if check == :if_marked { return none }
+  match @aliases.status(register) {
+    :overwritten => :overwritten
+    :evicted => :evicted
+    :unwatched => :unwatched
+    :watched => none
+  }
 }
 
 inline fn Core.recover(edit self, edit now: Progress, next: Encoded, cause: Cause) -> Ending? {

@@ -106,8 +106,15 @@ pub inline fn Pipeline.load_arrival(self, issued_at: Cycle) -> Cycle {
 
 // Notes the first read of an early load's number.
 pub inline fn Pipeline.hide_delay(edit self, arrival: Cycle, wanted_at: Cycle) {
-  @hidden_cycles = plus(@hidden_cycles, @load_delay - max(arrival - wanted_at, 0))
+  @hidden_cycles = plus(@hidden_cycles, @hidden_delay(arrival, wanted_at))
 }
+
+// The part of a load's delay that has passed when its number is wanted.
+pub inline fn Pipeline.hidden_delay(self, arrival: Cycle, wanted_at: Cycle) -> Int {
+  @load_delay - wait_for(arrival, wanted_at)
+}
+
+pub inline fn wait_for(arrival: Cycle, wanted_at: Cycle) -> Int { max(arrival - wanted_at, 0) }
 
 pub inline fn Pipeline.pass_check(edit self) { @passed_checks = plus(@passed_checks, 1) }
 

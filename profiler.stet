@@ -99,6 +99,8 @@ fn Profiler.step(edit self, edit core: Core, program: Program, edit memory: [u8]
 }
 
 // Charges the cycles that an instruction is about to spend or hide, even if it will then trap.
+// This repeats the core's rule for which operands are read and waited for. To share it, the core
+// would have to report on each operand, which would slow every run. The claim keeps the two alike.
 fn Profiler.note_issue(edit self, core: Core, next: Instruction) {
   spec cpu = core.cpu(core.progress)
   proved require cpu.has_zero() and @knows_loads(cpu) and @has_costs_of(cpu)
@@ -114,8 +116,8 @@ fn Profiler.note_issue(edit self, core: Core, next: Instruction) {
     return
   }
 
-  last = if wait(core, next.left) >= wait(core, next.right) { next.left } else { next.right }
-  stall = wait(core, last)
+  last = if core.wait(next.left) >= core.wait(next.right) { next.left } else { next.right }
+  stall = core.wait(last)
   if stall > 0 { @ledger.add_stall(@loaded_by[last], stall) }
   @ledger.spend(plus(stall, 1))
   @note_read(core, next.left)
@@ -126,7 +128,7 @@ fn Profiler.note_read(edit self, core: Core, register: Register) {
   proved require @knows_loads(core.cpu(core.progress))
 
   if core.registers.is_unread(register) {
-    @ledger.add_first_read(@loaded_by[register], @options.load_delay - wait(core, register))
+    @ledger.add_first_read(@loaded_by[register], core.hidden_delay(register))
   }
 }
 
@@ -156,17 +158,18 @@ fn Profiler.blame(self, core: Core, check: Size, next: Instruction) -> Blame? {
     (result == each) == is_blame_for(each, cpu, next, @loaded_by[next.left], @removed_by[next.left])
   }
 
-  if core.registers.value(next.left) is :marked(fault) {
-    return Blame { check, cause: :marked, load: fault.at }
-  }
-
-  if next.op == :if_marked { return none }
-  (load, culprit) = (@loaded_by[next.left], @removed_by[next.left])
-  match core.aliases.status(next.left) {
-    :overwritten => Blame { check, cause: :overwritten, load, culprit }
-    :evicted => Blame { check, cause: :evicted, load, culprit }
-    :unwatched => Blame { check, cause: :unwatched }
-    :watched => none
+  checked = next.left
+  is_marked = core.registers.is_marked(checked)
+  cause = try core.recovery_cause(next.op, checked, is_marked)
+  match cause {
+    :marked => Blame { check, cause, load: core.registers.fault(checked).at }
+    :overwritten | :evicted => Blame {
+      check,
+      cause,
+      load: @loaded_by[checked],
+      culprit: @removed_by[checked],
+    }
+    :unwatched => Blame { check, cause }
   }
 }
 
@@ -188,9 +191,4 @@ fn Profiler.note_removals(edit self, at: Size, removed: RegisterSet) {
     @removed_by[lowest(rest)] = at
     rest &= rest - 1
   }
-}
-
-// How many cycles a register's number is still away.
-fn wait(core: Core, register: Register) -> Int {
-  max(core.registers.arrival(register) - core.progress.cycles, 0)
 }

@@ -1,5 +1,5 @@
 // Turns an instruction into a trace's action, by running it on the real processor and seeing what
-// happened. So the rules for timing, eviction and checks are written only there.
+// happened. So the traces have no rules of their own for timing, eviction or checks.
 
 part proofs/recorder
 
