@@ -74,7 +74,7 @@ test "the largest table holds every register, and one store can empty it" {
 
 data Listed { register: Register, span: Span }
 
-test "a table of any size agrees with a plain list" (capacity: Capacity, seed: u64) {
+test "a table of any size agrees with a simple list" (capacity: Capacity, seed: u64) {
   var rng = random.new(seed), aliases = AliasTable(capacity), entries = List<Listed>()
   for _ in 0..300 {
     register = u8(1 + rng.below(31))

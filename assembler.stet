@@ -9,8 +9,8 @@ must not panic
 
 import ./instruction { Flaw, Instruction, Op, Register, encode, encoding }
 import ./plain/syntax {
-  Outline, address_of, constant_of, draft_of, mistake_stays, mnemonic_of, op_named_by, operands_in,
-  operands_of, outline_of, program_of, register_of, sum_of, target_name,
+  Outline, address_of, byte_order_mark_start, constant_of, draft_of, mistake_stays, mnemonic_of,
+  op_named_by, operands_in, operands_of, outline_of, program_of, register_of, sum_of, target_name,
 }
 import ./quick_assembler { quick_assemble }
 
@@ -63,12 +63,13 @@ spec fn Listing.outline(self) -> Outline {
 }
 
 pub fn assemble(source: Str) -> List<u8> fails BadAssembly {
-  claim same as plain_assemble
+  claim same as careful_assemble
 
-  quick_assemble(source) else plain_assemble(source)
+  quick_assemble(source) else careful_assemble(source)
 }
 
-fn plain_assemble(source: Str) -> List<u8> fails BadAssembly {
+// Defines the syntax, and explains a mistake. It's slower than the quick pass.
+fn careful_assemble(source: Str) -> List<u8> fails BadAssembly {
   claim if program_of(source) is some(meant) { succeeds and result == encoding(meant) }
 
   proof unfold program_of(source)
@@ -89,7 +90,10 @@ fn plain_assemble(source: Str) -> List<u8> fails BadAssembly {
 
 fn split_source(source: Str) -> Listing fails BadAssembly {
   spec lines = source.line_list()
-  spec is_correct = source.bytes.first() != 0xef and outline_of(lines) is not none
+
+  // `source.lines()` drops a byte order mark, but the plain syntax's lines keep it. So the claim
+  // leaves out a source that may start with one.
+  spec is_correct = source.bytes.first() != byte_order_mark_start and outline_of(lines) is not none
   claim if is_correct { succeeds and outline_of(lines) == result.outline() }
 
   var listing = Listing {}

@@ -101,10 +101,10 @@ fn random_source(edit rng: Rng, ops: [Op]) -> Text {
 test "the quick pass takes every instruction, however it's spaced" (seed: u64) {
   var rng = random.new(seed)
   source = random_source(edit rng, Op.all)
-  expect quick_assemble(source) == plain_assemble(source)
+  expect quick_assemble(source) == careful_assemble(source)
 }
 
-test "whatever the quick pass makes of damaged source, the plain assembler makes too" (seed: u64) {
+test "whatever the quick pass makes of damaged source, the careful one makes too" (seed: u64) {
   var rng = random.new(seed)
   source = random_source(edit rng, List.filled_by(2, _ => Op.all[rng.below(Op.all.size)]))
   strays = " \t\r\n,;:[]+-_.rx0139"
@@ -117,7 +117,7 @@ test "whatever the quick pass makes of damaged source, the plain assembler makes
       copy source.bytes[..at],
     ] {
       text = damaged.utf8() else continue
-      if quick_assemble(text) is some(code) { expect plain_assemble(text) == code }
+      if quick_assemble(text) is some(code) { expect careful_assemble(text) == code }
     }
   }
 }

@@ -170,7 +170,7 @@ pub simd fn Core.run_for(edit self, program: Program, edit memory: [u8], steps: 
 
 // Runs the next instruction, and returns none if the program goes on. An instruction that ends the
 // program changes neither the registers' values nor memory, and `at` stays on it.
-pub inline fn Core.execute(
+inline fn Core.execute(
   edit self,
   edit now: Progress,
   program: Program,
@@ -232,7 +232,7 @@ inline fn Core.issue(edit self, edit now: Progress, left: Register, right: Regis
   claim @cpu(now) == before.issue(left, right)
   claim result == before.fault(left, right)
 
-  if @registers.plain_arrival(left, right) is some(arrival) {
+  if @registers.routine_arrival(left, right) is some(arrival) {
     now.issue(arrival)
     return none
   }
@@ -247,7 +247,7 @@ inline fn Core.issue_one(edit self, edit now: Progress, operand: Register) -> Fa
   claim @cpu(now) == before.issue(operand, operand)
   claim result == before.fault(operand, operand)
 
-  if @registers.plain_arrival(operand, operand) is some(arrival) {
+  if @registers.routine_arrival(operand, operand) is some(arrival) {
     now.issue(arrival)
   } else if @registers.is_unread(operand) {
     now.issue(@read(operand, now.cycles))

@@ -36,7 +36,7 @@ test "the array's address can come from a counter, which can go down" {
   expect fetched(body) == 59
 }
 
-test "nothing is fetched for a chain of pointers, plain data or targets that are close" {
+test "nothing is fetched for a chain of pointers, data that's only stored or targets that are close" {
   expect fetched("ld2 r4, [r4+0x1000] / ld1 r3, [r4+0x1000]") is none
   expect fetched("{item} / st2 [r2], r3 / {advance}") is none
   expect fetched("{item} / st1 [r3+0x1000], r0 / {advance}", min_spread: 100) is none

@@ -108,7 +108,7 @@ fn Profiler.note_issue(edit self, core: Core, next: Instruction) {
   claim @ledger.keeps_loads(old @ledger) and @ledger.keeps_jumps(old @ledger)
 
   // Most instructions have nothing to charge to a load, so for speed that's tested first.
-  is_settled = core.registers.plain_arrival(next.left, next.right) is some(arrival)
+  is_settled = core.registers.routine_arrival(next.left, next.right) is some(arrival)
     and arrival <= core.progress.cycles
 
   if is_settled or next.is_clear() {

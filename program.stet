@@ -46,7 +46,7 @@ pub inline fn Program.encoded(self, at: Size) -> Encoded {
 
 pub inline fn Encoded.instruction(self) -> Instruction {
   Instruction {
-    op: op_by_code[@opcode()],
+    op: op_or_halt_by_code[@opcode()],
     dest: @dest(),
     left: @left(),
     right: @right(),
@@ -133,7 +133,9 @@ const has_no_constant: u32 = 2
 const is_unknown: u32 = 4
 
 const rule_by_code = by_code(is_unknown, op => rule_for(op))
-const op_by_code = by_code(Op.halt, op => op)
+
+// A Program has no unknown opcodes, so the filler is never read, and a lookup needs no test.
+const op_or_halt_by_code = by_code(Op.halt, op => op)
 
 // Returns 0 if an instruction keeps its opcode's rule.
 inline fn flawed_bits(head: u32, constant: u32, rule: u32, target_limit: u32) -> u32 {

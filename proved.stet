@@ -54,7 +54,6 @@ pub fn profiling_changes_nothing(
   claim if is_program(code) { succeeds and result }
 
   var ordinary_memory = copy memory, profiled_memory = copy memory
-  _program = Program(code)
   ordinary = run(code, edit ordinary_memory, arguments, options, max_steps)
   (profiled, _) = run_profiled(code, edit profiled_memory, arguments, options, max_steps)
   profiled == ordinary and profiled_memory == ordinary_memory

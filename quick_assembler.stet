@@ -7,9 +7,9 @@ part proofs/lines, proofs/output, proofs/scanner
 
 import ./instruction { Instruction, Op, Register, encoding, encoding_grows, instruction_size }
 import ./plain/syntax {
-  Outline, address_of, constant_of, draft_of, draft_with, is_name, is_word_byte, magnitude_of,
-  mnemonic_of, op_named_by, operands_in, operands_of, outline_of, program_of, register_of, sum_of,
-  target_name,
+  Outline, address_of, byte_order_mark_start, constant_of, draft_of, draft_with, is_name,
+  is_word_byte, magnitude_of, mnemonic_of, op_named_by, operands_in, operands_of, outline_of,
+  program_of, register_of, sum_of, target_name,
 }
 
 const word_bytes = ascii_set_where(c => c.is_letter() or c.is_digit() or c is '_' | '.')
@@ -176,7 +176,7 @@ inline fn Scanner.line(edit self, edit output: Output) -> Bool {
     if has_label {
       labeled_line(@source, old @at, label_start, label_end, start, end, text, old output.outline)
     } else {
-      plain_line(@source, old @at, start, end, text, old output.outline)
+      unlabeled_line(@source, old @at, start, end, text, old output.outline)
     }
   }
 
@@ -336,19 +336,19 @@ inline fn Scanner.magnitude(edit self) -> Int? {
   digits.parse_digits(10)
 }
 
-// Each mnemonic, as a little-endian number, has a slot of its own. The multiplier was found by
-// trial.
-data Slot { name: u64, op: Op }
+// The name is the mnemonic's bytes, as a little-endian number.
+data Mnemonic { name: u64, op: Op }
 
-const slots = make_slots()
+const mnemonic_by_hash = hash_mnemonics()
 
-fn slot_of(name: u64) -> u8 { u8((name *% 0xcd61_3e30_d8f1_6adf) >> 56) }
+// No two mnemonics have the same hash. The multiplier was found by trial.
+fn hash_of(name: u64) -> u8 { u8((name *% 0xcd61_3e30_d8f1_6adf) >> 56) }
 
-fn make_slots() -> [Slot; 256] {
-  var made = [Slot { name: 0, op: :halt }; 256]
+fn hash_mnemonics() -> [Mnemonic; 256] {
+  var made = [Mnemonic { name: 0, op: :halt }; 256]
   for op in Op.all {
     name = op.mnemonic.bytes.load_le64_padded()
-    made[slot_of(name)] = Slot { name, op }
+    made[hash_of(name)] = Mnemonic { name, op }
   }
 
   made
@@ -360,12 +360,12 @@ inline fn op_named(word: [u8]) -> Op? {
   claim result is none or result == op_named_by(word)
 
   name = word.load_le64_padded()
-  slot = slots[slot_of(name)]
+  found = mnemonic_by_hash[hash_of(name)]
   proof {
-    slots_are_right(slot_of(name))
-    name_is_whole(word, slot.op)
-    mnemonics_differ(slot.op)
+    mnemonics_are_right(hash_of(name))
+    name_is_whole(word, found.op)
+    mnemonics_differ(found.op)
   }
 
-  if slot.name == name { slot.op } else { none }
+  if found.name == name { found.op } else { none }
 }

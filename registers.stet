@@ -71,7 +71,7 @@ pub inline fn Registers.arrival(self, register: Register) -> Cycle {
 }
 
 // When both numbers will have arrived, unless either register is marked or unread.
-pub inline fn Registers.plain_arrival(self, left: Register, right: Register) -> Cycle? {
+pub inline fn Registers.routine_arrival(self, left: Register, right: Register) -> Cycle? {
   Cycle.of(Int.wrap(max(@states[left], @states[right])))
 }
 

@@ -1,9 +1,9 @@
-// Four loops that a compiler writer might try, each in a plain form and with early loads.
+// Four loops that a compiler writer might try, each with ordinary loads and with early ones.
 
 import random { Rng }
 
 pub type Kernel = histogram | list_walk | gather | pipelined_copy
-pub type Style = plain | early
+pub type Style = ordinary | early
 
 // Chooses a small, a middling or a large loop.
 pub type Scale = Int where 0 <= it < 3
@@ -60,7 +60,7 @@ fn Recipe.histogram(self, unroll: Int, edit rng: Rng) -> Job {
     (key, count) = (3 + lane, 17 + lane)
     bin = "[r{key}+{base + half}]"
     out.add(["ld4 r{key}, [r1+{4 * lane}]", "shl r{key}, r{key}, 3", "{load} r{count}, {bin}"])
-    if @style == :plain {
+    if @style == :ordinary {
       out.add(["add r{count}, r{count}, 1", "st8 {bin}, r{count}"])
     }
   }

@@ -26,7 +26,7 @@ fn main() {
   var total = 0s
   for kernel in Kernel.all {
     for style in Style.all {
-      var row = "{kernel} {style}".pad_end(22)
+      var row = "{kernel} {style}".pad_end(24)
       for down, overlap in [0.0, 0.01, 0.2] {
         for across, table_entries in [2, 8, 31] {
           scale = (down + across + 1) % 3

@@ -138,11 +138,14 @@ pub spec fn outline_of(lines: [[u8]]) -> Outline? {
   (try outline_of(lines[..lines.size - 1])).with_line(last)
 }
 
+// The first byte of a byte order mark, in UTF-8.
+pub const byte_order_mark_start: u8 = 0xef
+
 // This leaves out a source that starts with a byte order mark, as the quick pass never takes one.
 pub spec fn program_of(source: [u8]) -> List<Instruction>? {
   opaque
   outline = try outline_of(source.line_list())
-  if source.first() == 0xef { return none }
+  if source.first() == byte_order_mark_start { return none }
   if not every text in outline.statements { outline.instruction(text) is not none } { return none }
   outline.statements.map(text => outline.instruction(text) else Instruction { op: :nop })
 }

@@ -12,11 +12,11 @@ spec fn next_of(s: [u8], a: Int, byte: u8) -> Int {
   if a < s.size and s[a] != byte { next_of(s, a + 1, byte) } else { a }
 }
 
-spec fn slot_is_right(slot: Slot) -> Bool {
-  slot.name == 0 or slot.name == slot.op.mnemonic.bytes.load_le64_padded()
+spec fn mnemonic_is_right(found: Mnemonic) -> Bool {
+  found.name == 0 or found.name == found.op.mnemonic.bytes.load_le64_padded()
 }
 
-proof fn slots_are_right(index: u8) { claim slot_is_right(slots[index]) }
+proof fn mnemonics_are_right(hash: u8) { claim mnemonic_is_right(mnemonic_by_hash[hash]) }
 
 proof fn name_is_whole(word: [u8], op: Op) {
   require is_name(word), word.size <= 1 << 48
@@ -119,7 +119,9 @@ spec fn is_text(s: [u8], a: Int, b: Int) -> Bool {
 // A line that starts at a, whose text runs to b, and after which the next starts at c.
 proof fn line_splits(s: [u8], a: Int, b: Int, c: Int) {
   require a < s.size, is_text(s, a, b), is_line_end(s, b, c)
-  claim a < c and s[a] != 0xef and s[a..].line_list() == [line_at(s, a)] + s[c..].line_list()
+  claim a < c
+    and s[a] != byte_order_mark_start
+    and s[a..].line_list() == [line_at(s, a)] + s[c..].line_list()
   claim line_at(s, a).cut(';').0.trim() == trimmed(s, a, b)
 
   end = next_of(s, a, '\n')
@@ -130,7 +132,7 @@ proof fn line_splits(s: [u8], a: Int, b: Int, c: Int) {
 }
 
 // Blanks up to b, and any statement up to c.
-proof fn plain_line(s: [u8], a: Int, b: Int, c: Int, line: [u8], outline: Outline) {
+proof fn unlabeled_line(s: [u8], a: Int, b: Int, c: Int, line: [u8], outline: Outline) {
   require is_blanks(s, a, b), is_code(s, b, c), line.cut(';').0.trim() == trimmed(s, a, c)
   claim outline.with_line(line) == outline.with_statement(trimmed(s, b, c))
 
@@ -167,7 +169,7 @@ proof fn labeled_line(
 // Whether this is the outline of the lines before an offset.
 spec fn is_outline_before(s: [u8], at: Int, outline: Outline) -> Bool {
   opaque
-  if not (0 <= at <= s.size) or (at > 0 and s[0] == 0xef) { return false }
+  if not (0 <= at <= s.size) or (at > 0 and s[0] == byte_order_mark_start) { return false }
   (lines, rest) = (s.line_list(), s[at..].line_list())
   count = lines.size - rest.size
   count >= 0 and lines[count..] == rest and outline_of(lines[..count]) == outline

@@ -45,7 +45,7 @@ proof fn one_is_scanned(code: [u8], at: Int) {
 
 proof fn tables_agree(code: u8) {
   claim if op_of(code) is some(op) {
-    op.code == code and op_by_code[code] == op and rule_by_code[code] == rule_for(op)
+    op.code == code and op_or_halt_by_code[code] == op and rule_by_code[code] == rule_for(op)
   } else {
     rule_by_code[code] == is_unknown
   }

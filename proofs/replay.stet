@@ -161,7 +161,7 @@ pub spec fn is_on(
     and leads_to(start, plain, traces.program())
 }
 
-spec fn is_sound(traces: Traces) -> Bool { traces.is_right() and traces.is_closed() }
+spec fn is_replayable(traces: Traces) -> Bool { traces.is_right() and traces.is_closed() }
 
 // Whether the plain machine has run an instruction on its way to an action, if that's a link.
 spec fn moves_on(traces: Traces, at: Int, before: Machine, after: Machine) -> Bool {
@@ -174,7 +174,7 @@ spec fn distance_left(traces: Traces, at: Int) -> Int {
 }
 
 proof fn link_is_in_budget(traces: Traces, at: Int, plain: Machine, base: Counts, start: Machine) {
-  require is_sound(traces), is_before(traces, at, plain, base, start)
+  require is_replayable(traces), is_before(traces, at, plain, base, start)
   claim not traces.may_be_link(at)
     or plain.cpu.costs.instructions <= base.instructions + traces.deepest
 }
@@ -183,7 +183,7 @@ proof fn link_is_in_budget(traces: Traces, at: Int, plain: Machine, base: Counts
 spec fn enter(traces: Traces, point: Int, plain: Machine, base: Counts, start: Machine) -> Machine {
   opaque
 
-  require is_sound(traces), is_on(traces, point, plain, base, start)
+  require is_replayable(traces), is_on(traces, point, plain, base, start)
   claim is_before(traces, traces.point_at(point).action, result, base, start)
   claim moves_on(traces, traces.point_at(point).action, plain, result)
   claim has_same_data(result, plain) and result.cpu.options == plain.cpu.options
@@ -199,7 +199,7 @@ spec fn enter(traces: Traces, point: Int, plain: Machine, base: Counts, start: M
 
 // A link or a guard has a point, whose shape the plain machine has.
 proof fn reaches_point(traces: Traces, at: Int, plain: Machine, base: Counts, start: Machine) {
-  require is_sound(traces), is_before(traces, at, plain, base, start)
+  require is_replayable(traces), is_before(traces, at, plain, base, start)
 
   spec (action, guard) = (traces.actions[at], traces.guards[at])
   spec kind = action.kind
@@ -238,7 +238,7 @@ spec fn cue_for(traces: Traces, at: Int, plain: Machine) -> Cue {
 // The action that was recorded is the right one for the plain machine too. So no action reads the
 // number of a register that's marked.
 proof fn action_suits(traces: Traces, at: Int, plain: Machine, base: Counts, start: Machine) {
-  require is_sound(traces),
+  require is_replayable(traces),
     is_before(traces, at, plain, base, start),
     traces.actions[at].kind.is_work()
 
@@ -275,7 +275,7 @@ proof fn variant_is_due(
 ) {
   spec store = miss.action
 
-  require is_sound(traces), is_before(traces, store, plain, base, start)
+  require is_replayable(traces), is_before(traces, store, plain, base, start)
   require traces.guards[store].watched != 0, traces.starts_detour(variant, miss)
 
   spec cue = cue_for(traces, store, plain)
@@ -332,7 +332,7 @@ spec fn is_holding(traces: Traces, at: Int, plain: Machine) -> Bool {
 spec fn go_on(traces: Traces, at: Int, plain: Machine, base: Counts, start: Machine) -> Machine {
   opaque
 
-  require is_sound(traces), is_before(traces, at, plain, base, start)
+  require is_replayable(traces), is_before(traces, at, plain, base, start)
   require is_holding(traces, at, plain)
   claim is_before(traces, at + 1, result, base, start) and moves_on(traces, at + 1, plain, result)
   claim has_same_data(result, cue_for(traces, at, plain).after(traces.actions[at].kind.is_work()))
@@ -372,7 +372,9 @@ spec fn is_failing(traces: Traces, at: Int, plain: Machine) -> Bool {
 }
 
 proof fn guard_fails(traces: Traces, at: Int, plain: Machine, base: Counts, start: Machine) {
-  require is_sound(traces), is_before(traces, at, plain, base, start), is_failing(traces, at, plain)
+  require is_replayable(traces),
+    is_before(traces, at, plain, base, start),
+    is_failing(traces, at, plain)
   claim traces.fails_at(at, Place { machine: plain, origin: base })
   claim traces.point_at(traces.guards[at].point).costs.instructions() <= traces.deepest
   claim if traces.actions[at].kind.is_branch() {
@@ -403,7 +405,7 @@ spec fn turn_off(
 ) -> Machine {
   opaque
 
-  require is_sound(traces), is_before(traces, miss.action, plain, base, start)
+  require is_replayable(traces), is_before(traces, miss.action, plain, base, start)
   require is_failing(traces, miss.action, plain)
   require miss.action < traces.actions.size and traces.starts_detour(detour, miss)
   claim is_before(traces, detour, result, base, start)

@@ -1,4 +1,4 @@
-// A slow, plain processor, which shares only the types of its answer with the real one. It reads
+// A slow, simple processor, which shares only the types of its answer with the real one. It reads
 // the program's raw bytes, keeps its table as a list of addresses, and ticks one cycle at a time.
 
 import ../earlyload {

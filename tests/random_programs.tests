@@ -1,4 +1,4 @@
-// Compares the processor with the plain model, on random programs.
+// Compares the processor with the model, on random programs.
 
 import random { Rng }
 import ../core { Core }
@@ -75,7 +75,7 @@ fn random_case(edit rng: Rng, code: [u8], options: Options) -> Case {
   Case { code, memory: rng.bytes(far_area + area_size), options, max_steps: 150, more_arguments }
 }
 
-test "the processor agrees with the plain model" (seed: u64, memory_base: u64) {
+test "the processor agrees with the model" (seed: u64, memory_base: u64) {
   var rng = random.new(seed)
   for table_entries in [1, 2, 3, 4, 31] {
     options = Options {
@@ -92,7 +92,7 @@ test "the processor agrees with the plain model" (seed: u64, memory_base: u64) {
   }
 }
 
-test "programs that fill the table agree with the plain model" (seed: u64, size: Capacity) {
+test "programs that fill the table agree with the model" (seed: u64, size: Capacity) {
   var rng = random.new(seed)
   code = crowded_code(edit rng)
   expect random_case(edit rng, code, Options {}).expect_agreement().costs.recoveries.evicted > 0

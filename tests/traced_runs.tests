@@ -1,4 +1,4 @@
-// Compares runs that use traces with runs that only interpret, and with the plain model.
+// Compares runs that use traces with runs that only interpret, and with the model.
 
 import random
 import ../assembler { assemble }
@@ -30,7 +30,7 @@ test "traces change nothing about a random loop, however they're cut or dropped"
   expect case.run_with(cramped) == expected
 }
 
-test "the benchmark's kernels agree with the plain model" {
+test "the benchmark's kernels agree with the model" {
   var rng = random.new(1)
   (scale, table_entries) = each((0, 31), (1, 2), (2, 8))
   recipe = Recipe {
@@ -126,7 +126,7 @@ test "a traced clear carries a mark on just the passes whose load failed" {
   expect case.run_with(eager) == case.run_on_model()
 }
 
-test "a long loop ends as the plain model's does" {
+test "a long loop ends as the model's does" {
   last = each(
     "ld8 r3, [r1] / jmp top",
     "st2 [r1], r1 / jmp top",
