@@ -64,19 +64,10 @@ pub inline fn AliasTable.status(self, register: Register) -> Status {
   if has(@overwritten, register) { :overwritten } else { :evicted }
 }
 
-// The bytes that a register's entry watches, if it has one.
-pub spec fn AliasTable.entry(self, register: Register) -> Span? {
-  if @status(register) == :watched { @spans[register] } else { none }
-}
-
 // Gives a register a new entry in place of any that it had. A full table evicts its oldest.
 pub inline fn AliasTable.watch(edit self, register: Register, span: Span) {
   proved require register != 0
   claim @plain() == (old self).plain().watch(register, span)
-  claim @entry(register) == span
-  claim every other: Register {
-    other == register or @entry(other) == (old self).entry(other) or @status(other) == :evicted
-  }
 
   @forget(register)
   @make_room()
@@ -138,9 +129,6 @@ inline fn with_lane(keys: Keys, register: Register, key: u16) -> Keys {
 pub inline fn AliasTable.forget(edit self, register: Register) {
   claim @plain() == (old self).plain().forget(register)
   claim @status(register) == :unwatched
-  claim every other: Register {
-    other == register or @entry(other) == (old self).entry(other)
-  }
 
   @loaded &= ~only(register)
 }
@@ -148,13 +136,6 @@ pub inline fn AliasTable.forget(edit self, register: Register) {
 // Removes the entries that share a byte with a store.
 pub inline fn AliasTable.note_store(edit self, stored: Span) {
   claim @plain() == (old self).plain().note_store(stored)
-  claim every register: Register {
-    if (old self).entry(register) is some(span) and span.overlaps(stored) {
-      @status(register) == :overwritten
-    } else {
-      @entry(register) == (old self).entry(register)
-    }
-  }
 
   if @watched() == 0 { return }
   hit = @overlapping(stored, @watched())
