@@ -3,7 +3,7 @@
 import random
 import ../assembler { assemble }
 import ../earlyload { run, run_profiled }
-import ./kernels { Kernel, Recipe }
+import ./support/kernels { Kernel, Recipe }
 
 const steps = 100_000_000
 

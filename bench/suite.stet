@@ -6,7 +6,7 @@ import random { Rng }
 import ../assembler { assemble }
 import ../earlyload { run }
 import ../instruction { decode, encode }
-import ./digest { digest }
+import ./support/digest { digest }
 
 const program_count = 10_000
 const memory_size = 4096

@@ -4,8 +4,8 @@
 import random
 import ../assembler { assemble }
 import ../earlyload { Options, run }
-import ./digest { digest }
-import ./kernels { Kernel, Recipe, Style }
+import ./support/digest { digest }
+import ./support/kernels { Kernel, Recipe, Style }
 
 const steps = 15_000_000
 

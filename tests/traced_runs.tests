@@ -2,8 +2,8 @@
 
 import random
 import ../assembler { assemble }
-import ../bench/kernels { Job, Kernel, Recipe, Style }
-import ../bench/overlapping { pointer_histogram, scattered_loads }
+import ../bench/support/kernels { Job, Kernel, Recipe, Style }
+import ../bench/support/frequent_hits { pointer_histogram, scattered_loads }
 import ../core { Core }
 import ../earlyload { Options, run }
 import ../program { Program }

@@ -1,14 +1,14 @@
-// Times loops whose stores often hit their early loads, and panics if one is too slow.
-// test/overlaps.sh runs it.
+// Tests the rules of speed in NOTES.md. It times loops whose stores often hit their early loads,
+// and panics if one is too slow. test/overlaps.sh builds it with optimization, and runs it.
 
 import random { Rng }
-import ../assembler { assemble }
-import ../earlyload { Capacity, Costs, Options, run, run_profiled }
-import ./kernels { Job, Kernel, Recipe }
-import ./overlapping { passing_load, pointer_histogram, scattered_loads }
+import ../../assembler { assemble }
+import ../../earlyload { Capacity, Costs, Options, run, run_profiled }
+import ../../bench/support/kernels { Job, Kernel, Recipe }
+import ../../bench/support/frequent_hits { passing_load, pointer_histogram, scattered_loads }
 
-// The cycles, passed checks and recoveries for an overwritten entry.
-type Answer = (Int, Int, Int)
+// Some of a run's costs, which show that it didn't gain its speed by skipping work.
+data Answer { cycles: Int, passed_checks: Int, overwritten: Int }
 
 data Trial {
   title: Text,
@@ -21,7 +21,8 @@ data Trial {
 }
 
 fn answer_of(costs: Costs) -> Answer {
-  (costs.cycles, costs.passed_checks, costs.recoveries.overwritten)
+  overwritten = costs.recoveries.overwritten
+  Answer { cycles: costs.cycles, passed_checks: costs.passed_checks, overwritten }
 }
 
 // Returns the nanoseconds that an instruction took.
@@ -74,39 +75,41 @@ fn eleven_loads() -> Trial {
   Trial { title: "11 loads", job: scattered_loads(11), steps: 5_000_000 }
 }
 
-fn time_examples() {
+// A store here hits up to 1,024 sets of entries, each of which has a trace. A replay that tried
+// those in turn would take up to 20 times as long as the interpreter.
+fn time_loops_with_many_variants() {
   var rng = random.new(2027)
-  examples: List<Trial> = [
+  trials: List<Trial> = [
     Trial {
       title: "10 loads",
       job: scattered_loads(10),
-      answer: (192_582_820, 9_260_678, 9_258_282),
+      answer: Answer { cycles: 192_582_820, passed_checks: 9_260_678, overwritten: 9_258_282 },
     },
     Trial { title: "9 loads", job: scattered_loads(9) },
     Trial {
       title: "10 loads, for a billion steps",
       job: scattered_loads(10),
       steps: 1_000_000_000,
-      answer: (1_925_876_780, 92_599_739, 92_587_678),
+      answer: Answer { cycles: 1_925_876_780, passed_checks: 92_599_739, overwritten: 92_587_678 },
     },
     Trial {
       title: "8 loads and 8 entries",
       job: scattered_loads(8),
       table_entries: 8,
-      answer: (190_902_630, 9_091_841, 9_090_263),
+      answer: Answer { cycles: 190_902_630, passed_checks: 9_091_841, overwritten: 9_090_263 },
     },
     Trial { title: "7 loads and 8 entries", job: scattered_loads(7), table_entries: 8 },
     Trial {
       title: "4 loads and 8 entries",
       job: scattered_loads(4),
       table_entries: 8,
-      answer: (183_342_430, 8_332_057, 8_334_243),
+      answer: Answer { cycles: 183_342_430, passed_checks: 8_332_057, overwritten: 8_334_243 },
     },
     Trial { title: "a histogram of 2 values", job: pointer_histogram(10, 2, edit rng) },
     Trial { title: "a histogram of 32 values", job: pointer_histogram(10, 32, edit rng) },
   ]
 
-  for example in examples { example.keep_up_with(eleven_loads(), 1.5) }
+  for trial in trials { trial.keep_up_with(eleven_loads(), 1.5) }
 }
 
 // Draws how often the stores hit, and the size of the table.
@@ -151,7 +154,7 @@ fn time_drawn_loops() {
 
 fn main() {
   time_drawn_loops()
-  time_examples()
+  time_loops_with_many_variants()
 
   close_keys = Trial { title: "close keys", job: passing_load(), steps: 8_000_000 }
   close_keys.keep_up_with(close_keys.profiled(), 1.0)
