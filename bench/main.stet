@@ -2,6 +2,8 @@
 
 import ../assembler { assemble }
 import ../earlyload { Capacity, Options, run }
+import ./support/frequent_hits { key_period }
+import ./support/stopwatch { Stopwatch }
 
 const steps = 100_000_000
 
@@ -15,10 +17,9 @@ fn time_loop(title: Str, setup: Str, body: Str, table_entries: Capacity = 31) {
   var memory = List.filled(1 << 21, u8(0))
   options = Options { memory_base: 0, table_entries }
 
-  start = Clock.monotonic()
-  outcome = run(code, edit memory, [], options, max_steps: steps)
-  seconds = (Clock.monotonic() - start).float_seconds()
-  nanoseconds = seconds * 1e9 / F64(outcome.costs.instructions)
+  var stopwatch = Stopwatch {}
+  outcome = stopwatch.time(() => run(code, edit memory, [], options, max_steps: steps))
+  nanoseconds = stopwatch.nanoseconds_each(outcome.costs.instructions)
   Console.print("{title.pad_end(44)}{nanoseconds.to_fixed(1).pad_start(6)} ns an instruction")
 }
 
@@ -30,7 +31,7 @@ fn main() {
 
   // These tables are one short, or a trace would see that their entries can't matter.
   time_loop("stores, with 30 entries", early_loads(31, 8), stores, 30)
-  time_loop("stores, with 30 entries with close keys", early_loads(31, 65_504), stores, 30)
+  time_loop("stores, with 30 entries with close keys", early_loads(31, key_period), stores, 30)
   time_loop("early loads that each evict one of 8", "", early_loads(31, 8), 8)
   time_loop("early loads that each evict one of 30", "", early_loads(31, 8), 30)
 }

@@ -4,6 +4,7 @@ import random
 import ../assembler { assemble }
 import ../earlyload { run, run_profiled }
 import ./support/kernels { Kernel, Recipe }
+import ./support/stopwatch { Stopwatch }
 
 const steps = 100_000_000
 
@@ -14,9 +15,9 @@ fn time_profile(recipe: Recipe) {
   var ordinary_memory = copy job.memory
   ordinary = run(code, edit ordinary_memory, max_steps: steps)
 
-  start = Clock.monotonic()
-  (outcome, profile) = run_profiled(code, edit job.memory, max_steps: steps)
-  seconds = (Clock.monotonic() - start).float_seconds()
+  var stopwatch = Stopwatch {}
+  (outcome, profile) = stopwatch.time(() => run_profiled(code, edit job.memory, max_steps: steps))
+  seconds = stopwatch.elapsed.float_seconds()
   if outcome != ordinary or job.memory != ordinary_memory { panic("profiling changed the run") }
 
   recoveries = "{outcome.costs.recoveries.total()} recoveries in {profile.recoveries.size} rows"

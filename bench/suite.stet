@@ -7,6 +7,7 @@ import ../assembler { assemble }
 import ../earlyload { run }
 import ../instruction { decode, encode }
 import ./support/digest { digest }
+import ./support/stopwatch { Stopwatch }
 
 const program_count = 10_000
 const memory_size = 4096
@@ -88,36 +89,30 @@ fn generate(seed: u64) -> Text {
   "{generator.body}  halt\n{generator.recovery}"
 }
 
-fn timed<T, E>(edit total: Duration, work: fn() -> T fails E) -> T fails E {
-  start = Clock.monotonic()
-  answer = work()
-  total += Clock.monotonic() - start
-  answer
-}
-
 fn main() {
   var rng = random.new(2027), memory = List.filled(memory_size, u8(0))
   memories = List.filled_by(20, _ => rng.bytes(memory_size))
   arguments = [u64(0x1000)] + List.filled_by(22, _ => rng.next())
 
-  var assembling = 0s, encoding = 0s, running = 0s, instructions = 0
+  var assembling = Stopwatch {}, encoding = Stopwatch {}, running = Stopwatch {}, instructions = 0
   for index in 0..program_count {
     source = generate(u64(index))
     code = if index % 2 == 0 {
-      timed(edit assembling, () => assemble(source))
+      assembling.time(() => assemble(source))
     } else {
       program = decode(assemble(source))
-      timed(edit encoding, () => encode(program))
+      encoding.time(() => encode(program))
     }
 
     for turn, start in memories {
       memory.copy_from(start)
-      outcome = timed(edit running, () => run(code, edit memory, arguments, max_steps: 1_000_000))
+      outcome = running.time(() => run(code, edit memory, arguments, max_steps: 1_000_000))
       instructions += outcome.costs.instructions
       if turn == index % 20 { Console.print("{outcome} {digest(memory)}") }
     }
   }
 
-  Log.line("assembling {assembling}, encoding {encoding}, running {running}")
-  Log.line("the suite took {assembling + encoding + running}, for {instructions} instructions")
+  (assembled, encoded, ran) = (assembling.elapsed, encoding.elapsed, running.elapsed)
+  Log.line("assembling {assembled}, encoding {encoded}, running {ran}")
+  Log.line("the suite took {assembled + encoded + ran}, for {instructions} instructions")
 }

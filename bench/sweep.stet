@@ -6,19 +6,19 @@ import ../assembler { assemble }
 import ../earlyload { Options, run }
 import ./support/digest { digest }
 import ./support/kernels { Kernel, Recipe, Style }
+import ./support/stopwatch { Stopwatch }
 
 const steps = 15_000_000
 
-fn time_run(recipe: Recipe, options: Options) -> Duration {
+fn time_run(recipe: Recipe, options: Options) -> Stopwatch {
   var rng = random.new(2027)
   var job = recipe.job(edit rng)
   code = assemble(job.source)
 
-  start = Clock.monotonic()
-  outcome = run(code, edit job.memory, [], options, max_steps: steps)
-  elapsed = Clock.monotonic() - start
+  var stopwatch = Stopwatch {}
+  outcome = stopwatch.time(() => run(code, edit job.memory, [], options, max_steps: steps))
   Console.print("{outcome} {digest(job.memory)}")
-  elapsed
+  stopwatch
 }
 
 fn main() {
@@ -32,9 +32,9 @@ fn main() {
           scale = (down + across + 1) % 3
           memory_size = [1, 4, 16][(2 * down + across) % 3] << 20
           recipe = Recipe { kernel, style, scale, memory_size, overlap }
-          elapsed = time_run(recipe, Options { table_entries })
-          row.add((elapsed.float_seconds() * 1e9 / F64(steps)).to_fixed(1).pad_start(5))
-          total += elapsed
+          stopwatch = time_run(recipe, Options { table_entries })
+          row.add(stopwatch.nanoseconds_each(steps).to_fixed(1).pad_start(5))
+          total += stopwatch.elapsed
         }
       }
 

@@ -1,5 +1,5 @@
 #!/bin/sh
 # Times loops whose stores often hit their early loads, which needs an optimized build.
 set -e
-stet build test/overlaps/main.stet -o tmp/overlaps
+stet build tests/overlaps.stet -o tmp/overlaps
 tmp/overlaps

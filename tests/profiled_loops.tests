@@ -2,6 +2,7 @@
 
 import random
 import ../assembler { assemble }
+import ../bench/support/writer { Writer }
 import ../tracer { Policy }
 import ./cases { Case, eager }
 import ./drawing { random_loop }
@@ -10,24 +11,18 @@ import ./helpers { counting_memory }
 // Ten loads are in flight, so the default table evicts. The first load's address is bad in one pass
 // of 16, and the store walks over the words of the others.
 fn checked_loop() -> Text {
-  var loads = "", checks = "", repairs = ""
+  var out = Writer {}
+  out.add(["top: add r2, r2, 8", "and r2, r2, 127", "add r3, r1, r2+4", "lde8 r10, [r3]"])
+  for index in 1..10 { out.add(["lde8 r{10 + index}, [r1+{8 * index}]"]) }
+  out.add(["st1 [r3], r4"])
   for index in 0..10 {
-    (register, address) = ("r{index + 10}", if index == 0 { "[r3]" } else { "[r1+{8 * index}]" })
-    check = ["chk", "chk.clr", "bmark"][index % 3]
-    loads.add("lde8 {register}, {address}\n")
-    checks.add("{check} {register}, fix{index}\nback{index}: add r4, r4, {register}\n")
-    repairs.add("fix{index}: ld8 {register}, [r1+{8 * index}]\nresume back{index}\n")
+    mnemonic = ["chk", "chk.clr", "bmark"][index % 3]
+    out.check(10 + index, "ld8 r{10 + index}, [r1+{8 * index}]", mnemonic)
+    out.add(["add r4, r4, r{10 + index}"])
   }
 
-  """
-    top: add r2, r2, 8
-    and r2, r2, 127
-    add r3, r1, r2+4
-    {loads}st1 [r3], r4
-    {checks}chk r14, top
-    halt
-    {repairs}
-    """
+  out.add(["chk r14, top", "halt"])
+  out.source()
 }
 
 test "a long run's checks recover for every cause, as the model's do" {

@@ -2,8 +2,9 @@
 
 import random
 import ../assembler { assemble }
-import ../bench/support/kernels { Job, Kernel, Recipe, Style }
 import ../bench/support/frequent_hits { pointer_histogram, scattered_loads }
+import ../bench/support/kernels { Kernel, Recipe, Style }
+import ../bench/support/writer { Job }
 import ../core { Core }
 import ../earlyload { Options, run }
 import ../program { Program }

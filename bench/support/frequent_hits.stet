@@ -1,26 +1,24 @@
 // Loops whose stores hit a different set of their early loads on each pass.
 
 import random { Rng }
-import ./kernels { Job }
-
-const base = 0x1000
+import ./writer { Job, Writer, base }
 
 // Each pass loads early from words that are drawn from 2^`bits`, stores to the first `stores` of
 // those words, and then checks each load.
 pub fn scattered_loads(loads: Size, bits: Size = 1, stores: Size = 1) -> Job {
   require loads <= 22, bits <= 8, stores <= 1 << bits
 
-  var body = "t: mul r1, r1, 1103515245\nadd r1, r1, 12345\n", checks = "", recovery = ""
+  var out = Writer {}
+  out.add(["next: mul r1, r1, 1103515245", "add r1, r1, 12345"])
   for lane in 0..loads {
-    value = "r{10 + lane}"
-    body.add("shr r2, r1, {(40 + lane * bits) % 58}\nand r2, r2, {(8 << bits) - 8}\n")
-    body.add("lde8 {value}, [r2+{base}]\n")
-    checks.add("chk {value}, fix{lane}\nback{lane}:\n")
-    recovery.add("fix{lane}: ld8 {value}, [{base}]\nresume back{lane}\n")
+    out.add(["shr r2, r1, {(40 + lane * bits) % 58}", "and r2, r2, {(8 << bits) - 8}"])
+    out.add(["lde8 r{10 + lane}, [r2+{base}]"])
   }
 
-  for word in 0..stores { body.add("st8 [{base + 8 * word}], r1\n") }
-  Job { source: "{body}{checks}jmp t\n{recovery}", memory: List.filled(8 << bits, u8(0)) }
+  for word in 0..stores { out.add(["st8 [{base + 8 * word}], r1"]) }
+  for lane in 0..loads { out.check(10 + lane, "ld8 r{10 + lane}, [{base}]", "chk") }
+  out.add(["jmp next"])
+  Job { source: out.source(), memory: List.filled(8 << bits, u8(0)) }
 }
 
 // Goes round an array of pointers, each to one of `values` counts, and adds 1 to `loads` of those
@@ -34,30 +32,21 @@ pub fn pointer_histogram(loads: Size, values: Size, edit rng: Rng, passes: Size 
     memory.store_le64(at, u64(base + counts_at + 8 * rng.below(values)))
   }
 
-  var pointers = "", counts = "", updates = "", recovery = ""
+  var out = Writer {}
+  for lane in 0..loads { out.add(["ld8 r{3 + lane}, [r1+{8 * lane}]"]) }
+  for lane in 0..loads { out.add(["lde8 r{17 + lane}, [r{3 + lane}]"]) }
   for lane in 0..loads {
-    (pointer, count) = ("r{3 + lane}", "r{17 + lane}")
-    pointers.add("ld8 {pointer}, [r1+{8 * lane}]\n")
-    counts.add("lde8 {count}, [{pointer}]\n")
-    updates.add("chk.clr {count}, fix{lane}\nback{lane}: add {count}, {count}, 1\n")
-    updates.add("st8 [{pointer}], {count}\n")
-    recovery.add("fix{lane}: ld8 {count}, [{pointer}]\nresume back{lane}\n")
+    (pointer, count) = (3 + lane, 17 + lane)
+    out.check(count, "ld8 r{count}, [r{pointer}]")
+    out.add(["add r{count}, r{count}, 1", "st8 [r{pointer}], r{count}"])
   }
 
-  source = """
-    start: add r1, r0, {base}
-    add r2, r0, {base + counts_at}
-    next: {pointers}{counts}{updates}add r1, r1, {8 * loads}
-    bltu r1, r2, next
-    jmp start
-    {recovery}
-    """
-
-  Job { source, memory }
+  Job { source: out.table_loop(8 * loads, end: counts_at), memory }
 }
 
-// Addresses that are this far apart have nearly the same key in the alias table.
-const key_period = 65_504
+// Addresses that are this far apart have nearly the same key in the alias table. A key is the low
+// 16 bits of offset + offset / 2048, which comes to about 2^16 for this offset.
+pub const key_period = 65_504
 
 // An early load moves slowly past 15 stores, so each is first recorded with a hit that never comes
 // again. Every store's key is also close to 28 other entries', so comparing its bytes is dear.

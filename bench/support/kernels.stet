@@ -1,17 +1,13 @@
 // Four loops that a compiler writer might try, each with ordinary loads and with early ones.
 
 import random { Rng }
+import ./writer { Job, Writer, base }
 
 pub type Kernel = histogram | list_walk | gather | pipelined_copy
 pub type Style = ordinary | early
 
 // Chooses a small, a middling or a large loop.
 pub type Scale = Int where 0 <= it < 3
-
-// A program that runs until it's out of steps, and the memory that it expects.
-pub data Job { source: Text, memory: List<u8> }
-
-const base = 0x1000
 
 // `overlap` is the share of stores that go to bytes which the early form has already loaded.
 pub data Recipe { kernel: Kernel, style: Style, scale: Scale, memory_size: Size, overlap: F64 }
@@ -23,25 +19,6 @@ pub fn Recipe.job(self, edit rng: Rng) -> Job {
     :gather => @gather([2, 6, 12][@scale], edit rng)
     :pipelined_copy => @pipelined_copy([6, 12, 24][@scale], edit rng)
   }
-}
-
-// A loop's text, and the recovery code that will follow it.
-data Writer { body: Text = "", recovery: Text = "", checks: Int = 0 }
-
-fn Writer.add(edit self, lines: [Str]) {
-  for line in lines { @body.add("{line}\n") }
-}
-
-fn Writer.check(edit self, register: Int, reload: Str) {
-  @checks += 1
-  @body.add("chk.clr r{register}, fix{@checks}\nback{@checks}:\n")
-  @recovery.add("fix{@checks}: {reload}\nresume back{@checks}\n")
-}
-
-// Has r1 step through a table at the start of memory, over and over.
-fn Writer.table_loop(self, stride: Int, table_size: Int) -> Text {
-  start = "start: add r1, r0, {base}\nadd r2, r0, {base + table_size - stride}\n"
-  "{start}next:\n{@body}add r1, r1, {stride}\nbltu r1, r2, next\njmp start\n{@recovery}"
 }
 
 // Half of memory has the keys, and the other half their counts.
@@ -73,7 +50,7 @@ fn Recipe.histogram(self, unroll: Int, edit rng: Rng) -> Job {
     }
   }
 
-  Job { source: out.table_loop(4 * unroll, half), memory }
+  Job { source: out.table_loop(4 * unroll, end: half - 4 * unroll), memory }
 }
 
 // A node has a link, a value and a pointer to store the running total through. Nodes are shuffled
@@ -100,7 +77,8 @@ fn Recipe.list_walk(self, unroll: Int, edit rng: Rng) -> Job {
     out.add(["add r5, r5, r3", "shr r7, r5, 7", "xor r5, r5, r7"])
   }
 
-  Job { source: "{out.body}jmp next\n{out.recovery}", memory }
+  out.add(["jmp next"])
+  Job { source: out.source(), memory }
 }
 
 // Half of memory has pairs of pointers, to load and to store through, and the other half the words.
@@ -134,7 +112,7 @@ fn Recipe.gather(self, unroll: Int, edit rng: Rng) -> Job {
     out.add(["add r30, r30, r{value}", "beq r3, r0, skip{lane}", "st8 [r3], r30", "skip{lane}:"])
   }
 
-  Job { source: out.table_loop(16 * unroll, half), memory }
+  Job { source: out.table_loop(16 * unroll, end: half - 16 * unroll), memory }
 }
 
 // Copies fields of mixed widths from the second quarter of memory to the last half. The first
@@ -161,5 +139,5 @@ fn Recipe.pipelined_copy(self, depth: Int, edit rng: Rng) -> Job {
   }
 
   out.add(["add r3, r3, {stride}"])
-  Job { source: out.table_loop(4 * depth, table_size), memory }
+  Job { source: out.table_loop(4 * depth, end: table_size - 4 * depth), memory }
 }

@@ -2,10 +2,12 @@
 // and panics if one is too slow. test/overlaps.sh builds it with optimization, and runs it.
 
 import random { Rng }
-import ../../assembler { assemble }
-import ../../earlyload { Capacity, Costs, Options, run, run_profiled }
-import ../../bench/support/kernels { Job, Kernel, Recipe }
-import ../../bench/support/frequent_hits { passing_load, pointer_histogram, scattered_loads }
+import ../assembler { assemble }
+import ../bench/support/frequent_hits { passing_load, pointer_histogram, scattered_loads }
+import ../bench/support/kernels { Kernel, Recipe }
+import ../bench/support/stopwatch { Stopwatch }
+import ../bench/support/writer { Job }
+import ../earlyload { Capacity, Costs, Options, run, run_profiled }
 
 // Some of a run's costs, which show that it didn't gain its speed by skipping work.
 data Answer { cycles: Int, passed_checks: Int, overwritten: Int }
@@ -27,28 +29,24 @@ fn answer_of(costs: Costs) -> Answer {
 
 // Returns the nanoseconds that an instruction took.
 fn Trial.time(self) -> F64 {
-  var seconds = 0.0
-  for _ in 0..@runs { seconds += @seconds_for_a_run() }
-  seconds * 1e9 / F64(@runs * @steps)
+  var stopwatch = Stopwatch {}
+  for _ in 0..@runs { @run_once(edit stopwatch) }
+  stopwatch.nanoseconds_each(@runs * @steps)
 }
 
-fn Trial.seconds_for_a_run(self) -> F64 {
+fn Trial.run_once(self, edit stopwatch: Stopwatch) {
   (code, options) = (assemble(@job.source), Options { table_entries: @table_entries })
   var memory = copy @job.memory
-
-  start = Clock.monotonic()
-  outcome = if @is_profiled {
-    run_profiled(code, edit memory, [], options, max_steps: @steps).0
-  } else {
-    run(code, edit memory, [], options, max_steps: @steps)
-  }
-
-  seconds = (Clock.monotonic() - start).float_seconds()
+  outcome = stopwatch.time(() => {
+    if @is_profiled {
+      run_profiled(code, edit memory, [], options, max_steps: @steps).0
+    } else {
+      run(code, edit memory, [], options, max_steps: @steps)
+    }
+  })
 
   if outcome.ending != :out_of_steps { panic("the loop should never end") }
   if @answer is some(answer) and answer != answer_of(outcome.costs) { panic("the costs are wrong") }
-
-  seconds
 }
 
 // A shared machine's speed comes and goes, so a trial that misses is timed again, beside the other.
@@ -76,7 +74,7 @@ fn eleven_loads() -> Trial {
 }
 
 // A store here hits up to 1,024 sets of entries, each of which has a trace. A replay that tried
-// those in turn would take up to 20 times as long as the interpreter.
+// those in turn would take about 20 times as long as the interpreter.
 fn time_loops_with_many_variants() {
   var rng = random.new(2027)
   trials: List<Trial> = [
