@@ -22,9 +22,9 @@
 10. Nothing is blamed wrongly. A store named as culprit really overlapped the bytes of the load
     named with it, after that load and before that check.
 11. A clear, which is an `xor` or a `sub` whose two sources are the same register and whose constant
-    is 0, takes one cycle and isn't a read of its source. So it never stalls, and never adds a hidden
-    cycle. It still carries its source's mark, with the same fault, and `xor r3, r0, r0` zeroes a
-    register at the same cost.
+    is 0, takes one cycle and isn't a read of its source. So it never stalls, and never adds a
+    hidden cycle. It still carries its source's mark, with the same fault, and `xor r3, r0, r0`
+    zeroes a register at the same cost.
 12. My long ordinary run is never slower than a profiled run of the same input.
 13. My loop doesn't get slower, instruction for instruction, the longer it runs.
 

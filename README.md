@@ -1,11 +1,27 @@
 # earlyload
-An invented processor for compiler writers, as a Stet package. Its code can load a value before the
-branch that makes the load safe, or the store that might change it. A failed early load leaves a
-*mark* that follows the value through arithmetic, an *alias table* watches for stores to the loaded
-bytes, and a *check* jumps to recovery code if either went wrong. The package runs program bytes, and
-returns the results, the delay that was hidden and what recovery cost.
+This Stet package simulates an invented processor. It's for compiler writers who want to know when
+it pays to load a value early: before the branch that makes the load safe, or the store that might
+change it.
 
-Add it with `stet add DIR local/earlyload`, where DIR is this folder.
+An early load from a bad address doesn't trap. It leaves a *mark*, which follows the value through
+arithmetic. An *alias table* watches for stores to the bytes that were loaded early, and a *check*
+instruction jumps to recovery code if the load failed or its value may be stale. You give the
+package a program and its memory. It returns the results, how much delay the early loads hid, and
+what recovery cost.
+
+This page is for the package's users. NOTES.md has the finer rules, and MAINTAINING.md explains the
+code.
+
+## Getting started
+In an empty folder, make a project and add the package. DIR is the folder that holds this file.
+
+```sh
+stet new . tool empty
+stet add DIR local/earlyload
+```
+
+Replace src/main.stet with the program below. It runs the same code twice, and the second time the
+store overwrites what was loaded early.
 
 ```stet
 import local/earlyload { run }
@@ -31,26 +47,35 @@ fn main() {
   }
 }
 ```
+
+Run it with `stet run`, and it prints:
+
 ```text
 number(42), 0 cycles of recovery
 number(1), 12 cycles of recovery
 ```
 
-demo/ moves a load in a loop, and shows how much aliasing it takes before that stops paying. It
-then prints the loop's profile: `stet build demo/main.stet -o tmp/demo && tmp/demo`.
+`stet run` doesn't optimize. For long runs, use `stet build`, and then run tmp/main.
 
-## Calls
-`run(code, edit memory, arguments, options, max_steps)` puts up to 31 arguments in r1, r2 and so on,
-and changes `memory` in place. The last three are optional, but give `max_steps` for code that may
-never end. Malformed bytes fail with `BadProgram` before anything runs. Otherwise it returns an
-`Outcome`:
+The demo is a larger example. It moves a load in a loop, shows how often a store has to overwrite it
+before that stops paying, and prints the loop's profile. To see it, run
+`stet build demo/main.stet -o tmp/demo && tmp/demo` in the package's own folder.
+
+## Running a program
+`run(code, edit memory, arguments, options, max_steps)` runs program bytes, and changes `memory` in
+place. It puts the arguments in r1, r2 and so on, and panics if there are more than 31. You can
+leave out the last three parameters, but give `max_steps` for code that may never end. If the bytes
+are malformed, `run` fails with `BadProgram` before anything runs. Otherwise it returns an
+`Outcome`.
 
 | Field | What it holds |
 |-|-|
 | `ending` | `:halted`, `:out_of_steps` or `:trapped(trap)`. A trap is `:bad_load(address)`, `:bad_store(address)`, `:used_mark(fault)` or `:ran_off_end` |
 | `at` | The index of the instruction where it stopped |
 | `registers` | Each is `:number(n)` or `:marked(fault)`. A fault has the failed load's index and address |
-| `costs` | See Timing |
+| `costs` | The cycles and the checks, as Timing describes |
+
+`Options` describes the processor.
 
 | Option | Default | Meaning |
 |-|-|-|
@@ -59,15 +84,13 @@ never end. Malformed bytes fail with `BadProgram` before anything runs. Otherwis
 | `load_delay` | 4 | The stall, in cycles, for reading a value straight after its load |
 | `recovery_penalty` | 10 | The cycles that a check loses by jumping |
 
-`run_profiled` takes and refuses the same inputs, and returns `(Outcome, Profile)`. See Profiles.
-
-A compiler can skip the assembler, and pass `Instruction` records to `encode` in
-earlyload/instruction. `decode` reads them back.
+`assemble` turns text into program bytes. A compiler can skip it, and pass `Instruction` records to
+`encode`, which is in local/earlyload/instruction. `decode` reads them back.
 
 ## Instructions
 There are 32 registers of 64 bits. r0 is always 0, and can't be a destination. An instruction is
-eight bytes: the opcode, the registers `d`, `a` and `b`, and a signed, little-endian, 32-bit constant
-`c`. Unused fields have to be 0. A target is an instruction's index, in `c`.
+eight bytes: the opcode, the registers `d`, `a` and `b`, and a signed, little-endian, 32-bit
+constant `c`. Unused fields have to be 0. A target is an instruction's index, in `c`.
 
 In assembly, a target is always a label, and `b+c` can be written as `r2`, `-8` or `r2+0x10`. A
 comment runs from `;` to the end of its line, which is LF or CR LF.
@@ -106,8 +129,8 @@ source, so it never stalls or hides delay. If it writes another register, the so
 and its entry, and its load arrives when it would have. Nothing else is a clear, not even `and` or
 `mul` with 0.
 
-Like all arithmetic, **a clear of a marked register marks its destination.** To zero a register whose
-early load may have failed, write `xor r3, r0, r0`, which doesn't wait either.
+Like all arithmetic, **a clear of a marked register marks its destination.** To zero a register
+whose early load may have failed, write `xor r3, r0, r0`, which doesn't wait either.
 
 | In `costs` | Meaning |
 |-|-|
@@ -119,18 +142,37 @@ early load may have failed, write `xor r3, r0, r0`, which doesn't wait either.
 
 `hidden_cycles` is the stalling that's avoided, compared with having each load just before its use.
 It's added up load by load, and a stall for one load hides the delay of the others in flight, so it
-can be more than `cycles`. It leaves out what checks and recovery cost. For the net gain, compare the
-`cycles` of the two programs, as demo/ does.
+can be more than `cycles`. It leaves out what checks and recovery cost. For the net gain, compare
+the `cycles` of the two programs, as demo/ does.
 
 ## Profiles
-A profile says which loads to put back, and what spoiled them. You get one however the run ends. For
-the `source` at the top of this page, with `run_profiled` imported:
+A profile says which loads to put back, and what spoiled them. `run_profiled` takes and refuses the
+same inputs as `run`, and returns a `Profile` with the outcome, however the run ends. This program
+profiles the first example's second run, and can replace src/main.stet in the same project.
 
 ```stet
-var memory = List.filled(16, u8(0))
-(_, profile) = run_profiled(assemble(source), edit memory, [0x1000, 0x1000], max_steps: 1000)
-Console.print("{profile}")
+import local/earlyload { run_profiled }
+import local/earlyload/assembler { assemble }
+
+const source = """
+          lde8 r3, [r1]
+          st8  [r2], r0
+          chk  r3, reload
+  back:   add  r4, r3, 1
+          halt
+  reload: ld8  r3, [r1]
+          resume back
+  """
+
+fn main() {
+  var memory = List.filled(16, u8(0))
+  (_, profile) = run_profiled(assemble(source), edit memory, [0x1000, 0x1000], max_steps: 1000)
+  Console.print("{profile}")
+}
 ```
+
+It prints:
+
 ```text
 Loads
 at      kind  runs  stall  failed  unread  hidden  recovery
@@ -175,45 +217,32 @@ A compiler reads the same rows as data:
   jump's `cycles`, and also in the `stall_cycles` of the load that it waited for.
 
 ## Speed
-`run` scans the bytes for flaws, and then interprets them where they lie (core.stet). A store compares
-a 16-bit key with every entry's at once, and compares bytes only where the keys are close.
+`run` starts by interpreting the program. After about 50,000 instructions, it records the paths
+through the program's loops and replays them, which is usually faster and gives the same answers. In
+an optimized build, most loops take 1 to 4 ns an instruction, or more if they miss the host's cache.
 
-After about 50,000 instructions, it starts to record the paths through the program's loops as
-*traces*, and to replay them (start with traces.stet and tracer.stet). A replay does only the
-arithmetic and the accesses, and tests that each branch, fault and overlap goes as recorded, so its
-checks and timing are free. It also prefetches what an array of pointers or indexes is about to
-reach. The answers are the same either way.
+Some programs gain less, or nothing:
+- A loop whose stores overwrite its early loads at random can take about three times as long for
+  each instruction as one whose stores seldom do.
+- A loop with too many paths to record is mostly interpreted, and can be about a fifth slower than
+  interpreting alone. That happens when a store often hits any of 11 or more loads in flight.
+- Large programs of many small loops have been measured at up to twice the time that interpreting
+  them would take.
 
-A store has a trace for each set of entries that it has hit, and finds the right one in a small
-tree. If a loop has too many states to record, as when a store often hits any of 11 or more loads in
-flight, most of it stays with the interpreter. So whatever the number of loads, the size of the
-table or how often the stores hit, a long run takes at worst about what interpreting it would. It's
-faster than a profiled run, and doesn't slow down as it goes on.
+Even so, a long run is no slower than a profiled one, and doesn't slow down as it goes on. A
+profiled run is always interpreted, and takes a few seconds at most for 100 million instructions of
+an ordinary loop.
 
-Frequent hits do cost time, since the host can't predict them. A loop whose stores hit at random can
-take about three times as long for each instruction as one whose stores seldom hit.
-
-| `stet build bench/…` | What it runs | Time |
-|-|-|-|
-| sweep.stet | 72 runs of 15 million instructions, over 1 to 16 MiB | 1.8 s, at 1 to 4 ns an instruction |
-| suite.stet | 10,000 programs, each assembled or encoded and run on 20 memories | 1.2 s, of which 0.2 s is assembling |
-| main.stet | Loops that stress one part each | 1.4 to 4.3 ns an instruction, but 28 ns for a store whose key is close to 30 entries' |
-| overlaps.stet | Loops whose stores often hit up to 24 early loads | 5 to 7 ns an instruction if one store hits 4 to 10 loads at random, 9 ns if it hits more, and up to about 15 ns for many such stores |
-| profiled.stet | Four profiled runs of 100 million instructions, over 4 MiB | 2 to 3 s each |
-
-The times are from a shared machine. main.stet's and overlaps.stet's are typical ones. The rest are
-the best, and a run could take twice as long or more. A short run allocates nothing. A long one
-takes four bytes for each of the program's instructions, and up to about 1 MB for its traces.
-
-A profiled run is always interpreted, with profiler.stet looking on. However long it is, it takes
-about 90 bytes for each of the program's instructions, and the room for its rows.
+A short run allocates nothing. A long one takes four bytes for each of the program's instructions,
+and up to about 1 MB for what it records. A profiled run takes about 90 bytes for each of the
+program's instructions and the room for its rows, however long it is.
 
 ## What's proved
-plain/machine.stet defines a plain processor, which runs one instruction at a time and has no keys,
-traces or other shortcuts. **`run` is proved to give exactly that processor's ending, registers,
-memory and costs,** for every program, memory and option, however long the run and whichever parts
-of it are replayed. proved.stet then proves these of each of its instructions, and so of the whole
-of every run:
+The package defines a plain processor, which runs one instruction at a time and takes no shortcuts.
+**`run` is proved to give exactly that processor's ending, registers, memory and costs,** for every
+program, memory and option, however long the run and whichever parts of it are replayed.
+
+These rules are proved of each of that processor's instructions, and so of the whole of every run:
 - A store removes every entry that it overlaps, and only a new early load into a register gives it
   an entry again. `chk` and `chk.clr` always recover if the entry is gone, however it was lost.
   Otherwise they pass, and the register holds what a load of those bytes would read now. `bmark`
@@ -221,8 +250,8 @@ of every run:
 - A store, a branch or an ordinary load that reads a mark traps, and leaves the registers and memory
   as they were. The result of arithmetic is marked exactly when an operand is. r0 stays 0.
 - Early loads and arithmetic never trap. An early load from a bad or marked address marks its
-  register, and a mark can only trap an instruction that reads it. But even a clear passes a mark on,
-  so a failed load can still lead to a trap after a clear has thrown its value away.
+  register, and a mark can only trap an instruction that reads it. But even a clear passes a mark
+  on, so a failed load can still lead to a trap after a clear has thrown its value away.
 - An entry stays until its register is written, `chk.clr` frees it, a store overlaps it, or an early
   load finds the table full and this entry was loaded first. The table never holds more than
   `table_entries`.
@@ -237,12 +266,13 @@ of every run:
 These are proved of `run_profiled`, however long the run and however it ends:
 - It accepts the same bytes as `run`, and gives the same outcome and memory. It ends if it has
   `max_steps`, and can only panic as `run` can.
-- The rows' stalls, hidden cycles, passed checks and recoveries of each cause, and the recovery rows'
-  cycles, sum exactly to the run's costs.
-- Each recovery row's `count` is exactly how often its check jumped with that cause, load and culprit.
+- The rows' stalls, hidden cycles, passed checks and recoveries of each cause, and the recovery
+  rows' cycles, sum exactly to the run's costs.
+- Each recovery row's `count` is exactly how often its check jumped with that cause, load and
+  culprit.
 - A row's culprit ran after its load and before its check, and the load still had its entry when the
-  culprit ran. If the culprit is a store, it overlapped the loaded bytes, and didn't trap. If it's an
-  early load, it found the table full, and that entry was the oldest.
+  culprit ran. If the culprit is a store, it overlapped the loaded bytes, and didn't trap. If it's
+  an early load, it found the table full, and that entry was the oldest.
 
 These are proved too:
 - `run` accepts exactly the bytes that `decode` does, and runs the instructions that `decode`
@@ -251,33 +281,23 @@ These are proved too:
 - Nothing in a run is out of bounds, and the interpreter allocates nothing. Only two things can make
   `run` panic, and both are checked at run time: more than 31 arguments, and a count that overflows,
   which should take 2^46 instructions or more. That figure is worked out by hand, and isn't proved.
-- `assemble` gives the same bytes or the same mistake as the plain assembler that it falls back on.
-  No input makes the assembler or the decoder panic.
+- `assemble` gives the same bytes or the same mistake as the slower, careful assembler that it falls
+  back on. No input makes the assembler or the decoder panic.
 
-**Where the proofs stop.** They can't show that the plain processor is the one that this page
-describes. It shares the table of opcodes in instruction.stet with the real one, and spells out the
-arithmetic in the same way. These are only tested, with examples and on random input:
-- the opcodes, the numbers that instructions compute, which way a branch goes, which fault a mark
-  carries, which cause a recovery is counted under and the exact timing, against a second model that
-  shares no code with either (tests/model.tests);
-- the rest of a profile, against that model: which row each cycle goes to, which load a `:marked` row
+## What's only tested
+The proofs can't show that the plain processor is the one that this page describes. It shares its
+table of opcodes with the real one, and spells out the arithmetic in the same way. So tests compare
+runs with a second model that shares no code with either, on examples and on random programs.
+- That model checks the opcodes, the numbers that instructions compute, which way a branch goes,
+  which fault a mark carries, which cause a recovery is counted under, and the exact timing.
+- It also checks the rest of a profile: which row each cycle goes to, which load a `:marked` row
   names, the figures in each load's and check's own row, the order of the rows, and that no row is
-  missing or repeated;
-- how a profile prints;
-- that `decode` refuses the right programs for the right reasons, and undoes `encode`;
-- that the plain assembler's syntax and messages are the intended ones.
+  missing or repeated.
+- Other tests check how a profile prints, and that the assembler's syntax and messages are the
+  intended ones.
+- They also check that `decode` refuses the right programs for the right reasons, and undoes
+  `encode`.
 
-Speed and memory use are only measured. Nothing proves that a loop gets traced, or that a prefetch
-helps. That a store finds its trace in a few steps is only tested (traces.tests). test/overlaps.sh
-fails if one of some 80 drawn loops is slower than its profiled run, gets slower as it runs, or
-takes over twice as long as a loop that's interpreted.
-
-| To change | Also change |
-|-|-|
-| What an instruction does or costs | plain/cpu.stet or plain/machine.stet, profiler.stet and tests/model.tests |
-| What a recovery is blamed on | plain/timeline.stet and tests/model.tests |
-| What a shape holds | plain/shapes.stet and plain/likeness.stet, which say why equal shapes act alike |
-| What a trace records | plain/history.stet and proofs/traces.stet, which say when a trace is right |
-| The assembler's syntax | plain/syntax.stet |
-
-Nothing in plain/ or proofs/ is compiled.
+Speed and memory use are only measured, and nothing proves that a loop gets replayed. One test times
+some 80 loops whose stores often hit their early loads. It fails if any is slower than its profiled
+run, gets slower as it runs, or takes over twice as long as a loop that's interpreted.
