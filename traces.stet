@@ -215,7 +215,6 @@ inline fn place_in_tree(guards: [Guard], miss: Miss) -> (Size, Size) {
 
   var parent = miss.action, hash = miss.overlapped *% 0x9e37_79b1
   loop {
-    invariant parent < guards.size and guards[parent].watched != 0
     decreases guards.size - parent
 
     side = Int(hash >> (32 - level_bits))

@@ -286,7 +286,6 @@ proof fn variant_is_due(
 
   reaches_point(traces, store, plain, base, start)
   look_at_action(traces, store)
-  unfold traces.guard_is_right(store)
   look_at_action(traces, variant)
   unfold traces.guard_is_right(variant)
   shape = traces.shape_at(traces.guards[store].point)
