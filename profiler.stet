@@ -161,16 +161,12 @@ fn Profiler.blame(self, core: Core, check: Size, next: Instruction) -> Blame? {
   checked = next.left
   is_marked = core.registers.is_marked(checked)
   cause = try core.recovery_cause(next.op, checked, is_marked)
-  match cause {
-    :marked => Blame { check, cause, load: core.registers.fault(checked).at }
-    :overwritten | :evicted => Blame {
-      check,
-      cause,
-      load: @loaded_by[checked],
-      culprit: @removed_by[checked],
-    }
-    :unwatched => Blame { check, cause }
+  if cause == :marked {
+    return Blame { check, cause, load: core.registers.fault(checked).at }
   }
+
+  if cause == :unwatched { return Blame { check, cause } }
+  Blame { check, cause, load: @loaded_by[checked], culprit: @removed_by[checked] }
 }
 
 fn Profiler.note_removals(edit self, at: Size, removed: RegisterSet) {
