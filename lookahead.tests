@@ -12,6 +12,7 @@ fn fetched(body: Str, min_spread: Int = 0) -> Int? {
   program = Program(code)
   var processor = Core([0x1000, 0x1000 + 100], Options {})
   while program.instruction(processor.progress.at).op.form != :load {
+    expect processor.progress.instructions < 10
     _ = processor.run_for(program, edit memory, 1)
   }
 
